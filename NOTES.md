@@ -1,0 +1,55 @@
+# Notes
+
+## Open questions
+The brief is silent on these. Each says what the app does today.
+
+- **May advisers see each other's work?** No. An adviser sees only their own recommendations and their own pattern, since advisers may be rivals. The committee and the chair see everything.
+- **Do advisers sit on the committee?** They may. A committee member can write recommendations too, and can't rate those.
+- **May the chair recommend?** No, since they'd be locking and scoring their own work. If an adviser is made chair, another chair has to lock and score what they wrote earlier.
+- **What if the check date comes before the chair has locked?** The wording and the ratings freeze on that date, and the chair can still lock, so that a bad call can't vanish by being overlooked. It's shown as locked late. If nobody rated it in time, it lapses and gets no verdict.
+- **Can a mistyped actual figure be put right?** Yes. The chair adds a correction with a reason, the newest figure counts, and the earlier ones stay on show.
+- **Is there a quorum?** One rating is enough. The chair is told who hasn't rated before locking.
+
+## Rules that must always hold
+
+### Who may do what
+| | Adviser | Committee member | Chair |
+|-|-|-|-|
+| See recommendations and patterns | their own | all | all |
+| Write a recommendation, and revise or withdraw their own | yes | yes | no |
+| Rate someone else's reasoning | no | yes | yes |
+| Lock, and enter or correct the actual figure | no | no | someone else's |
+| Invite people, give roles and disable accounts | no | no | yes |
+
+Nobody joins without an invitation, and a visitor sees nothing.
+
+### Recommendations
+1. Nobody writes a recommendation in someone else's name, and only its author revises or withdraws it.
+2. Nothing is written, revised, withdrawn or rated once its check date has arrived.
+3. Only the chair locks a recommendation, never their own, and only if somebody has rated it.
+4. Locking a recommendation fixes its reasoning, target, check date and ratings for good.
+5. No recommendation is ever deleted, and no earlier wording is lost.
+
+### Ratings
+6. Nobody rates their own recommendation.
+7. Only the committee and the chair rate. Each has one rating, in their own name, which only they can change.
+8. A rating counts only for the wording that its rater read. After a revision, everyone rates afresh.
+9. Until a recommendation is locked, nobody can see how anyone else rated it, not even the chair.
+
+### Results and verdicts
+10. Only the chair enters the actual figure, never for their own recommendation, and only for a locked one whose check date has arrived.
+11. A figure that has been entered is never changed or erased. A correction is added after it.
+12. Reasoning is sound only when more than half of its raters approved it. A tie is weak.
+13. Meeting the target exactly is a success.
+14. The figure has no say in whether reasoning was sound, and the ratings have no say in whether it succeeded.
+
+## Other rules
+- Dates are Singapore's. A check date arrives at midnight there, wherever the reader is.
+- A target is "at least" or "at most" a figure, so that a cost or a loss can be a target too.
+- Figures are exact, may be negative, and have up to four decimal places and twelve digits before the point.
+- Who has rated is shown before the lock. How they rated, and their notes, are shown after it, by name, to the author too.
+- The ratings of a withdrawn recommendation, or of an earlier wording, are never shown to anyone but their raters.
+- A rating still counts if its rater later leaves the committee or the office.
+- Withdrawn and lapsed recommendations get no verdict, but an adviser's page counts them.
+- A pattern is in order of check date, whenever the figures were entered.
+- Any chair can demote or disable any other, and nobody can change their own role.
