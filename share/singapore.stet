@@ -1,0 +1,15 @@
+// The office keeps Singapore's calendar, wherever its server or its people are.
+import time
+
+// Singapore has been eight hours ahead of UTC since 1982, and has no daylight saving.
+pub fn date(moment: Moment) -> time.Date { time.date(moment + 8h) }
+
+pub fn has_arrived(day: time.Date, now: Moment) -> Bool { day <= date(now) }
+
+test "a day arrives at midnight in Singapore" {
+  day = time.Date { year: 2027, month: 3, day: 2 }
+  midnight = time.parse("2027-03-02T00:00:00+08:00") else panic("that's a time")
+  expect not has_arrived(day, midnight - 1ms)
+  expect has_arrived(day, midnight)
+  expect has_arrived(day, midnight + 48h)
+}

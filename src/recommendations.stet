@@ -1,0 +1,28 @@
+// What an adviser does: writing a recommendation.
+import calls
+import server/backend { Tx, User }
+import server/private_rows { Private }
+import ../share/proposal { Proposal }
+import ../share/singapore
+import ./access
+import ./state { Recommendation, State }
+
+// Returns the new recommendation's id.
+export mutation write(user: User, edit db: State, edit tx: Tx, proposal: Proposal) -> Text {
+  check_date_is_ahead(proposal, tx.now)
+  id = tx.new_id()
+  db.recommendations.insert(id, Private(user.id, Recommendation { proposal, written_at: tx.now }))
+  id
+}
+
+export query titles(user: User, db: State) -> List<Text> {
+  db.recommendations.all()
+    .values()
+    .filter_map(row => access.read(user, row).map(it => Text(it.proposal.title)))
+}
+
+fn check_date_is_ahead(proposal: Proposal, now: Moment) {
+  if singapore.has_arrived(proposal.check_on, now) {
+    fail calls.invalid("Choose a check date after today.", field: "check_on")
+  }
+}
