@@ -1,11 +1,11 @@
 import server/scenarios { anonymous, kill, start }
-import ./account { joined }
+import ./people { invited }
 import ./main { play }
 import ./office { proposal }
 
 test "a recommendation is saved once, even if it's sent again after a crash" with scenarios {
   play(() => {
-    ann = joined("ann")
+    ann = invited("ann").0
     same_call = ann.with_header("idempotency-key", "k1")
     id = same_call.send(Server.recommendations.write(proposal()))
     kill()
@@ -18,7 +18,7 @@ test "a recommendation is saved once, even if it's sent again after a crash" wit
 
 test "the check date has to be after today" with scenarios {
   play(() => {
-    ann = joined("ann")
+    ann = invited("ann").0
     for day in ["2026-12-31", "2027-03-01"] {
       expect ann.send(Server.recommendations.write(proposal(check_on: day))) fails e
         and e.message == "Choose a check date after today."
