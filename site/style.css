@@ -15,6 +15,24 @@ h2 { font-size: 1.25rem; font-weight: 600 }
 .account { height: auto; padding-block: 0.25rem; text-align: start; line-height: 1.2 }
 .account small { display: block; color: var(--muted-foreground); font-weight: 400 }
 
+/* A main column, with a narrower one beside it */
+.with-aside { display: grid; grid-template-columns: minmax(0, 1fr) 22rem; gap: 1.25rem; align-items: start }
+.with-aside > .stack { --gap: 1.25rem }
+.with-aside .card { --gap: 0.85rem }
+
+/* Writing a recommendation */
+.proposal { max-width: 52rem }
+.proposal textarea { min-height: 11rem }
+.fields { display: grid; grid-template-columns: repeat(3, minmax(0, 1fr)); gap: 1rem }
+.title-fields { grid-template-columns: minmax(0, 1fr) 14rem }
+
+/* Reading one */
+.reasoning { font: 1.1rem/1.6 var(--font-heading); white-space: pre-wrap; overflow-wrap: anywhere }
+.facts { display: grid; gap: 0.85rem; margin: 0 }
+.facts dt { color: var(--muted-foreground); font-weight: 400; overflow-wrap: anywhere }
+.facts dd { margin: 0; font-weight: 500 }
+.facts .figure { font: 600 1.6rem/1.25 var(--font-heading); overflow-wrap: anywhere }
+
 /* Signing in */
 .welcome { display: grid; grid-template-columns: 1fr 1fr; align-items: center; min-height: 100dvh }
 .welcome > section {
@@ -33,7 +51,12 @@ h2 { font-size: 1.25rem; font-weight: 600 }
 .sign-in-again::backdrop { background: var(--background) }
 .password { max-width: 26rem }
 
+@media (max-width: 60rem) {
+  .with-aside { grid-template-columns: minmax(0, 1fr) }
+}
+
 @media (max-width: 48rem) {
+  .fields, .title-fields { grid-template-columns: minmax(0, 1fr) }
   h1 { font-size: 1.6rem }
   .welcome { grid-template-columns: 1fr; align-content: start }
 }

@@ -1,9 +1,10 @@
 // Who may see and do what. Queries and mutations get their rows from these functions, and don't
 // test the user themselves.
-import server/backend { User }
-import server/private_rows { Private }
+import calls
+import server/backend { Tx, User }
+import server/private_rows
 import ../share/roles { Role }
-import ./state { Recommendation }
+import ./state { Recommendation, State }
 
 pub type Duty = write | see_everyone | rate | preside | manage_people
 
@@ -15,8 +16,55 @@ pub table may(role: Role, duty: Duty) -> Bool {
   _                      | _                          => false
 }
 
-pub fn read(user: User, row: Private<Recommendation>) -> read Recommendation? {
-  from row
+// Who is asking, and when. Only this module can make one, so an export can't ask as someone else.
+pub check Caller { pub readonly id: Text, pub readonly role: Role, pub readonly now: Moment }
 
-  row.read(private_rows.read_as(user.id))
+pub fn reader(user: User, now: Moment) -> Caller {
+  Caller { id: user.id, role: roles.with_rank(user.role), now }
+}
+
+// A mutation's caller comes from its transaction, since that's who `State.rules` judges.
+pub fn writer(tx: Tx) -> Caller {
+  Caller { id: tx.user_id, role: roles.with_rank(tx.role), now: tx.now }
+}
+
+pub fn check_may_write(caller: Caller) {
+  if not may(caller.role, :write) {
+    fail calls.forbidden("The chair locks and scores recommendations, and so can't write one.")
+  }
+}
+
+pub fn Caller.sees_work_of(self, author_id: Str) -> Bool {
+  claim result == (@id == author_id or @role != :adviser)
+
+  @id == author_id or may(@role, :see_everyone)
+}
+
+// ## Recommendations
+
+// A recommendation that the caller may see.
+pub check Found {
+  pub readonly id: Text,
+  pub readonly author_id: Text,
+  pub readonly saved: Recommendation,
+}
+
+pub fn visible(db: State, caller: Caller, id: Str) -> Found? {
+  claim (result is not none)
+    == (db.recommendations.row(id) is some(stored)
+      and (stored.owner == caller.id or caller.role != :adviser))
+
+  row = try db.recommendations.get(id)
+  if not caller.sees_work_of(row.owner) { return none }
+  Found { id, author_id: row.owner, saved: try row.read(private_rows.read_as(row.owner)) }
+}
+
+// Another adviser's recommendation gets the same refusal as one that doesn't exist.
+pub fn find(db: State, caller: Caller, id: Str) -> Found {
+  visible(db, caller, id) else fail calls.not_found("There's no such recommendation.")
+}
+
+// Oldest first.
+pub fn all_visible(db: State, caller: Caller) -> List<Found> {
+  db.recommendations.all().keys().filter_map(id => visible(db, caller, id))
 }

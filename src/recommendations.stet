@@ -1,6 +1,6 @@
 // What an adviser does: writing a recommendation.
 import calls
-import server/backend { Tx, User }
+import server/backend { Now, Tx, User }
 import server/private_rows { Private }
 import ../share/proposal { Proposal }
 import ../share/singapore
@@ -8,17 +8,20 @@ import ./access
 import ./state { Recommendation, State }
 
 // Returns the new recommendation's id.
-export mutation write(user: User, edit db: State, edit tx: Tx, proposal: Proposal) -> Text {
+export mutation write(edit db: State, edit tx: Tx, proposal: Proposal) -> Text {
+  access.check_may_write(access.writer(tx))
   check_date_is_ahead(proposal, tx.now)
   id = tx.new_id()
-  db.recommendations.insert(id, Private(user.id, Recommendation { proposal, written_at: tx.now }))
+  db.recommendations.insert(id, Private(tx.user_id, Recommendation {
+    proposal,
+    written_at: tx.now,
+  }))
+
   id
 }
 
-export query titles(user: User, db: State) -> List<Text> {
-  db.recommendations.all()
-    .values()
-    .filter_map(row => access.read(user, row).map(it => Text(it.proposal.title)))
+export query titles(user: User, db: State, now: Now) -> List<Text> {
+  access.all_visible(db, access.reader(user, now)).map(found => Text(found.saved.proposal.title))
 }
 
 fn check_date_is_ahead(proposal: Proposal, now: Moment) {

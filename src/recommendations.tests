@@ -1,7 +1,10 @@
-import server/scenarios { anonymous, kill, start }
+import test_tabs { BrowserTab, css }
+import server/scenarios { anonymous, kill, start, wait }
 import ./people { invited }
+import ./account { signed_in }
 import ./main { play }
 import ./office { proposal }
+import ./reading
 
 test "a recommendation is saved once, even if it's sent again after a crash" with scenarios {
   play(() => {
@@ -25,5 +28,70 @@ test "the check date has to be after today" with scenarios {
     }
 
     _ = ann.send(Server.recommendations.write(proposal(check_on: "2027-03-02")))
+  })
+}
+
+test "the chair can't write a recommendation" with scenarios, test_tabs {
+  play(() => {
+    chair = signed_in("chair")
+    expect not chair.open_tab("/new").is_visible("Send to the committee")
+    expect chair.send(Server.recommendations.write(proposal())) fails e and e.kind is :forbidden
+  })
+}
+
+test "an adviser can't open another's recommendation, but the committee can" with scenarios {
+  play(() => {
+    ((ann, _), (bo, _), (cy, _)) = (invited("ann"), invited("bo"), invited("cy", :committee))
+    id = ann.send(Server.recommendations.write(proposal()))
+    expect bo.send(Server.reading.details(id)) fails e and e.kind is :not_found
+    expect cy.send(Server.reading.details(id)).author == "ann"
+  })
+}
+
+// ## Through the page
+
+fn fill_in(tab: BrowserTab, figure: Str, check_on: Str) {
+  tab.type("Recommendation", "Move custody")
+  tab.type("Asset class", "Other")
+  tab.type("Reasoning", "Three banks quoted less.")
+  tab.type("What will be measured", "Yearly fees")
+  tab.type("Success means", "at most")
+  tab.type("Target figure", figure)
+  tab.type("Unit", "Singapore dollars")
+  tab.type("Check date", check_on)
+}
+
+test "an adviser writes a recommendation, and reads it back" with scenarios, test_tabs {
+  play(() => {
+    tab = invited("ann").0.open_tab("/new")
+    fill_in(tab, each("120000.5", "120,000.50"), "2027-09-30")
+    tab.click("Send to the committee")
+    expect tab.texts(css("h1")) == ["Move custody"]
+    expect tab.texts(css(".reasoning")) == ["Three banks quoted less."]
+    expect tab.texts(css(".facts dd")) == ["at most S$120,000.50", "30 Sep 2027"]
+  })
+}
+
+test "a mistake is explained, and what was typed outlasts a reload" with scenarios, test_tabs {
+  play(() => {
+    tab = invited("ann").0.open_tab("/new")
+    fill_in(tab, "120000", "2027-03-01")
+    tab.click("Send to the committee")
+    expect tab.is_visible("Choose a check date after today.")
+    tab.reload()
+    expect tab.value("Reasoning") == "Three banks quoted less."
+  })
+}
+
+test "a lost reply doesn't make a second recommendation" with scenarios, test_tabs {
+  play(() => {
+    (ann, _) = invited("ann")
+    tab = ann.open_tab("/new")
+    fill_in(tab, "120000", "2027-09-30")
+    tab.set_network(:lost_reply(1))
+    tab.click("Send to the committee")
+    wait(1m)
+    expect tab.texts(css("h1")) == ["Move custody"]
+    expect ann.send(Server.recommendations.titles()).size == 1
   })
 }

@@ -4,6 +4,8 @@ import ./layout { Layout }
 import ./account_screen
 import ./journal_screen
 import ./people_screen
+import ./proposal_screens
+import ./recommendation_screen
 import ./reset_screens
 import ./sign_in { Welcome }
 
