@@ -15,6 +15,9 @@ pub fn text(amount: Amount, unit: Unit) -> Text {
   "{sign}{unit.prefix}{(units / 10_000).with_commas()}{point}{fraction}{unit.suffix}"
 }
 
+// As it would be typed into a field, such as "-1250.5".
+pub fn plain(amount: Amount) -> Text { text(amount, :number).replace(",", "").replace("−", "-") }
+
 pub fn goal(target: Target) -> Text {
   "{target.direction.label} {text(target.figure, target.unit)}"
 }

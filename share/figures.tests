@@ -13,3 +13,7 @@ test "a gap between percentages is in points" {
   expect gap(target, -1.5) == "9.5 points below the target"
   expect gap(Target { ..target, unit: :sgd }, 1_008) == "S$1,000 above the target"
 }
+
+test "a plain figure reads back as itself" (figure: Figure) {
+  expect Amount.read(plain(figure)) == figure
+}

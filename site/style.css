@@ -27,6 +27,8 @@ h2 { font-size: 1.25rem; font-weight: 600 }
 .title-fields { grid-template-columns: minmax(0, 1fr) 14rem }
 
 /* Reading one */
+.byline { display: flex; flex-wrap: wrap; align-items: center; gap: 0.25rem 0.85rem }
+.alert { overflow-wrap: anywhere }
 .reasoning { font: 1.1rem/1.6 var(--font-heading); white-space: pre-wrap; overflow-wrap: anywhere }
 .facts { display: grid; gap: 0.85rem; margin: 0 }
 .facts dt { color: var(--muted-foreground); font-weight: 400; overflow-wrap: anywhere }

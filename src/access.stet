@@ -4,7 +4,9 @@ import calls
 import server/backend { Tx, User }
 import server/private_rows
 import ../share/roles { Role }
-import ./state { Recommendation, State }
+import ../share/singapore
+import ../share/status { Status }
+import ./state { Recommendation, State, Wording }
 
 pub type Duty = write | see_everyone | rate | preside | manage_people
 
@@ -19,12 +21,12 @@ pub table may(role: Role, duty: Duty) -> Bool {
 // Who is asking, and when. Only this module can make one, so an export can't ask as someone else.
 pub check Caller { pub readonly id: Text, pub readonly role: Role, pub readonly now: Moment }
 
-pub fn reader(user: User, now: Moment) -> Caller {
+pub fn asking(user: User, now: Moment) -> Caller {
   Caller { id: user.id, role: roles.with_rank(user.role), now }
 }
 
 // A mutation's caller comes from its transaction, since that's who `State.rules` judges.
-pub fn writer(tx: Tx) -> Caller {
+pub fn acting(tx: Tx) -> Caller {
   Caller { id: tx.user_id, role: roles.with_rank(tx.role), now: tx.now }
 }
 
@@ -64,7 +66,60 @@ pub fn find(db: State, caller: Caller, id: Str) -> Found {
   visible(db, caller, id) else fail calls.not_found("There's no such recommendation.")
 }
 
+// Newest first.
+pub fn earlier_wordings(db: State, found: Found) -> List<Wording> {
+  reader = private_rows.read_as(found.author_id)
+  db.earlier_wordings.all()
+    .under(found.id)
+    .reversed()
+    .values()
+    .filter_map(row => row.read(reader).map(it => copy it))
+}
+
 // Oldest first.
 pub fn all_visible(db: State, caller: Caller) -> List<Found> {
   db.recommendations.all().keys().filter_map(id => visible(db, caller, id))
+}
+
+pub fn status(found: Found, now: Moment) -> Status {
+  is_due = singapore.has_arrived(found.saved.wording.proposal.check_on, now)
+  match found.saved.stage {
+    :open => if is_due { :lapsed } else { :open }
+    :withdrawn(_) => :withdrawn
+  }
+}
+
+// ## Acting on a recommendation
+
+pub type Action = revise | withdraw
+
+// Returns the recommendation if the caller may do `action` to it now, and otherwise says why not.
+pub fn permit(db: State, caller: Caller, id: Str, action: Action) -> Found {
+  found = find(db, caller, id)
+  if refusal(caller, found, action) is some(reason) { fail calls.forbidden(reason) }
+  found
+}
+
+// The page offers only these, so its buttons follow the server's rules.
+pub fn allowed(caller: Caller, found: Found) -> List<Action> {
+  Action.all.filter(action => refusal(caller, found, action) is none)
+}
+
+fn refusal(caller: Caller, found: Found, action: Action) -> Str? {
+  is_author = caller.id == found.author_id
+  if wrong_person(action, caller.role, is_author) is some(reason) { return reason }
+  wrong_time(action, status(found, caller.now))
+}
+
+// In these tables, the first row that matches wins.
+table wrong_person(action: Action, role: Role, is_author: Bool) -> Str? {
+  :revise or :withdraw | _      | false => "Only its author can revise or withdraw a recommendation."
+  :revise or :withdraw | :chair | _     => "As chair, you can no longer change what you recommended."
+  _                    | _      | _     => none
+}
+
+table wrong_time(action: Action, status: Status) -> Str? {
+  _ | :open      => none
+  _ | :withdrawn => "This recommendation has been withdrawn."
+  _ | :lapsed    => "The check date has arrived, so it's too late for that."
 }

@@ -3,9 +3,8 @@ import server/scenarios { anonymous }
 import server/two_worlds
 import ./account { signed_in }
 import ./main { play }
-import ./office { proposal }
+import ./office { proposal, revise, write }
 import ./people { id_of, invited }
-import ./recommendations
 
 // This fails if an adviser can see or change what's another's, or use what's only for the committee
 // or the chair. It finds each export by itself.
@@ -22,7 +21,8 @@ fn set_up_users(name: Str) -> Customer {
   (leaver, leaver_id) = invited("left-{name}", :committee)
   chair.send(Server.people.invite("asked-{name}", "asked-{name}@example.com", :adviser))
   chair.send(Server.people.withdraw(id_of(chair, "asked-{name}")))
-  _ = adviser.send(Server.recommendations.write(proposal("Buy {name}")))
+  id = write(adviser, "Buy {name}")
+  revise(adviser, id, proposal("Buy more {name}"))
   Customer {
     people: [adviser],
     staff: [copy chair, copy member],  // They may see every adviser's work.

@@ -17,8 +17,12 @@ import ./people
 import ./routes
 import ./state { database }
 
-// Only these can look inside a private row. Each function in access.stet claims whom it reads for.
-claim never uses private_rows.read_as except [access.visible]
+// Only these can look inside a private row. Those in access.stet need a Caller or a Found.
+claim never uses private_rows.read_as except [
+  access.visible,
+  access.earlier_wordings,
+  state.State.rules,
+]
 
 fn main() {
   system.private_file_modes()  // so that this machine's other users can't read what it saves

@@ -1,6 +1,12 @@
 // What the scenes share. A scene starts on 1 March 2027, at 17:00 in Singapore.
+import calls { Edit, Seen }
 import time
+import server/scenarios { TestClient, checkpoint, move_clock }
 import ../share/proposal { Proposal, Target }
+import ./account { signed_in }
+import ./people { invited }
+import ./reading { Details }
+import ./recommendations
 
 pub fn date(text: Str) -> time.Date { time.Date.parse(text) else panic("that isn't a date") }
 
@@ -13,4 +19,49 @@ pub fn proposal(title: Str = "Buy Singapore REITs", check_on: Str = "2027-03-03"
     target: Target { measure: "Total return", direction: :at_least, figure: 8, unit: :percent },
     check_on: date(check_on),
   }
+}
+
+// Ann and Bo are advisers, and Cy and Di are on the committee.
+pub data Office {
+  ann: TestClient,
+  bo: TestClient,
+  cy: TestClient,
+  di: TestClient,
+  chair: TestClient,
+}
+
+pub fn open_office() -> Office {
+  Office {
+    ann: invited("ann").0,
+    bo: invited("bo").0,
+    cy: invited("cy", :committee).0,
+    di: invited("di", :committee).0,
+    chair: signed_in("chair"),
+  }
+}
+
+// Sets the clock to `offset` after the start of that day in Singapore.
+pub fn go_to(day: Str, offset: Duration = 0s) {
+  midnight = time.parse("{day}T00:00:00+08:00") else panic("that isn't a date")
+  move_clock(Duration.from_ms(midnight.ms() - checkpoint().at) + offset)
+}
+
+pub fn write(
+  author: TestClient,
+  title: Str = "Buy Singapore REITs",
+  check_on: Str = "2027-03-03",
+) -> Text {
+  author.send(Server.recommendations.write(proposal(title, check_on)))
+}
+
+pub fn details(reader: TestClient, id: Str) -> Details { reader.send(Server.reading.details(id)) }
+
+pub fn revise(author: TestClient, id: Str, revised: Proposal) {
+  _ = author.send(
+    Server.recommendations.revise(id, Edit.of(details(author, id).wording.proposal, revised))
+  )
+}
+
+pub fn withdraw(author: TestClient, id: Str, version: Int = 1) {
+  author.send(Server.recommendations.withdraw(id, Seen.of(version), "The price ran away."))
 }

@@ -1,20 +1,44 @@
 // One recommendation, as its screen shows it.
 import server/backend { Now, User }
 import ../share/proposal { Proposal }
-import ./access
+import ../share/status { Status }
+import ./access { Action }
 import ./account
 import ./state { State }
 
-pub data Details { id: Text, author_id: Text, author: Text, proposal: Proposal, written_at: Moment }
+pub data Wording { key version: Int, proposal: Proposal, written_at: Moment }
+pub data Withdrawal { reason: Text, at: Moment }
+
+pub data Details {
+  id: Text,
+  author_id: Text,
+  author: Text,
+  status: Status,
+  actions: List<Action>,
+  wording: Wording,
+  earlier_wordings: List<Wording>,
+  withdrawal: Withdrawal?,
+}
 
 export query details(user: User, db: State, now: Now, id: Text) -> Details {
-  caller = access.reader(user, now)
+  caller = access.asking(user, now)
   found = access.find(db, caller, id)
   Details {
     id,
     author_id: found.author_id,
     author: account.name_of(db, found.author_id),
-    proposal: found.saved.proposal,
-    written_at: found.saved.written_at,
+    status: access.status(found, now),
+    actions: access.allowed(caller, found),
+    wording: shown_wording(found.saved.wording),
+    earlier_wordings: access.earlier_wordings(db, found).map(shown_wording),
+    withdrawal: if found.saved.stage is :withdrawn(it) {
+      Withdrawal { reason: it.reason, at: it.at }
+    } else {
+      none
+    },
   }
+}
+
+fn shown_wording(saved: state.Wording) -> Wording {
+  Wording { version: saved.version, proposal: saved.proposal, written_at: saved.written_at }
 }

@@ -1,17 +1,30 @@
-// What the server saves, and the rules that it follows. Rows are held in memory, and each change is
-// synced to a log on disk before the reply is sent.
+// What the server saves. Rows are held in memory, and each change is synced to a log on disk before
+// the reply is sent. rules.stet has the tests that every change has to pass.
+part rules
+
 import server/members
 import server/private_rows { Private }
 import server/saved_state
 import server/store
 import ../share/proposal { Proposal }
 import ../share/roles { Role }
+import ../share/singapore
 
 // A form shows the message that follows each `where`.
 pub type UserName = Text
   where not it.is_blank() and it.char_count() <= 100, "Enter a name of up to 100 characters."
 
-pub data Recommendation { proposal: Proposal, written_at: Moment }
+pub type Reason = Text
+  where not it.is_blank() and it.char_count() <= 2_000, "Give a reason, in up to 2,000 characters."
+
+// A recommendation's first wording is version 1, and each revision adds one.
+pub data Wording { version: Int, proposal: Proposal, written_at: Moment }
+
+pub data Withdrawal { reason: Reason, at: Moment }
+
+pub type Stage = open | withdrawn(Withdrawal)
+
+pub data Recommendation { wording: Wording, stage: Stage = :open }
 
 pub type State {
   // By user id. Show these to others, and not email addresses.
@@ -19,6 +32,9 @@ pub type State {
 
   // By id. A row's owner is its author.
   pub recommendations: store.Table<Text, Private<Recommendation>> = store.Table(),
+
+  // By recommendation and version. These belong to the recommendation's author too.
+  pub earlier_wordings: store.Table<(Text, Int), Private<Wording>> = store.Table(),
 }
 
 pub State is store.Tables
@@ -40,24 +56,26 @@ pub State is saved_state.Stored {
   keeps_jobs = true
   staff_role = Role.chair.rank  // The lowest rank for an export that takes `Staff`.
 
-  // This runs after every change, whichever mutation, job or sign-up made it. If a rule is broken,
-  // nothing is saved. To add a rule, copy one of these, and test it in state.tests.
+  // This runs after every change, and nothing is saved if a rule is broken. Each `proved require`
+  // shows that no mutation can break that rule. rules.tests breaks each one on purpose.
   fn rules(before: State, after: State, edit tx: saved_state.Tx) {
-    // A new table won't compile until it's listed here. Give it a rule, or write `name: _`.
-    State { names, recommendations } = after
+    // A new table won't compile until it's listed here.
+    State { names, recommendations: _, earlier_wordings: _ } = after
 
     only_own_name = names.all_changes(before.names, (member_id, _, _) => member_id == tx.user_id)
-    tx.guard_rule(
-      "only the chair can set someone else's name",
-      only_own_name or tx.role >= Role.chair.rank,
-    )
+    tx.guard_rule("only the chair can set someone else's name", only_own_name or is_chair(tx))
 
-    is_own = recommendations.all_new_values(
-      before.recommendations,
-      row => row.owner,
-      id => id == tx.user_id,
+    kept_closed =
+      tx.keeps_rule("only an open recommendation changes", only_open_ones_change(before, after))
+    proved require kept_closed
+
+    kept_steps = tx.keeps_rule(
+      "each step is taken by the right person, in time",
+      steps_are_allowed(before, after, tx),
     )
-    kept_own = tx.keeps_rule("nobody writes in someone else's name", is_own)
-    proved require kept_own
+    proved require kept_steps
+
+    kept_wordings = tx.keeps_rule("no wording is lost", wordings_are_kept(before, after))
+    proved require kept_wordings
   }
 }

@@ -70,3 +70,7 @@ view AccountMenu(me: Profile) {
 // An input and its label. If what's typed is refused, Stet puts the reason after the label, inside
 // the div.
 pub view Field(label: Str, ...input) {<div><label>{label} <input .../></label></div>}
+
+pub view TextArea(label: Str, ...textarea) {
+  <div><label>{label} <textarea ...></textarea></label></div>
+}

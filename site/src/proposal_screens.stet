@@ -1,12 +1,13 @@
-// The screens on which an adviser writes a recommendation.
+// The screens on which an adviser writes a recommendation, and revises it.
 import drafts
 import editing { Draft }
 import router
 import ../../share/figures
 import ../../share/proposal { AssetClass, Direction, Proposal, Target, Unit }
 import ../../src/account
+import ../../src/reading { Details }
 import ../../src/recommendations
-import ./layout { Field, Shell }
+import ./layout { Field, Shell, TextArea }
 
 view NewRecommendation() at "/new" in Shell {
   live me = await Server.account.me()
@@ -56,6 +57,56 @@ view NewProposalForm() {
   </form>
 }
 
+view ReviseRecommendation(id: Text) at "/recommendations/{id}/revise" in Shell {
+  live details = await Server.reading.details(id)
+
+  <title>"Revise a recommendation"</title>
+  <hgroup>
+    <h1>"Revise your recommendation"</h1>
+    <p>
+      "Any change sets aside the ratings so far. The committee sees what changed, and rates afresh."
+    </p>
+  </hgroup>
+  if not @details.actions.has(:revise) {
+    <p class="alert warning">"You can't revise this recommendation now."</p>
+  }
+
+  // The form stays even so, or a lock that came while someone was typing would take their text.
+  <RevisionForm details={@details}/>
+}
+
+view RevisionForm(details: Details) {
+  // Without the preset, a target of 8 would be shown as 8.0000.
+  var draft = Draft.of(details.wording.proposal).preset((edit shown) => {
+    editing.enter(edit shown.target.figure, figures.plain(details.wording.proposal.target.figure))
+  })
+
+  <form
+    class="proposal"
+    edits={edit @draft}
+    key={details.id}
+    on.submit={
+      await Server.recommendations.revise(details.id, form)
+      router.push("/recommendations/{details.id}")
+    }
+  >
+    <ProposalFields proposal={edit @draft}/>
+    <drafts.Autosave name="revision"/>
+    <footer>
+      <button
+        type="button"
+        on.click={
+          form.reset()
+          router.push("/recommendations/{details.id}")
+        }
+      >
+        "Cancel"
+      </button>
+      <button class="primary" disabled={not details.actions.has(:revise)}>"Save revision"</button>
+    </footer>
+  </form>
+}
+
 view ProposalFields(edit proposal: Draft<Proposal>) {
   <section class="card stack">
     <h2>"The call"</h2>
@@ -78,16 +129,12 @@ view ProposalFields(edit proposal: Draft<Proposal>) {
         </label>
       </div>
     </div>
-    <div>
-      <label>
-        "Reasoning"
-        <textarea
-          value={edit @proposal.reasoning}
-          placeholder="What do you know today? Why does it point this way? What would prove you wrong?"
-          required
-        ></textarea>
-      </label>
-    </div>
+    <TextArea
+      label="Reasoning"
+      value={edit @proposal.reasoning}
+      placeholder="What do you know today? Why does it point this way? What would prove you wrong?"
+      required
+    />
   </section>
   <section class="card stack">
     <h2>"The test"</h2>

@@ -1,26 +1,44 @@
 // One recommendation, from its reasoning to its verdict.
+import calls
+import icons { Icon }
+import widgets/dialog
 import ../../share/figures
 import ../../share/proposal { Proposal }
-import ../../src/reading
+import ../../src/reading { Details }
+import ../../src/recommendations
+import ./badges { StatusBadge }
 import ./dates
-import ./layout { Shell }
+import ./layout { Shell, TextArea }
+import ./revisions { Revisions }
 
 view RecommendationScreen(id: Text) at "/recommendations/{id}" in Shell {
   live details = await Server.reading.details(id)
-  live proposal = @details.proposal
+  live proposal = @details.wording.proposal
 
   <title>{@proposal.title}</title>
   <header>
     <hgroup>
       <h1>{@proposal.title}</h1>
-      <p>"{@details.author} · {@proposal.asset_class.label}"</p>
+      <p class="byline">
+        <StatusBadge status={@details.status}/>
+        <span>{@details.author}</span>
+        <span>{@proposal.asset_class.label}</span>
+      </p>
     </hgroup>
+    <AuthorButtons details={@details}/>
   </header>
+  if @details.withdrawal is some(withdrawal) {
+    <p class="alert">"Withdrawn on {dates.day_of(withdrawal.at)}: {withdrawal.reason}"</p>
+  }
+  if @details.status == :lapsed {
+    <p class="alert">"Nobody rated this before its check date, so it gets no verdict."</p>
+  }
   <div class="with-aside">
     <div class="stack">
       <section class="card stack">
         <h2>"Reasoning"</h2>
         <p class="reasoning">{@proposal.reasoning}</p>
+        <Revisions details={@details}/>
       </section>
     </div>
     <aside class="stack"><TargetCard proposal={@proposal}/></aside>
@@ -38,4 +56,41 @@ view TargetCard(proposal: Proposal) {
       <div><dt>"Check date"</dt><dd>{dates.day(proposal.check_on)}</dd></div>
     </dl>
   </section>
+}
+
+view AuthorButtons(details: Details) {
+  var is_withdrawing = false
+
+  if details.actions.has(:revise) {
+    <a class="button" href="/recommendations/{details.id}/revise">
+      <Icon name={icons.pencil}/>"Revise"
+    </a>
+  }
+  if details.actions.has(:withdraw) {
+    <button class="ghost" on.click={@is_withdrawing = true}>"Withdraw"</button>
+  }
+  if @is_withdrawing {
+    <WithdrawDialog details={details} on.close={@is_withdrawing = false}/>
+  }
+}
+
+view WithdrawDialog(details: Details, on.close) {
+  live decision = calls.deciding_on(details.wording.version)
+
+  <dialog.Dialog aria-label="Withdraw this recommendation?" on.close={on.close()}>
+    <h2>"Withdraw this recommendation?"</h2>
+    <form
+      on.submit={
+        await Server.recommendations.withdraw(details.id, @decision.seen, form)
+        on.close()
+      }
+    >
+      <p>"It stays in the journal and on your record as withdrawn, and can't be reopened."</p>
+      <TextArea label="Why are you withdrawing it?" name="reason" required/>
+      <footer>
+        <button type="button" on.click={on.close()}>"Keep it"</button>
+        <button class="danger">"Withdraw it"</button>
+      </footer>
+    </form>
+  </dialog.Dialog>
 }

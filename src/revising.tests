@@ -1,0 +1,114 @@
+import calls { Edit }
+import test_tabs { css }
+import server/scenarios { wait }
+import ./main { play }
+import ./office { details, go_to, open_office, proposal, revise, withdraw, write }
+import ./recommendations
+
+test "a revision is a new version, and saving no change isn't" with scenarios {
+  play(() => {
+    office = open_office()
+    id = write(office.ann, "First")
+    revise(office.ann, id, proposal("Second"))
+    revise(office.ann, id, proposal("Third"))
+    revise(office.ann, id, proposal("Third"))
+    now = details(office.cy, id)
+    expect now.wording.version == 3
+    expect now.earlier_wordings.map(it => Text(it.proposal.title)) == ["Second", "First"]
+  })
+}
+
+test "only its author revises or withdraws a recommendation" with scenarios {
+  play(() => {
+    office = open_office()
+    id = write(office.ann)
+    for other in [office.cy, office.chair] {
+      expect revise(other, id, proposal("Sell")) fails e
+        and e.message.starts_with("Only its author")
+      expect withdraw(other, id) fails e and e.message.starts_with("Only its author")
+    }
+
+    expect withdraw(office.bo, id) fails e and e.kind is :not_found
+  })
+}
+
+test "once the check date arrives, it's too late to revise or withdraw" with scenarios {
+  play(() => {
+    office = open_office()
+    id = write(office.ann)
+    go_to("2027-03-03", -1m)
+    expect revise(office.ann, id, proposal(check_on: "2027-03-02")) fails e
+      and e.message == "Choose a check date after today."
+    revise(office.ann, id, proposal("Just in time"))
+    go_to("2027-03-03")
+    expect revise(office.ann, id, proposal(check_on: "2027-04-01")) fails e
+      and e.message.contains("too late")
+    expect withdraw(office.ann, id, 2) fails e and e.message.contains("too late")
+    expect details(office.ann, id).status == :lapsed
+  })
+}
+
+test "a screen that's out of date can't undo or withdraw a revision" with scenarios {
+  play(() => {
+    office = open_office()
+    id = write(office.ann, "First")
+    revise(office.ann, id, proposal("From the phone"))
+    stale = Edit.of(proposal("First"), proposal("From the laptop"))
+    expect office.ann.send(Server.recommendations.revise(id, stale)) fails e
+      and e.message.contains("changed")
+    expect withdraw(office.ann, id, 1) fails e and e.message.contains("changed")
+  })
+}
+
+// ## Through the page
+
+test "an adviser revises the target, and the committee sees what changed"
+    with scenarios, test_tabs {
+  play(() => {
+    office = open_office()
+    id = write(office.ann)
+    tab = office.ann.open_tab("/recommendations/{id}")
+    tab.click("Revise")
+    expect tab.value("Target figure") == "8"
+    tab.type("Target figure", "6.5")
+    tab.click("Save revision")
+
+    theirs = office.cy.open_tab("/recommendations/{id}")
+    expect not theirs.is_visible("Revise") and not theirs.is_visible("Withdraw")
+    theirs.click("What changed in version 2, on 1 Mar 2027")
+    expect theirs.has_text(css(".revision del"), "8")
+      and theirs.has_text(css(".revision ins"), "6.5")
+  })
+}
+
+test "a withdrawn recommendation stays on show, with the reason" with scenarios, test_tabs {
+  play(() => {
+    office = open_office()
+    id = write(office.ann)
+    tab = office.ann.open_tab("/recommendations/{id}")
+    tab.click("Withdraw")
+    tab.type("Why are you withdrawing it?", "The price ran away.")
+    tab.click("Withdraw it")
+    expect tab.is_visible("Withdrawn on 1 Mar 2027: The price ran away.")
+      and not tab.is_visible("Revise")
+    expect revise(office.ann, id, proposal("Again")) fails e and e.message.contains("withdrawn")
+  })
+}
+
+test "a form that was left open doesn't put back an old target" with scenarios, test_tabs {
+  play(() => {
+    office = open_office()
+    id = write(office.ann)
+    tab = office.ann.open_tab("/recommendations/{id}/revise")
+    tab.type("Reasoning", "Rents are rising too.")
+    var elsewhere = proposal()
+    elsewhere.target.figure = 9
+    revise(office.ann, id, elsewhere)
+    wait(5s)
+    tab.click("Save revision")
+    tab.click("Use theirs")
+    tab.click("Save revision")
+    saved = details(office.ann, id).wording.proposal
+    expect saved.reasoning == "Rents are rising too." and saved.target.figure == 9
+  })
+}

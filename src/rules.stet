@@ -1,0 +1,48 @@
+// The tests behind `State.rules`. They're written apart from access.stet on purpose, so that a slip
+// in one is caught by the other.
+part of state
+
+fn inside<T>(row: Private<T>) -> read T {
+  from row
+
+  row.read(private_rows.read_as(row.owner)) else panic("a row's owner can read it")
+}
+
+fn is_chair(tx: saved_state.Tx) -> Bool { tx.role >= Role.chair.rank }
+
+fn is_due(recommendation: Recommendation, now: Moment) -> Bool {
+  singapore.has_arrived(recommendation.wording.proposal.check_on, now)
+}
+
+// ## Recommendations
+
+fn only_open_ones_change(before: State, after: State) -> Bool {
+  after.recommendations.all_old_rows(before.recommendations, row => inside(row).stage is :open)
+}
+
+fn steps_are_allowed(before: State, after: State, tx: saved_state.Tx) -> Bool {
+  after.recommendations.all_changes(before.recommendations, (_, old_row, new_row) => {
+    row = new_row else return false
+    is_author = row.owner == tx.user_id and not is_chair(tx)
+    next = inside(row)
+    previous_row =
+      old_row else return is_author and next.stage is :open and not is_due(next, tx.now)
+    previous = inside(previous_row)
+    is_in_time = not is_due(previous, tx.now) and not is_due(next, tx.now)
+    row.owner == previous_row.owner and match next.stage {
+      :open => is_author and is_in_time and next.wording.version > previous.wording.version
+      :withdrawn(_) => is_author and is_in_time and next.wording == previous.wording
+    }
+  })
+}
+
+fn wordings_are_kept(before: State, after: State) -> Bool {
+  after.earlier_wordings.all_old_rows(before.earlier_wordings, _ => false)
+    and after.recommendations.all_changes(before.recommendations, (id, old_row, new_row) => {
+      previous_row = old_row else return true
+      wording = inside(previous_row).wording
+      (new_row is some(row) and inside(row).wording == wording)
+        or (after.earlier_wordings.get((id, wording.version)) is some(kept)
+          and inside(kept) == wording)
+    })
+}

@@ -1,0 +1,89 @@
+// These tests break each rule in `State.rules` on purpose. The mutations never do, so nothing else
+// would notice if a rule were weakened or removed.
+import ./office { date, proposal }
+
+data Actor { id: Text, role: Role, day: Text = "2027-03-01" }
+
+const ann = Actor { id: "ann", role: :adviser }
+const cy = Actor { id: "cy", role: :committee }
+const chair = Actor { id: "chair", role: :chair }
+
+fn on_check_date(actor: Actor) -> Actor { Actor { ..actor, day: "2027-03-03" } }
+
+fn wording(version: Int, check_on: Str = "2027-03-03") -> Wording {
+  Wording { version, proposal: proposal("Version {version}", check_on), written_at: Moment.epoch() }
+}
+
+fn anns(stage: Stage, version: Int = 1, check_on: Str = "2027-03-03") -> Private<Recommendation> {
+  Private("ann", Recommendation { wording: wording(version, check_on), stage })
+}
+
+fn withdrawn() -> Stage {
+  :withdrawn(Withdrawal { reason: "Too late.", at: Moment.epoch() })
+}
+
+// Ann has a recommendation at each stage, and its id says which.
+fn starting_state() -> State {
+  var state = State {}
+  state.recommendations.insert("open", anns(:open))
+  state.recommendations.insert("withdrawn", anns(withdrawn()))
+  state.earlier_wordings.insert(("open", 0), Private("ann", wording(0)))
+  state
+}
+
+fn broken_rule(actor: Actor, make_edit: fn(edit State)) -> Text? {
+  before = starting_state()
+  var after = copy before
+  var tx = saved_state.fake_tx(actor.id, date(actor.day).start_of_day(), actor.role.rank)
+  make_edit(edit after)
+  saved_state.run_rules(before, after, edit tx)
+  tx.broken_rule.map(error => "{error.text()}")
+}
+
+fn is_allowed(actor: Actor, make_edit: fn(edit State)) -> Bool {
+  broken_rule(actor, make_edit) is none
+}
+
+fn reword(edit state: State, id: Str, version: Int = 2, check_on: Str = "2027-04-01") {
+  state.earlier_wordings.put((id, 1), Private("ann", wording(1)))
+  state.recommendations.put(id, anns(:open, version, check_on))
+}
+
+test "only the chair can set someone else's name" {
+  expect is_allowed(each(ann, chair), it => it.names.put("ann", "Ann"))
+  expect not is_allowed(cy, it => it.names.put("ann", "Ann"))
+}
+
+test "a recommendation starts open, in its author's name, before its check date" {
+  expect is_allowed(ann, it => it.recommendations.put("new", anns(:open)))
+  expect not is_allowed(ann, it => it.recommendations.put("new", anns(withdrawn())))
+  wrong = each(cy, on_check_date(ann), Actor { ..ann, role: :chair })
+  expect not is_allowed(wrong, it => it.recommendations.put("new", anns(:open)))
+}
+
+test "only its author revises or withdraws a recommendation, and only in time" {
+  expect is_allowed(ann, it => reword(edit it, "open"))
+  expect is_allowed(ann, it => it.recommendations.put("open", anns(withdrawn())))
+  wrong = each(cy, chair, on_check_date(ann))
+  expect not is_allowed(wrong, it => reword(edit it, "open"))
+  expect not is_allowed(wrong, it => it.recommendations.put("open", anns(withdrawn())))
+}
+
+test "a revision needs a new version and a date that's ahead" {
+  expect not is_allowed(ann, it => reword(edit it, "open", version: 1))
+  expect not is_allowed(ann, it => reword(edit it, "open", check_on: "2027-03-01"))
+}
+
+test "a recommendation is never deleted, reopened or taken over" {
+  expect not is_allowed(each(ann, chair), it => it.recommendations.remove("open"))
+  expect broken_rule(ann, it => reword(edit it, "withdrawn"))
+    == "only an open recommendation changes"
+  taken = Private("cy", Recommendation { wording: wording(1), stage: withdrawn() })
+  expect not is_allowed(cy, it => it.recommendations.put("open", taken))
+}
+
+test "no wording is lost" {
+  expect broken_rule(ann, it => it.recommendations.put("open", anns(:open, 2)))
+    == "no wording is lost"
+  expect broken_rule(ann, it => it.earlier_wordings.remove(("open", 0))) == "no wording is lost"
+}
