@@ -35,6 +35,19 @@ h2 { font-size: 1.25rem; font-weight: 600 }
 .facts dd { margin: 0; font-weight: 500 }
 .facts .figure { font: 600 1.6rem/1.25 var(--font-heading); overflow-wrap: anywhere }
 
+/* Rating it */
+.choices { display: grid; grid-template-columns: 1fr 1fr; gap: 0.75rem; margin: 0; padding: 0; border: 0 }
+.choices label {
+  display: flex; align-items: start; gap: 0.65rem; padding: 0.8rem 0.9rem; cursor: pointer;
+  border: 1px solid var(--border); border-radius: var(--radius);
+}
+.choices label:has(:checked) { border-color: var(--ring); background: var(--selected) }
+.choices small { display: block; font-weight: 400 }
+.raters { display: grid; gap: 0.6rem; margin: 0; padding: 0; list-style: none }
+.raters li { display: grid; grid-template-columns: auto minmax(0, 1fr) auto; gap: 0.15rem 0.65rem; align-items: center }
+.note { white-space: pre-wrap; overflow-wrap: anywhere }
+.raters .note { grid-column: 2 / -1; color: var(--muted-foreground) }
+
 /* Signing in */
 .welcome { display: grid; grid-template-columns: 1fr 1fr; align-items: center; min-height: 100dvh }
 .welcome > section {
@@ -58,7 +71,7 @@ h2 { font-size: 1.25rem; font-weight: 600 }
 }
 
 @media (max-width: 48rem) {
-  .fields, .title-fields { grid-template-columns: minmax(0, 1fr) }
+  .fields, .title-fields, .choices { grid-template-columns: minmax(0, 1fr) }
   h1 { font-size: 1.6rem }
   .welcome { grid-template-columns: 1fr; align-content: start }
 }

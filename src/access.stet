@@ -6,7 +6,7 @@ import server/private_rows
 import ../share/roles { Role }
 import ../share/singapore
 import ../share/status { Status }
-import ./state { Recommendation, State, Wording }
+import ./state { Rating, Recommendation, State, Wording }
 
 pub type Duty = write | see_everyone | rate | preside | manage_people
 
@@ -81,45 +81,68 @@ pub fn all_visible(db: State, caller: Caller) -> List<Found> {
   db.recommendations.all().keys().filter_map(id => visible(db, caller, id))
 }
 
-pub fn status(found: Found, now: Moment) -> Status {
+pub fn status(db: State, found: Found, now: Moment) -> Status {
   is_due = singapore.has_arrived(found.saved.wording.proposal.check_on, now)
   match found.saved.stage {
-    :open => if is_due { :lapsed } else { :open }
+    :open if not is_due => :open
+    :open => if db.ratings.count_under((found.id, found.saved.wording.version)) > 0 {
+      :closed
+    } else {
+      :lapsed
+    }
     :withdrawn(_) => :withdrawn
   }
 }
 
+// ## Ratings
+
+// Who has rated the current wording isn't a secret.
+pub fn rater_ids(db: State, found: Found) -> List<Text> {
+  db.ratings.all().under((found.id, found.saved.wording.version)).values().map(row => row.owner)
+}
+
+// Returns none if that person hasn't rated that version, or if their rating is sealed.
+pub fn rating(db: State, caller: Caller, found: Found, version: Int, rater_id: Str) -> Rating? {
+  claim if result is not none { rater_id == caller.id }
+
+  if rater_id != caller.id { return none }
+  row = try db.ratings.get((found.id, version, rater_id))
+  try row.read(private_rows.read_as(rater_id))
+}
+
 // ## Acting on a recommendation
 
-pub type Action = revise | withdraw
+pub type Action = revise | withdraw | rate
 
 // Returns the recommendation if the caller may do `action` to it now, and otherwise says why not.
 pub fn permit(db: State, caller: Caller, id: Str, action: Action) -> Found {
   found = find(db, caller, id)
-  if refusal(caller, found, action) is some(reason) { fail calls.forbidden(reason) }
+  if refusal(db, caller, found, action) is some(reason) { fail calls.forbidden(reason) }
   found
 }
 
 // The page offers only these, so its buttons follow the server's rules.
-pub fn allowed(caller: Caller, found: Found) -> List<Action> {
-  Action.all.filter(action => refusal(caller, found, action) is none)
+pub fn allowed(db: State, caller: Caller, found: Found) -> List<Action> {
+  Action.all.filter(action => refusal(db, caller, found, action) is none)
 }
 
-fn refusal(caller: Caller, found: Found, action: Action) -> Str? {
+fn refusal(db: State, caller: Caller, found: Found, action: Action) -> Str? {
   is_author = caller.id == found.author_id
   if wrong_person(action, caller.role, is_author) is some(reason) { return reason }
-  wrong_time(action, status(found, caller.now))
+  wrong_time(action, status(db, found, caller.now))
 }
 
 // In these tables, the first row that matches wins.
 table wrong_person(action: Action, role: Role, is_author: Bool) -> Str? {
-  :revise or :withdraw | _      | false => "Only its author can revise or withdraw a recommendation."
-  :revise or :withdraw | :chair | _     => "As chair, you can no longer change what you recommended."
-  _                    | _      | _     => none
+  :revise or :withdraw | _        | false => "Only its author can revise or withdraw a recommendation."
+  :revise or :withdraw | :chair   | _     => "As chair, you can no longer change what you recommended."
+  :rate                | _        | true  => "You can't rate your own recommendation."
+  :rate                | :adviser | _     => "Only the committee rates recommendations."
+  _                    | _        | _     => none
 }
 
 table wrong_time(action: Action, status: Status) -> Str? {
-  _ | :open      => none
-  _ | :withdrawn => "This recommendation has been withdrawn."
-  _ | :lapsed    => "The check date has arrived, so it's too late for that."
+  _ | :open              => none
+  _ | :withdrawn         => "This recommendation has been withdrawn."
+  _ | :lapsed or :closed => "The check date has arrived, so it's too late for that."
 }

@@ -1,10 +1,13 @@
+import calls { Seen }
 import server/access_test { Customer }
 import server/scenarios { anonymous }
 import server/two_worlds
 import ./account { signed_in }
 import ./main { play }
-import ./office { proposal, revise, write }
+import ./office { open_office, proposal, rate, revise, write }
+import ./rating
 import ./people { id_of, invited }
+import ./recommendations
 
 // This fails if an adviser can see or change what's another's, or use what's only for the committee
 // or the chair. It finds each export by itself.
@@ -17,16 +20,19 @@ test "each route keeps advisers apart" with scenarios {
 fn set_up_users(name: Str) -> Customer {
   ((adviser, _), (signed_out, _)) = (invited(name), invited("old-{name}"))
   expect signed_out.post("/_calls/sign_out", "").status() == 204
-  (chair, (member, _)) = (signed_in("chair"), invited("member-{name}", :committee))
-  (leaver, leaver_id) = invited("left-{name}", :committee)
+
+  // The committee serves every adviser, so its names mustn't look like this one's data.
+  (chair, (member, _)) = (signed_in("chair"), invited("member-{name.size}", :committee))
+  (leaver, leaver_id) = invited("left-{name.size}", :committee)
   chair.send(Server.people.invite("asked-{name}", "asked-{name}@example.com", :adviser))
   chair.send(Server.people.withdraw(id_of(chair, "asked-{name}")))
   id = write(adviser, "Buy {name}")
   revise(adviser, id, proposal("Buy more {name}"))
+  rate(member, id, :sound, version: 2)
   Customer {
     people: [adviser],
     staff: [copy chair, copy member],  // They may see every adviser's work.
-    staff_only: ["/_calls/people/*"],
+    staff_only: ["/_calls/people/*", "/_calls/rating/rate"],
     refused: [(signed_out, "/_calls/account/me"), (member, "/_calls/people/*")],
     leavers: [(leaver, chair.new_call(Server.people.set_disabled(leaver_id, true)))],
   }
@@ -44,6 +50,34 @@ test "only the chair can tell what someone's email address is" with scenarios {
       outsiders: [bo, anonymous()],
       () => chair.post_call(Server.people.invite("Ann", "ann@example.com", :adviser)),
       () => chair.post_call(Server.people.invite("Ann", "amy@example.com", :adviser)),
+    )
+  })
+}
+
+test "before the lock, nobody else can tell how someone rated" with scenarios {
+  set_time_limit(5m)
+  two_worlds.run(play, worlds => {
+    office = open_office()
+    id = write(office.ann)
+    rate(office.di, id, :sound)
+    _ = worlds.secretly_either(
+      owner: office.cy,
+      outsiders: [office.ann, office.di, office.chair],
+      () => office.cy.post_call(Server.rating.rate(id, Seen.of(1), :sound, "Convincing")),
+      () => office.cy.post_call(Server.rating.rate(id, Seen.of(1), :weak, "Wishful")),
+    )
+  })
+}
+
+test "an adviser can't tell what another has recommended" with scenarios {
+  set_time_limit(5m)
+  two_worlds.run(play, worlds => {
+    office = open_office()
+    _ = write(office.bo)
+    _ = worlds.secretly(
+      owner: office.ann,
+      outsiders: [office.bo, anonymous()],
+      () => office.ann.post_call(Server.recommendations.write(proposal("Sell gold"))),
     )
   })
 }

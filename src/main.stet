@@ -21,6 +21,7 @@ import ./state { database }
 claim never uses private_rows.read_as except [
   access.visible,
   access.earlier_wordings,
+  access.rating,
   state.State.rules,
 ]
 

@@ -5,6 +5,7 @@ import server/scenarios { TestClient, checkpoint, move_clock }
 import ../share/proposal { Proposal, Target }
 import ./account { signed_in }
 import ./people { invited }
+import ./rating
 import ./reading { Details }
 import ./recommendations
 
@@ -64,4 +65,14 @@ pub fn revise(author: TestClient, id: Str, revised: Proposal) {
 
 pub fn withdraw(author: TestClient, id: Str, version: Int = 1) {
   author.send(Server.recommendations.withdraw(id, Seen.of(version), "The price ran away."))
+}
+
+pub fn rate(
+  rater: TestClient,
+  id: Str,
+  opinion: rating.Opinion,
+  version: Int = 1,
+  note: rating.Note = "",
+) {
+  rater.send(Server.rating.rate(id, Seen.of(version), opinion, note))
 }

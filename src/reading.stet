@@ -4,6 +4,7 @@ import ../share/proposal { Proposal }
 import ../share/status { Status }
 import ./access { Action }
 import ./account
+import ./rating
 import ./state { State }
 
 pub data Wording { key version: Int, proposal: Proposal, written_at: Moment }
@@ -18,6 +19,7 @@ pub data Details {
   wording: Wording,
   earlier_wordings: List<Wording>,
   withdrawal: Withdrawal?,
+  ratings: rating.Ratings,
 }
 
 export query details(user: User, db: State, now: Now, id: Text) -> Details {
@@ -27,10 +29,11 @@ export query details(user: User, db: State, now: Now, id: Text) -> Details {
     id,
     author_id: found.author_id,
     author: account.name_of(db, found.author_id),
-    status: access.status(found, now),
-    actions: access.allowed(caller, found),
+    status: access.status(db, found, now),
+    actions: access.allowed(db, caller, found),
     wording: shown_wording(found.saved.wording),
     earlier_wordings: access.earlier_wordings(db, found).map(shown_wording),
+    ratings: rating.shown(db, caller, found),
     withdrawal: if found.saved.stage is :withdrawn(it) {
       Withdrawal { reason: it.reason, at: it.at }
     } else {

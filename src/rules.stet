@@ -46,3 +46,26 @@ fn wordings_are_kept(before: State, after: State) -> Bool {
           and inside(kept) == wording)
     })
 }
+
+// ## Ratings
+
+fn raters_are_allowed(before: State, after: State, tx: saved_state.Tx) -> Bool {
+  after.ratings.all_changes(before.ratings, (key, _, new_row) => {
+    (id, _, rater_id) = key
+    rater_id == tx.user_id
+      and tx.role >= Role.committee.rank
+      and new_row is some(row)
+      and row.owner == rater_id
+      and after.recommendations.get(id) is some(rated)
+      and rated.owner != rater_id
+  })
+}
+
+fn ratings_are_in_time(before: State, after: State, now: Moment) -> Bool {
+  after.ratings.all_changes(before.ratings, (key, _, _) => {
+    (id, version, _) = key
+    row = before.recommendations.get(id) else return false
+    rated = inside(row)
+    rated.stage is :open and rated.wording.version == version and not is_due(rated, now)
+  })
+}

@@ -22,12 +22,17 @@ fn withdrawn() -> Stage {
   :withdrawn(Withdrawal { reason: "Too late.", at: Moment.epoch() })
 }
 
+fn rating_by(rater_id: Str, approves: Bool) -> Private<Rating> {
+  Private(rater_id, Rating { approves, note: "" })
+}
+
 // Ann has a recommendation at each stage, and its id says which.
 fn starting_state() -> State {
   var state = State {}
   state.recommendations.insert("open", anns(:open))
   state.recommendations.insert("withdrawn", anns(withdrawn()))
   state.earlier_wordings.insert(("open", 0), Private("ann", wording(0)))
+  state.ratings.insert(("open", 1, "cy"), rating_by("cy", true))
   state
 }
 
@@ -86,4 +91,26 @@ test "no wording is lost" {
   expect broken_rule(ann, it => it.recommendations.put("open", anns(:open, 2)))
     == "no wording is lost"
   expect broken_rule(ann, it => it.earlier_wordings.remove(("open", 0))) == "no wording is lost"
+}
+
+test "only the committee rates, each in their own name, and never their own work" {
+  expect is_allowed(cy, it => it.ratings.put(("open", 1, "cy"), rating_by("cy", false)))
+  expect is_allowed(chair, it => it.ratings.put(("open", 1, "chair"), rating_by("chair", true)))
+  expect not is_allowed(
+    chair,
+    it => it.ratings.put(("open", 1, "cy"), rating_by(each("cy", "chair"), false)),
+  )
+  expect not is_allowed(cy, it => it.ratings.remove(("open", 1, "cy")))
+  wrong = each(Actor { ..ann, role: :committee }, Actor { id: "bo", role: :adviser })
+  expect not is_allowed(
+    wrong,
+    it => it.ratings.put(("open", 1, wrong.id), rating_by(wrong.id, true)),
+  )
+}
+
+test "only the current wording is rated, while it's open" {
+  weak = rating_by("cy", false)
+  expect not is_allowed(on_check_date(cy), it => it.ratings.put(("open", 1, "cy"), weak))
+  expect not is_allowed(cy, it => it.ratings.put(("open", each(0, 2), "cy"), weak))
+  expect not is_allowed(cy, it => it.ratings.put((each("withdrawn", "missing"), 1, "cy"), weak))
 }

@@ -26,6 +26,10 @@ pub type Stage = open | withdrawn(Withdrawal)
 
 pub data Recommendation { wording: Wording, stage: Stage = :open }
 
+pub type Note = Text where it.char_count() <= 2_000, "Keep the note to 2,000 characters."
+
+pub data Rating { approves: Bool, note: Note }
+
 pub type State {
   // By user id. Show these to others, and not email addresses.
   pub names: store.Table<Text, UserName> = store.Table(),
@@ -35,6 +39,9 @@ pub type State {
 
   // By recommendation and version. These belong to the recommendation's author too.
   pub earlier_wordings: store.Table<(Text, Int), Private<Wording>> = store.Table(),
+
+  // By recommendation, version and rater. A row's owner is its rater.
+  pub ratings: store.Table<(Text, Int, Text), Private<Rating>> = store.Table(),
 }
 
 pub State is store.Tables
@@ -60,7 +67,7 @@ pub State is saved_state.Stored {
   // shows that no mutation can break that rule. rules.tests breaks each one on purpose.
   fn rules(before: State, after: State, edit tx: saved_state.Tx) {
     // A new table won't compile until it's listed here.
-    State { names, recommendations: _, earlier_wordings: _ } = after
+    State { names, recommendations: _, earlier_wordings: _, ratings: _ } = after
 
     only_own_name = names.all_changes(before.names, (member_id, _, _) => member_id == tx.user_id)
     tx.guard_rule("only the chair can set someone else's name", only_own_name or is_chair(tx))
@@ -77,5 +84,17 @@ pub State is saved_state.Stored {
 
     kept_wordings = tx.keeps_rule("no wording is lost", wordings_are_kept(before, after))
     proved require kept_wordings
+
+    kept_raters = tx.keeps_rule(
+      "the committee rates in its own names, and never its own work",
+      raters_are_allowed(before, after, tx),
+    )
+    proved require kept_raters
+
+    kept_ratings = tx.keeps_rule(
+      "only the current wording is rated, while it's open",
+      ratings_are_in_time(before, after, tx.now),
+    )
+    proved require kept_ratings
   }
 }

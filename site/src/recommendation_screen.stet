@@ -4,15 +4,18 @@ import icons { Icon }
 import widgets/dialog
 import ../../share/figures
 import ../../share/proposal { Proposal }
+import ../../src/rating
 import ../../src/reading { Details }
 import ../../src/recommendations
 import ./badges { StatusBadge }
 import ./dates
 import ./layout { Shell, TextArea }
+import ./ratings { RatingForm, RatingsCard }
 import ./revisions { Revisions }
 
 view RecommendationScreen(id: Text) at "/recommendations/{id}" in Shell {
   live details = await Server.reading.details(id)
+  live yet_to_rate = await Server.rating.yet_to_rate(id)
   live proposal = @details.wording.proposal
 
   <title>{@proposal.title}</title>
@@ -40,8 +43,12 @@ view RecommendationScreen(id: Text) at "/recommendations/{id}" in Shell {
         <p class="reasoning">{@proposal.reasoning}</p>
         <Revisions details={@details}/>
       </section>
+      if @details.actions.has(:rate) { <RatingForm details={@details}/> }
     </div>
-    <aside class="stack"><TargetCard proposal={@proposal}/></aside>
+    <aside class="stack">
+      <TargetCard proposal={@proposal}/>
+      <RatingsCard details={@details} yet_to_rate={@yet_to_rate}/>
+    </aside>
   </div>
 }
 

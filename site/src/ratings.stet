@@ -1,0 +1,84 @@
+// The form that rates a recommendation's reasoning, and the list of who has rated it.
+import avatar { Avatar }
+import calls
+import icons { Icon }
+import widgets/toasts
+import ../../src/rating { Opinion, Rater }
+import ../../src/reading { Details }
+import ./layout { TextArea }
+
+pub view RatingForm(details: Details) {
+  live decision = calls.deciding_on(details.wording.version)
+  live mine = details.ratings.mine
+
+  <form
+    class="card"
+    on.submit={
+      await Server.rating.rate(details.id, @decision.seen, form)
+      toasts.show("Your rating is saved.", kind: :success)
+    }
+  >
+    <hgroup>
+      <h2>"Your rating"</h2>
+      <p>
+        "Judge the argument, and not how you expect it to turn out. Nobody else sees your rating until the lock."
+      </p>
+    </hgroup>
+    if @mine is none and details.ratings.mine_before_revision is some(earlier) {
+      <p class="alert warning">
+        "You rated the previous version {earlier.opinion.name}. It has been revised, so please rate it again."
+      </p>
+    }
+    <fieldset class="choices" aria-label="Is the reasoning sound?">
+      <Choice opinion={:sound} chosen={@mine?.opinion}>
+        "Sound" <small>"I approve this reasoning."</small>
+      </Choice>
+      <Choice opinion={:weak} chosen={@mine?.opinion}>
+        "Weak" <small>"It doesn't make the case."</small>
+      </Choice>
+    </fieldset>
+    <TextArea label="Note (optional)" name="note" value={@mine?.note else ""}/>
+    <footer>
+      <button class.primary={@mine is none}>
+        if @mine is none { "Save rating" } else { "Change rating" }
+      </button>
+    </footer>
+  </form>
+}
+
+view Choice(opinion: Opinion, chosen: Opinion?, children: view()) {
+  <label>
+    <input type="radio" name="opinion" value={opinion} checked={chosen == opinion} required/>
+    <span>children()</span>
+  </label>
+}
+
+pub view RatingsCard(details: Details, yet_to_rate: List<Text>) {
+  live ratings = details.ratings
+
+  <section class="card stack">
+    <h2>"Ratings"</h2>
+    if @ratings.raters.is_empty() { <p class="muted">"Nobody has rated this wording."</p> }
+    <ul class="raters">
+      for rater in @ratings.raters { <RaterRow rater={rater}/> }
+      for i, name in yet_to_rate key i {
+        <li class="muted"><Avatar name={name}/><span>{name}</span><small>"Not yet"</small></li>
+      }
+    </ul>
+  </section>
+}
+
+view RaterRow(rater: Rater) {
+  <li>
+    <Avatar name={rater.name}/>
+    <span>{rater.name}</span>
+    match rater.rating?.opinion {
+      some(:sound) => <span class="badge"><Icon name={icons.thumbs_up}/>"Sound"</span>
+      some(:weak) => <span class="badge"><Icon name={icons.thumbs_down}/>"Weak"</span>
+      none => <span class="badge"><Icon name={icons.mail}/>"Sealed"</span>
+    }
+    if rater.rating is some(given) and not given.note.is_blank() {
+      <p class="note">{given.note}</p>
+    }
+  </li>
+}

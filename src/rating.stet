@@ -1,0 +1,85 @@
+// What the committee does: rating the reasoning behind a recommendation.
+import calls { Seen }
+import server/backend { Now, Tx, User }
+import server/private_rows { Private }
+import ../share/roles
+import ./access { Caller, Found }
+import ./account
+import ./state { database, State }
+
+pub type Note = state.Note
+pub type Opinion = sound | weak
+
+// Rating again replaces the rater's earlier rating.
+export mutation rate(
+  edit db: State,
+  edit tx: Tx,
+  id: Text,
+  version: Seen<Int>,
+  opinion: Opinion,
+  note: Note,
+) {
+  found = access.permit(db, access.acting(tx), id, :rate)
+  current = found.saved.wording.version
+  version.check_unchanged(
+    current,
+    message: "This was revised after you opened it. Read it again before you rate it.",
+  )
+  db.ratings.put((id, current, tx.user_id), Private(tx.user_id, state.Rating {
+    approves: opinion == :sound,
+    note,
+  }))
+}
+
+// ## What a recommendation's screen shows
+
+pub data Rating { opinion: Opinion, note: Note }
+
+// `rating` is none while it's sealed.
+pub data Rater { key id: Text, name: Text, rating: Rating? }
+
+pub data Ratings { raters: List<Rater>, mine: Rating?, mine_before_revision: Rating? }
+
+pub fn shown(db: State, caller: Caller, found: Found) -> Ratings {
+  version = found.saved.wording.version
+  raters = access.rater_ids(db, found).map(id => Rater {
+    id,
+    name: account.name_of(db, id),
+    rating: shown_rating(db, caller, found, version, id),
+  })
+
+  Ratings {
+    raters: raters.sorted_by(rater => rater.name),
+    mine: shown_rating(db, caller, found, version, caller.id),
+    mine_before_revision: shown_rating(db, caller, found, version - 1, caller.id),
+  }
+}
+
+fn shown_rating(db: State, caller: Caller, found: Found, version: Int, rater_id: Str) -> Rating? {
+  saved = try access.rating(db, caller, found, version, rater_id)
+  Rating { opinion: if saved.approves { :sound } else { :weak }, note: saved.note }
+}
+
+// The names of those who could still rate it, and haven't. It's a query of its own because one that
+// takes the State can't read the accounts.
+export query yet_to_rate(user: User, now: Now, id: Text) -> List<Text> {
+  db = database.state()
+  found = access.find(db, access.asking(user, now), id)
+  if access.status(db, found, now) != :open { return [] }
+  have_rated = access.rater_ids(db, found)
+  committee_ids()
+    .filter(it => it != found.author_id and not have_rated.has(it))
+    .map(it => account.name_of(db, it))
+    .sorted()
+}
+
+fn committee_ids() -> List<Text> {
+  database.members()
+    .list().items
+    .filter(
+      member => access.may(roles.with_rank(member.role), :rate)
+        and not member.disabled
+        and not member.invited
+    )
+    .map(member => member.id)
+}

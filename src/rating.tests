@@ -1,0 +1,120 @@
+import test_tabs { css }
+import server/scenarios { wait }
+import ./main { play }
+import ./office { details, go_to, open_office, proposal, revise, withdraw, write }
+import ./people { id_of }
+
+test "nobody rates their own recommendation, even from the committee" with scenarios, test_tabs {
+  play(() => {
+    team = open_office()
+    author = each(team.ann, team.cy)
+    id = write(author)
+    expect not author.open_tab("/recommendations/{id}").is_visible("Save rating")
+    expect office.rate(author, id, :sound) fails e
+      and e.message == "You can't rate your own recommendation."
+    expect details(author, id).ratings.raters.is_empty()
+  })
+}
+
+test "an adviser can't rate, and nor can someone who has left the committee" with scenarios {
+  play(() => {
+    team = open_office()
+    id = write(team.ann)
+    team.chair.send(Server.people.set_role(id_of(team.chair, "cy"), :adviser))
+    for outsider in [team.bo, team.cy] {
+      expect office.rate(outsider, id, :sound) fails e and e.kind is :not_found
+    }
+  })
+}
+
+test "rating twice changes a rating, and doesn't add one" with scenarios {
+  play(() => {
+    team = open_office()
+    id = write(team.ann)
+    office.rate(team.cy, id, :sound)
+    office.rate(team.cy, id, :weak, note: "On reflection, no.")
+    ratings = details(team.cy, id).ratings
+    expect ratings.raters.size == 1
+      and ratings.mine == Rating { opinion: :weak, note: "On reflection, no." }
+  })
+}
+
+test "a revision sets the ratings aside, and an unread one can't be rated" with scenarios {
+  play(() => {
+    team = open_office()
+    id = write(team.ann)
+    office.rate(team.cy, id, :sound)
+    revise(team.ann, id, proposal("Buy twice as much"))
+    expect details(team.chair, id).ratings.raters.is_empty()
+    expect office.rate(team.di, id, :sound, version: 1) fails e
+      and e.message.contains("Read it again")
+    office.rate(team.di, id, :sound, version: 2)
+    expect details(team.chair, id).ratings.raters.map(it => it.name) == ["di"]
+  })
+}
+
+test "rating ends on the check date, or with a withdrawal" with scenarios {
+  play(() => {
+    team = open_office()
+    (id, withdrawn) = (write(team.ann), write(team.ann))
+    withdraw(team.ann, withdrawn)
+    expect office.rate(team.cy, withdrawn, :sound) fails e and e.message.contains("withdrawn")
+    go_to("2027-03-03", -1m)
+    office.rate(team.cy, id, :sound)
+    go_to("2027-03-03")
+    for late in [team.cy, team.di] {
+      expect office.rate(late, id, :weak) fails e and e.message.contains("too late")
+    }
+
+    expect details(team.ann, id).status == :closed
+  })
+}
+
+test "those yet to rate leave out the author, invitees and leavers" with scenarios {
+  play(() => {
+    team = open_office()
+    id = write(team.cy)
+    expect team.cy.send(Server.rating.yet_to_rate(id)) == ["Chair", "di"]
+    team.chair.send(Server.people.invite("ed", "ed@example.com", :committee))
+    team.chair.send(Server.people.set_disabled(id_of(team.chair, "di"), true))
+    expect team.cy.send(Server.rating.yet_to_rate(id)) == ["Chair"]
+  })
+}
+
+// ## Through the page
+
+test "a member rates, and others see only that they have" with scenarios, test_tabs {
+  play(() => {
+    team = open_office()
+    address = "/recommendations/{write(team.ann)}"
+    (tab, chairs) = (team.cy.open_tab(address), team.chair.open_tab(address))
+    tab.click(css("input[value=weak]"))
+    tab.type("Note (optional)", "Rates may rise again.")
+    tab.click("Save rating")
+    expect tab.texts(css(".raters .badge")) == ["Weak"] and tab.is_visible("Change rating")
+
+    wait(5s)
+    expect chairs.texts(css(".raters .badge")) == ["Sealed"]
+    expect chairs.count(css(".raters li.muted")) == 2
+    expect not chairs.received_text().contains("Rates may rise")
+
+    tab.reload()
+    expect tab.is_checked(css("input[value=weak]"))
+      and tab.value("Note (optional)") == "Rates may rise again."
+  })
+}
+
+test "a rating is stopped once if the wording changes on the screen" with scenarios, test_tabs {
+  play(() => {
+    team = open_office()
+    id = write(team.ann)
+    tab = team.cy.open_tab("/recommendations/{id}")
+    tab.click(css("input[value=sound]"))
+    revise(team.ann, id, proposal("Buy twice as much"))
+    wait(5s)
+    tab.click("Save rating")
+    expect details(team.cy, id).ratings.mine is none and tab.has_text(css("main"), "changed")
+    tab.click("Save rating")
+    expect details(team.cy, id).ratings.mine?.opinion == :sound
+  })
+}
