@@ -2,6 +2,7 @@
 pub table Status | label: Str {
   open           | "Open for rating"
   closed         | "Awaiting the chair"  // It was rated, and its check date came before it was locked.
+  locked         | "Locked"
   withdrawn      | "Withdrawn"
   lapsed         | "Lapsed"
 }

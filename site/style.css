@@ -34,6 +34,7 @@ h2 { font-size: 1.25rem; font-weight: 600 }
 .facts dt { color: var(--muted-foreground); font-weight: 400; overflow-wrap: anywhere }
 .facts dd { margin: 0; font-weight: 500 }
 .facts .figure { font: 600 1.6rem/1.25 var(--font-heading); overflow-wrap: anywhere }
+.history { display: grid; gap: 0.3rem; margin: 0; padding-inline: 1.25rem; list-style: none; color: var(--muted-foreground); font-size: 0.9em }
 
 /* Rating it */
 .choices { display: grid; grid-template-columns: 1fr 1fr; gap: 0.75rem; margin: 0; padding: 0; border: 0 }

@@ -6,6 +6,7 @@ import server/private_rows
 import ../share/roles { Role }
 import ../share/singapore
 import ../share/status { Status }
+import ../share/verdict { Tally }
 import ./state { Rating, Recommendation, State, Wording }
 
 pub type Duty = write | see_everyone | rate | preside | manage_people
@@ -85,16 +86,17 @@ pub fn status(db: State, found: Found, now: Moment) -> Status {
   is_due = singapore.has_arrived(found.saved.wording.proposal.check_on, now)
   match found.saved.stage {
     :open if not is_due => :open
-    :open => if db.ratings.count_under((found.id, found.saved.wording.version)) > 0 {
-      :closed
-    } else {
-      :lapsed
-    }
+    :open => if is_rated(db, found) { :closed } else { :lapsed }
     :withdrawn(_) => :withdrawn
+    :locked(_) => :locked
   }
 }
 
 // ## Ratings
+
+fn is_rated(db: State, found: Found) -> Bool {
+  db.ratings.count_under((found.id, found.saved.wording.version)) > 0
+}
 
 // Who has rated the current wording isn't a secret.
 pub fn rater_ids(db: State, found: Found) -> List<Text> {
@@ -103,16 +105,27 @@ pub fn rater_ids(db: State, found: Found) -> List<Text> {
 
 // Returns none if that person hasn't rated that version, or if their rating is sealed.
 pub fn rating(db: State, caller: Caller, found: Found, version: Int, rater_id: Str) -> Rating? {
-  claim if result is not none { rater_id == caller.id }
+  claim if result is not none and rater_id != caller.id {
+    found.saved.stage is :locked(_) and version == found.saved.wording.version
+  }
 
-  if rater_id != caller.id { return none }
+  is_unsealed = found.saved.stage is :locked(_) and version == found.saved.wording.version
+  if rater_id != caller.id and not is_unsealed { return none }
   row = try db.ratings.get((found.id, version, rater_id))
   try row.read(private_rows.read_as(rater_id))
 }
 
+// Returns none until the recommendation is locked.
+pub fn tally(db: State, caller: Caller, found: Found) -> Tally? {
+  if found.saved.stage is not :locked(_) { return none }
+  given = rater_ids(db, found)
+    .filter_map(id => rating(db, caller, found, found.saved.wording.version, id))
+  verdict.tally(given.map(it => it.approves))
+}
+
 // ## Acting on a recommendation
 
-pub type Action = revise | withdraw | rate
+pub type Action = revise | withdraw | rate | lock
 
 // Returns the recommendation if the caller may do `action` to it now, and otherwise says why not.
 pub fn permit(db: State, caller: Caller, id: Str, action: Action) -> Found {
@@ -129,20 +142,29 @@ pub fn allowed(db: State, caller: Caller, found: Found) -> List<Action> {
 fn refusal(db: State, caller: Caller, found: Found, action: Action) -> Str? {
   is_author = caller.id == found.author_id
   if wrong_person(action, caller.role, is_author) is some(reason) { return reason }
-  wrong_time(action, status(db, found, caller.now))
+  if wrong_time(action, status(db, found, caller.now)) is some(reason) { return reason }
+  if action == :lock and not is_rated(db, found) {
+    return "Nobody has rated this yet, so it can't be locked."
+  }
+
+  none
 }
 
 // In these tables, the first row that matches wins.
 table wrong_person(action: Action, role: Role, is_author: Bool) -> Str? {
-  :revise or :withdraw | _        | false => "Only its author can revise or withdraw a recommendation."
-  :revise or :withdraw | :chair   | _     => "As chair, you can no longer change what you recommended."
-  :rate                | _        | true  => "You can't rate your own recommendation."
-  :rate                | :adviser | _     => "Only the committee rates recommendations."
-  _                    | _        | _     => none
+  :revise or :withdraw | _                      | false => "Only its author can revise or withdraw a recommendation."
+  :revise or :withdraw | :chair                 | _     => "As chair, you can no longer change what you recommended."
+  :rate                | _                      | true  => "You can't rate your own recommendation."
+  :rate                | :adviser               | _     => "Only the committee rates recommendations."
+  :lock                | :adviser or :committee | _     => "Only the chair can do that."
+  :lock                | _                      | true  => "You wrote this, so another chair has to do that."
+  _                    | _                      | _     => none
 }
 
 table wrong_time(action: Action, status: Status) -> Str? {
-  _ | :open              => none
-  _ | :withdrawn         => "This recommendation has been withdrawn."
-  _ | :lapsed or :closed => "The check date has arrived, so it's too late for that."
+  _     | :open              => none
+  _     | :withdrawn         => "This recommendation has been withdrawn."
+  :lock | :closed            => none
+  _     | :lapsed or :closed => "The check date has arrived, so it's too late for that."
+  _     | :locked            => "This has been locked, so its reasoning, target and ratings are final."
 }

@@ -4,6 +4,7 @@ import time
 import server/scenarios { TestClient, checkpoint, move_clock }
 import ../share/proposal { Proposal, Target }
 import ./account { signed_in }
+import ./chairing
 import ./people { invited }
 import ./rating
 import ./reading { Details }
@@ -75,4 +76,8 @@ pub fn rate(
   note: rating.Note = "",
 ) {
   rater.send(Server.rating.rate(id, Seen.of(version), opinion, note))
+}
+
+pub fn lock(chair: TestClient, id: Str, version: Int = 1) {
+  chair.send(Server.chairing.lock(id, Seen.of(version)))
 }

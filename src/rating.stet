@@ -3,6 +3,7 @@ import calls { Seen }
 import server/backend { Now, Tx, User }
 import server/private_rows { Private }
 import ../share/roles
+import ../share/verdict { Tally }
 import ./access { Caller, Found }
 import ./account
 import ./state { database, State }
@@ -38,7 +39,12 @@ pub data Rating { opinion: Opinion, note: Note }
 // `rating` is none while it's sealed.
 pub data Rater { key id: Text, name: Text, rating: Rating? }
 
-pub data Ratings { raters: List<Rater>, mine: Rating?, mine_before_revision: Rating? }
+pub data Ratings {
+  raters: List<Rater>,
+  mine: Rating?,
+  mine_before_revision: Rating?,
+  tally: Tally?,
+}
 
 pub fn shown(db: State, caller: Caller, found: Found) -> Ratings {
   version = found.saved.wording.version
@@ -52,6 +58,7 @@ pub fn shown(db: State, caller: Caller, found: Found) -> Ratings {
     raters: raters.sorted_by(rater => rater.name),
     mine: shown_rating(db, caller, found, version, caller.id),
     mine_before_revision: shown_rating(db, caller, found, version - 1, caller.id),
+    tally: access.tally(db, caller, found),
   }
 }
 

@@ -9,6 +9,7 @@ import ./state { State }
 
 pub data Wording { key version: Int, proposal: Proposal, written_at: Moment }
 pub data Withdrawal { reason: Text, at: Moment }
+pub data Lock { chair: Text, at: Moment }
 
 pub data Details {
   id: Text,
@@ -19,6 +20,7 @@ pub data Details {
   wording: Wording,
   earlier_wordings: List<Wording>,
   withdrawal: Withdrawal?,
+  lock: Lock?,
   ratings: rating.Ratings,
 }
 
@@ -34,6 +36,11 @@ export query details(user: User, db: State, now: Now, id: Text) -> Details {
     wording: shown_wording(found.saved.wording),
     earlier_wordings: access.earlier_wordings(db, found).map(shown_wording),
     ratings: rating.shown(db, caller, found),
+    lock: if found.saved.stage is :locked(it) {
+      Lock { chair: account.name_of(db, it.chair_id), at: it.at }
+    } else {
+      none
+    },
     withdrawal: if found.saved.stage is :withdrawn(it) {
       Withdrawal { reason: it.reason, at: it.at }
     } else {

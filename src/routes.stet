@@ -6,6 +6,7 @@ import ./account_mail
 import ./rating
 import ./reading
 import ./recommendations
+import ./chairing
 import ./people
 import ./reset
 import ./state { database }
@@ -22,6 +23,7 @@ pub fn add(edit router: backend.Router) {
   rating.add_routes(edit router)
   reading.add_routes(edit router)
   recommendations.add_routes(edit router)
+  chairing.add_routes(edit router)
   people.add_routes(edit router)
   reset.add_routes(edit router)
   backend.add_sign_out(edit router, database)

@@ -21,7 +21,7 @@ fn only_open_ones_change(before: State, after: State) -> Bool {
 }
 
 fn steps_are_allowed(before: State, after: State, tx: saved_state.Tx) -> Bool {
-  after.recommendations.all_changes(before.recommendations, (_, old_row, new_row) => {
+  after.recommendations.all_changes(before.recommendations, (id, old_row, new_row) => {
     row = new_row else return false
     is_author = row.owner == tx.user_id and not is_chair(tx)
     next = inside(row)
@@ -32,6 +32,11 @@ fn steps_are_allowed(before: State, after: State, tx: saved_state.Tx) -> Bool {
     row.owner == previous_row.owner and match next.stage {
       :open => is_author and is_in_time and next.wording.version > previous.wording.version
       :withdrawn(_) => is_author and is_in_time and next.wording == previous.wording
+      :locked(lock) => is_chair(tx)
+        and row.owner != tx.user_id
+        and lock == Lock { chair_id: tx.user_id, at: tx.now }
+        and next.wording == previous.wording
+        and after.ratings.count_under((id, next.wording.version)) > 0
     }
   })
 }

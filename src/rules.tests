@@ -22,6 +22,10 @@ fn withdrawn() -> Stage {
   :withdrawn(Withdrawal { reason: "Too late.", at: Moment.epoch() })
 }
 
+fn locked_by(actor: Actor) -> Stage {
+  :locked(Lock { chair_id: actor.id, at: date(actor.day).start_of_day() })
+}
+
 fn rating_by(rater_id: Str, approves: Bool) -> Private<Rating> {
   Private(rater_id, Rating { approves, note: "" })
 }
@@ -32,7 +36,9 @@ fn starting_state() -> State {
   state.recommendations.insert("open", anns(:open))
   state.recommendations.insert("withdrawn", anns(withdrawn()))
   state.earlier_wordings.insert(("open", 0), Private("ann", wording(0)))
-  state.ratings.insert(("open", 1, "cy"), rating_by("cy", true))
+  state.recommendations.insert("unrated", anns(:open))
+  state.recommendations.insert("locked", anns(locked_by(chair)))
+  for id in ["open", "locked"] { state.ratings.insert((id, 1, "cy"), rating_by("cy", true)) }
   state
 }
 
@@ -113,4 +119,32 @@ test "only the current wording is rated, while it's open" {
   expect not is_allowed(on_check_date(cy), it => it.ratings.put(("open", 1, "cy"), weak))
   expect not is_allowed(cy, it => it.ratings.put(("open", each(0, 2), "cy"), weak))
   expect not is_allowed(cy, it => it.ratings.put((each("withdrawn", "missing"), 1, "cy"), weak))
+}
+
+test "only the chair locks, never their own, and only what was rated as it stands" {
+  expect is_allowed(chair, it => it.recommendations.put("open", anns(locked_by(chair))))
+  expect not is_allowed(chair, it => it.recommendations.put("unrated", anns(locked_by(chair))))
+  expect not is_allowed(chair, it => it.recommendations.put("open", anns(locked_by(cy))))
+  expect not is_allowed(chair, it => {
+    it.earlier_wordings.put(("open", 1), Private("ann", wording(1)))
+    it.recommendations.put("open", anns(locked_by(chair), check_on: "2027-04-01"))
+  })
+
+  wrong = each(cy, Actor { ..ann, role: :chair })
+  expect not is_allowed(wrong, it => it.recommendations.put("open", anns(locked_by(wrong))))
+}
+
+test "nobody changes a locked recommendation or its ratings" {
+  anyone = each(ann, cy, chair)
+  expect not is_allowed(anyone, it => reword(edit it, "locked"))
+  expect not is_allowed(
+    anyone,
+    it => it.recommendations.put("locked", anns(each(Stage.open, withdrawn()))),
+  )
+  expect not is_allowed(anyone, it => it.recommendations.remove("locked"))
+  expect not is_allowed(
+    anyone,
+    it => it.ratings.put(("locked", 1, anyone.id), rating_by(anyone.id, false)),
+  )
+  expect not is_allowed(anyone, it => it.ratings.remove(("locked", 1, "cy")))
 }

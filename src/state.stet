@@ -22,7 +22,9 @@ pub data Wording { version: Int, proposal: Proposal, written_at: Moment }
 
 pub data Withdrawal { reason: Reason, at: Moment }
 
-pub type Stage = open | withdrawn(Withdrawal)
+pub data Lock { chair_id: Text, at: Moment }
+
+pub type Stage = open | withdrawn(Withdrawal) | locked(Lock)
 
 pub data Recommendation { wording: Wording, stage: Stage = :open }
 

@@ -5,6 +5,8 @@ import icons { Icon }
 import widgets/toasts
 import ../../src/rating { Opinion, Rater }
 import ../../src/reading { Details }
+import ./badges { approvals }
+import ./chair_forms { LockButton }
 import ./layout { TextArea }
 
 pub view RatingForm(details: Details) {
@@ -58,6 +60,16 @@ pub view RatingsCard(details: Details, yet_to_rate: List<Text>) {
 
   <section class="card stack">
     <h2>"Ratings"</h2>
+    if @ratings.tally is some(tally) {
+      <p class="tally">
+        <strong>
+          if tally.is_sound() { "Sound." } else { "Weak." }
+        </strong>
+        " {approvals(tally)}"
+        if tally.approvals == tally.objections { ", and a tie isn't a majority" }
+        "."
+      </p>
+    }
     if @ratings.raters.is_empty() { <p class="muted">"Nobody has rated this wording."</p> }
     <ul class="raters">
       for rater in @ratings.raters { <RaterRow rater={rater}/> }
@@ -65,6 +77,9 @@ pub view RatingsCard(details: Details, yet_to_rate: List<Text>) {
         <li class="muted"><Avatar name={name}/><span>{name}</span><small>"Not yet"</small></li>
       }
     </ul>
+    if details.actions.has(:lock) {
+      <LockButton details={details} yet_to_rate={yet_to_rate}/>
+    }
   </section>
 }
 

@@ -4,6 +4,7 @@ import icons { Icon }
 import widgets/dialog
 import ../../share/figures
 import ../../share/proposal { Proposal }
+import ../../share/singapore
 import ../../src/rating
 import ../../src/reading { Details }
 import ../../src/recommendations
@@ -33,6 +34,11 @@ view RecommendationScreen(id: Text) at "/recommendations/{id}" in Shell {
   if @details.withdrawal is some(withdrawal) {
     <p class="alert">"Withdrawn on {dates.day_of(withdrawal.at)}: {withdrawal.reason}"</p>
   }
+  if @details.status == :closed {
+    <p class="alert warning">
+      "The check date has arrived, so rating has closed. The chair has yet to lock this."
+    </p>
+  }
   if @details.status == :lapsed {
     <p class="alert">"Nobody rated this before its check date, so it gets no verdict."</p>
   }
@@ -48,6 +54,7 @@ view RecommendationScreen(id: Text) at "/recommendations/{id}" in Shell {
     <aside class="stack">
       <TargetCard proposal={@proposal}/>
       <RatingsCard details={@details} yet_to_rate={@yet_to_rate}/>
+      <History details={@details}/>
     </aside>
   </div>
 }
@@ -63,6 +70,25 @@ view TargetCard(proposal: Proposal) {
       <div><dt>"Check date"</dt><dd>{dates.day(proposal.check_on)}</dd></div>
     </dl>
   </section>
+}
+
+view History(details: Details) {
+  live first = details.earlier_wordings.last() else details.wording
+
+  <ol class="history" aria-label="History">
+    <li>"Written on {dates.day_of(@first.written_at)}"</li>
+    if details.wording.version > 1 {
+      <li>"Last revised on {dates.day_of(details.wording.written_at)}"</li>
+    }
+    if details.lock is some(lock) {
+      <li>
+        "Locked by {lock.chair} on {dates.day_of(lock.at)}"
+        if singapore.has_arrived(details.wording.proposal.check_on, lock.at) {
+          ", which was late. Rating had already closed."
+        }
+      </li>
+    }
+  </ol>
 }
 
 view AuthorButtons(details: Details) {
