@@ -1,5 +1,6 @@
 // What an adviser writes down. A form shows the message that follows each `where`.
 import time
+import ./figures { Figure }
 
 pub type Title = Text
   where not it.is_blank() and it.char_count() <= 140,
@@ -12,13 +13,6 @@ pub type Reasoning = Text
 pub type Measure = Text
   where not it.is_blank() and it.char_count() <= 140,
     "Say what will be measured, in up to 140 characters."
-
-// Figures are exact, so that meeting a target exactly never depends on rounding.
-pub type Amount = Decimal(4)
-
-pub type Figure = Amount
-  where -1_000_000_000_000 < it < 1_000_000_000_000,
-    "Enter a figure with up to 12 digits before the point."
 
 pub table Direction | label: Str {
   at_least          | "at least"

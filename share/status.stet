@@ -3,6 +3,8 @@ pub table Status | label: Str {
   open           | "Open for rating"
   closed         | "Awaiting the chair"  // It was rated, and its check date came before it was locked.
   locked         | "Locked"
+  due            | "Result due"
+  judged         | "Judged"
   withdrawn      | "Withdrawn"
   lapsed         | "Lapsed"
 }

@@ -1,5 +1,6 @@
 // How a decision is judged: its reasoning by the ratings alone, and its result by the figure alone.
-import ./proposal { Direction, Figure, Target }
+import ./figures { Figure }
+import ./proposal { Direction, Target }
 
 pub table Verdict      | label: Str             | nickname: Str | is_sound: Bool | is_success: Bool {
   sound_and_successful | "Sound and successful" | "Good call"   | true           | true
@@ -29,12 +30,12 @@ pub fn Tally.is_sound(self) -> Bool {
 
 pub fn meets(target: Target, actual: Figure) -> Bool {
   claim if actual == target.figure { result }
-  claim if actual > target.figure { result == (target.direction == :at_least) }
-  claim if actual < target.figure { result == (target.direction == :at_most) }
+  claim if actual.amount > target.figure.amount { result == (target.direction == :at_least) }
+  claim if actual.amount < target.figure.amount { result == (target.direction == :at_most) }
 
   match target.direction {
-    :at_least => actual >= target.figure
-    :at_most => actual <= target.figure
+    :at_least => actual.amount >= target.figure.amount
+    :at_most => actual.amount <= target.figure.amount
   }
 }
 

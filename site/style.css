@@ -10,6 +10,13 @@
 h1 { font-size: 2rem; font-weight: 600; overflow-wrap: anywhere }
 h2 { font-size: 1.25rem; font-weight: 600 }
 
+/* Each verdict's colors, which whatever has its class can use */
+.sound_and_successful { --ink: light-dark(#17613f, #7fd6a8); --tint: light-dark(#e4f3ea, #16301f); --mark: light-dark(#23855a, #3fa876) }
+.sound_but_unlucky { --ink: light-dark(#24538c, #9cc3f2); --tint: light-dark(#e6eff9, #172a42); --mark: light-dark(#3b78bf, #5a95da) }
+.weak_but_lucky { --ink: light-dark(#7d5200, #f0c469); --tint: light-dark(#fbf0d6, #382a0d); --mark: light-dark(#b97d0b, #cf9a2e) }
+.weak_and_failed { --ink: light-dark(#9c2f2b, #f3a6a0); --tint: light-dark(#fbe9e6, #3d1c1a); --mark: light-dark(#c2483f, #dd6c63) }
+.badge.verdict { background: var(--tint); color: var(--ink) }
+
 /* The frame */
 .brand { font-family: var(--font-heading); font-size: 1.1rem }
 .account { height: auto; padding-block: 0.25rem; text-align: start; line-height: 1.2 }
@@ -34,7 +41,7 @@ h2 { font-size: 1.25rem; font-weight: 600 }
 .facts dt { color: var(--muted-foreground); font-weight: 400; overflow-wrap: anywhere }
 .facts dd { margin: 0; font-weight: 500 }
 .facts .figure { font: 600 1.6rem/1.25 var(--font-heading); overflow-wrap: anywhere }
-.history { display: grid; gap: 0.3rem; margin: 0; padding-inline: 1.25rem; list-style: none; color: var(--muted-foreground); font-size: 0.9em }
+.history { overflow-wrap: anywhere; display: grid; gap: 0.3rem; margin: 0; padding-inline: 1.25rem; list-style: none; color: var(--muted-foreground); font-size: 0.9em }
 
 /* Rating it */
 .choices { display: grid; grid-template-columns: 1fr 1fr; gap: 0.75rem; margin: 0; padding: 0; border: 0 }
@@ -48,6 +55,14 @@ h2 { font-size: 1.25rem; font-weight: 600 }
 .raters li { display: grid; grid-template-columns: auto minmax(0, 1fr) auto; gap: 0.15rem 0.65rem; align-items: center }
 .note { white-space: pre-wrap; overflow-wrap: anywhere }
 .raters .note { grid-column: 2 / -1; color: var(--muted-foreground) }
+
+/* Its result */
+.actual .input { max-width: 16rem }
+.verdict-card { border-color: transparent; background: var(--tint) }
+.verdict-card h2 { display: flex; align-items: center; gap: 0.5rem; color: var(--ink); font-size: 1.6rem }
+.verdict-card h2 svg { width: 1.5rem; height: 1.5rem }
+.verdict-card .facts { grid-template-columns: repeat(auto-fit, minmax(11rem, 1fr)); align-items: start }
+.verdict-card .facts dd + dd { font-weight: 400 }
 
 /* Signing in */
 .welcome { display: grid; grid-template-columns: 1fr 1fr; align-items: center; min-height: 100dvh }

@@ -1,13 +1,15 @@
 // Who may see and do what. Queries and mutations get their rows from these functions, and don't
 // test the user themselves.
+part actions
+
 import calls
 import server/backend { Tx, User }
 import server/private_rows
 import ../share/roles { Role }
 import ../share/singapore
 import ../share/status { Status }
-import ../share/verdict { Tally }
-import ./state { Rating, Recommendation, State, Wording }
+import ../share/verdict { Tally, Verdict, judge }
+import ./state { Rating, Recommendation, Result, State, Wording }
 
 pub type Duty = write | see_everyone | rate | preside | manage_people
 
@@ -88,7 +90,8 @@ pub fn status(db: State, found: Found, now: Moment) -> Status {
     :open if not is_due => :open
     :open => if is_rated(db, found) { :closed } else { :lapsed }
     :withdrawn(_) => :withdrawn
-    :locked(_) => :locked
+    :locked(_) if db.results.count_under(found.id) > 0 => :judged
+    :locked(_) => if is_due { :due } else { :locked }
   }
 }
 
@@ -123,48 +126,16 @@ pub fn tally(db: State, caller: Caller, found: Found) -> Tally? {
   verdict.tally(given.map(it => it.approves))
 }
 
-// ## Acting on a recommendation
+// ## Results
 
-pub type Action = revise | withdraw | rate | lock
-
-// Returns the recommendation if the caller may do `action` to it now, and otherwise says why not.
-pub fn permit(db: State, caller: Caller, id: Str, action: Action) -> Found {
-  found = find(db, caller, id)
-  if refusal(db, caller, found, action) is some(reason) { fail calls.forbidden(reason) }
-  found
+// Oldest first, so the last one counts.
+pub fn results(db: State, found: Found) -> List<Result> {
+  reader = private_rows.read_as(found.author_id)
+  db.results.all().under(found.id).values().filter_map(row => row.read(reader).map(it => copy it))
 }
 
-// The page offers only these, so its buttons follow the server's rules.
-pub fn allowed(db: State, caller: Caller, found: Found) -> List<Action> {
-  Action.all.filter(action => refusal(db, caller, found, action) is none)
-}
-
-fn refusal(db: State, caller: Caller, found: Found, action: Action) -> Str? {
-  is_author = caller.id == found.author_id
-  if wrong_person(action, caller.role, is_author) is some(reason) { return reason }
-  if wrong_time(action, status(db, found, caller.now)) is some(reason) { return reason }
-  if action == :lock and not is_rated(db, found) {
-    return "Nobody has rated this yet, so it can't be locked."
-  }
-
-  none
-}
-
-// In these tables, the first row that matches wins.
-table wrong_person(action: Action, role: Role, is_author: Bool) -> Str? {
-  :revise or :withdraw | _                      | false => "Only its author can revise or withdraw a recommendation."
-  :revise or :withdraw | :chair                 | _     => "As chair, you can no longer change what you recommended."
-  :rate                | _                      | true  => "You can't rate your own recommendation."
-  :rate                | :adviser               | _     => "Only the committee rates recommendations."
-  :lock                | :adviser or :committee | _     => "Only the chair can do that."
-  :lock                | _                      | true  => "You wrote this, so another chair has to do that."
-  _                    | _                      | _     => none
-}
-
-table wrong_time(action: Action, status: Status) -> Str? {
-  _     | :open              => none
-  _     | :withdrawn         => "This recommendation has been withdrawn."
-  :lock | :closed            => none
-  _     | :lapsed or :closed => "The check date has arrived, so it's too late for that."
-  _     | :locked            => "This has been locked, so its reasoning, target and ratings are final."
+// Returns none until the chair has entered a figure.
+pub fn verdict_on(db: State, caller: Caller, found: Found) -> Verdict? {
+  latest = try results(db, found).last()
+  judge(try tally(db, caller, found), found.saved.wording.proposal.target, latest.actual)
 }

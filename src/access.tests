@@ -1,10 +1,11 @@
 import calls { Seen }
 import server/access_test { Customer }
-import server/scenarios { anonymous }
+import server/scenarios { TestClient, anonymous, checkpoint, move_clock }
 import server/two_worlds
+import ../share/singapore
 import ./account { signed_in }
 import ./main { play }
-import ./office { open_office, proposal, rate, revise, write }
+import ./office { correct_result, enter_result, lock, open_office, proposal, rate, revise, write }
 import ./rating
 import ./people { id_of, invited }
 import ./recommendations
@@ -24,11 +25,9 @@ fn set_up_users(name: Str) -> Customer {
   // The committee serves every adviser, so its names mustn't look like this one's data.
   (chair, (member, _)) = (signed_in("chair"), invited("member-{name.size}", :committee))
   (leaver, leaver_id) = invited("left-{name.size}", :committee)
+  take_through_every_step(name, adviser, member, chair)
   chair.send(Server.people.invite("asked-{name}", "asked-{name}@example.com", :adviser))
   chair.send(Server.people.withdraw(id_of(chair, "asked-{name}")))
-  id = write(adviser, "Buy {name}")
-  revise(adviser, id, proposal("Buy more {name}"))
-  rate(member, id, :sound, version: 2)
   Customer {
     people: [adviser],
     staff: [copy chair, copy member],  // They may see every adviser's work.
@@ -36,6 +35,22 @@ fn set_up_users(name: Str) -> Customer {
     refused: [(signed_out, "/_calls/account/me"), (member, "/_calls/people/* /_calls/chairing/*")],
     leavers: [(leaver, chair.new_call(Server.people.set_disabled(leaver_id, true)))],
   }
+}
+
+// This gives the test a request that works for each route. It leaves one recommendation judged, and
+// another open.
+fn take_through_every_step(name: Str, adviser: TestClient, member: TestClient, chair: TestClient) {
+  now = Moment.checked_from_ms(checkpoint().at) else panic("that's a time")
+  judged = write(adviser, "Sell {name}", "{singapore.date(now + 24h)}")
+  rate(member, judged, :sound)
+  lock(chair, judged)
+  move_clock(24h)
+  enter_result(chair, judged, 9)
+  correct_result(chair, judged, 7)
+
+  open = write(adviser, "Buy {name}", "2028-01-01")
+  revise(adviser, open, proposal("Buy more {name}", "2028-01-01"))
+  rate(member, open, :sound, version: 2)
 }
 
 // Each test below plays a scene twice, changing only a secret, and fails if any route then sends an

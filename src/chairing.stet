@@ -1,9 +1,13 @@
-// What the chair does to a recommendation.
+// What the chair does to a recommendation: locking it, and later entering what happened.
 import calls { Seen }
 import server/backend { Tx }
 import server/private_rows { Private }
-import ./access
-import ./state { Lock, Recommendation, State }
+import ../share/figures { Figure }
+import ./access { Found }
+import ./state { Lock, Recommendation, Result, State }
+
+pub type Note = state.Note
+pub type Reason = state.Reason
 
 export mutation lock(edit db: State, edit tx: Tx, id: Text, version: Seen<Int>) {
   found = access.permit(db, access.acting(tx), id, :lock)
@@ -17,4 +21,33 @@ export mutation lock(edit db: State, edit tx: Tx, id: Text, version: Seen<Int>) 
   }
 
   db.recommendations.put(id, Private(found.author_id, locked))
+}
+
+export mutation enter_result(edit db: State, edit tx: Tx, id: Text, actual: Figure, note: Note) {
+  found = access.permit(db, access.acting(tx), id, :enter_result)
+  add_result(edit db, tx, found, actual, note)
+}
+
+// `entries` is how many figures the chair could see, so that they can't overrule one unread.
+export mutation correct_result(
+  edit db: State,
+  edit tx: Tx,
+  id: Text,
+  entries: Seen<Int>,
+  actual: Figure,
+  reason: Reason,
+) {
+  found = access.permit(db, access.acting(tx), id, :correct_result)
+  earlier = access.results(db, found)
+  entries.check_unchanged(earlier.size)
+  if earlier.last()?.actual == actual {
+    fail calls.invalid("That's the figure that's already there.", field: "actual")
+  }
+
+  add_result(edit db, tx, found, actual, reason)
+}
+
+fn add_result(edit db: State, tx: Tx, found: Found, actual: Figure, note: Note) {
+  result = Result { actual, note, chair_id: tx.user_id, at: tx.now }
+  db.results.insert((found.id, db.results.count_under(found.id)), Private(found.author_id, result))
 }

@@ -22,6 +22,7 @@ claim never uses private_rows.read_as except [
   access.visible,
   access.earlier_wordings,
   access.rating,
+  access.results,
   state.State.rules,
 ]
 

@@ -2,6 +2,7 @@
 import calls { Edit, Seen }
 import time
 import server/scenarios { TestClient, checkpoint, move_clock }
+import ../share/figures { Amount, Figure }
 import ../share/proposal { Proposal, Target }
 import ./account { signed_in }
 import ./chairing
@@ -18,7 +19,12 @@ pub fn proposal(title: Str = "Buy Singapore REITs", check_on: Str = "2027-03-03"
     title,
     asset_class: :property,
     reasoning: "Rates have peaked, and yields are well above their average.",
-    target: Target { measure: "Total return", direction: :at_least, figure: 8, unit: :percent },
+    target: Target {
+      measure: "Total return",
+      direction: :at_least,
+      figure: Figure(8),
+      unit: :percent,
+    },
     check_on: date(check_on),
   }
 }
@@ -80,4 +86,19 @@ pub fn rate(
 
 pub fn lock(chair: TestClient, id: Str, version: Int = 1) {
   chair.send(Server.chairing.lock(id, Seen.of(version)))
+}
+
+pub fn enter_result(chair: TestClient, id: Str, actual: Amount) {
+  chair.send(Server.chairing.enter_result(id, Figure(actual), ""))
+}
+
+pub fn correct_result(chair: TestClient, id: Str, actual: Amount, entries: Int = 1) {
+  chair.send(Server.chairing.correct_result(id, Seen.of(entries), Figure(actual), "Mistyped."))
+}
+
+// Cy, Di and the chair give these opinions, in that order, and the chair then locks it.
+pub fn rate_and_lock(team: Office, id: Str, opinions: [rating.Opinion]) {
+  raters = [team.cy, team.di, team.chair]
+  for i, opinion in opinions { rate(raters[i], id, opinion) }
+  lock(team.chair, id)
 }

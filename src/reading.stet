@@ -1,7 +1,9 @@
 // One recommendation, as its screen shows it.
 import server/backend { Now, User }
+import ../share/figures { Figure }
 import ../share/proposal { Proposal }
 import ../share/status { Status }
+import ../share/verdict { Verdict }
 import ./access { Action }
 import ./account
 import ./rating
@@ -10,6 +12,7 @@ import ./state { State }
 pub data Wording { key version: Int, proposal: Proposal, written_at: Moment }
 pub data Withdrawal { reason: Text, at: Moment }
 pub data Lock { chair: Text, at: Moment }
+pub data Result { actual: Figure, note: Text, chair: Text, at: Moment }
 
 pub data Details {
   id: Text,
@@ -22,6 +25,8 @@ pub data Details {
   withdrawal: Withdrawal?,
   lock: Lock?,
   ratings: rating.Ratings,
+  results: List<Result>,  // The last one counts.
+  verdict: Verdict?,
 }
 
 export query details(user: User, db: State, now: Now, id: Text) -> Details {
@@ -36,6 +41,13 @@ export query details(user: User, db: State, now: Now, id: Text) -> Details {
     wording: shown_wording(found.saved.wording),
     earlier_wordings: access.earlier_wordings(db, found).map(shown_wording),
     ratings: rating.shown(db, caller, found),
+    results: access.results(db, found).map(it => Result {
+      actual: it.actual,
+      note: it.note,
+      chair: account.name_of(db, it.chair_id),
+      at: it.at,
+    }),
+    verdict: access.verdict_on(db, caller, found),
     lock: if found.saved.stage is :locked(it) {
       Lock { chair: account.name_of(db, it.chair_id), at: it.at }
     } else {

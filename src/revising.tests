@@ -1,6 +1,7 @@
 import calls { Edit }
 import test_tabs { css }
 import server/scenarios { wait }
+import ../share/figures { Figure }
 import ./main { play }
 import ./office { details, go_to, open_office, proposal, revise, withdraw, write }
 import ./recommendations
@@ -102,13 +103,12 @@ test "a form that was left open doesn't put back an old target" with scenarios, 
     tab = office.ann.open_tab("/recommendations/{id}/revise")
     tab.type("Reasoning", "Rents are rising too.")
     var elsewhere = proposal()
-    elsewhere.target.figure = 9
+    elsewhere.target.figure = Figure(9)
     revise(office.ann, id, elsewhere)
     wait(5s)
     tab.click("Save revision")
-    tab.click("Use theirs")
     tab.click("Save revision")
     saved = details(office.ann, id).wording.proposal
-    expect saved.reasoning == "Rents are rising too." and saved.target.figure == 9
+    expect saved.reasoning == "Rents are rising too." and saved.target.figure == Figure(9)
   })
 }

@@ -74,3 +74,20 @@ fn ratings_are_in_time(before: State, after: State, now: Moment) -> Bool {
     rated.stage is :open and rated.wording.version == version and not is_due(rated, now)
   })
 }
+
+// ## Results
+
+fn results_are_allowed(before: State, after: State, tx: saved_state.Tx) -> Bool {
+  after.results.all_changes(before.results, (key, _, new_row) => {
+    (id, number) = key
+    row = new_row else return true
+    judged = before.recommendations.get(id) else return false
+    is_chair(tx)
+      and judged.owner != tx.user_id
+      and inside(row).chair_id == tx.user_id
+      and inside(judged).stage is :locked(_)
+      and is_due(inside(judged), tx.now)
+      and row.owner == judged.owner
+      and number == before.results.count_under(id)
+  })
+}

@@ -30,6 +30,10 @@ fn rating_by(rater_id: Str, approves: Bool) -> Private<Rating> {
   Private(rater_id, Rating { approves, note: "" })
 }
 
+fn result_from(chair_id: Str, actual: Figure = Figure(9), owner: Str = "ann") -> Private<Result> {
+  Private(owner, Result { actual, note: "", chair_id, at: Moment.epoch() })
+}
+
 // Ann has a recommendation at each stage, and its id says which.
 fn starting_state() -> State {
   var state = State {}
@@ -39,6 +43,7 @@ fn starting_state() -> State {
   state.recommendations.insert("unrated", anns(:open))
   state.recommendations.insert("locked", anns(locked_by(chair)))
   for id in ["open", "locked"] { state.ratings.insert((id, 1, "cy"), rating_by("cy", true)) }
+  state.results.insert(("locked", 0), result_from("chair"))
   state
 }
 
@@ -147,4 +152,38 @@ test "nobody changes a locked recommendation or its ratings" {
     it => it.ratings.put(("locked", 1, anyone.id), rating_by(anyone.id, false)),
   )
   expect not is_allowed(anyone, it => it.ratings.remove(("locked", 1, "cy")))
+}
+
+test "only the chair enters a result, never their own, and only once it's locked and due" {
+  in_time = on_check_date(chair)
+  expect is_allowed(in_time, it => it.results.put(("locked", 1), result_from("chair")))
+  expect not is_allowed(
+    in_time,
+    it => it.results.put((each("open", "withdrawn", "missing"), 0), result_from("chair")),
+  )
+  wrong = each(chair, on_check_date(cy), on_check_date(Actor { ..ann, role: :chair }))
+  expect not is_allowed(wrong, it => it.results.put(("locked", 1), result_from(wrong.id)))
+}
+
+test "a result is signed by its chair, belongs to the author, and comes after the others" {
+  in_time = on_check_date(chair)
+  expect not is_allowed(in_time, it => it.results.put(("locked", 1), result_from("cy")))
+  expect not is_allowed(
+    in_time,
+    it => it.results.put(("locked", 1), result_from("chair", owner: "bo")),
+  )
+  expect not is_allowed(
+    in_time,
+    it => it.results.put(("locked", each(-1, 2)), result_from("chair")),
+  )
+}
+
+test "a figure is never changed or erased" {
+  in_time = on_check_date(chair)
+  expect not is_allowed(
+    in_time,
+    it => it.results.put(("locked", 0), result_from("chair", Figure(1))),
+  )
+  expect broken_rule(in_time, it => it.results.remove(("locked", 0)))
+    == "a figure is never changed or erased"
 }

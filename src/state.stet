@@ -6,6 +6,7 @@ import server/members
 import server/private_rows { Private }
 import server/saved_state
 import server/store
+import ../share/figures { Figure }
 import ../share/proposal { Proposal }
 import ../share/roles { Role }
 import ../share/singapore
@@ -32,6 +33,8 @@ pub type Note = Text where it.char_count() <= 2_000, "Keep the note to 2,000 cha
 
 pub data Rating { approves: Bool, note: Note }
 
+pub data Result { actual: Figure, note: Note, chair_id: Text, at: Moment }
+
 pub type State {
   // By user id. Show these to others, and not email addresses.
   pub names: store.Table<Text, UserName> = store.Table(),
@@ -44,6 +47,10 @@ pub type State {
 
   // By recommendation, version and rater. A row's owner is its rater.
   pub ratings: store.Table<(Text, Int, Text), Private<Rating>> = store.Table(),
+
+  // By recommendation, and then in order from 0. Each after the first is a correction. A row's
+  // owner is the recommendation's author.
+  pub results: store.Table<(Text, Int), Private<Result>> = store.Table(),
 }
 
 pub State is store.Tables
@@ -69,7 +76,7 @@ pub State is saved_state.Stored {
   // shows that no mutation can break that rule. rules.tests breaks each one on purpose.
   fn rules(before: State, after: State, edit tx: saved_state.Tx) {
     // A new table won't compile until it's listed here.
-    State { names, recommendations: _, earlier_wordings: _, ratings: _ } = after
+    State { names, recommendations: _, earlier_wordings: _, ratings: _, results } = after
 
     only_own_name = names.all_changes(before.names, (member_id, _, _) => member_id == tx.user_id)
     tx.guard_rule("only the chair can set someone else's name", only_own_name or is_chair(tx))
@@ -98,5 +105,17 @@ pub State is saved_state.Stored {
       ratings_are_in_time(before, after, tx.now),
     )
     proved require kept_ratings
+
+    kept_results = tx.keeps_rule(
+      "the chair enters a result, once it's locked and due",
+      results_are_allowed(before, after, tx),
+    )
+    proved require kept_results
+
+    kept_figures = tx.keeps_rule(
+      "a figure is never changed or erased",
+      results.all_old_rows(before.results, _ => false),
+    )
+    proved require kept_figures
   }
 }

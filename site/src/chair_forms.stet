@@ -4,9 +4,11 @@ import icons { Icon }
 import locale
 import widgets/dialog
 import ../../share/figures
+import ../../share/proposal { Target }
 import ../../src/chairing
 import ../../src/reading { Details }
 import ./dates
+import ./layout { Field, TextArea }
 
 pub view LockButton(details: Details, yet_to_rate: List<Text>) {
   live decision = calls.deciding_on(details.wording.version)
@@ -32,4 +34,54 @@ fn lock_warning(details: Details, yet_to_rate: [Text]) -> Text {
   warning = "Its reasoning, its ratings and its target of {figures.goal(proposal.target)} on {dates.day(proposal.check_on)} can never be changed afterwards."
   if yet_to_rate.is_empty() { return warning }
   "{warning} {locale.list(yet_to_rate)} {if yet_to_rate.size == 1 { "hasn't" } else { "haven't" }} rated it yet."
+}
+
+pub view ResultForm(details: Details) {
+  live proposal = details.wording.proposal
+
+  <form class="card" on.submit={await Server.chairing.enter_result(details.id, form)}>
+    <hgroup>
+      <h2>"What happened?"</h2>
+      <p>"{@proposal.target.measure}, as of {dates.day(@proposal.check_on)}."</p>
+    </hgroup>
+    <ActualField target={@proposal.target}/>
+    <TextArea label="Source or note (optional)" name="note"/>
+    <footer><button class="primary">"Enter the result"</button></footer>
+  </form>
+}
+
+pub view CorrectionDialog(details: Details, on.close) {
+  live decision = calls.deciding_on(Int(details.results.size))
+
+  <dialog.Dialog aria-label="Correction" on.close={on.close()}>
+    <h2>"Correction"</h2>
+    <form
+      on.submit={
+        await Server.chairing.correct_result(details.id, @decision.seen, form)
+        on.close()
+      }
+    >
+      <p>"The verdict will follow the new figure, and the earlier one stays on show."</p>
+      <ActualField target={details.wording.proposal.target}/>
+      <TextArea label="Why is it being corrected?" name="reason" required/>
+      <footer>
+        <button type="button" on.click={on.close()}>"Cancel"</button>
+        <button class="primary">"Save correction"</button>
+      </footer>
+    </form>
+  </dialog.Dialog>
+}
+
+view ActualField(target: Target) {
+  <div class="actual">
+    <label>
+      "Actual figure"
+      <span class="input">
+        if not target.unit.prefix.is_empty() { <span>{target.unit.prefix}</span> }
+        <input name="actual" aria-label="Actual figure" autocomplete="off" required/>
+        if not target.unit.suffix.is_empty() { <span>{target.unit.suffix}</span> }
+      </span>
+      <small>"The target was {figures.goal(target)}."</small>
+    </label>
+  </div>
 }

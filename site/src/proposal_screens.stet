@@ -76,10 +76,7 @@ view ReviseRecommendation(id: Text) at "/recommendations/{id}/revise" in Shell {
 }
 
 view RevisionForm(details: Details) {
-  // Without the preset, a target of 8 would be shown as 8.0000.
-  var draft = Draft.of(details.wording.proposal).preset((edit shown) => {
-    editing.enter(edit shown.target.figure, figures.plain(details.wording.proposal.target.figure))
-  })
+  var draft = Draft.of(details.wording.proposal)
 
   <form
     class="proposal"

@@ -9,10 +9,12 @@ import ../../src/rating
 import ../../src/reading { Details }
 import ../../src/recommendations
 import ./badges { StatusBadge }
+import ./chair_forms { ResultForm }
 import ./dates
 import ./layout { Shell, TextArea }
 import ./ratings { RatingForm, RatingsCard }
 import ./revisions { Revisions }
+import ./verdict_card { VerdictCard }
 
 view RecommendationScreen(id: Text) at "/recommendations/{id}" in Shell {
   live details = await Server.reading.details(id)
@@ -24,7 +26,7 @@ view RecommendationScreen(id: Text) at "/recommendations/{id}" in Shell {
     <hgroup>
       <h1>{@proposal.title}</h1>
       <p class="byline">
-        <StatusBadge status={@details.status}/>
+        <StatusBadge status={@details.status} verdict={@details.verdict}/>
         <span>{@details.author}</span>
         <span>{@proposal.asset_class.label}</span>
       </p>
@@ -44,6 +46,8 @@ view RecommendationScreen(id: Text) at "/recommendations/{id}" in Shell {
   }
   <div class="with-aside">
     <div class="stack">
+      if @details.actions.has(:enter_result) { <ResultForm details={@details}/> }
+      <VerdictCard details={@details}/>
       <section class="card stack">
         <h2>"Reasoning"</h2>
         <p class="reasoning">{@proposal.reasoning}</p>
@@ -86,6 +90,13 @@ view History(details: Details) {
         if singapore.has_arrived(details.wording.proposal.check_on, lock.at) {
           ", which was late. Rating had already closed."
         }
+      </li>
+    }
+    for i, entry in details.results key i {
+      <li>
+        if i == 0 { "Entered as " } else { "Corrected to " }
+        "{figures.text(entry.actual, details.wording.proposal.target.unit)} by {entry.chair} on {dates.day_of(entry.at)}"
+        if not entry.note.is_blank() { ": {entry.note}" }
       </li>
     }
   </ol>

@@ -1,0 +1,52 @@
+// Who may do what to a recommendation, and when. Each refusal says why.
+part of access
+
+pub type Action = revise | withdraw | rate | lock | enter_result | correct_result
+
+// Returns the recommendation if the caller may do `action` to it now, and otherwise says why not.
+pub fn permit(db: State, caller: Caller, id: Str, action: Action) -> Found {
+  found = find(db, caller, id)
+  if refusal(db, caller, found, action) is some(reason) { fail calls.forbidden(reason) }
+  found
+}
+
+// The page offers only these, so its buttons follow the server's rules.
+pub fn allowed(db: State, caller: Caller, found: Found) -> List<Action> {
+  Action.all.filter(action => refusal(db, caller, found, action) is none)
+}
+
+fn refusal(db: State, caller: Caller, found: Found, action: Action) -> Str? {
+  is_author = caller.id == found.author_id
+  if wrong_person(action, caller.role, is_author) is some(reason) { return reason }
+  if wrong_time(action, status(db, found, caller.now)) is some(reason) { return reason }
+  if action == :lock and not is_rated(db, found) {
+    return "Nobody has rated this yet, so it can't be locked."
+  }
+
+  none
+}
+
+// In these tables, the first row that matches wins.
+table wrong_person(action: Action, role: Role, is_author: Bool) -> Str? {
+  :revise or :withdraw                      | _                      | false => "Only its author can revise or withdraw a recommendation."
+  :revise or :withdraw                      | :chair                 | _     => "As chair, you can no longer change what you recommended."
+  :rate                                     | _                      | true  => "You can't rate your own recommendation."
+  :rate                                     | :adviser               | _     => "Only the committee rates recommendations."
+  :lock or :enter_result or :correct_result | :adviser or :committee | _     => "Only the chair can do that."
+  :lock or :enter_result or :correct_result | _                      | true  => "You wrote this, so another chair has to do that."
+  _                                         | _                      | _     => none
+}
+
+table wrong_time(action: Action, status: Status) -> Str? {
+  _               | :withdrawn                 => "This recommendation has been withdrawn."
+  :enter_result   | :due                       => none
+  :enter_result   | :locked                    => "The check date hasn't arrived in Singapore yet."
+  :enter_result   | :judged                    => "The actual figure has already been entered."
+  :enter_result   | _                          => "Only a locked recommendation can be given a result."
+  :correct_result | :judged                    => none
+  :correct_result | _                          => "There's no figure to correct yet."
+  :lock           | :closed                    => none
+  _               | :open                      => none
+  _               | :lapsed or :closed         => "The check date has arrived, so it's too late for that."
+  _               | :locked or :due or :judged => "This has been locked, so its reasoning, target and ratings are final."
+}
