@@ -48,6 +48,17 @@ pub fn open_office() -> Office {
   }
 }
 
+// A session lasts 30 days, so a scene that skips further needs this.
+pub fn signed_in_again() -> Office {
+  Office {
+    ann: signed_in("ann"),
+    bo: signed_in("bo"),
+    cy: signed_in("cy"),
+    di: signed_in("di"),
+    chair: signed_in("chair"),
+  }
+}
+
 // Sets the clock to `offset` after the start of that day in Singapore.
 pub fn go_to(day: Str, offset: Duration = 0s) {
   midnight = time.parse("{day}T00:00:00+08:00") else panic("that isn't a date")

@@ -1,6 +1,6 @@
 // What an adviser does: writing a recommendation, and revising or withdrawing it while it's open.
 import calls { Edit, Seen }
-import server/backend { Now, Tx, User }
+import server/backend { Tx }
 import server/private_rows { Private }
 import ../share/proposal { Proposal }
 import ../share/singapore
@@ -44,11 +44,6 @@ export mutation withdraw(
   version.check_unchanged(found.saved.wording.version)
   withdrawn = Recommendation { ..found.saved, stage: :withdrawn(Withdrawal { reason, at: tx.now }) }
   db.recommendations.put(id, Private(found.author_id, withdrawn))
-}
-
-export query titles(user: User, db: State, now: Now) -> List<Text> {
-  access.all_visible(db, access.asking(user, now))
-    .map(found => Text(found.saved.wording.proposal.title))
 }
 
 fn check_date_is_ahead(proposal: Proposal, now: Moment) {

@@ -2,6 +2,7 @@ import test_tabs { BrowserTab, css }
 import server/scenarios { anonymous, kill, start, wait }
 import ./people { invited }
 import ./account { signed_in }
+import ./journal
 import ./main { play }
 import ./office { proposal }
 import ./reading
@@ -14,8 +15,8 @@ test "a recommendation is saved once, even if it's sent again after a crash" wit
     kill()
     start([])
     expect same_call.send(Server.recommendations.write(proposal())) == id
-    expect ann.send(Server.recommendations.titles()) == ["Buy Singapore REITs"]
-    expect anonymous().send(Server.recommendations.titles()) fails e and e.kind is :signed_out
+    expect ann.send(Server.journal.entries()).size == 1
+    expect anonymous().send(Server.journal.entries()) fails e and e.kind is :signed_out
   })
 }
 
@@ -92,6 +93,6 @@ test "a lost reply doesn't make a second recommendation" with scenarios, test_ta
     tab.click("Send to the committee")
     wait(1m)
     expect tab.texts(css("h1")) == ["Move custody"]
-    expect ann.send(Server.recommendations.titles()).size == 1
+    expect ann.send(Server.journal.entries()).size == 1
   })
 }

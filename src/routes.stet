@@ -7,6 +7,7 @@ import ./rating
 import ./reading
 import ./recommendations
 import ./chairing
+import ./journal
 import ./people
 import ./reset
 import ./state { database }
@@ -24,6 +25,7 @@ pub fn add(edit router: backend.Router) {
   reading.add_routes(edit router)
   recommendations.add_routes(edit router)
   chairing.add_routes(edit router)
+  journal.add_routes(edit router)
   people.add_routes(edit router)
   reset.add_routes(edit router)
   backend.add_sign_out(edit router, database)

@@ -1,12 +1,111 @@
-// Every recommendation that the reader may see.
-import ../../src/recommendations
-import ./layout { Shell }
+// Every recommendation that the reader may see, to search, filter and sort.
+import fields
+import time
+import extra/data_table { DataTable, Query }
+import ../../share/figures
+import ../../share/status { Status }
+import ../../share/verdict { Verdict }
+import ../../src/account
+import ../../src/journal { Entry }
+import ./badges { StatusBadge }
+import ./dates
+import ./layout { NewButton, Shell }
 
-view JournalScreen() at "/" in Shell {
-  live titles = await Server.recommendations.titles()
+// The table searches, filters and sorts by these fields, so they hold the words that it shows.
+data Row {
+  id: Text,
+  title: Text,
+  adviser: Text,
+  asset_class: Text,
+  target: Text,
+  actual: Text,
+  check_on: time.Date,
+  standing: Text,
+  status: Status,
+  verdict: Verdict?,
+}
 
-  <h1>"Journal"</h1>
-  <ul class="list">
-    for i, title in @titles key i { <li>{title}</li> }
-  </ul>
+Row is fields.Fields
+
+fn row_for(entry: Entry) -> Row {
+  Row {
+    id: entry.id,
+    title: entry.title,
+    adviser: entry.author,
+    asset_class: entry.asset_class.label,
+    target: figures.goal(entry.target),
+    actual: entry.actual.map(actual => figures.text(actual, entry.target.unit)) else "",
+    check_on: entry.check_on,
+    standing: entry.verdict?.label else entry.status.label,
+    status: entry.status,
+    verdict: entry.verdict,
+  }
+}
+
+view Home() at "/" in Shell { <a href="/journal">"Open the journal"</a> }
+
+view JournalScreen(
+  edit search: Text = "",
+  edit filter: Text = "",
+  edit sort: Text = "",
+  edit page: Int = 1,
+  edit page_size: Int = 25,
+) at "/journal" in Shell {
+  live me = await Server.account.me()
+  live entries = await Server.journal.entries()
+  live query = Query {
+    search: @search,
+    filter: @filter,
+    sort: @sort,
+    page: @page,
+    page_size: @page_size,
+  }
+
+  live columns = [
+    data_table.column("title", "Recommendation", cell_class: "wrap"),
+    data_table.column(
+      "adviser",
+      "Adviser",
+      filter: @me.sees_everyone,
+      hidden: not @me.sees_everyone,
+    ),
+    data_table.column("asset_class", "Asset class", filter: true),
+    data_table.column("target", "Target", sortable: false, numeric: true),
+    data_table.column("actual", "Actual", sortable: false, numeric: true),
+    data_table.column("check_on", "Check date"),
+    data_table.column("standing", "Status", filter: true),
+  ]
+  live table = data_table.table(
+    @entries.map(row_for),
+    row => row.id,
+    @columns,
+    @query,
+    default_sort: "-check_on",
+    on.query: (@search, @filter, @sort, @page, @page_size) = value.parts(),
+  )
+
+  <title>"Journal"</title>
+  <header>
+    <hgroup>
+      <h1>"Journal"</h1>
+      <p>
+        if @me.sees_everyone {
+          "Everything the office's advisers have recommended."
+        } else {
+          "Everything you've recommended."
+        }
+      </p>
+    </hgroup>
+    if @me.may_write { <NewButton/> }
+  </header>
+  <DataTable table={@table} label="Recommendations" empty="Nothing has been recommended yet.">
+    view cell(row, field) {
+      match field {
+        "title" => <a class="row-link" href="/recommendations/{row.id}">{row.title}</a>
+        "check_on" => "{dates.day(row.check_on)}"
+        "standing" => <StatusBadge status={row.status} verdict={row.verdict}/>
+        else => "{@table.cell_text(row, field)}"
+      }
+    }
+  </DataTable>
 }

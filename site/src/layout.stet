@@ -37,7 +37,7 @@ pub view Shell(children: view()) in Layout {
     <header>
       <a class="brand" href="/"><Icon name={icons.scale}/>"Good Call or Good Luck"</a>
       <nav>
-        <NavLink to="/"><Icon name={icons.book_open}/>"Journal"</NavLink>
+        <NavLink to="/journal"><Icon name={icons.book_open}/>"Journal"</NavLink>
         if @me.manages_people {
           <NavLink to="/people"><Icon name={icons.users}/>"People"</NavLink>
         }
@@ -65,6 +65,10 @@ view AccountMenu(me: Profile) {
     <menus.MenuLink href="/account">"Change password"</menus.MenuLink>
     <menus.MenuItem on.click={Server.sign_out("/")}>"Sign out"</menus.MenuItem>
   </menus.Menu>
+}
+
+pub view NewButton() {
+  <a class="button primary" href="/new"><Icon name={icons.plus}/>"New recommendation"</a>
 }
 
 // An input and its label. If what's typed is refused, Stet puts the reason after the label, inside

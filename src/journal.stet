@@ -1,0 +1,49 @@
+// Recommendations in brief, for the screens that list several.
+import time
+import server/backend { Now, User }
+import ../share/figures { Figure }
+import ../share/proposal { AssetClass, Target }
+import ../share/status { Status }
+import ../share/verdict { Tally, Verdict }
+import ./access { Caller, Found }
+import ./account
+import ./state { State }
+
+pub data Entry {
+  key id: Text,
+  title: Text,
+  author_id: Text,
+  author: Text,
+  asset_class: AssetClass,
+  target: Target,
+  check_on: time.Date,
+  status: Status,
+  rater_count: Int,
+  tally: Tally?,
+  actual: Figure?,
+  verdict: Verdict?,
+}
+
+// Everything that the caller may see, oldest first.
+export query entries(user: User, db: State, now: Now) -> List<Entry> {
+  caller = access.asking(user, now)
+  access.all_visible(db, caller).map(found => entry(db, caller, found))
+}
+
+pub fn entry(db: State, caller: Caller, found: Found) -> Entry {
+  proposal = found.saved.wording.proposal
+  Entry {
+    id: found.id,
+    title: proposal.title,
+    author_id: found.author_id,
+    author: account.name_of(db, found.author_id),
+    asset_class: proposal.asset_class,
+    target: proposal.target,
+    check_on: proposal.check_on,
+    status: access.status(db, found, caller.now),
+    rater_count: access.rater_ids(db, found).size,
+    tally: access.tally(db, caller, found),
+    actual: access.results(db, found).last()?.actual,
+    verdict: access.verdict_on(db, caller, found),
+  }
+}
