@@ -64,6 +64,21 @@ h2 { font-size: 1.25rem; font-weight: 600 }
 .verdict-card .facts { grid-template-columns: repeat(auto-fit, minmax(11rem, 1fr)); align-items: start }
 .verdict-card .facts dd + dd { font-weight: 400 }
 
+/* Lists of recommendations */
+.entries li > div { min-width: 0; overflow-wrap: anywhere }
+.entries li > div > a { color: inherit; font-weight: 500; text-decoration: none }
+.entries li > div > a:hover { text-decoration: underline }
+
+/* Patterns */
+.pattern { display: grid; grid-template-columns: repeat(2, minmax(0, 1fr)); gap: 1.25rem }
+.pattern > .stack { align-content: space-between; justify-content: space-between }
+.reading { font: 1.25rem/1.45 var(--font-heading) }
+.rates { display: grid; grid-template-columns: 1fr 1fr; gap: 1rem; margin: 0 }
+.rates > div { padding-top: 0.6rem; border-top: 1px solid var(--border) }
+.rates dt { color: var(--muted-foreground); font-weight: 400 }
+.rates dd { margin: 0 }
+.rates strong { font: 600 1.75rem/1.2 var(--font-heading) }
+
 /* Signing in */
 .welcome { display: grid; grid-template-columns: 1fr 1fr; align-items: center; min-height: 100dvh }
 .welcome > section {
@@ -83,7 +98,7 @@ h2 { font-size: 1.25rem; font-weight: 600 }
 .password { max-width: 26rem }
 
 @media (max-width: 60rem) {
-  .with-aside { grid-template-columns: minmax(0, 1fr) }
+  .with-aside, .pattern { grid-template-columns: minmax(0, 1fr) }
 }
 
 @media (max-width: 48rem) {

@@ -45,6 +45,18 @@ pub fn Caller.sees_work_of(self, author_id: Str) -> Bool {
   @id == author_id or may(@role, :see_everyone)
 }
 
+pub fn check_sees_everyone(caller: Caller) {
+  if not may(caller.role, :see_everyone) {
+    fail calls.forbidden("Only the committee can see the whole office's pattern.")
+  }
+}
+
+pub fn check_sees_record(db: State, caller: Caller, adviser_id: Str) {
+  if not (caller.sees_work_of(adviser_id) and db.names.has(adviser_id)) {
+    fail calls.not_found("There's no such adviser.")
+  }
+}
+
 // ## Recommendations
 
 // A recommendation that the caller may see.

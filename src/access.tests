@@ -31,7 +31,9 @@ fn set_up_users(name: Str) -> Customer {
   Customer {
     people: [adviser],
     staff: [copy chair, copy member],  // They may see every adviser's work.
-    staff_only: ["/_calls/people/*", "/_calls/rating/rate", "/_calls/chairing/*"],
+    staff_only: [
+      "/_calls/people/*", "/_calls/rating/rate", "/_calls/chairing/*", "/_calls/patterns/everyone",
+    ],
     refused: [(signed_out, "/_calls/account/me"), (member, "/_calls/people/* /_calls/chairing/*")],
     leavers: [(leaver, chair.new_call(Server.people.set_disabled(leaver_id, true)))],
   }

@@ -26,7 +26,10 @@ pub data Entry {
 
 // Everything that the caller may see, oldest first.
 export query entries(user: User, db: State, now: Now) -> List<Entry> {
-  caller = access.asking(user, now)
+  visible_entries(db, access.asking(user, now))
+}
+
+pub fn visible_entries(db: State, caller: Caller) -> List<Entry> {
   access.all_visible(db, caller).map(found => entry(db, caller, found))
 }
 

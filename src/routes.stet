@@ -8,6 +8,7 @@ import ./reading
 import ./recommendations
 import ./chairing
 import ./journal
+import ./patterns
 import ./people
 import ./reset
 import ./state { database }
@@ -26,6 +27,7 @@ pub fn add(edit router: backend.Router) {
   recommendations.add_routes(edit router)
   chairing.add_routes(edit router)
   journal.add_routes(edit router)
+  patterns.add_routes(edit router)
   people.add_routes(edit router)
   reset.add_routes(edit router)
   backend.add_sign_out(edit router, database)

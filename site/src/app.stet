@@ -2,6 +2,7 @@
 import calls { CallError }
 import ./layout { Layout }
 import ./account_screen
+import ./adviser_screen
 import ./journal_screen
 import ./people_screen
 import ./proposal_screens

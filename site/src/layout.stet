@@ -6,6 +6,7 @@ import router
 import widgets/dialog
 import widgets/menus
 import widgets/toasts
+import widgets/tooltips
 import ../../src/account { Profile }
 import ./sign_in { SignInAgain }
 
@@ -38,6 +39,9 @@ pub view Shell(children: view()) in Layout {
       <a class="brand" href="/"><Icon name={icons.scale}/>"Good Call or Good Luck"</a>
       <nav>
         <NavLink to="/journal"><Icon name={icons.book_open}/>"Journal"</NavLink>
+        if @me.may_write {
+          <NavLink to="/advisers/{@me.id}"><Icon name={icons.chart_line}/>"My pattern"</NavLink>
+        }
         if @me.manages_people {
           <NavLink to="/people"><Icon name={icons.users}/>"People"</NavLink>
         }
@@ -48,6 +52,7 @@ pub view Shell(children: view()) in Layout {
   </div>
   <dialog.ConfirmDialog/>
   <toasts.ToastList/>
+  <tooltips.Tooltips/>
 }
 
 view NavLink(to: Href, children: view()) {

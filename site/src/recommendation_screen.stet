@@ -27,7 +27,7 @@ view RecommendationScreen(id: Text) at "/recommendations/{id}" in Shell {
       <h1>{@proposal.title}</h1>
       <p class="byline">
         <StatusBadge status={@details.status} verdict={@details.verdict}/>
-        <span>{@details.author}</span>
+        <a href="/advisers/{@details.author_id}">{@details.author}</a>
         <span>{@proposal.asset_class.label}</span>
       </p>
     </hgroup>

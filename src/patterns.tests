@@ -1,0 +1,64 @@
+import test_tabs { css, role }
+import server/scenarios { wait }
+import ./history { a_year_on }
+import ./main { play }
+import ./office { correct_result }
+import ./people { id_of, invited }
+
+// The figures here are worked out by hand, from the table in history.tests.
+
+test "an adviser reads their own pattern" with scenarios, test_tabs {
+  play(() => {
+    tab = a_year_on().ann.open_tab("/")
+    tab.click("My pattern")
+    expect tab.is_visible("5 judged · 2 in progress · 1 withdrawn · 1 lapsed")
+    expect tab.texts(css(".quadrant strong")) == ["3", "1", "1", "0"]
+    expect tab.texts(css(".quadrant b")) == ["Good call", "Bad luck", "Good luck", "Bad call"]
+    expect tab.texts(css(".rates dd")) == ["80% 4 of 5", "80% 4 of 5", "75% 3 of 4", "100% 1 of 1"]
+    expect tab.is_visible("Luck has evened out: 1 weak call came off, and 1 sound one didn't.")
+    expect tab.texts(css(".entries a")) == ["Yen", "Bonds", "Gold", "Crypto", "Banks"]
+  })
+}
+
+test "the chart puts each decision in its quarter, under the running shares"
+    with scenarios, test_tabs {
+  play(() => {
+    team = a_year_on()
+    tab = team.cy.open_tab("/advisers/{id_of(team.chair, "ann")}")
+    expect tab.texts(css(".labels span")) == ["Q2 2027", "Q3", "Q4", "Q1 2028"]
+    expect List.filled_by(4, i => tab.count(css(".above > :nth-child({i + 1}) .mark")))
+      == [1, 0, 1, 2]
+    expect List.filled_by(4, i => tab.count(css(".below > :nth-child({i + 1}) .mark")))
+      == [0, 1, 0, 0]
+
+    // Sound: 100, 50, 67 and 80%. Met: 100, 100, 67 and 80%. A point is measured from the top.
+    expect tab.attribute(css("polyline.sound-line"), "points") == "1,0 3,50 5,33 7,20"
+    expect tab.attribute(css("polyline.success-line"), "points") == "1,0 3,0 5,33 7,20"
+    expect tab.is_visible(role(:img, "By the end of Q3 2027: 50% sound, 100% met the target"))
+    tab.click("Crypto: Weak but lucky, 1 Jul 2027")
+    expect tab.texts(css("h1")) == ["Crypto"]
+  })
+}
+
+test "a pattern that's on the screen follows a correction" with scenarios, test_tabs {
+  play(() => {
+    team = a_year_on()
+    bo_id = id_of(team.chair, "bo")
+    tab = team.bo.open_tab("/advisers/{bo_id}")
+    expect tab.texts(css(".rates dd")) == ["0% 0 of 3", "33% 1 of 3", "– 0 of 0", "33% 1 of 3"]
+    expect tab.texts(css(".quadrant strong")) == ["0", "0", "1", "2"]
+    correct_result(team.chair, team.bo.send(Server.patterns.adviser(bo_id)).decisions[0].id, 8)
+    wait(5s)
+    expect tab.texts(css(".quadrant strong")) == ["0", "0", "2", "1"]
+  })
+}
+
+test "an adviser can't see another's pattern, and a new one's is empty" with scenarios, test_tabs {
+  play(() => {
+    ((ann, ann_id), (_, bo_id)) = (invited("ann"), invited("bo"))
+    expect ann.send(Server.patterns.adviser(bo_id)) fails e and e.kind is :not_found
+    expect ann.send(Server.patterns.everyone()) fails e and e.kind is :forbidden
+    expect ann.open_tab("/advisers/{ann_id}")
+      .has_text(css(".empty"), "Nothing has been judged yet.")
+  })
+}
