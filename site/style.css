@@ -72,6 +72,7 @@ h2 { font-size: 1.25rem; font-weight: 600 }
 /* Patterns */
 .pattern { display: grid; grid-template-columns: repeat(2, minmax(0, 1fr)); gap: 1.25rem }
 .pattern > .stack { align-content: space-between; justify-content: space-between }
+.marks { display: inline-flex; flex-wrap: wrap; gap: 3px; vertical-align: middle }
 .reading { font: 1.25rem/1.45 var(--font-heading) }
 .rates { display: grid; grid-template-columns: 1fr 1fr; gap: 1rem; margin: 0 }
 .rates > div { padding-top: 0.6rem; border-top: 1px solid var(--border) }

@@ -62,3 +62,19 @@ test "an adviser can't see another's pattern, and a new one's is empty" with sce
       .has_text(css(".empty"), "Nothing has been judged yet.")
   })
 }
+
+test "the committee sees the office's pattern, and its advisers side by side"
+    with scenarios, test_tabs {
+  play(() => {
+    team = a_year_on()
+    expect not team.ann.open_tab("/").is_visible("Patterns")
+    tab = team.di.open_tab("/patterns")
+    expect tab.texts(css(".quadrant strong")) == ["3", "1", "2", "2"]
+    expect tab.texts(css(".rates dd")) == ["50% 4 of 8", "63% 5 of 8", "75% 3 of 4", "50% 2 of 4"]
+    rows = tab.texts(css("tbody td:not(:last-child)")).chunks(5).map(cells => cells.join(" "))
+    expect rows == ["ann 5 80% 80% 2", "bo 3 0% 33% 0", "cy 0 – – 0"]
+    expect tab.count(css("tbody .mark")) == 8
+    tab.click("bo")
+    expect tab.texts(css("h1")) == ["bo's pattern"]
+  })
+}

@@ -4,6 +4,7 @@ import ./layout { Layout }
 import ./account_screen
 import ./adviser_screen
 import ./journal_screen
+import ./office_screen
 import ./people_screen
 import ./proposal_screens
 import ./recommendation_screen

@@ -39,6 +39,9 @@ pub view Shell(children: view()) in Layout {
       <a class="brand" href="/"><Icon name={icons.scale}/>"Good Call or Good Luck"</a>
       <nav>
         <NavLink to="/journal"><Icon name={icons.book_open}/>"Journal"</NavLink>
+        if @me.sees_everyone {
+          <NavLink to="/patterns"><Icon name={icons.layout_grid}/>"Patterns"</NavLink>
+        }
         if @me.may_write {
           <NavLink to="/advisers/{@me.id}"><Icon name={icons.chart_line}/>"My pattern"</NavLink>
         }
