@@ -1,10 +1,11 @@
-// Where a recommendation stands today. It follows from what's saved and from the date.
-pub table Status | label: Str {
-  open           | "Open for rating"
-  closed         | "Awaiting the chair"  // It was rated, and its check date came before it was locked.
-  locked         | "Locked"
-  due            | "Result due"
-  judged         | "Judged"
-  withdrawn      | "Withdrawn"
-  lapsed         | "Lapsed"
+// Where a recommendation stands today. It follows from what's saved and from the date. If the check
+// date comes before the lock, it's `closed` if somebody rated it, and `lapsed` if nobody did.
+pub table Status | label: Str           | is_in_progress: Bool {
+  open           | "Open for rating"    | true
+  closed         | "Awaiting the chair" | true
+  locked         | "Locked"             | true
+  due            | "Result due"         | true
+  judged         | "Judged"             | false
+  withdrawn      | "Withdrawn"          | false
+  lapsed         | "Lapsed"             | false
 }

@@ -68,6 +68,14 @@ h2 { font-size: 1.25rem; font-weight: 600 }
 .entries li > div { min-width: 0; overflow-wrap: anywhere }
 .entries li > div > a { color: inherit; font-weight: 500; text-decoration: none }
 .entries li > div > a:hover { text-decoration: underline }
+.entries li p { margin-top: 0.35rem }
+h2 .badge { font-family: var(--font-sans); vertical-align: middle }
+
+/* A desk with nothing on it yet */
+.steps { display: grid; grid-template-columns: repeat(auto-fit, minmax(14rem, 1fr)); gap: 1.25rem; padding: 0; list-style: none }
+.steps li { display: grid; gap: 0.5rem; align-content: start; margin: 0 }
+.steps svg { width: 1.5rem; height: 1.5rem; color: var(--primary-text) }
+.steps p { color: var(--muted-foreground) }
 
 /* Patterns */
 .pattern { display: grid; grid-template-columns: repeat(2, minmax(0, 1fr)); gap: 1.25rem }

@@ -38,7 +38,7 @@ fn record(db: State, adviser_id: Str, entries: [Entry]) -> Record {
     adviser_id,
     name: account.name_of(db, adviser_id),
     decisions: theirs.filter_map(decision).sorted_by(it => it.check_on),
-    in_progress: theirs.count(it => it.status is :open | :closed | :locked | :due),
+    in_progress: theirs.count(it => it.status.is_in_progress),
     withdrawn: theirs.count(it => it.status == :withdrawn),
     lapsed: theirs.count(it => it.status == :lapsed),
   }

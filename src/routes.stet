@@ -7,6 +7,7 @@ import ./rating
 import ./reading
 import ./recommendations
 import ./chairing
+import ./desk
 import ./journal
 import ./patterns
 import ./people
@@ -26,6 +27,7 @@ pub fn add(edit router: backend.Router) {
   reading.add_routes(edit router)
   recommendations.add_routes(edit router)
   chairing.add_routes(edit router)
+  desk.add_routes(edit router)
   journal.add_routes(edit router)
   patterns.add_routes(edit router)
   people.add_routes(edit router)

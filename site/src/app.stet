@@ -3,6 +3,7 @@ import calls { CallError }
 import ./layout { Layout }
 import ./account_screen
 import ./adviser_screen
+import ./desk_screen
 import ./journal_screen
 import ./office_screen
 import ./people_screen

@@ -42,8 +42,6 @@ fn row_for(entry: Entry) -> Row {
   }
 }
 
-view Home() at "/" in Shell { <a href="/journal">"Open the journal"</a> }
-
 view JournalScreen(
   edit search: Text = "",
   edit filter: Text = "",

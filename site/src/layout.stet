@@ -38,6 +38,7 @@ pub view Shell(children: view()) in Layout {
     <header>
       <a class="brand" href="/"><Icon name={icons.scale}/>"Good Call or Good Luck"</a>
       <nav>
+        <NavLink to="/"><Icon name={icons.inbox}/>"Desk"</NavLink>
         <NavLink to="/journal"><Icon name={icons.book_open}/>"Journal"</NavLink>
         if @me.sees_everyone {
           <NavLink to="/patterns"><Icon name={icons.layout_grid}/>"Patterns"</NavLink>

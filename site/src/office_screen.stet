@@ -45,7 +45,13 @@ view Advisers(records: List<Record>) {
     data_table.column("unjudged", "Withdrawn or lapsed"),
     data_table.column("latest", "Latest, oldest first", has_data: false),
   ]
-  live table = data_table.table(records.map(row_for), row => row.id, @columns, default_sort: "name", is_paged: false)
+  live table = data_table.table(
+    records.map(row_for),
+    row => row.id,
+    @columns,
+    default_sort: "name",
+    is_paged: false,
+  )
 
   <h2>"Advisers"</h2>
   <data_table.Table table={@table} label="Advisers">
@@ -54,7 +60,9 @@ view Advisers(records: List<Record>) {
         "name" => <a href="/advisers/{row.id}">{row.name}</a>
         "sound" => "{row.sound.map(it => "{it}%") else "–"}"
         "successful" => "{row.successful.map(it => "{it}%") else "–"}"
-        "latest" => if records.first_where(it => it.adviser_id == row.id) is some(record) { <LatestMarks record={record}/> }
+        "latest" => if records.first_where(it => it.adviser_id == row.id) is some(record) {
+          <LatestMarks record={record}/>
+        }
         else => "{@table.cell_text(row, field)}"
       }
     }
@@ -63,6 +71,8 @@ view Advisers(records: List<Record>) {
 
 view LatestMarks(record: Record) {
   <span class="marks">
-    for decision in record.decisions[max(0, record.decisions.size - marks_shown)..] { <Mark decision={decision}/> }
+    for decision in record.decisions[max(0, record.decisions.size - marks_shown)..] {
+      <Mark decision={decision}/>
+    }
   </span>
 }

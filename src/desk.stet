@@ -1,0 +1,43 @@
+// The first screen: what's waiting for this person, and what has lately been judged.
+import server/backend { Now, User }
+import ./access
+import ./journal { Entry }
+import ./state { State }
+
+// `in_progress` has whatever else has yet to be judged. The verdicts are latest first, and the
+// other lists have the soonest check date first.
+pub data Desk {
+  results_due: List<Entry> = [],
+  to_rate: List<Entry> = [],
+  to_lock: List<Entry> = [],
+  in_progress: List<Entry> = [],
+  latest_verdicts: List<Entry> = [],
+}
+
+const verdicts_shown = 6
+
+export query mine(user: User, db: State, now: Now) -> Desk {
+  caller = access.asking(user, now)
+  var desk = Desk {}
+  for found in access.all_visible(db, caller).sorted_by(it => it.saved.wording.proposal.check_on) {
+    entry = journal.entry(db, caller, found)
+    actions = access.allowed(db, caller, found)
+    needs_rating = actions.has(:rate) and not access.rater_ids(db, found).has(caller.id)
+
+    // A chair may lock without rating, so a recommendation can be in both of those lists.
+    if needs_rating { desk.to_rate.push(entry) }
+    if actions.has(:lock) {
+      desk.to_lock.push(entry)
+    } else if actions.has(:enter_result) {
+      desk.results_due.push(entry)
+    } else if entry.status == :judged {
+      desk.latest_verdicts.push(entry)
+    } else if entry.status.is_in_progress and not needs_rating {
+      desk.in_progress.push(entry)
+    }
+  }
+
+  desk.latest_verdicts = desk.latest_verdicts.reversed()
+  if desk.latest_verdicts.size > verdicts_shown { desk.latest_verdicts.truncate(verdicts_shown) }
+  desk
+}

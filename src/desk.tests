@@ -1,0 +1,69 @@
+import test_tabs { BrowserTab, css }
+import server/scenarios { wait }
+import ./account { signed_in }
+import ./history { a_year_on }
+import ./main { play }
+import ./office { open_office, proposal, rate, revise, write }
+
+// The lists here are worked out by hand, from the table in history.tests.
+
+fn titles(tab: BrowserTab, list_id: Str) -> List<Text> { tab.texts(css("#{list_id} li > div > a")) }
+
+test "the chair's desk has what to enter, rate and lock" with scenarios, test_tabs {
+  play(() => {
+    tab = a_year_on().chair.open_tab("/")
+    expect tab.is_visible("4 recommendations are waiting for you.")
+    expect titles(tab, "results-due") == ["Hotels"]
+    expect titles(tab, "to-rate") == ["Ports", "Chips"]
+    expect titles(tab, "to-lock") == ["Ships", "Chips"]
+    expect titles(tab, "in-progress") == ["Farmland"]
+    expect titles(tab, "latest") == ["Yen", "Bonds", "Gold", "Wine", "Timber", "Shophouse"]
+    expect tab.texts(css("#latest small"))[2] == "ann · 2% against at least 8%"
+    tab.click("Enter result: Hotels")
+    expect tab.is_visible("What happened?")
+  })
+}
+
+test "a member isn't asked to rate their own, or what they've rated" with scenarios, test_tabs {
+  play(() => {
+    team = a_year_on()
+    (cys, dis) = (team.cy.open_tab("/"), team.di.open_tab("/"))
+    expect cys.is_visible("Nothing is waiting for you.")
+    expect titles(cys, "in-progress") == ["Ships", "Hotels", "Farmland", "Ports", "Chips"]
+    expect titles(dis, "to-rate") == ["Ports", "Chips"]
+    expect titles(dis, "in-progress") == ["Ships", "Hotels", "Farmland"]
+  })
+}
+
+test "an adviser's desk has just their own, and keeps open ratings sealed"
+    with scenarios, test_tabs {
+  play(() => {
+    tab = a_year_on().ann.open_tab("/")
+    expect titles(tab, "in-progress") == ["Farmland", "Chips"]
+    expect tab.texts(css("#in-progress small"))
+      == ["Check on 1 Mar 2028 · 1 of 1 approved", "Check on 1 Jun 2028 · 1 rating"]
+    expect titles(tab, "latest") == ["Yen", "Bonds", "Gold", "Crypto", "Banks"]
+  })
+}
+
+test "a revision puts a recommendation back on its raters' desks" with scenarios, test_tabs {
+  play(() => {
+    team = open_office()
+    id = write(team.ann)
+    rate(team.cy, id, :sound)
+    tab = team.cy.open_tab("/")
+    expect titles(tab, "to-rate").is_empty()
+    revise(team.ann, id, proposal("Buy twice as much"))
+    wait(5s)
+    tab.click("Read and rate: Buy twice as much")
+    expect tab.has_text(css("form"), "You rated the previous version sound.")
+  })
+}
+
+test "a new office shows the chair how to begin" with scenarios, test_tabs {
+  play(() => {
+    tab = signed_in("chair").open_tab("/")
+    tab.click("Invite your advisers and committee")
+    expect tab.address() == "/people"
+  })
+}
