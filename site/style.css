@@ -8,7 +8,7 @@
 }
 
 h1 { font-size: 2rem; font-weight: 600; overflow-wrap: anywhere }
-h2 { font-size: 1.25rem; font-weight: 600 }
+h2 { font: 600 1.3rem/1.25 var(--font-heading) }
 
 /* Each verdict's colors, which whatever has its class can use */
 .sound_and_successful { --ink: light-dark(#17613f, #7fd6a8); --tint: light-dark(#e4f3ea, #16301f); --mark: light-dark(#23855a, #3fa876) }
@@ -16,6 +16,10 @@ h2 { font-size: 1.25rem; font-weight: 600 }
 .weak_but_lucky { --ink: light-dark(#7d5200, #f0c469); --tint: light-dark(#fbf0d6, #382a0d); --mark: light-dark(#b97d0b, #cf9a2e) }
 .weak_and_failed { --ink: light-dark(#9c2f2b, #f3a6a0); --tint: light-dark(#fbe9e6, #3d1c1a); --mark: light-dark(#c2483f, #dd6c63) }
 .badge.verdict { background: var(--tint); color: var(--ink) }
+
+/* Only verdicts are filled with color, so that a status is never taken for one. */
+.badge.stage { background: none; box-shadow: inset 0 0 0 1px var(--input); color: var(--muted-foreground) }
+.badge.stage.in-progress { color: var(--foreground) }
 
 /* The frame */
 .brand { font-family: var(--font-heading); font-size: 1.1rem }
@@ -29,6 +33,7 @@ h2 { font-size: 1.25rem; font-weight: 600 }
 
 /* Writing a recommendation */
 .proposal { max-width: 52rem }
+.proposal > footer { border: 0; padding-top: 0; margin-top: 0 }
 .proposal textarea { min-height: 11rem }
 .fields { display: grid; grid-template-columns: repeat(3, minmax(0, 1fr)); gap: 1rem }
 .title-fields { grid-template-columns: minmax(0, 1fr) 14rem }
@@ -65,8 +70,9 @@ h2 { font-size: 1.25rem; font-weight: 600 }
 .verdict-card .facts dd + dd { font-weight: 400 }
 
 /* Lists of recommendations */
+.entries li { align-items: center }
 .entries li > div { min-width: 0; overflow-wrap: anywhere }
-.entries li > div > a { color: inherit; font-weight: 500; text-decoration: none }
+.entries li > div > a { color: inherit; font-weight: 600; text-decoration: none }
 .entries li > div > a:hover { text-decoration: underline }
 .entries li p { margin-top: 0.35rem }
 h2 .badge { font-family: var(--font-sans); vertical-align: middle }
@@ -79,8 +85,9 @@ h2 .badge { font-family: var(--font-sans); vertical-align: middle }
 
 /* Patterns */
 .pattern { display: grid; grid-template-columns: repeat(2, minmax(0, 1fr)); gap: 1.25rem }
+.pattern + .card, .pattern + .card + .card { margin-top: 1.25rem }
 .pattern > .stack { align-content: space-between; justify-content: space-between }
-.marks { display: inline-flex; flex-wrap: wrap; gap: 3px; vertical-align: middle }
+.marks { display: inline-flex; gap: 3px; vertical-align: middle }
 .reading { font: 1.25rem/1.45 var(--font-heading) }
 .rates { display: grid; grid-template-columns: 1fr 1fr; gap: 1rem; margin: 0 }
 .rates > div { padding-top: 0.6rem; border-top: 1px solid var(--border) }
@@ -94,6 +101,7 @@ h2 .badge { font-family: var(--font-sans); vertical-align: middle }
   display: grid; gap: 1.25rem; align-content: center; align-self: stretch;
   padding: clamp(1.5rem, 6vw, 6rem); background: #16293f; color: #f6f1e7;
 }
+.welcome > section > * { margin: 0 }
 .welcome > section > svg { width: 3rem; height: 3rem; color: #d9b26a }
 .welcome h1 { font-size: clamp(2rem, 4.2vw, 3.5rem); line-height: 1.1; max-width: 12ch }
 .welcome h1 em { color: #d9b26a; font-weight: 400 }
@@ -108,6 +116,11 @@ h2 .badge { font-family: var(--font-sans); vertical-align: middle }
 
 @media (max-width: 60rem) {
   .with-aside, .pattern { grid-template-columns: minmax(0, 1fr) }
+
+  /* In one column, the target has to come before the form that rates the reasoning. */
+  .with-aside > .stack:not(.card) { display: contents }
+  .with-aside .rating-form { order: 1 }
+  .with-aside .ratings, .with-aside .history { order: 2 }
 }
 
 @media (max-width: 48rem) {

@@ -78,3 +78,18 @@ test "the committee sees the office's pattern, and its advisers side by side"
     expect tab.texts(css("h1")) == ["bo's pattern"]
   })
 }
+
+test "each of the four boxes opens the decisions that it counts" with scenarios, test_tabs {
+  play(() => {
+    team = a_year_on()
+    tab = team.di.open_tab("/patterns")
+    tab.click(css(".quadrant.weak_but_lucky"))
+    expect tab.texts(css(".row-link")) == ["Timber", "Crypto"]
+
+    for reader in [team.di, team.ann] {
+      anns = reader.open_tab("/advisers/{id_of(team.chair, "ann")}")
+      anns.click(css(".quadrant.weak_but_lucky"))
+      expect anns.texts(css(".row-link")) == ["Crypto"]
+    }
+  })
+}

@@ -66,6 +66,10 @@ test "an adviser writes a recommendation, and reads it back" with scenarios, tes
   play(() => {
     tab = invited("ann").0.open_tab("/new")
     fill_in(tab, each("120000.5", "120,000.50"), "2027-09-30")
+    expect tab.has_text(
+      css("form"),
+      "It succeeds if the figure is at most S$120,000.50 on 30 Sep 2027.",
+    )
     tab.click("Send to the committee")
     expect tab.texts(css("h1")) == ["Move custody"]
     expect tab.texts(css(".reasoning")) == ["Three banks quoted less."]

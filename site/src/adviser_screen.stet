@@ -11,13 +11,15 @@ view AdviserScreen(id: Text) at "/advisers/{id}" in Shell {
   live decisions = @record.decisions
 
   <title>"{@record.name}'s pattern"</title>
-  <hgroup>
-    <h1>"{@record.name}'s pattern"</h1>
-    <p>
-      "{@decisions.size} judged · {@record.in_progress} in progress · {@record.withdrawn} withdrawn · {@record.lapsed} lapsed"
-    </p>
-  </hgroup>
-  <Pattern decisions={@decisions}/>
+  <header>
+    <hgroup>
+      <h1>"{@record.name}'s pattern"</h1>
+      <p>
+        "{@decisions.size} judged · {@record.in_progress} in progress · {@record.withdrawn} withdrawn · {@record.lapsed} lapsed"
+      </p>
+    </hgroup>
+  </header>
+  <Pattern decisions={@decisions} adviser={@record.name}/>
   if not @decisions.is_empty() {
     <section class="card stack">
       <h2>"Decisions"</h2>
@@ -37,14 +39,14 @@ view AdviserScreen(id: Text) at "/advisers/{id}" in Shell {
 }
 
 // The whole office's pattern is drawn with this too.
-pub view Pattern(decisions: List<Decision>) {
+pub view Pattern(decisions: List<Decision>, adviser: Text? = none) {
   if decisions.is_empty() {
     <p class="empty">
       "Nothing has been judged yet. A pattern appears once the chair has entered a result."
     </p>
   } else {
     <div class="pattern">
-      <section class="card"><Matrix decisions={decisions}/></section>
+      <section class="card"><Matrix decisions={decisions} adviser={adviser}/></section>
       <section class="card stack">
         <p class="reading">{pattern.reading(decisions)}</p>
         <dl class="rates">

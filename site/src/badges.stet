@@ -8,9 +8,7 @@ pub view StatusBadge(status: Status, verdict: Verdict?) {
   if verdict is some(given) {
     <span class="badge verdict {given.name}"><VerdictIcon verdict={given}/>{given.label}</span>
   } else {
-    <span class="badge" class.primary={status == :open} class.warning={status is :closed | :due}>
-      {status.label}
-    </span>
+    <span class="badge stage" class.in-progress={status.is_in_progress}>{status.label}</span>
   }
 }
 
@@ -19,7 +17,7 @@ pub view VerdictIcon(verdict: Verdict) {
   match verdict {
     :sound_and_successful => <Icon name={icons.check}/>
     :sound_but_unlucky => <Icon name={icons.cloud_rain}/>
-    :weak_but_lucky => <Icon name={icons.clover}/>
+    :weak_but_lucky => <Icon name={icons.sun}/>
     :weak_and_failed => <Icon name={icons.x}/>
   }
 }

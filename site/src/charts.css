@@ -3,9 +3,10 @@
 
 .matrix { display: grid; grid-template: auto 1fr 1fr / auto 1fr 1fr; gap: 0.4rem; height: 100% }
 .quadrant {
-  display: grid; grid-template-columns: 1fr auto; align-content: center; padding: 0.75rem 0.85rem;
-  border-radius: var(--radius); background: var(--tint); color: var(--ink);
+  display: grid; grid-template-columns: 1fr auto; align-content: start; padding: 1rem 0.85rem;
+  border-radius: var(--radius); background: var(--tint); color: var(--ink); text-decoration: none;
 }
+.quadrant:hover { box-shadow: inset 0 0 0 1px var(--mark) }
 .quadrant strong { font: 600 2.25rem/1.1 var(--font-heading) }
 .quadrant b { grid-column: 1 / -1; font-weight: 600 }
 .quadrant small { grid-column: 1 / -1; color: inherit; font-size: 0.78rem }
@@ -27,8 +28,9 @@
 /* A reversed row starts scrolled to its end, where the latest quarters are. */
 .timeline-scroller { display: flex; flex-direction: row-reverse; overflow-x: auto; padding-top: 0.6rem }
 .timeline { display: grid; flex: 1; grid-template-columns: 2.6rem minmax(0, 1fr) }
+.timeline > :nth-child(odd) { position: sticky; left: 0; z-index: 1; place-self: stretch; background: var(--card) }
 .quarters { display: grid; grid-auto-flow: column; grid-auto-columns: minmax(0, 1fr) }
-.scale { display: grid; align-content: space-between; height: 10rem; margin-top: -0.5rem; color: var(--muted-foreground); font-size: 0.75rem; line-height: 1rem }
+.scale { display: grid; align-content: space-between; margin-top: -0.5rem; padding-bottom: 0.75rem; color: var(--muted-foreground); font-size: 0.75rem; line-height: 1rem }
 
 .lines {
   position: relative; height: 9rem; margin-bottom: 1.25rem; border-block: 1px solid var(--border);

@@ -3,31 +3,32 @@ import ../../share/pattern { Decision, Quarter, Share }
 import ../../share/verdict { Verdict }
 import ./badges { VerdictIcon }
 import ./dates
+import ./journal_screen
 
 pub fn percent(share: Share) -> Text { share.percent().map(number => "{number}%") else "–" }
 
 // Reasoning goes down the side, and the result along the top.
-pub view Matrix(decisions: List<Decision>) {
+pub view Matrix(decisions: List<Decision>, adviser: Text?) {
   <div class="matrix">
     <span></span>
     <span class="axis">"Target met"</span>
     <span class="axis">"Target missed"</span>
     <span class="axis side">"Sound"</span>
-    <Quadrant verdict={:sound_and_successful} decisions={decisions}/>
-    <Quadrant verdict={:sound_but_unlucky} decisions={decisions}/>
+    <Quadrant verdict={:sound_and_successful} decisions={decisions} adviser={adviser}/>
+    <Quadrant verdict={:sound_but_unlucky} decisions={decisions} adviser={adviser}/>
     <span class="axis side">"Weak"</span>
-    <Quadrant verdict={:weak_but_lucky} decisions={decisions}/>
-    <Quadrant verdict={:weak_and_failed} decisions={decisions}/>
+    <Quadrant verdict={:weak_but_lucky} decisions={decisions} adviser={adviser}/>
+    <Quadrant verdict={:weak_and_failed} decisions={decisions} adviser={adviser}/>
   </div>
 }
 
-view Quadrant(verdict: Verdict, decisions: List<Decision>) {
-  <div class="quadrant {verdict.name}">
+view Quadrant(verdict: Verdict, decisions: List<Decision>, adviser: Text?) {
+  <a class="quadrant {verdict.name}" href={journal_screen.address_for(verdict, adviser)}>
     <strong>"{pattern.count(decisions, verdict)}"</strong>
     <VerdictIcon verdict={verdict}/>
     <b>{verdict.nickname}</b>
     <small>{verdict.label}</small>
-  </div>
+  </a>
 }
 
 // One decision, as a small square that links to it.
@@ -51,7 +52,7 @@ pub view OverTime(decisions: List<Decision>) {
     <hgroup>
       <h2>"Over time"</h2>
       <p>
-        "The lines are running totals. Each square is a decision, in the quarter of its check date."
+        "The lines cover every decision so far. Each square is a decision, in the quarter of its check date."
       </p>
     </hgroup>
     <p class="legend">

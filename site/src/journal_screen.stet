@@ -42,6 +42,13 @@ fn row_for(entry: Entry) -> Row {
   }
 }
 
+// Where the journal lists the decisions that got this verdict, for one adviser or for all.
+pub fn address_for(verdict: Verdict, adviser: Text?) -> Href {
+  var query = Query {}.with_filter_value("standing", verdict.label)
+  if adviser is some(name) { query = query.with_filter_value("adviser", name) }
+  "/journal?filter={query.filter}"
+}
+
 view JournalScreen(
   edit search: Text = "",
   edit filter: Text = "",

@@ -28,10 +28,12 @@ view OfficeScreen() at "/patterns" in Shell {
   live records = await Server.patterns.everyone()
 
   <title>"Patterns"</title>
-  <hgroup>
-    <h1>"The office's pattern"</h1>
-    <p>"How the reasoning was rated, set against what happened."</p>
-  </hgroup>
+  <header>
+    <hgroup>
+      <h1>"The office's pattern"</h1>
+      <p>"How the reasoning was rated, set against what happened."</p>
+    </hgroup>
+  </header>
   <Pattern decisions={@records.flat_map(it => it.decisions).sorted_by(it => it.check_on)}/>
   if not @records.is_empty() { <Advisers records={@records}/> }
 }

@@ -7,16 +7,19 @@ import ../../share/proposal { AssetClass, Direction, Proposal, Target, Unit }
 import ../../src/account
 import ../../src/reading { Details }
 import ../../src/recommendations
+import ./dates
 import ./layout { Field, Shell, TextArea }
 
 view NewRecommendation() at "/new" in Shell {
   live me = await Server.account.me()
 
   <title>"New recommendation"</title>
-  <hgroup>
-    <h1>"New recommendation"</h1>
-    <p>"The committee rates your reasoning before anyone knows the result."</p>
-  </hgroup>
+  <header>
+    <hgroup>
+      <h1>"New recommendation"</h1>
+      <p>"The committee rates your reasoning before anyone knows the result."</p>
+    </hgroup>
+  </header>
   if @me.may_write {
     <NewProposalForm/>
   } else {
@@ -61,12 +64,14 @@ view ReviseRecommendation(id: Text) at "/recommendations/{id}/revise" in Shell {
   live details = await Server.reading.details(id)
 
   <title>"Revise a recommendation"</title>
-  <hgroup>
-    <h1>"Revise your recommendation"</h1>
-    <p>
-      "Any change sets aside the ratings so far. The committee sees what changed, and rates afresh."
-    </p>
-  </hgroup>
+  <header>
+    <hgroup>
+      <h1>"Revise your recommendation"</h1>
+      <p>
+        "Any change sets aside the ratings so far. The committee sees what changed, and rates afresh."
+      </p>
+    </hgroup>
+  </header>
   if not @details.actions.has(:revise) {
     <p class="alert warning">"You can't revise this recommendation now."</p>
   }
@@ -105,7 +110,7 @@ view RevisionForm(details: Details) {
 }
 
 view ProposalFields(edit proposal: Draft<Proposal>) {
-  <section class="card stack">
+  <div class="card stack">
     <h2>"The call"</h2>
     <div class="fields title-fields">
       <Field
@@ -132,20 +137,20 @@ view ProposalFields(edit proposal: Draft<Proposal>) {
       placeholder="What do you know today? Why does it point this way? What would prove you wrong?"
       required
     />
-  </section>
-  <section class="card stack">
+  </div>
+  <div class="card stack">
     <h2>"The test"</h2>
     <TargetFields target={edit @proposal.target}/>
     <div class="fields">
       <Field label="Check date" type="date" value={edit @proposal.check_on} required/>
     </div>
     <p class="muted" role="status">
-      if @proposal.target.value() is some(target) {
-        "It succeeds if the figure is {figures.goal(target)} on the check date. "
+      if @proposal.target.value() is some(target) and @proposal.check_on.value() is some(day) {
+        "It succeeds if the figure is {figures.goal(target)} on {dates.day(day)}. "
       }
       "Meeting the target exactly counts as success."
     </p>
-  </section>
+  </div>
 }
 
 view TargetFields(edit target: Draft<Target>) {

@@ -14,7 +14,7 @@ pub view RatingForm(details: Details) {
   live mine = details.ratings.mine
 
   <form
-    class="card"
+    class="card rating-form"
     on.submit={
       await Server.rating.rate(details.id, @decision.seen, form)
       toasts.show("Your rating is saved.", kind: :success)
@@ -58,7 +58,7 @@ view Choice(opinion: Opinion, chosen: Opinion?, children: view()) {
 pub view RatingsCard(details: Details, yet_to_rate: List<Text>) {
   live ratings = details.ratings
 
-  <section class="card stack">
+  <section class="card stack ratings">
     <h2>"Ratings"</h2>
     if @ratings.tally is some(tally) {
       <p class="tally">
@@ -88,7 +88,7 @@ view RaterRow(rater: Rater) {
     <Avatar name={rater.name}/>
     <span>{rater.name}</span>
     match rater.rating?.opinion {
-      some(:sound) => <span class="badge"><Icon name={icons.thumbs_up}/>"Sound"</span>
+      some(:sound) => <span class="badge primary"><Icon name={icons.thumbs_up}/>"Sound"</span>
       some(:weak) => <span class="badge"><Icon name={icons.thumbs_down}/>"Weak"</span>
       none => <span class="badge"><Icon name={icons.mail}/>"Sealed"</span>
     }
