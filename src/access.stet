@@ -11,13 +11,13 @@ import ../share/status { Status }
 import ../share/verdict { Tally, Verdict, judge }
 import ./state { Rating, Recommendation, Result, State, Wording }
 
-pub type Duty = write | see_everyone | rate | preside | manage_people
+pub type Duty = write | see_everyone | rate | manage_people
 
 // A higher role doesn't include a lower one, since the chair doesn't write.
 pub table may(role: Role, duty: Duty) -> Bool {
   :adviser or :committee | :write                     => true
   :committee or :chair   | :see_everyone or :rate     => true
-  :chair                 | :preside or :manage_people => true
+  :chair                 | :manage_people => true
   _                      | _                          => false
 }
 
@@ -102,7 +102,7 @@ pub fn status(db: State, found: Found, now: Moment) -> Status {
     :open if not is_due => :open
     :open => if is_rated(db, found) { :closed } else { :lapsed }
     :withdrawn(_) => :withdrawn
-    :locked(_) if db.results.count_under(found.id) > 0 => :judged
+    :locked(_) if has_result(db, found) => :judged
     :locked(_) => if is_due { :due } else { :locked }
   }
 }
@@ -139,6 +139,8 @@ pub fn tally(db: State, caller: Caller, found: Found) -> Tally? {
 }
 
 // ## Results
+
+fn has_result(db: State, found: Found) -> Bool { db.results.count_under(found.id) > 0 }
 
 // Oldest first, so the last one counts.
 pub fn results(db: State, found: Found) -> List<Result> {

@@ -111,6 +111,18 @@ test "a correction can't overrule one that the chair hasn't seen" with scenarios
   })
 }
 
+test "if the clock is set back, a correction waits for the check date again" with scenarios {
+  play(() => {
+    team = open_office()
+    id = write(team.ann)
+    rate_and_lock(team, id, [:sound])
+    go_to("2027-03-03")
+    enter_result(team.chair, id, 1)
+    go_to("2027-03-02")
+    expect correct_result(team.chair, id, 2) fails e and e.message.contains("hasn't arrived")
+  })
+}
+
 // ## Through the page
 
 test "the chair enters a figure, and then corrects it in the open" with scenarios, test_tabs {
@@ -127,7 +139,7 @@ test "the chair enters a figure, and then corrects it in the open" with scenario
     tab = team.chair.open_tab("/recommendations/{id}")
     tab.type("Actual figure", "a lot")
     tab.click("Enter the result")
-    expect details(team.ann, id).status == :due
+    expect tab.has_text(css("form"), "Enter a number such as 8.5 or 1,250,000")
     tab.type("Actual figure", "210,000")
     tab.click("Enter the result")
     expect tab.texts(css(".verdict-card h2")) == ["Bad luck"]

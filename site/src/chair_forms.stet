@@ -39,6 +39,7 @@ fn lock_warning(details: Details, yet_to_rate: [Text]) -> Text {
 pub view ResultForm(details: Details) {
   live proposal = details.wording.proposal
 
+  // allow(unchecked-edit): the fields start blank, and a second figure is refused.
   <form class="card" on.submit={await Server.chairing.enter_result(details.id, form)}>
     <hgroup>
       <h2>"What happened?"</h2>
