@@ -41,6 +41,28 @@ test "the committee searches everyone's, and opens one" with scenarios, test_tab
   })
 }
 
+test "the download has the rows that were searched for, and no sealed rating"
+    with scenarios, test_tabs {
+  play(() => {
+    team = a_year_on()
+    heading = "\u{feff}Recommendation,Adviser,Asset class,Check date,Measure,Success means,Target,Actual,Unit,Approvals,Raters,Status"
+    (search, row) = each(
+      (
+        "Timber",
+        "Timber,bo,Property,2027-09-02,Total return,at least,8,11,Percent,1,3,Weak but lucky",
+      ),
+      (
+        "Chips",
+        "Chips,ann,Property,2028-06-01,Total return,at least,8,,Percent,,1,Open for rating",
+      ),
+    )
+
+    tab = team.chair.open_tab("/journal?search={search}")
+    tab.click("Download")
+    expect tab.downloads()[0].text() == "{heading}\r\n{row}\r\n"
+  })
+}
+
 test "an empty journal says so" with scenarios, test_tabs {
   play(() => {
     expect invited("ann").0.open_tab("/journal").is_visible("Nothing has been recommended yet.")

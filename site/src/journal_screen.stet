@@ -1,5 +1,7 @@
 // Every recommendation that the reader may see, to search, filter and sort.
+import browser
 import fields
+import icons { Icon }
 import time
 import extra/data_table { DataTable, Query }
 import ../../share/figures
@@ -9,6 +11,7 @@ import ../../src/account
 import ../../src/journal { Entry }
 import ./badges { StatusBadge }
 import ./dates
+import ./journal_file
 import ./layout { NewButton, Shell }
 
 // The table searches, filters and sorts by these fields, so they hold the words that it shows.
@@ -89,6 +92,12 @@ view JournalScreen(
     on.query: (@search, @filter, @sort, @page, @page_size) = value.parts(),
   )
 
+  fn download() {
+    entries_by_id = Map.of(@entries, entry => (entry.id, entry))
+    shown = @table.matching_rows().filter_map(row => entries_by_id.get(row.id).map(it => copy it))
+    Files.download(File([journal_file.contents(shown)], "journal.csv"))
+  }
+
   <title>"Journal"</title>
   <header>
     <hgroup>
@@ -104,6 +113,9 @@ view JournalScreen(
     if @me.may_write { <NewButton/> }
   </header>
   <DataTable table={@table} label="Recommendations" empty="Nothing has been recommended yet.">
+    view buttons() {
+      <button disabled={@table.total == 0} on.click={download()}><Icon name={icons.download}/>"Download"</button>
+    }
     view cell(row, field) {
       match field {
         "title" => <a class="row-link" href="/recommendations/{row.id}">{row.title}</a>
