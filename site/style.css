@@ -74,12 +74,15 @@ h2 { font: 600 1.3rem/1.25 var(--font-heading) }
 .entries li > div { min-width: 0; overflow-wrap: anywhere }
 .entries li > div > a { color: inherit; font-weight: 600; text-decoration: none }
 .entries li > div > a:hover { text-decoration: underline }
+.entries small { white-space: normal }
 .entries li p { margin-top: 0.35rem }
 h2 .badge { font-family: var(--font-sans); vertical-align: middle }
 
 /* A desk with nothing on it yet */
 .steps { display: grid; grid-template-columns: repeat(auto-fit, minmax(14rem, 1fr)); gap: 1.25rem; padding: 0; list-style: none }
 .steps li { display: grid; gap: 0.5rem; align-content: start; margin: 0 }
+.steps li > * { margin: 0 }
+.steps + p { margin-top: 1.25rem }
 .steps svg { width: 1.5rem; height: 1.5rem; color: var(--primary-text) }
 .steps p { color: var(--muted-foreground) }
 
