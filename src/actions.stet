@@ -20,12 +20,25 @@ fn refusal(db: State, caller: Caller, found: Found, action: Action) -> Str? {
   spec is_mine = caller.id == found.author_id
   spec is_open = found.saved.stage is :open
   spec is_due = singapore.has_arrived(found.saved.wording.proposal.check_on, caller.now)
-  claim if action is :revise | :withdraw { (result is none) == (is_mine and caller.role != :chair and is_open and not is_due) }
-  claim if action == :rate { (result is none) == (not is_mine and caller.role != :adviser and is_open and not is_due) }
-  claim if action == :lock { (result is none) == (not is_mine and caller.role == :chair and is_open and is_rated(db, found)) }
+  claim if action is :revise | :withdraw {
+    (result is none) == (is_mine and caller.role != :chair and is_open and not is_due)
+  }
+
+  claim if action == :rate {
+    (result is none) == (not is_mine and caller.role != :adviser and is_open and not is_due)
+  }
+
+  claim if action == :lock {
+    (result is none) == (not is_mine and caller.role == :chair and is_open and is_rated(db, found))
+  }
+
   claim if action is :enter_result | :correct_result {
-    (result is none) == (not is_mine and caller.role == :chair and found.saved.stage is :locked(_) and is_due
-      and has_result(db, found) == (action == :correct_result))
+    (result is none)
+      == (not is_mine
+        and caller.role == :chair
+        and found.saved.stage is :locked(_)
+        and is_due
+        and has_result(db, found) == (action == :correct_result))
   }
 
   is_author = caller.id == found.author_id
@@ -36,7 +49,8 @@ fn refusal(db: State, caller: Caller, found: Found, action: Action) -> Str? {
   }
 
   // This can only happen if the server's clock is set back, as after it has run fast.
-  if action == :correct_result and not singapore.has_arrived(found.saved.wording.proposal.check_on, caller.now) {
+  if action == :correct_result
+      and not singapore.has_arrived(found.saved.wording.proposal.check_on, caller.now) {
     return "The check date hasn't arrived in Singapore yet."
   }
 

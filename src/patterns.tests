@@ -2,7 +2,7 @@ import test_tabs { css, role }
 import server/scenarios { wait }
 import ./history { a_year_on }
 import ./main { play }
-import ./office { correct_result }
+import ./office { correct_result, enter_result, go_to, open_office, rate_and_lock, withdraw, write }
 import ./people { id_of, invited }
 
 // The figures here are worked out by hand, from the table in history.tests.
@@ -13,6 +13,7 @@ test "an adviser reads their own pattern" with scenarios, test_tabs {
     tab.click("My pattern")
     expect tab.is_visible("5 judged · 2 in progress · 1 withdrawn · 1 lapsed")
     expect tab.texts(css(".quadrant strong")) == ["3", "1", "1", "0"]
+    expect tab.texts(css(".matrix .axis")) == ["Target met", "Target missed", "Sound", "Weak"]
     expect tab.texts(css(".quadrant b")) == ["Good call", "Bad luck", "Good luck", "Bad call"]
     expect tab.texts(css(".rates dd")) == ["80% 4 of 5", "80% 4 of 5", "75% 3 of 4", "100% 1 of 1"]
     expect tab.is_visible("Luck has evened out: 1 weak call came off, and 1 sound one didn't.")
@@ -35,6 +36,11 @@ test "the chart puts each decision in its quarter, under the running shares"
     expect tab.attribute(css("polyline.sound-line"), "points") == "1,0 3,50 5,33 7,20"
     expect tab.attribute(css("polyline.success-line"), "points") == "1,0 3,0 5,33 7,20"
     expect tab.is_visible(role(:img, "By the end of Q3 2027: 50% sound, 100% met the target"))
+    expect (tab.attribute(css(".lines div:nth-of-type(2) .sound-line"), "style") else "").contains(
+      " 50%"
+    )
+    expect (tab.attribute(css(".lines div:nth-of-type(2) .success-line"), "style")
+      else "").contains(" 100%")
     tab.click("Crypto: Weak but lucky, 1 Jul 2027")
     expect tab.texts(css("h1")) == ["Crypto"]
   })
@@ -50,6 +56,7 @@ test "a pattern that's on the screen follows a correction" with scenarios, test_
     correct_result(team.chair, team.bo.send(Server.patterns.adviser(bo_id)).decisions[0].id, 8)
     wait(5s)
     expect tab.texts(css(".quadrant strong")) == ["0", "0", "2", "1"]
+    expect team.bo.open_tab("/").texts(css("#latest small")).last() == "8% against at least 8%"
   })
 }
 
@@ -91,5 +98,23 @@ test "each of the four boxes opens the decisions that it counts" with scenarios,
       anns.click(css(".quadrant.weak_but_lucky"))
       expect anns.texts(css(".row-link")) == ["Crypto"]
     }
+  })
+}
+
+test "the office's table has an adviser's last eight decisions" with scenarios, test_tabs {
+  play(() => {
+    team = open_office()
+    ids = List.filled_by(9, i => write(team.ann, "Call {i + 1}", "2027-03-1{i}"))
+    for id in ids { rate_and_lock(team, id, [:sound]) }
+    withdraw(team.ann, write(team.ann))
+    go_to("2027-03-20")
+    for id in ids { enter_result(team.chair, id, 9) }
+
+    tab = team.cy.open_tab("/patterns")
+    expect tab.count(css("tbody .mark")) == 8
+    expect tab.name_of(css("tbody .mark:first-child"))
+      == "Call 2: Sound and successful, 11 Mar 2027"
+    tab.click("ann")
+    expect tab.is_visible("9 judged · 0 in progress · 1 withdrawn · 0 lapsed")
   })
 }

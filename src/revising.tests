@@ -112,3 +112,19 @@ test "a form that was left open doesn't put back an old target" with scenarios, 
     expect saved.reasoning == "Rents are rising too." and saved.target.figure == Figure(9)
   })
 }
+
+test "each revision is compared with the one before, and has its own date"
+    with scenarios, test_tabs {
+  play(() => {
+    office = open_office()
+    id = write(office.ann, "Buy gold")
+    go_to("2027-03-02", 1h)
+    revise(office.ann, id, proposal("Buy silver"))
+    revise(office.ann, id, proposal("Buy copper"))
+    tab = office.cy.open_tab("/recommendations/{id}")
+    expect tab.texts(css(".history li")) == ["Written on 1 Mar 2027", "Last revised on 2 Mar 2027"]
+    tab.click("What changed in version 2, on 2 Mar 2027")
+    expect tab.has_text(css(".revision[open] del"), "gold")
+      and tab.has_text(css(".revision[open] ins"), "silver")
+  })
+}

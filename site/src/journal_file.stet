@@ -4,8 +4,8 @@ import ../../share/figures { Figure }
 import ../../src/journal { Entry }
 
 const headings: List<Text> = [
-  "Recommendation", "Adviser", "Asset class", "Check date", "Measure", "Success means", "Target", "Actual", "Unit",
-  "Approvals", "Raters", "Status",
+  "Recommendation", "Adviser", "Asset class", "Check date", "Measure", "Success means", "Target",
+  "Actual", "Unit", "Approvals", "Raters", "Status",
 ]
 
 pub fn contents(entries: [Entry]) -> Text {

@@ -114,7 +114,9 @@ view JournalScreen(
   </header>
   <DataTable table={@table} label="Recommendations" empty="Nothing has been recommended yet.">
     view buttons() {
-      <button disabled={@table.total == 0} on.click={download()}><Icon name={icons.download}/>"Download"</button>
+      <button disabled={@table.total == 0} on.click={download()}>
+        <Icon name={icons.download}/>"Download"
+      </button>
     }
     view cell(row, field) {
       match field {
