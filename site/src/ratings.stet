@@ -23,7 +23,7 @@ pub view RatingForm(details: Details) {
     <hgroup>
       <h2>"Your rating"</h2>
       <p>
-        "Judge the argument, and not how you expect it to turn out. Nobody else sees your rating until the lock."
+        "Judge the argument, and not how you expect it to turn out. Your rating is sealed until the lock. After that, the adviser and the committee see it with your name."
       </p>
     </hgroup>
     if @mine is none and details.ratings.mine_before_revision is some(earlier) {
