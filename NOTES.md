@@ -53,3 +53,7 @@ Nobody joins without an invitation, and a visitor sees nothing.
 - Withdrawn and lapsed recommendations get no verdict, but an adviser's page counts them.
 - A pattern is in order of check date, whenever the figures were entered.
 - Any chair can demote or disable any other, and nobody can change their own role.
+- A comma in a figure may only separate thousands, so "1,5" is refused.
+- A pattern is put into words once it has five decisions.
+- Only a chair changes people's names, and a new name shows on old records too.
+- What's typed in a form is kept on that device until it's saved, even after signing out.
