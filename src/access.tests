@@ -1,11 +1,14 @@
-import calls { Seen }
+import calls { Edit, Seen }
 import server/access_test { Customer }
-import server/scenarios { TestClient, anonymous, checkpoint, move_clock }
+import server/scenarios { TestClient, anonymous, checkpoint, move_clock, wait }
 import server/two_worlds
 import ../share/singapore
 import ./account { signed_in }
 import ./main { play }
-import ./office { correct_result, enter_result, lock, open_office, proposal, rate, revise, write }
+import ./office {
+  Office, correct_result, details, enter_result, go_to, lock, open_office, proposal, rate,
+  rate_and_lock, revise, withdraw, write,
+}
 import ./rating
 import ./people { id_of, invited }
 import ./recommendations
@@ -71,30 +74,92 @@ test "only the chair can tell what someone's email address is" with scenarios {
   })
 }
 
-test "before the lock, nobody else can tell how someone rated" with scenarios {
+// What may become of a recommendation, without Cy's rating of its first wording being opened.
+type Sealed = open | withdrawn | closed | revised | revised_and_locked | revised_and_judged
+
+test "nobody else can tell how someone rated a wording that isn't locked" with scenarios {
   set_time_limit(5m)
+  fate = each(Sealed.all)
   two_worlds.run(play, worlds => {
-    office = open_office()
-    id = write(office.ann)
-    rate(office.di, id, :sound)
+    team = open_office()
+    id = write(team.ann)
+    rate(team.di, id, :sound)
     _ = worlds.secretly_either(
-      owner: office.cy,
-      outsiders: [office.ann, office.di, office.chair],
-      () => office.cy.post_call(Server.rating.rate(id, Seen.of(1), :sound, "Convincing")),
-      () => office.cy.post_call(Server.rating.rate(id, Seen.of(1), :weak, "Wishful")),
+      owner: team.cy,
+      outsiders: [team.ann, team.di, team.chair],
+      () => team.cy.post_call(Server.rating.rate(id, Seen.of(1), :sound, "Convincing")),
+      () => team.cy.post_call(Server.rating.rate(id, Seen.of(1), :weak, "Wishful")),
     )
+
+    leave_sealed(team, id, fate)
+
+    // two_worlds can't always make up a revision, so each outsider sends one that changes nothing.
+    shown = details(team.ann, id).wording.proposal
+    for outsider in [team.ann, team.di, team.chair] {
+      _ = outsider.post_call(Server.recommendations.revise(id, Edit.of(shown, shown)))
+    }
   })
 }
 
-test "an adviser can't tell what another has recommended" with scenarios {
+fn leave_sealed(team: Office, id: Str, fate: Sealed) {
+  match fate {
+    :open => {}
+    :withdrawn => withdraw(team.ann, id)
+    :closed => go_to("2027-03-03")
+    :revised => revise(team.ann, id, proposal("Buy twice as much"))
+    :revised_and_locked => {
+      leave_sealed(team, id, :revised)
+      rate(team.cy, id, :sound, version: 2)
+      lock(team.chair, id, version: 2)
+    }
+    :revised_and_judged => {
+      leave_sealed(team, id, :revised_and_locked)
+      go_to("2027-03-03")
+      enter_result(team.chair, id, 9)
+    }
+  }
+}
+
+type Progress = written | revised | withdrawn | rated | locked | judged | corrected
+
+test "an adviser can't tell what another has recommended, or what came of it" with scenarios {
   set_time_limit(5m)
+  progress = each(Progress.all)
   two_worlds.run(play, worlds => {
-    office = open_office()
-    _ = write(office.bo)
-    _ = worlds.secretly(
-      owner: office.ann,
-      outsiders: [office.bo, anonymous()],
-      () => office.ann.post_call(Server.recommendations.write(proposal("Sell gold"))),
-    )
+    team = open_office()
+    bos = write(team.bo)
+    rate_and_lock(team, bos, [:weak])
+    go_to("2027-03-03", -1m)
+    _ = worlds.secretly(owner: team.ann, outsiders: [team.bo, anonymous()], () => {
+      reply = team.ann.post_call(Server.recommendations.write(proposal("Sell gold")))
+      take_as_far_as(team, reply.text_at(""), progress)
+      reply
+    })
+
+    // Bo's own work goes on around the secret, in case an id or a total is shared with it.
+    if progress is :judged | :corrected { enter_result(team.chair, bos, 3) }
+    _ = write(team.bo, "Buy yen", "2027-04-01")
   })
+}
+
+fn take_as_far_as(team: Office, id: Str, progress: Progress) {
+  match progress {
+    :written => {}
+    :revised => revise(team.ann, id, proposal("Sell silver"))
+    :withdrawn => withdraw(team.ann, id)
+    :rated => rate(team.cy, id, :sound, note: "Convincing")
+    :locked => {
+      take_as_far_as(team, id, :rated)
+      lock(team.chair, id)
+    }
+    :judged => {
+      take_as_far_as(team, id, :locked)
+      wait(1m)  // The other world waits as long, but wouldn't follow a jump of the clock.
+      enter_result(team.chair, id, 9)
+    }
+    :corrected => {
+      take_as_far_as(team, id, :judged)
+      correct_result(team.chair, id, 7)
+    }
+  }
 }
