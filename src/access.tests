@@ -14,7 +14,8 @@ import ./people { id_of, invited }
 import ./recommendations
 
 // This fails if an adviser can see or change what's another's, or use what's only for the committee
-// or the chair. It finds each export by itself.
+// or the chair. It finds each export by itself. It can't see a leak by `yet_to_rate`, whose reply has
+// only the committee's names, so rating.tests and the tests of secrets below cover that.
 test "each route keeps advisers apart" with scenarios {
   set_time_limit(5m)
   access_test.run(play, set_up_users, [:shared("/_calls/reset/*")])
@@ -28,9 +29,9 @@ fn set_up_users(name: Str) -> Customer {
   // The committee serves every adviser, so its names mustn't look like this one's data.
   (chair, (member, _)) = (signed_in("chair"), invited("member-{name.size}", :committee))
   (leaver, leaver_id) = invited("left-{name.size}", :committee)
-  take_through_every_step(name, adviser, member, chair)
   chair.send(Server.people.invite("asked-{name}", "asked-{name}@example.com", :adviser))
   chair.send(Server.people.withdraw(id_of(chair, "asked-{name}")))
+  take_through_every_step(name, adviser, member, chair)
   Customer {
     people: [adviser],
     staff: [copy chair, copy member],  // They may see every adviser's work.
@@ -42,9 +43,13 @@ fn set_up_users(name: Str) -> Customer {
   }
 }
 
-// This gives the test a request that works for each route. It leaves one recommendation judged, and
-// another open.
+// This gives the test a request that works for each route. It leaves one recommendation open, and
+// another judged. The requests that only work once come last, so that others get to try them first.
 fn take_through_every_step(name: Str, adviser: TestClient, member: TestClient, chair: TestClient) {
+  open = write(adviser, "Buy {name}", "2028-01-01")
+  revise(adviser, open, proposal("Buy more {name}", "2028-01-01"))
+  rate(member, open, :sound, version: 2)
+
   now = Moment.checked_from_ms(checkpoint().at) else panic("that's a time")
   judged = write(adviser, "Sell {name}", "{singapore.date(now + 24h)}")
   rate(member, judged, :sound)
@@ -52,10 +57,6 @@ fn take_through_every_step(name: Str, adviser: TestClient, member: TestClient, c
   move_clock(24h)
   enter_result(chair, judged, 9)
   correct_result(chair, judged, 7)
-
-  open = write(adviser, "Buy {name}", "2028-01-01")
-  revise(adviser, open, proposal("Buy more {name}", "2028-01-01"))
-  rate(member, open, :sound, version: 2)
 }
 
 // Each test below plays a scene twice, changing only a secret, and fails if any route then sends an

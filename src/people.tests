@@ -65,6 +65,29 @@ test "only a chair manages people" with scenarios, test_tabs {
   })
 }
 
+test "only a chair withdraws an invitation, and only before it's accepted" with scenarios {
+  play(() => {
+    (chair, (ann, ann_id)) =
+      (signed_in("chair"), invited("ann", each(Role.adviser, Role.committee)))
+    chair.send(Server.people.invite("bo", "bo@example.com", :adviser))
+    expect ann.send(Server.people.withdraw(id_of(chair, "bo"))) fails e and e.kind is :forbidden
+    expect chair.post_call(Server.people.withdraw(ann_id)).status() == 409
+    chair.send(Server.people.withdraw(id_of(chair, "bo")))
+    expect chair.send(Server.people.list()).map(it => it.name) == ["Chair", "ann"]
+  })
+}
+
+test "inviting someone who has joined doesn't change their role, even the chair's own"
+    with scenarios {
+  play(() => {
+    (chair, _) = (signed_in("chair"), invited("ann"))
+    people_before = chair.send(Server.people.list())
+    email = each("chair@example.com", "ann@example.com", "Ann@Example.com")
+    expect chair.post_call(Server.people.invite("Someone", email, :committee)).status() == 409
+    expect chair.send(Server.people.list()) == people_before
+  })
+}
+
 test "a chair can disable another, even the first, but not themselves" with scenarios {
   play(() => {
     ((ann, ann_id), first) = (invited("ann", :chair), signed_in("chair"))

@@ -1,5 +1,6 @@
 import test_tabs { css }
-import server/scenarios { wait }
+import server/scenarios { anonymous, wait }
+import ../share/status { Status }
 import ./main { play }
 import ./office { details, go_to, open_office, proposal, revise, withdraw, write }
 import ./people { id_of }
@@ -78,6 +79,44 @@ test "those yet to rate leave out the author, invitees and leavers" with scenari
     team.chair.send(Server.people.invite("ed", "ed@example.com", :committee))
     team.chair.send(Server.people.set_disabled(id_of(team.chair, "di"), true))
     expect team.cy.send(Server.rating.yet_to_rate(id)) == ["Chair"]
+  })
+}
+
+test "only those who may see a recommendation can ask who has yet to rate it" with scenarios {
+  play(() => {
+    team = open_office()
+    id = write(team.ann)
+    if each(false, true) { office.rate_and_lock(team, id, [:sound]) }
+    team.chair.send(Server.people.set_role(id_of(team.chair, "di"), :adviser))
+    for outsider in [team.bo, team.di] {
+      hidden = outsider.post_call(Server.rating.yet_to_rate(id))
+      missing = outsider.post_call(Server.rating.yet_to_rate("no-such-id"))
+      expect hidden.status() == 404 and hidden.body == missing.body
+    }
+
+    expect anonymous().send(Server.rating.yet_to_rate(id)) fails e and e.kind is :signed_out
+  })
+}
+
+test "those yet to rate follow each rating and revision, until rating ends" with scenarios {
+  play(() => {
+    team = open_office()
+    id = write(team.ann)
+    office.rate(team.cy, id, :sound)
+    office.rate(team.di, write(team.bo), :sound)
+    expect team.ann.send(Server.rating.yet_to_rate(id)) == ["Chair", "di"]
+    revise(team.ann, id, proposal("Buy twice as much"))
+    expect team.ann.send(Server.rating.yet_to_rate(id)) == ["Chair", "cy", "di"]
+    office.rate(team.chair, id, :weak, version: 2)
+    expect team.ann.send(Server.rating.yet_to_rate(id)) == ["cy", "di"]
+
+    match each(Status.locked, Status.withdrawn, Status.closed) {
+      :locked => office.lock(team.chair, id, version: 2)
+      :withdrawn => withdraw(team.ann, id, version: 2)
+      else => go_to("2027-03-03")
+    }
+
+    expect team.ann.send(Server.rating.yet_to_rate(id)).is_empty()
   })
 }
 
