@@ -7,6 +7,13 @@ pub table Role | rank: Int | label: Str {
 }
 
 pub fn with_rank(rank: Int) -> Role {
+  // These ranks are in saved accounts, so they're written out here and not read from the table.
+  claim (result == :chair) == (rank >= 5)
+  claim (result == :adviser) == (rank < 2)
+  claim every role: Role {
+    if rank == role.rank { result == role }
+  }
+
   if rank >= Role.chair.rank { return :chair }
   if rank >= Role.committee.rank { :committee } else { :adviser }
 }

@@ -4,7 +4,14 @@ import time
 // Singapore has been eight hours ahead of UTC since 1982, and has no daylight saving.
 pub fn date(moment: Moment) -> time.Date { time.date(moment + 8h) }
 
-pub fn has_arrived(day: time.Date, now: Moment) -> Bool { day <= date(now) }
+pub fn has_arrived(day: time.Date, now: Moment) -> Bool {
+  // A day begins there eight hours before it does in UTC.
+  claim if now.ms() >= 0 {
+    result == (now.ms() >= (day.day_number() * 24 - 8) * 3_600_000)
+  }
+
+  day <= date(now)
+}
 
 test "a day arrives at midnight in Singapore" {
   day = time.Date { year: 2027, month: 3, day: 2 }

@@ -25,6 +25,8 @@ pub table may(role: Role, duty: Duty) -> Bool {
 pub check Caller { pub readonly id: Text, pub readonly role: Role, pub readonly now: Moment }
 
 pub fn asking(user: User, now: Moment) -> Caller {
+  claim result.id == user.id and result.role == roles.with_rank(user.role) and result.now == now
+
   Caller { id: user.id, role: roles.with_rank(user.role), now }
 }
 

@@ -14,8 +14,8 @@ import ./people { id_of, invited }
 import ./recommendations
 
 // This fails if an adviser can see or change what's another's, or use what's only for the committee
-// or the chair. It finds each export by itself. It can't see a leak by `yet_to_rate`, whose reply has
-// only the committee's names, so rating.tests and the tests of secrets below cover that.
+// or the chair. It finds each export by itself. It can't see a leak by `yet_to_rate`, whose reply
+// has only the committee's names, so rating.tests and the tests of secrets below cover that.
 test "each route keeps advisers apart" with scenarios {
   set_time_limit(5m)
   access_test.run(play, set_up_users, [:shared("/_calls/reset/*")])

@@ -79,7 +79,9 @@ pub State is saved_state.Stored {
     State { names, recommendations: _, earlier_wordings: _, ratings: _, results } = after
 
     only_own_name = names.all_changes(before.names, (member_id, _, _) => member_id == tx.user_id)
-    tx.guard_rule("only the chair can set someone else's name", only_own_name or is_chair(tx))
+    kept_names =
+      tx.keeps_rule("only the chair can set someone else's name", only_own_name or is_chair(tx))
+    proved require kept_names
 
     kept_closed =
       tx.keeps_rule("only an open recommendation changes", only_open_ones_change(before, after))
