@@ -52,6 +52,19 @@ fn wordings_are_kept(before: State, after: State) -> Bool {
     })
 }
 
+// A wording only joins the history in the revision that replaces it.
+fn wordings_are_genuine(before: State, after: State) -> Bool {
+  after.earlier_wordings.all_changes(before.earlier_wordings, (key, _, new_row) => {
+    (id, version) = key
+    row = new_row else return true
+    previous = before.recommendations.get(id) else return false
+    next = after.recommendations.get(id) else return false
+    inside(row) == inside(previous).wording
+      and version == inside(row).version
+      and version < inside(next).wording.version
+  })
+}
+
 // ## Ratings
 
 fn raters_are_allowed(before: State, after: State, tx: saved_state.Tx) -> Bool {

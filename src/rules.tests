@@ -104,6 +104,13 @@ test "no wording is lost" {
   expect broken_rule(ann, it => it.earlier_wordings.remove(("open", 0))) == "no wording is lost"
 }
 
+test "no earlier wording is made up, before the lock or after it" {
+  made_up = Private("ann", wording(each(-1, 1)))
+  key = (Text(each("open", "locked", "missing")), inside(made_up).version)
+  expect broken_rule(ann, it => it.earlier_wordings.put(key, made_up))
+    == "no earlier wording is made up"
+}
+
 test "only the committee rates, each in their own name, and never their own work" {
   expect is_allowed(cy, it => it.ratings.put(("open", 1, "cy"), rating_by("cy", false)))
   expect is_allowed(chair, it => it.ratings.put(("open", 1, "chair"), rating_by("chair", true)))
@@ -186,4 +193,23 @@ test "a figure is never changed or erased" {
   )
   expect broken_rule(in_time, it => it.results.remove(("locked", 0)))
     == "a figure is never changed or erased"
+}
+
+// ## Invariants
+
+// A start tests all the rows like this, if another release may have saved them.
+fn would_start(make_edit: fn(edit State)) -> Bool {
+  var state = starting_state()
+  make_edit(edit state)
+  ratings_are_their_raters(State {}, state)
+    and results_are_of_locked_work(State {}, state)
+    and wordings_are_their_authors(State {}, state)
+}
+
+test "a release doesn't start on a row that its readers would pass over" {
+  expect would_start(_ => {})
+  expect not would_start(it => it.ratings.put(("locked", 1, "di"), rating_by("cy", true)))
+  expect not would_start(it => it.results.put(("locked", 1), result_from("chair", owner: "bo")))
+  expect not would_start(it => it.earlier_wordings.put(("open", 0), Private("bo", wording(0))))
+  expect not would_start(it => it.results.put((each("open", "missing"), 0), result_from("chair")))
 }

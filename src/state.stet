@@ -1,5 +1,7 @@
 // What the server saves. Rows are held in memory, and each change is synced to a log on disk before
-// the reply is sent. rules.stet has the tests that every change has to pass.
+// the reply is sent. rules.stet has the tests that every change has to pass, and invariants.stet
+// those that all the rows have to.
+part invariants
 part rules
 
 import server/members
@@ -96,6 +98,10 @@ pub State is saved_state.Stored {
     kept_wordings = tx.keeps_rule("no wording is lost", wordings_are_kept(before, after))
     proved require kept_wordings
 
+    kept_history =
+      tx.keeps_rule("no earlier wording is made up", wordings_are_genuine(before, after))
+    proved require kept_history
+
     kept_raters = tx.keeps_rule(
       "the committee rates in its own names, and never its own work",
       raters_are_allowed(before, after, tx),
@@ -119,5 +125,29 @@ pub State is saved_state.Stored {
       results.all_old_rows(before.results, _ => false),
     )
     proved require kept_figures
+
+    // So no mutation relies on `invariants` to stop it.
+    if not tx.skips_proof {
+      proved require if before.is_valid() { after.is_valid() }
+    }
+  }
+
+  // This runs after every change too, and on all the rows if another release may have saved them.
+  fn invariants(before: State, after: State, edit checks: saved_state.Checks) {
+    checks.guard_rule("a rating belongs to its rater", ratings_are_their_raters(before, after))
+    checks.guard_rule(
+      "a result belongs to the author of a locked recommendation",
+      results_are_of_locked_work(before, after),
+    )
+    checks.guard_rule(
+      "an earlier wording belongs to its author",
+      wordings_are_their_authors(before, after),
+    )
+    checks.guard_rule(
+      "a recommendation keeps its author and its lock",
+      authors_and_locks_stay(before, after),
+    )
+
+    proved require if before.is_valid() and checks.have_passed() { after.is_valid() }
   }
 }
