@@ -4,7 +4,7 @@ part actions
 
 import calls
 import server/backend { Tx, User }
-import server/private_rows
+import server/private_rows { Private }
 import ../share/roles { Role }
 import ../share/singapore
 import ../share/status { Status }
@@ -68,10 +68,22 @@ pub check Found {
   pub readonly saved: Recommendation,
 }
 
+pub spec fn Found.is_in(self, db: State) -> Bool {
+  db.recommendations.row(@id)?.owner == @author_id
+    and saved_in(db.recommendations.row(@id)) == @saved
+}
+
+// What a private row holds. Only a claim can call this.
+pub spec fn saved_in<T: Copy>(stored: Private<T>?) -> T? {
+  row = try stored
+  try row.read(private_rows.read_as(row.owner))
+}
+
 pub fn visible(db: State, caller: Caller, id: Str) -> Found? {
   claim (result is not none)
     == (db.recommendations.row(id) is some(stored)
       and (stored.owner == caller.id or caller.role != :adviser))
+  claim if result is some(found) { found.id == id and found.is_in(db) }
 
   row = try db.recommendations.get(id)
   if not caller.sees_work_of(row.owner) { return none }
@@ -112,12 +124,21 @@ pub fn status(db: State, found: Found, now: Moment) -> Status {
 // ## Ratings
 
 fn is_rated(db: State, found: Found) -> Bool {
+  claim result == (rater_ids(db, found).size > 0)
+  claim result == (db.ratings.count_under((found.id, found.saved.wording.version)) > 0)
+
   db.ratings.count_under((found.id, found.saved.wording.version)) > 0
 }
 
 // Who has rated the current wording isn't a secret.
 pub fn rater_ids(db: State, found: Found) -> List<Text> {
-  db.ratings.all().under((found.id, found.saved.wording.version)).values().map(row => row.owner)
+  claim every id: Text {
+    result.has(id) == db.ratings.has((found.id, found.saved.wording.version, id))
+  }
+
+  claim result.all_distinct(id => id)
+
+  db.ratings.keys_in(:under((found.id, found.saved.wording.version))).map(key => key.2)
 }
 
 // Returns none if that person hasn't rated that version, or if their rating is sealed.
@@ -126,32 +147,106 @@ pub fn rating(db: State, caller: Caller, found: Found, version: Int, rater_id: S
     found.saved.stage is :locked(_) and version == found.saved.wording.version
   }
 
+  // No rating is dropped or altered, for its rater or once it's locked.
+  claim if db.is_valid()
+      and (rater_id == caller.id
+        or (found.saved.stage is :locked(_) and version == found.saved.wording.version)) {
+    result == saved_in(db.ratings.row((found.id, version, rater_id)))
+  }
+
   is_unsealed = found.saved.stage is :locked(_) and version == found.saved.wording.version
   if rater_id != caller.id and not is_unsealed { return none }
   row = try db.ratings.get((found.id, version, rater_id))
   try row.read(private_rows.read_as(rater_id))
 }
 
+// How many raters of the current wording approved it, or else didn't, whoever is asking.
+pub spec fn votes(db: State, found: Found, approves: Bool) -> Int {
+  rater_ids(db, found).count(id => voted(db, found, id, approves))
+}
+
+spec fn voted(db: State, found: Found, rater_id: Text, approves: Bool) -> Bool {
+  saved_in(db.ratings.row((found.id, found.saved.wording.version, rater_id))) is some(given)
+    and given.approves == approves
+}
+
 // Returns none until the recommendation is locked.
 pub fn tally(db: State, caller: Caller, found: Found) -> Tally? {
+  claim (result is not none) == (found.saved.stage is :locked(_))
+  claim if db.is_valid() and result is some(counted) {
+    counted.approvals == votes(db, found, true) and counted.objections == votes(db, found, false)
+  }
+
   if found.saved.stage is not :locked(_) { return none }
-  given = rater_ids(db, found)
-    .filter_map(id => rating(db, caller, found, found.saved.wording.version, id))
-  verdict.tally(given.map(it => it.approves))
+  version = found.saved.wording.version
+  raters = rater_ids(db, found)
+  var given = List<Bool>()
+  for done, id in raters {
+    invariant if db.is_valid() {
+      given.count(approves => approves) == raters[..done].count(it => voted(db, found, it, true))
+        and given.size
+          == raters[..done].count(it => voted(db, found, it, true))
+            + raters[..done].count(it => voted(db, found, it, false))
+    }
+
+    if rating(db, caller, found, version, id) is some(theirs) { given.push(theirs.approves) }
+  }
+
+  verdict.tally(given)
 }
 
 // ## Results
 
-fn has_result(db: State, found: Found) -> Bool { db.results.count_under(found.id) > 0 }
+fn has_result(db: State, found: Found) -> Bool {
+  claim result == any number: Int { db.results.has((found.id, number)) }
 
-// Oldest first, so the last one counts.
+  db.results.count_under(found.id) > 0
+}
+
+// Oldest first.
 pub fn results(db: State, found: Found) -> List<Result> {
   reader = private_rows.read_as(found.author_id)
   db.results.all().under(found.id).values().filter_map(row => row.read(reader).map(it => copy it))
 }
 
+// The figure that counts.
+pub fn latest_result(db: State, found: Found) -> Result? {
+  claim if db.is_valid() and found.is_in(db) { (result is not none) == has_result(db, found) }
+  claim every number: Int {
+    if db.is_valid() and found.is_in(db) and is_newest(db, found.id, number) {
+      result == saved_in(db.results.row((found.id, number)))
+    }
+  }
+
+  row = try db.results.get(try db.results.keys_in(:under(found.id)).last())
+  try row.read(private_rows.read_as(found.author_id))
+}
+
+spec fn is_newest(db: State, id: Text, number: Int) -> Bool {
+  db.results.has((id, number)) and every other: Int {
+    if db.results.has((id, other)) { other <= number }
+  }
+}
+
 // Returns none until the chair has entered a figure.
 pub fn verdict_on(db: State, caller: Caller, found: Found) -> Verdict? {
-  latest = try results(db, found).last()
+  claim if db.is_valid() and found.is_in(db) { (result is not none) == has_result(db, found) }
+  claim if db.is_valid() and result is some(given) {
+    given.is_sound == (votes(db, found, true) > votes(db, found, false))
+      and latest_result(db, found) is some(newest)
+      and given.is_success == verdict.meets(found.saved.wording.proposal.target, newest.actual)
+  }
+
+  latest = try latest_result(db, found)
   judge(try tally(db, caller, found), found.saved.wording.proposal.target, latest.actual)
+}
+
+// Who is asking, and when, has no say in a verdict.
+pub proof fn every_reader_gets_the_same_verdict(db: State, one: Caller, other: Caller, id: Str) {
+  claim if db.is_valid()
+      and visible(db, one, id) is some(first)
+      and visible(db, other, id) is some(second) {
+    tally(db, one, first) == tally(db, other, second)
+      and verdict_on(db, one, first) == verdict_on(db, other, second)
+  }
 }

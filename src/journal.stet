@@ -34,6 +34,10 @@ pub fn visible_entries(db: State, caller: Caller) -> List<Entry> {
 }
 
 pub fn entry(db: State, caller: Caller, found: Found) -> Entry {
+  claim result.verdict == access.verdict_on(db, caller, found)
+  claim result.tally == access.tally(db, caller, found)
+  claim result.actual == access.latest_result(db, found)?.actual
+
   proposal = found.saved.wording.proposal
   Entry {
     id: found.id,
@@ -46,7 +50,7 @@ pub fn entry(db: State, caller: Caller, found: Found) -> Entry {
     status: access.status(db, found, caller.now),
     rater_count: access.rater_ids(db, found).size,
     tally: access.tally(db, caller, found),
-    actual: access.results(db, found).last()?.actual,
+    actual: access.latest_result(db, found)?.actual,
     verdict: access.verdict_on(db, caller, found),
   }
 }

@@ -23,6 +23,7 @@ claim never uses private_rows.read_as except [
   access.earlier_wordings,
   access.rating,
   access.results,
+  access.latest_result,
   state.State.rules,
   state.State.invariants,
 ]

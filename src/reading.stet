@@ -30,6 +30,14 @@ pub data Details {
 }
 
 export query details(user: User, db: State, now: Now, id: Text) -> Details {
+  spec reader = access.asking(user, now)
+  claim succeeds == (access.visible(db, reader, id) is not none)
+  claim if succeeds and access.visible(db, reader, id) is some(asked) {
+    result.verdict == access.verdict_on(db, reader, asked)
+      and result.ratings.tally == access.tally(db, reader, asked)
+      and result.wording.proposal == asked.saved.wording.proposal
+  }
+
   caller = access.asking(user, now)
   found = access.find(db, caller, id)
   Details {
