@@ -107,10 +107,52 @@ pub fn earlier_wordings(db: State, found: Found) -> List<Wording> {
 
 // Oldest first.
 pub fn all_visible(db: State, caller: Caller) -> List<Found> {
-  db.recommendations.all().keys().filter_map(id => visible(db, caller, id))
+  claim every found in result { found.is_in(db) }
+  claim result.map(found => found.id)
+    == db.recommendations.keys_in(:all).filter(id => may_see(db, caller, id))
+  claim every author_id: Text {
+    result.count(it => it.author_id == author_id)
+      == if caller.sees_work_of(author_id) { number_written(db, author_id) } else { 0 }
+  }
+
+  ids = db.recommendations.keys_in(:all)
+  var seen = List<Found>()
+  for done, id in ids {
+    invariant every found in seen { found.is_in(db) }
+    invariant seen.map(found => found.id) == ids[..done].filter(it => may_see(db, caller, it))
+    invariant every author_id: Text {
+      seen.count(it => it.author_id == author_id)
+        == if caller.sees_work_of(author_id) {
+          ids[..done].count(it => db.recommendations.row(it)?.owner == author_id)
+        } else {
+          0
+        }
+    }
+
+    if visible(db, caller, id) is some(found) { seen.push(found) }
+  }
+
+  seen
+}
+
+pub spec fn number_written(db: State, author_id: Str) -> Int {
+  db.recommendations.keys_in(:all).count(id => db.recommendations.row(id)?.owner == author_id)
+}
+
+spec fn may_see(db: State, caller: Caller, id: Text) -> Bool {
+  db.recommendations.row(id) is some(stored)
+    and (stored.owner == caller.id or caller.role != :adviser)
 }
 
 pub fn status(db: State, found: Found, now: Moment) -> Status {
+  spec stage = found.saved.stage
+  claim (result == :withdrawn) == (stage is :withdrawn(_))
+  claim (result == :judged) == (stage is :locked(_) and has_result(db, found))
+  claim (result == :lapsed)
+    == (stage is :open
+      and not is_rated(db, found)
+      and singapore.has_arrived(found.saved.wording.proposal.check_on, now))
+
   is_due = singapore.has_arrived(found.saved.wording.proposal.check_on, now)
   match found.saved.stage {
     :open if not is_due => :open

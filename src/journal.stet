@@ -30,10 +30,28 @@ export query entries(user: User, db: State, now: Now) -> List<Entry> {
 }
 
 pub fn visible_entries(db: State, caller: Caller) -> List<Entry> {
+  claim result.all_distinct(it => it.id)
+  claim every listed in result { db.recommendations.row(listed.id)?.owner == listed.author_id }
+  claim if db.is_valid() {
+    every listed in result { (listed.verdict is not none) == (listed.status == :judged) }
+  }
+
+  claim every author_id: Text {
+    result.count(it => it.author_id == author_id)
+      == if caller.sees_work_of(author_id) { access.number_written(db, author_id) } else { 0 }
+  }
+
   access.all_visible(db, caller).map(found => entry(db, caller, found))
 }
 
 pub fn entry(db: State, caller: Caller, found: Found) -> Entry {
+  claim result.id == found.id and result.author_id == found.author_id
+  claim result.check_on == found.saved.wording.proposal.check_on
+  claim result.status == access.status(db, found, caller.now)
+  claim if db.is_valid() and found.is_in(db) {
+    (result.verdict is not none) == (result.status == :judged)
+  }
+
   claim result.verdict == access.verdict_on(db, caller, found)
   claim result.tally == access.tally(db, caller, found)
   claim result.actual == access.latest_result(db, found)?.actual

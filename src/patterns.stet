@@ -16,7 +16,17 @@ pub data Record {
   lapsed: Int,
 }
 
+// What must never happen: that a bad call drops out of a record, or a good one is counted twice or
+// for someone else.
+spec fn Record.accounts_for_all(self, db: State) -> Bool {
+  @decisions.size + @in_progress + @withdrawn + @lapsed == access.number_written(db, @adviser_id)
+    and @decisions.all_distinct(it => it.id)
+    and every judged in @decisions { db.recommendations.row(judged.id)?.owner == @adviser_id }
+}
+
 export query adviser(user: User, db: State, now: Now, id: Text) -> Record {
+  claim if succeeds and db.is_valid() { result.adviser_id == id and result.accounts_for_all(db) }
+
   caller = access.asking(user, now)
   access.check_sees_record(db, caller, id)
   record(db, id, journal.visible_entries(db, caller))
@@ -24,6 +34,15 @@ export query adviser(user: User, db: State, now: Now, id: Text) -> Record {
 
 // The record of everyone who has ever recommended anything.
 export query everyone(user: User, db: State, now: Now) -> List<Record> {
+  claim if succeeds and db.is_valid() {
+    every listed in result { listed.accounts_for_all(db) }
+  }
+
+  claim if succeeds { result.all_distinct(it => it.adviser_id) }
+  claim every id: Text {
+    if succeeds and access.number_written(db, id) > 0 { result.any(it => it.adviser_id == id) }
+  }
+
   caller = access.asking(user, now)
   access.check_sees_everyone(caller)
   entries = journal.visible_entries(db, caller)
@@ -33,15 +52,82 @@ export query everyone(user: User, db: State, now: Now) -> List<Record> {
 }
 
 fn record(db: State, adviser_id: Str, entries: [Entry]) -> Record {
+  spec own = entries.filter(it => it.author_id == adviser_id)
+  claim result.adviser_id == adviser_id
+  claim result.decisions.size == own.count(it => it.verdict is not none)
+  claim result.withdrawn == own.count(it => it.status == :withdrawn)
+  claim result.lapsed == own.count(it => it.status == :lapsed)
+  claim if entries.all(it => (it.verdict is not none) == (it.status == :judged)) {
+    result.decisions.size + result.in_progress + result.withdrawn + result.lapsed == own.size
+  }
+
+  claim every judged in result.decisions {
+    any entry in entries {
+      entry.author_id == adviser_id
+        and entry.id == judged.id
+        and entry.verdict == judged.verdict
+        and entry.check_on == judged.check_on
+    }
+  }
+
+  claim if entries.all_distinct(it => it.id) { result.decisions.all_distinct(it => it.id) }
+  claim every i in 1..result.decisions.size {
+    result.decisions[i - 1].check_on <= result.decisions[i].check_on
+  }
+
   theirs = entries.filter(it => it.author_id == adviser_id)
+  proof each_is_counted_once(theirs)
+  prove if entries.all_distinct(it => it.id) { theirs.all_distinct(it => it.id) }
+  decisions = decisions_among(theirs)
   Record {
     adviser_id,
     name: account.name_of(db, adviser_id),
-    decisions: theirs.filter_map(decision).sorted_by(it => it.check_on),
+    decisions: decisions.sorted_by(it => it.check_on),
     in_progress: theirs.count(it => it.status.is_in_progress),
     withdrawn: theirs.count(it => it.status == :withdrawn),
     lapsed: theirs.count(it => it.status == :lapsed),
   }
+}
+
+proof fn each_is_counted_once(entries: [Entry]) {
+  claim if entries.all(it => (it.verdict is not none) == (it.status == :judged)) {
+    entries.count(it => it.verdict is not none)
+        + entries.count(it => it.status.is_in_progress)
+        + entries.count(it => it.status == :withdrawn)
+        + entries.count(it => it.status == :lapsed)
+      == entries.size
+  }
+
+  if entries.size > 0 { each_is_counted_once(entries[..entries.size - 1]) }
+}
+
+fn decisions_among(entries: [Entry]) -> List<Decision> {
+  claim result.size == entries.count(it => it.verdict is not none)
+  claim every judged in result {
+    any entry in entries { decision(entry) == judged }
+  }
+
+  claim if entries.all_distinct(it => it.id) { result.all_distinct(it => it.id) }
+
+  var decisions = List<Decision>()
+  for done, entry in entries {
+    invariant decisions.size == entries[..done].count(it => it.verdict is not none)
+    invariant every judged in decisions {
+      any i in 0..done { decision(entries[i]) == judged }
+    }
+
+    invariant if entries.all_distinct(it => it.id) {
+      every judged in decisions {
+        every i in done..entries.size { entries[i].id != judged.id }
+      }
+    }
+
+    invariant if entries.all_distinct(it => it.id) { decisions.all_distinct(it => it.id) }
+
+    if decision(entry) is some(judged) { decisions.push(judged) }
+  }
+
+  decisions
 }
 
 fn decision(entry: Entry) -> Decision? {
