@@ -32,6 +32,8 @@ pub fn asking(user: User, now: Moment) -> Caller {
 
 // A mutation's caller comes from its transaction, since that's who `State.rules` judges.
 pub fn acting(tx: Tx) -> Caller {
+  claim result.id == tx.user_id and result.role == roles.with_rank(tx.role) and result.now == tx.now
+
   Caller { id: tx.user_id, role: roles.with_rank(tx.role), now: tx.now }
 }
 

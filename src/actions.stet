@@ -10,6 +10,23 @@ pub fn permit(db: State, caller: Caller, id: Str, action: Action) -> Found {
   found
 }
 
+// `permit`, for the claims that say when a mutation goes through.
+pub spec fn permitted(db: State, tx: Tx, id: Str, action: Action) -> Found? {
+  found = try visible(db, acting(tx), id)
+  if refusal(db, acting(tx), found, action) is none { found } else { none }
+}
+
+// Whether a recommendation has moved to `stage`, and nothing else has changed.
+pub spec fn has_moved(before: State, after: State, id: Text, stage: state.Stage) -> Bool {
+  identical(after, State { ..before, recommendations: after.recommendations })
+    and after.recommendations.differs_only_at(before.recommendations, id)
+    and before.recommendations.row(id) is some(old_row)
+    and after.recommendations.row(id) is some(new_row)
+    and new_row.owner == old_row.owner
+    and saved_in(some(old_row)) is some(was)
+    and saved_in(some(new_row)) == Recommendation { wording: was.wording, stage }
+}
+
 // The page offers only these, so its buttons follow the server's rules.
 pub fn allowed(db: State, caller: Caller, found: Found) -> List<Action> {
   Action.all.filter(action => refusal(db, caller, found, action) is none)

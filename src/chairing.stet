@@ -3,13 +3,19 @@ import calls { Seen }
 import server/backend { Tx }
 import server/private_rows { Private }
 import ../share/figures { Figure }
-import ./access { Found }
+import ./access { Found, saved_in }
 import ./state { Lock, Recommendation, Result, State }
 
 pub type Note = state.Note
 pub type Reason = state.Reason
 
 export mutation lock(edit db: State, edit tx: Tx, id: Text, version: Seen<Int>) {
+  claim succeeds
+    == (access.permitted(old db, old tx, id, :lock)?.saved.wording.version == version.value)
+  claim if succeeds {
+    access.has_moved(old db, db, id, :locked(Lock { chair_id: tx.user_id, at: tx.now }))
+  }
+
   found = access.permit(db, access.acting(tx), id, :lock)
   version.check_unchanged(
     found.saved.wording.version,
@@ -24,6 +30,11 @@ export mutation lock(edit db: State, edit tx: Tx, id: Text, version: Seen<Int>) 
 }
 
 export mutation enter_result(edit db: State, edit tx: Tx, id: Text, actual: Figure, note: Note) {
+  claim succeeds == (access.permitted(old db, old tx, id, :enter_result) is not none)
+  claim if succeeds {
+    saved_in(db.results.row((id, 0))) == Result { actual, note, chair_id: tx.user_id, at: tx.now }
+  }
+
   found = access.permit(db, access.acting(tx), id, :enter_result)
   add_result(edit db, tx, found, actual, note)
 }
@@ -37,13 +48,23 @@ export mutation correct_result(
   actual: Figure,
   reason: Reason,
 ) {
+  spec count = (old db).results.count_under(id)
+  claim succeeds
+    == (access.permitted(old db, old tx, id, :correct_result) is some(asked)
+      and entries.value == count
+      and access.latest_result(old db, asked)?.actual != actual)
+  claim if succeeds {
+    saved_in(db.results.row((id, count)))
+      == Result { actual, note: reason, chair_id: tx.user_id, at: tx.now }
+  }
+
   found = access.permit(db, access.acting(tx), id, :correct_result)
-  earlier = access.results(db, found)
-  entries.check_unchanged(earlier.size)
-  if earlier.last()?.actual == actual {
+  entries.check_unchanged(db.results.count_under(id))
+  if access.latest_result(db, found)?.actual == actual {
     fail calls.invalid("That's the figure that's already there.", field: "actual")
   }
 
+  prove found.id == id and db.results.count_under(found.id) == count
   add_result(edit db, tx, found, actual, reason)
 }
 

@@ -4,7 +4,7 @@ import server/backend { Now, Tx, User }
 import server/private_rows { Private }
 import ../share/roles
 import ../share/verdict { Tally }
-import ./access { Caller, Found }
+import ./access { Caller, Found, saved_in }
 import ./account
 import ./state { database, State }
 
@@ -20,6 +20,13 @@ export mutation rate(
   opinion: Opinion,
   note: Note,
 ) {
+  claim succeeds
+    == (access.permitted(old db, old tx, id, :rate)?.saved.wording.version == version.value)
+  claim if succeeds {
+    saved_in(db.ratings.row((id, version.value, tx.user_id)))
+      == state.Rating { approves: opinion == :sound, note }
+  }
+
   found = access.permit(db, access.acting(tx), id, :rate)
   current = found.saved.wording.version
   version.check_unchanged(

@@ -3,14 +3,25 @@ import calls { Edit, Seen }
 import server/backend { Tx }
 import server/private_rows { Private }
 import ../share/proposal { Proposal }
+import ../share/roles { Role }
 import ../share/singapore
-import ./access
+import ./access { saved_in }
 import ./state { Recommendation, State, Withdrawal, Wording }
 
 pub type Reason = state.Reason
 
 // Returns the new recommendation's id.
 export mutation write(edit db: State, edit tx: Tx, proposal: Proposal) -> Text {
+  claim succeeds
+    == (old tx.role < Role.chair.rank and not singapore.has_arrived(proposal.check_on, old tx.now))
+  claim if succeeds {
+    db.recommendations.row(result)?.owner == old tx.user_id
+      and saved_in(db.recommendations.row(result)) == Recommendation {
+        wording: Wording { version: 1, proposal, written_at: old tx.now },
+        stage: :open,
+      }
+  }
+
   access.check_may_write(access.acting(tx))
   check_date_is_ahead(proposal, tx.now)
   id = tx.new_id()
@@ -21,6 +32,20 @@ export mutation write(edit db: State, edit tx: Tx, proposal: Proposal) -> Text {
 
 // Ratings belong to a version, so a revision leaves them behind without having to touch them.
 export mutation revise(edit db: State, edit tx: Tx, id: Text, change: Edit<Proposal>) -> Proposal {
+  claim succeeds
+    == (access.permitted(old db, old tx, id, :revise) is some(asked)
+      and change.over(asked.saved.wording.proposal) returns typed
+      and not singapore.has_arrived(typed.check_on, old tx.now))
+  claim if succeeds {
+    saved_in((old db).recommendations.row(id)) is some(was)
+      and change.over(was.wording.proposal) == result
+      and if result == was.wording.proposal {
+        identical(db, old db)
+      } else {
+        is_reworded(old db, db, tx, id, was.wording, result)
+      }
+  }
+
   found = access.permit(db, access.acting(tx), id, :revise)
   earlier = found.saved.wording
   proposal = change.over(earlier.proposal)
@@ -30,7 +55,30 @@ export mutation revise(edit db: State, edit tx: Tx, id: Text, change: Edit<Propo
   wording = Wording { version: earlier.version + 1, proposal, written_at: tx.now }
   db.earlier_wordings.insert((id, earlier.version), Private(found.author_id, earlier))
   db.recommendations.put(id, Private(found.author_id, Recommendation { wording }))
+  prove found.author_id == tx.user_id
+  prove saved_in(db.earlier_wordings.row((id, earlier.version))) == earlier
+  prove is_reworded(old db, db, tx, id, earlier, proposal)
+  prove saved_in((old db).recommendations.row(id)) is some(saved) and saved.wording == earlier
   proposal
+}
+
+spec fn is_reworded(
+  before: State,
+  after: State,
+  tx: Tx,
+  id: Text,
+  earlier: Wording,
+  proposal: Proposal,
+) -> Bool {
+  after.earlier_wordings.differs_only_at(before.earlier_wordings, (id, earlier.version))
+    and saved_in(after.earlier_wordings.row((id, earlier.version))) == earlier
+    and after.recommendations.differs_only_at(before.recommendations, id)
+    and after.recommendations.row(id)?.owner == tx.user_id
+    and saved_in(after.recommendations.row(id)) is some(next)
+    and next.stage is :open
+    and next.wording.proposal == proposal
+    and next.wording.version == earlier.version + 1
+    and next.wording.written_at == tx.now
 }
 
 export mutation withdraw(
@@ -40,6 +88,12 @@ export mutation withdraw(
   version: Seen<Int>,
   reason: Reason,
 ) {
+  claim succeeds
+    == (access.permitted(old db, old tx, id, :withdraw)?.saved.wording.version == version.value)
+  claim if succeeds {
+    access.has_moved(old db, db, id, :withdrawn(Withdrawal { reason, at: tx.now }))
+  }
+
   found = access.permit(db, access.acting(tx), id, :withdraw)
   version.check_unchanged(found.saved.wording.version)
   withdrawn = Recommendation { ..found.saved, stage: :withdrawn(Withdrawal { reason, at: tx.now }) }
