@@ -28,7 +28,7 @@ Nobody joins without an invitation, and a visitor sees nothing.
 2. Nothing is written, revised, withdrawn or rated once its check date has arrived.
 3. Only the chair locks a recommendation, never their own, and only if somebody has rated it.
 4. Locking a recommendation fixes its reasoning, target, check date and ratings for good.
-5. No recommendation is ever deleted, and no earlier wording is lost.
+5. No recommendation is ever deleted, and no earlier wording is lost or made up.
 
 ### Ratings
 6. Nobody rates their own recommendation.
@@ -42,6 +42,8 @@ Nobody joins without an invitation, and a visitor sees nothing.
 12. Reasoning is sound only when more than half of its raters approved it. A tie is weak.
 13. Meeting the target exactly is a success.
 14. The figure has no say in whether reasoning was sound, and the ratings have no say in whether it succeeded.
+15. A verdict counts every rating of the locked wording once, uses the newest figure, and is the same for every reader.
+16. An adviser's pattern counts each of their recommendations once, and nobody else's.
 
 ## Other rules
 - Dates are Singapore's. A check date arrives at midnight there, wherever the reader is.

@@ -24,17 +24,30 @@ For every change that the server can save (`State.rules` in src/state.stet):
 - Only its author writes, revises or withdraws a recommendation. Those steps, and rating, end on the check date.
 - Only a chair locks, never their own, and only what has been rated.
 - Only a chair enters a figure, never for their own, and only once it's locked and the date has arrived. No figure is changed or erased.
+- No earlier wording is made up, and only a chair sets someone else's name.
+- A rating belongs to its rater, and a figure or an earlier wording to the author. `State.invariants` also checks that on rows that another release saved. The proofs below rest on it.
 
-For the functions that decide (share/verdict.stet, src/access.stet and src/actions.stet):
+For each step (src/actions.stet and the mutations):
+- Writing, revising, withdrawing, rating, locking, and entering or correcting a figure are never refused when the rules allow them, unless the screen was out of date or a correction repeats the figure. Each saves what was sent.
+- A check date arrives at midnight in Singapore, and each saved rank is read as the right role.
+
+For verdicts (share/verdict.stet and src/access.stet):
 - Reasoning is sound exactly when more than half of the votes approve, and meeting the target exactly is a success. Neither finding affects the other.
-- The permission check lets each of those steps through whenever the rules allow it, so it does more than refuse. That covers every step after writing.
-- The function that opens a recommendation refuses an adviser anyone else's, and the one that opens a rating refuses someone else's until the lock. The compiler checks that only these, two helpers for an opened recommendation's wordings and results, and the rules can look inside the four private tables.
+- There's a verdict exactly when a figure has been entered. It counts every rating of the locked wording once, uses the newest figure, and is the same for every reader. A recommendation's details and its journal entry are given that verdict.
+
+For patterns (src/patterns.stet):
+- An adviser's judged, in progress, withdrawn and lapsed add up to the number that they wrote. Each decision listed is theirs, comes once, and is in order of check date. The office's pattern has every author once.
+
+For secrets (src/access.stet):
+- The function that opens a recommendation refuses an adviser anyone else's, and the one that opens a rating refuses someone else's unless that wording is locked. The compiler checks that only these, three helpers for an opened recommendation's wordings and results, and the rules and invariants can look inside the four private tables.
+
+The proofs take the store's and the sign-in library's word for what they do. They say nothing of a call that panics, and they stop at the server's reply.
 
 ## What's only tested
-- That a day begins at midnight in Singapore, and that each saved rank is read as the right role. The proofs rely on both.
-- That each step saves what was typed, and that a verdict is given the locked wording's votes and the newest figure.
-- That no reply gives away a sealed rating or another adviser's work indirectly. Those tests play a scene twice, with and without the secret, and compare every route's replies.
-- Reading and printing figures, the patterns' sums, accounts and roles, and everything on the page.
+- That no reply gives away a sealed rating or another adviser's work indirectly. Those tests play a scene twice, with and without the secret, and compare every route's replies, at each stage of a recommendation's life.
+- That each recommendation is under the right heading of a pattern, with its own verdict. The parts that do this are proved, but not the whole query. src/model.tests compares the journal, the details, the patterns and every refusal with a plain model, through random steps, changes of role and restarts.
+- Each person's desk, and the list of who has yet to rate.
+- Reading and printing figures, a pattern's shares and quarters, accounts and giving roles, and everything on the page.
 - Stale screens, people acting at once, lost replies, restarts, and a journal of 1,000 of the largest recommendations.
 
 The seal is on the app's replies. Whoever can read the server's disk can read every rating, and a chair is trusted not to invite a second account of their own.
