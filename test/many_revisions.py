@@ -1,0 +1,20 @@
+#!/usr/bin/env python3
+# However often an adviser has revised a recommendation, the chair can open it, rate it and lock it.
+# The server gets little memory, so that fewer revisions are needed to show that.
+from helpers.office import LARGEST, call, invited, running_server, sign_in
+
+VERSIONS = 1600
+
+with running_server(STET_MEMORY="256M"):
+    chair = sign_in("chair")
+    ann = invited(chair, "ann", "adviser")
+    proposal = LARGEST
+    id = call(ann, "recommendations/write", proposal=proposal)
+    for version in range(2, VERSIONS + 1):
+        change = {"was": proposal, "now": LARGEST | {"title": f"Version {version}"}}
+        proposal = call(ann, "recommendations/revise", id=id, change=change)
+
+    assert call(chair, "reading/details", id=id)["wording"]["proposal"] == proposal
+    call(chair, "rating/rate", id=id, version=VERSIONS, opinion="weak", note="")
+    call(chair, "chairing/lock", id=id, version=VERSIONS)
+    assert call(chair, "reading/details", id=id)["status"] == "locked"
