@@ -1,9 +1,10 @@
 import calls { Edit }
 import test_tabs { css }
-import server/scenarios { wait }
+import server/scenarios { TestClient, wait }
 import ../share/figures { Figure }
 import ./main { play }
 import ./office { details, go_to, open_office, proposal, revise, withdraw, write }
+import ./people { id_of }
 import ./recommendations
 
 test "a revision is a new version, and saving no change isn't" with scenarios {
@@ -127,4 +128,46 @@ test "each revision is compared with the one before, and has its own date"
     expect tab.has_text(css(".revision[open] del"), "gold")
       and tab.has_text(css(".revision[open] ins"), "silver")
   })
+}
+
+// ## A long history
+
+// Each wording is long, so that one more in a reply would show.
+fn revise_up_to(author: TestClient, id: Str, last_version: Int) {
+  for version in details(author, id).wording.version + 1..=last_version {
+    var next = proposal("Version {version}")
+    next.reasoning = "Rates have peaked. ".repeat(100)
+    revise(author, id, next)
+  }
+}
+
+test "no screen is sent more as a recommendation's history grows" with scenarios, test_tabs {
+  set_time_limit(2m)
+  play(() => {
+    office = open_office()
+    (id, ann_id) = (write(office.ann), id_of(office.chair, "ann"))
+    screens: List<Text> = [
+      "/",
+      "/journal",
+      "/patterns",
+      "/advisers/{ann_id}",
+      "/recommendations/{id}",
+      "/recommendations/{id}/revise",
+    ]
+
+    revise_up_to(office.ann, id, 15)
+    earlier = screens.map(address => bytes_sent(office.cy, address))
+    revise_up_to(office.ann, id, 25)
+    for i, address in screens { expect bytes_sent(office.cy, address) < earlier[i] + 1_000 }
+  })
+}
+
+// What a tab has received includes all that its browser had before.
+fn bytes_sent(reader: TestClient, address: Str) -> Int {
+  tab = reader.open_tab("/account")
+  before = tab.received_text().size
+  tab.visit(address)
+  size = tab.received_text().size - before
+  tab.close()
+  size
 }
