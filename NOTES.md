@@ -53,6 +53,7 @@ Nobody joins without an invitation, and a visitor sees nothing.
 - The ratings of a withdrawn recommendation, or of an earlier wording, are never shown to anyone but their raters.
 - A rating still counts if its rater later leaves the committee or the office.
 - Withdrawn and lapsed recommendations get no verdict, but an adviser's page counts them.
+- A recommendation's revisions are shown ten at a time, newest first.
 - A pattern is in order of check date, whenever the figures were entered.
 - Any chair can demote or disable any other, and nobody can change their own role.
 - A comma in a figure may only separate thousands, so "1,5" is refused.

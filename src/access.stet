@@ -97,14 +97,11 @@ pub fn find(db: State, caller: Caller, id: Str) -> Found {
   visible(db, caller, id) else fail calls.not_found("There's no such recommendation.")
 }
 
-// Newest first.
-pub fn earlier_wordings(db: State, found: Found) -> List<Wording> {
-  reader = private_rows.read_as(found.author_id)
-  db.earlier_wordings.all()
-    .under(found.id)
-    .reversed()
-    .values()
-    .filter_map(row => row.read(reader).map(it => copy it))
+// `version` may be the current one, or any before it.
+pub fn wording(db: State, found: Found, version: Int) -> Wording {
+  if version == found.saved.wording.version { return found.saved.wording }
+  row = db.earlier_wordings.get((found.id, version)) else panic("no wording is lost")
+  row.read(private_rows.read_as(found.author_id)) else panic("a wording belongs to its author")
 }
 
 // Oldest first.

@@ -20,7 +20,7 @@ import ./state { database }
 // Only these can look inside a private row. Those in access.stet need a Caller or a Found.
 claim never uses private_rows.read_as except [
   access.visible,
-  access.earlier_wordings,
+  access.wording,
   access.rating,
   access.results,
   access.latest_result,

@@ -173,7 +173,8 @@ fn World.check_screens(self, person: Int) {
   for case in seen {
     shown = details(client, case.id)
     expect shown.verdict == case.verdict() and shown.results.size == case.figures.size
-    expect shown.earlier_wordings.size == case.version - 1
+    expect client.send(Server.reading.revisions(case.id, none)).map(it => Text(it.before.title))
+      == List.filled_by(min(case.version - 1, 10), i => "Version {case.version - 1 - i}")
     expect shown.actions == Action.all.filter(it => case.allows(it, person, role, @today))
     expect shown.ratings.raters.size == case.votes.size
     for rater, approves in case.votes {

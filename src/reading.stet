@@ -4,12 +4,12 @@ import ../share/figures { Figure }
 import ../share/proposal { Proposal }
 import ../share/status { Status }
 import ../share/verdict { Verdict }
-import ./access { Action }
+import ./access { Action, Found }
 import ./account
 import ./rating
 import ./state { State }
 
-pub data Wording { key version: Int, proposal: Proposal, written_at: Moment }
+pub data Wording { version: Int, proposal: Proposal, written_at: Moment }
 pub data Withdrawal { reason: Text, at: Moment }
 pub data Lock { chair: Text, at: Moment }
 pub data Result { actual: Figure, note: Text, chair: Text, at: Moment }
@@ -21,7 +21,7 @@ pub data Details {
   status: Status,
   actions: List<Action>,
   wording: Wording,
-  earlier_wordings: List<Wording>,
+  first_written_at: Moment,
   withdrawal: Withdrawal?,
   lock: Lock?,
   ratings: rating.Ratings,
@@ -47,7 +47,7 @@ export query details(user: User, db: State, now: Now, id: Text) -> Details {
     status: access.status(db, found, now),
     actions: access.allowed(db, caller, found),
     wording: shown_wording(found.saved.wording),
-    earlier_wordings: access.earlier_wordings(db, found).map(shown_wording),
+    first_written_at: access.wording(db, found, 1).written_at,
     ratings: rating.shown(db, caller, found),
     results: access.results(db, found).map(it => Result {
       actual: it.actual,
@@ -67,6 +67,26 @@ export query details(user: User, db: State, now: Now, id: Text) -> Details {
       none
     },
   }
+}
+
+// The change that made `version`.
+pub data Revision { key version: Int, before: Proposal, after: Proposal, at: Moment }
+
+// An author may revise without limit, so a reply can't have them all.
+const revisions_at_once = 10
+
+// Newest first, from the one that made the version `through`, or else from the latest.
+export query revisions(user: User, db: State, now: Now, id: Text, through: Int?) -> List<Revision> {
+  found = access.find(db, access.asking(user, now), id)
+  current = found.saved.wording.version
+  newest = min(through else current, current)
+  if newest < 2 { return [] }
+  List.filled_by(min(newest - 1, revisions_at_once), i => revision(db, found, newest - i))
+}
+
+fn revision(db: State, found: Found, version: Int) -> Revision {
+  (before, after) = (access.wording(db, found, version - 1), access.wording(db, found, version))
+  Revision { version, before: before.proposal, after: after.proposal, at: after.written_at }
 }
 
 fn shown_wording(saved: state.Wording) -> Wording {

@@ -5,6 +5,7 @@ import ../share/figures { Figure }
 import ./main { play }
 import ./office { details, go_to, open_office, proposal, revise, withdraw, write }
 import ./people { id_of }
+import ./reading
 import ./recommendations
 
 test "a revision is a new version, and saving no change isn't" with scenarios {
@@ -16,7 +17,9 @@ test "a revision is a new version, and saving no change isn't" with scenarios {
     revise(office.ann, id, proposal("Third"))
     now = details(office.cy, id)
     expect now.wording.version == 3
-    expect now.earlier_wordings.map(it => Text(it.proposal.title)) == ["Second", "First"]
+    expect office.cy.send(Server.reading.revisions(id, none))
+        .map(it => "{it.before.title} to {it.after.title}")
+      == ["Second to Third", "First to Second"]
   })
 }
 
@@ -139,6 +142,29 @@ fn revise_up_to(author: TestClient, id: Str, last_version: Int) {
     next.reasoning = "Rates have peaked. ".repeat(100)
     revise(author, id, next)
   }
+}
+
+test "every revision can be read, ten at a time" with scenarios, test_tabs {
+  play(() => {
+    office = open_office()
+    id = write(office.ann, "Buy gold")
+    revise_up_to(office.ann, id, 12)
+    for (through, versions) in [
+      (Int.min_value(), 0), (1, 0), (2, 1), (11, 10), (Int.max_value(), 10),
+    ] {
+      expect office.cy.send(Server.reading.revisions(id, through)).size == versions
+    }
+
+    tab = office.cy.open_tab("/recommendations/{id}")
+    latest = List.filled_by(10, i => "What changed in version {12 - i}, on 1 Mar 2027")
+    expect tab.texts(css(".revision > summary")) == latest
+    tab.click("Earlier changes")
+    tab.click("What changed in version 2, on 1 Mar 2027")
+    expect tab.count(css(".revision")) == 1 and tab.is_disabled("Earlier changes")
+    expect tab.has_text(css(".revision"), "Buy gold")
+    tab.click("Latest changes")
+    expect tab.texts(css(".revision > summary")) == latest
+  })
 }
 
 test "no screen is sent more as a recommendation's history grows" with scenarios, test_tabs {

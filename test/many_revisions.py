@@ -15,6 +15,7 @@ with running_server(STET_MEMORY="256M"):
         proposal = call(ann, "recommendations/revise", id=id, change=change)
 
     assert call(chair, "reading/details", id=id)["wording"]["proposal"] == proposal
+    assert call(chair, "reading/revisions", id=id, through=None)[0]["after"] == proposal
     call(chair, "rating/rate", id=id, version=VERSIONS, opinion="weak", note="")
     call(chair, "chairing/lock", id=id, version=VERSIONS)
     assert call(chair, "reading/details", id=id)["status"] == "locked"

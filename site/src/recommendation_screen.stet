@@ -16,8 +16,9 @@ import ./ratings { RatingForm, RatingsCard }
 import ./revisions { Revisions }
 import ./verdict_card { VerdictCard }
 
-view RecommendationScreen(id: Text) at "/recommendations/{id}" in Shell {
+view RecommendationScreen(id: Text, edit through: Int? = none) at "/recommendations/{id}" in Shell {
   live details = await Server.reading.details(id)
+  live revisions = await Server.reading.revisions(id, @through)
   live yet_to_rate = await Server.rating.yet_to_rate(id)
   live proposal = @details.wording.proposal
 
@@ -51,7 +52,7 @@ view RecommendationScreen(id: Text) at "/recommendations/{id}" in Shell {
       <section class="card stack">
         <h2>"Reasoning"</h2>
         <p class="reasoning">{@proposal.reasoning}</p>
-        <Revisions details={@details}/>
+        <Revisions revisions={@revisions} through={edit @through}/>
       </section>
       if @details.actions.has(:rate) { <RatingForm details={@details}/> }
     </div>
@@ -77,10 +78,8 @@ view TargetCard(proposal: Proposal) {
 }
 
 view History(details: Details) {
-  live first = details.earlier_wordings.last() else details.wording
-
   <ol class="history" aria-label="History">
-    <li>"Written on {dates.day_of(@first.written_at)}"</li>
+    <li>"Written on {dates.day_of(details.first_written_at)}"</li>
     if details.wording.version > 1 {
       <li>"Last revised on {dates.day_of(details.wording.written_at)}"</li>
     }

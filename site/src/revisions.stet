@@ -3,23 +3,27 @@ import extra/diff_view
 import extra/prose_diff { Paragraph }
 import ../../share/figures
 import ../../share/proposal { Proposal }
-import ../../src/reading { Details, Wording }
+import ../../src/reading { Revision }
 import ./dates
 
-pub view Revisions(details: Details) {
-  for i, earlier in details.earlier_wordings {
-    later = if i == 0 { details.wording } else { details.earlier_wordings[i - 1] }
-    <Revision earlier={earlier} later={later}/>
-  }
-}
+// The server sends a few at a time. `through` is the newest to ask for, or none for the latest.
+pub view Revisions(revisions: List<Revision>, edit through: Int?) {
+  live oldest = revisions.last()?.version else 2
 
-view Revision(earlier: Wording, later: Wording) {
-  <details class="revision">
-    <summary>
-      "What changed in version {later.version}, on {dates.day_of(later.written_at)}"
-    </summary>
-    <diff_view.Prose before={paragraphs(earlier.proposal)} after={paragraphs(later.proposal)}/>
-  </details>
+  for revision in revisions {
+    <details class="revision">
+      <summary>
+        "What changed in version {revision.version}, on {dates.day_of(revision.at)}"
+      </summary>
+      <diff_view.Prose before={paragraphs(revision.before)} after={paragraphs(revision.after)}/>
+    </details>
+  }
+  if @oldest > 2 or @through is not none {
+    <p class="row">
+      <button disabled={@oldest == 2} on.click={@through = @oldest - 1}>"Earlier changes"</button>
+      <button disabled={@through is none} on.click={@through = none}>"Latest changes"</button>
+    </p>
+  }
 }
 
 fn paragraphs(proposal: Proposal) -> List<Paragraph> {
