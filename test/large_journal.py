@@ -1,20 +1,23 @@
 #!/usr/bin/env python3
-# Gives the built server a journal of 1,000 of the largest recommendations, kills it, and checks that
-# they're all there after a restart.
+# Gives the built server a journal of 3,000 of the largest recommendations, kills it, and checks that
+# they're all there after a restart. It gets too little memory for a request to hold all their
+# reasoning at once, so every query that lists them has to do without that.
 import time
 from helpers.office import LARGEST, call, invited, running_server, sign_in
 
-COUNT = 1000
+COUNT = 3000
+MEMORY = "256M"
 
-with running_server():
+with running_server(STET_MEMORY=MEMORY):
     chair = sign_in("chair")
     ann = invited(chair, "ann", "adviser")
     ids = [call(ann, "recommendations/write", proposal=LARGEST) for _ in range(COUNT)]
 
-with running_server():
+with running_server(STET_MEMORY=MEMORY):
     began = time.monotonic()
     assert [entry["id"] for entry in call(chair, "journal/entries")] == ids
     assert len(call(chair, "desk/mine")["to_rate"]) == COUNT
     assert call(chair, "patterns/everyone")[0]["in_progress"] == COUNT
+    assert call(ann, "patterns/adviser", id=call(ann, "account/me")["id"])["in_progress"] == COUNT
     assert call(ann, "reading/details", id=ids[-1])["wording"]["proposal"] == LARGEST
-    print(f"The four queries took {time.monotonic() - began:.2f} s.")
+    print(f"The queries took {time.monotonic() - began:.2f} s.")
