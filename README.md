@@ -48,7 +48,7 @@ The proofs take the store's and the sign-in library's word for what they do. The
 - That each recommendation is under the right heading of a pattern, with its own verdict. The parts that do this are proved, but not the whole query. src/model.tests compares the journal, the details, the patterns and every refusal with a plain model, through random steps, changes of role and restarts.
 - Each person's desk, and the list of who has yet to rate.
 - Reading and printing figures, a pattern's shares and quarters, accounts and giving roles, and everything on the page.
-- Stale screens, people acting at once, lost replies, restarts, and a journal of 1,000 of the largest recommendations.
+- Stale screens, people acting at once, lost replies, restarts, a journal of 3,000 of the largest recommendations, and 1,600 revisions of one.
 
 The seal is on the app's replies. Whoever can read the server's disk can read every rating, and a chair is trusted not to invite a second account of their own.
 

@@ -104,41 +104,11 @@ pub fn wording(db: State, found: Found, version: Int) -> Wording {
   row.read(private_rows.read_as(found.author_id)) else panic("a wording belongs to its author")
 }
 
-// Oldest first.
-pub fn all_visible(db: State, caller: Caller) -> List<Found> {
-  claim every found in result { found.is_in(db) }
-  claim result.map(found => found.id)
-    == db.recommendations.keys_in(:all).filter(id => may_see(db, caller, id))
-  claim every author_id: Text {
-    result.count(it => it.author_id == author_id)
-      == if caller.sees_work_of(author_id) { number_written(db, author_id) } else { 0 }
-  }
-
-  ids = db.recommendations.keys_in(:all)
-  var seen = List<Found>()
-  for done, id in ids {
-    invariant every found in seen { found.is_in(db) }
-    invariant seen.map(found => found.id) == ids[..done].filter(it => may_see(db, caller, it))
-    invariant every author_id: Text {
-      seen.count(it => it.author_id == author_id)
-        == if caller.sees_work_of(author_id) {
-          ids[..done].count(it => db.recommendations.row(it)?.owner == author_id)
-        } else {
-          0
-        }
-    }
-
-    if visible(db, caller, id) is some(found) { seen.push(found) }
-  }
-
-  seen
-}
-
 pub spec fn number_written(db: State, author_id: Str) -> Int {
   db.recommendations.keys_in(:all).count(id => db.recommendations.row(id)?.owner == author_id)
 }
 
-spec fn may_see(db: State, caller: Caller, id: Text) -> Bool {
+pub spec fn may_see(db: State, caller: Caller, id: Text) -> Bool {
   db.recommendations.row(id) is some(stored)
     and (stored.owner == caller.id or caller.role != :adviser)
 }

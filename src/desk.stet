@@ -19,8 +19,8 @@ const verdicts_shown = 6
 export query mine(user: User, db: State, now: Now) -> Desk {
   caller = access.asking(user, now)
   var desk = Desk {}
-  for found in access.all_visible(db, caller).sorted_by(it => it.saved.wording.proposal.check_on) {
-    entry = journal.entry(db, caller, found)
+  for entry in journal.visible_entries(db, caller).sorted_by(it => it.check_on) {
+    found = access.find(db, caller, entry.id)
     actions = access.allowed(db, caller, found)
     needs_rating = actions.has(:rate) and not access.rater_ids(db, found).has(caller.id)
 

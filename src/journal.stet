@@ -29,7 +29,11 @@ export query entries(user: User, db: State, now: Now) -> List<Entry> {
   visible_entries(db, access.asking(user, now))
 }
 
+// This opens one recommendation at a time, since all their reasoning may not fit in a request's
+// memory.
 pub fn visible_entries(db: State, caller: Caller) -> List<Entry> {
+  claim result.map(it => it.id)
+    == db.recommendations.keys_in(:all).filter(id => access.may_see(db, caller, id))
   claim result.all_distinct(it => it.id)
   claim every listed in result { db.recommendations.row(listed.id)?.owner == listed.author_id }
   claim if db.is_valid() {
@@ -41,10 +45,31 @@ pub fn visible_entries(db: State, caller: Caller) -> List<Entry> {
       == if caller.sees_work_of(author_id) { access.number_written(db, author_id) } else { 0 }
   }
 
-  access.all_visible(db, caller).map(found => entry(db, caller, found))
+  ids = db.recommendations.keys_in(:all)
+  var seen = List<Entry>()
+  for done, id in ids {
+    invariant seen.map(it => it.id) == ids[..done].filter(it => access.may_see(db, caller, it))
+    invariant every listed in seen { db.recommendations.row(listed.id)?.owner == listed.author_id }
+    invariant if db.is_valid() {
+      every listed in seen { (listed.verdict is not none) == (listed.status == :judged) }
+    }
+
+    invariant every author_id: Text {
+      seen.count(it => it.author_id == author_id)
+        == if caller.sees_work_of(author_id) {
+          ids[..done].count(it => db.recommendations.row(it)?.owner == author_id)
+        } else {
+          0
+        }
+    }
+
+    if access.visible(db, caller, id) is some(found) { seen.push(entry(db, caller, found)) }
+  }
+
+  seen
 }
 
-pub fn entry(db: State, caller: Caller, found: Found) -> Entry {
+fn entry(db: State, caller: Caller, found: Found) -> Entry {
   claim result.id == found.id and result.author_id == found.author_id
   claim result.check_on == found.saved.wording.proposal.check_on
   claim result.status == access.status(db, found, caller.now)
