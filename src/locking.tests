@@ -1,6 +1,7 @@
 import tasks
 import test_tabs { css }
 import server/scenarios { power_loss, start, wait }
+import ../share/status { Status }
 import ../share/verdict { Tally }
 import ./main { play }
 import ./office { details, go_to, lock, open_office, proposal, rate, revise, withdraw, write }
@@ -140,6 +141,25 @@ test "a revision that comes while the chair is confirming isn't locked" with sce
     wait(5s)
     tab.click("Lock it")
     expect details(team.ann, id).status == :open
+  })
+}
+
+test "the chair is stopped once if it was revised and rated afresh as they read"
+    with scenarios, test_tabs {
+  play(() => {
+    team = open_office()
+    id = write(team.ann)
+    rate(team.cy, id, :sound)
+    tab = team.chair.open_tab("/recommendations/{id}")
+    revise(team.ann, id, proposal("Buy twice as much"))
+    wait(5s)
+    rate(team.cy, id, :sound, version: 2)
+    wait(5s)
+    for status in [Status.open, Status.locked] {
+      tab.click("Lock and open the ratings")
+      tab.click("Lock it")
+      expect details(team.ann, id).status == status
+    }
   })
 }
 
