@@ -30,7 +30,8 @@ test "a decision is stopped once if its subject changed on the screen, and other
     undecided = details(person, id)
     if timing != :never_changed {
       finish(tab, action)
-      expect details(person, id) == undecided and tab.has_text(css("body"), "changed this")
+      expect details(person, id) == undecided
+        and tab.has_text(css("body"), "has changed since you opened it")
       wait(1s)
     }
 

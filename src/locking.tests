@@ -149,7 +149,7 @@ test "the chair is stopped once if it was revised and rated afresh as they read"
   play(() => {
     team = open_office()
     id = write(team.ann)
-    rate(team.cy, id, :sound)
+    if each(true, false) { rate(team.cy, id, :sound) }
     tab = team.chair.open_tab("/recommendations/{id}")
     revise(team.ann, id, proposal("Buy twice as much"))
     wait(5s)

@@ -1,5 +1,5 @@
 // What the chair does on a recommendation's screen.
-import calls
+import calls { Seen }
 import icons { Icon }
 import locale
 import widgets/dialog
@@ -10,9 +10,7 @@ import ../../src/reading { Details }
 import ./dates
 import ./layout { Field, TextArea }
 
-pub view LockButton(details: Details, yet_to_rate: List<Text>) {
-  live decision = calls.deciding_on(details.wording.version)
-
+pub view LockButton(details: Details, version: Seen<Int>, yet_to_rate: List<Text>) {
   <button
     class.primary={not details.actions.has(:rate) or details.ratings.mine is not none}
     on.click={
@@ -21,7 +19,7 @@ pub view LockButton(details: Details, yet_to_rate: List<Text>) {
         detail: lock_warning(details, yet_to_rate),
         accept: "Lock it",
       ) {
-        await Server.chairing.lock(details.id, @decision.seen)
+        await Server.chairing.lock(details.id, version)
       }
     }
   >
@@ -51,14 +49,12 @@ pub view ResultForm(details: Details) {
   </form>
 }
 
-pub view CorrectionDialog(details: Details, on.close) {
-  live decision = calls.deciding_on(Int(details.results.size))
-
+pub view CorrectionDialog(details: Details, entries: Seen<Int>, on.close) {
   <dialog.Dialog aria-label="Correction" on.close={on.close()}>
     <h2>"Correction"</h2>
     <form
       on.submit={
-        await Server.chairing.correct_result(details.id, @decision.seen, form)
+        await Server.chairing.correct_result(details.id, entries, form)
         on.close()
       }
     >

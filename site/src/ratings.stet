@@ -1,6 +1,6 @@
 // The form that rates a recommendation's reasoning, and the list of who has rated it.
 import avatar { Avatar }
-import calls
+import calls { Seen }
 import icons { Icon }
 import widgets/toasts
 import ../../src/rating { Opinion, Rater }
@@ -9,14 +9,13 @@ import ./badges { approvals }
 import ./chair_forms { LockButton }
 import ./layout { TextArea }
 
-pub view RatingForm(details: Details) {
-  live decision = calls.deciding_on(details.wording.version)
+pub view RatingForm(details: Details, version: Seen<Int>) {
   live mine = details.ratings.mine
 
   <form
     class="card rating-form"
     on.submit={
-      await Server.rating.rate(details.id, @decision.seen, form)
+      await Server.rating.rate(details.id, version, form)
       toasts.show("Your rating is saved.", kind: :success)
     }
   >
@@ -55,7 +54,7 @@ view Choice(opinion: Opinion, chosen: Opinion?, children: view()) {
   </label>
 }
 
-pub view RatingsCard(details: Details, yet_to_rate: List<Text>) {
+pub view RatingsCard(details: Details, version: Seen<Int>, yet_to_rate: List<Text>) {
   live ratings = details.ratings
 
   <section class="card stack ratings">
@@ -78,7 +77,7 @@ pub view RatingsCard(details: Details, yet_to_rate: List<Text>) {
       }
     </ul>
     if details.actions.has(:lock) {
-      <LockButton details={details} yet_to_rate={yet_to_rate}/>
+      <LockButton details={details} version={version} yet_to_rate={yet_to_rate}/>
     }
   </section>
 }

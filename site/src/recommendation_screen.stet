@@ -1,5 +1,5 @@
 // One recommendation, from its reasoning to its verdict.
-import calls
+import calls { Seen }
 import icons { Icon }
 import widgets/dialog
 import ../../share/figures
@@ -22,6 +22,11 @@ view RecommendationScreen(id: Text, edit through: Int? = none) at "/recommendati
   live yet_to_rate = await Server.rating.yet_to_rate(id)
   live proposal = @details.wording.proposal
 
+  // A decision is stopped once if its subject has changed on the screen. These belong here, since a
+  // dialog or a button that comes and goes would miss a change from before it was drawn.
+  live on_wording = calls.deciding_on(@details.wording.version)
+  live on_results = calls.deciding_on(Int(@details.results.size))
+
   <title>{@proposal.title}</title>
   <header>
     <hgroup>
@@ -32,7 +37,7 @@ view RecommendationScreen(id: Text, edit through: Int? = none) at "/recommendati
         <span>{@proposal.asset_class.label}</span>
       </p>
     </hgroup>
-    <AuthorButtons details={@details}/>
+    <AuthorButtons details={@details} version={@on_wording.seen}/>
   </header>
   if @details.withdrawal is some(withdrawal) {
     <p class="alert">"Withdrawn on {dates.day_of(withdrawal.at)}: {withdrawal.reason}"</p>
@@ -48,17 +53,17 @@ view RecommendationScreen(id: Text, edit through: Int? = none) at "/recommendati
   <div class="with-aside">
     <div class="stack">
       if @details.actions.has(:enter_result) { <ResultForm details={@details}/> }
-      <VerdictCard details={@details}/>
+      <VerdictCard details={@details} entries={@on_results.seen}/>
       <section class="card stack">
         <h2>"Reasoning"</h2>
         <p class="reasoning">{@proposal.reasoning}</p>
         <Revisions revisions={@revisions} through={edit @through}/>
       </section>
-      if @details.actions.has(:rate) { <RatingForm details={@details}/> }
+      if @details.actions.has(:rate) { <RatingForm details={@details} version={@on_wording.seen}/> }
     </div>
     <aside class="stack">
       <TargetCard proposal={@proposal}/>
-      <RatingsCard details={@details} yet_to_rate={@yet_to_rate}/>
+      <RatingsCard details={@details} version={@on_wording.seen} yet_to_rate={@yet_to_rate}/>
       <History details={@details}/>
     </aside>
   </div>
@@ -101,7 +106,7 @@ view History(details: Details) {
   </ol>
 }
 
-view AuthorButtons(details: Details) {
+view AuthorButtons(details: Details, version: Seen<Int>) {
   var is_withdrawing = false
 
   if details.actions.has(:revise) {
@@ -113,18 +118,16 @@ view AuthorButtons(details: Details) {
     <button class="ghost" on.click={@is_withdrawing = true}>"Withdraw"</button>
   }
   if @is_withdrawing {
-    <WithdrawDialog details={details} on.close={@is_withdrawing = false}/>
+    <WithdrawDialog id={details.id} version={version} on.close={@is_withdrawing = false}/>
   }
 }
 
-view WithdrawDialog(details: Details, on.close) {
-  live decision = calls.deciding_on(details.wording.version)
-
+view WithdrawDialog(id: Text, version: Seen<Int>, on.close) {
   <dialog.Dialog aria-label="Withdraw this recommendation?" on.close={on.close()}>
     <h2>"Withdraw this recommendation?"</h2>
     <form
       on.submit={
-        await Server.recommendations.withdraw(details.id, @decision.seen, form)
+        await Server.recommendations.withdraw(id, version, form)
         on.close()
       }
     >
