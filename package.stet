@@ -9,6 +9,9 @@ limits src/main.stet
   may edit ($DATA or data) including $MORE_DATA
   // A change that skipped its proof would be outside all that README.md calls proved.
   nobody may use saved_state.Tx.skip_proof
+  // The accounts and the State are read one after the other, so a change can come between them.
+  // src/account lists them together, in a way that allows for that.
+  only src/account may use members.Members.list
 
 // The sites that the page may load from or send to. It checks each address against this as it runs (stet doc NEEDS, Pages).
 limits site
