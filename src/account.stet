@@ -1,12 +1,23 @@
 // Signing in, and a user's own account. Nobody joins by themselves: people.stet invites them.
 import server/backend { Password, Session, User }
+import server/members { Member }
 import ../share/roles { Role }
 import ./access
 import ./state { database, State }
 
 pub type UserName = state.UserName
 
-pub fn name_of(db: State, user_id: Str) -> Text { db.names.get(user_id) else "" }
+pub fn name_of(db: State, user_id: Str) -> UserName {
+  db.names.get(user_id) else panic("every account has a name")
+}
+
+// The names are read after the accounts, so one can only be missing if its invitation was cancelled
+// in between.
+pub fn everyone() -> List<(Member, UserName)> {
+  listed = database.members().list().items
+  db = database.state()
+  listed.filter(it => not it.invited or db.names.has(it.id)).map(it => (copy it, name_of(db, it.id)))
+}
 
 pub data Profile {
   id: Text,

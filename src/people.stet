@@ -35,9 +35,9 @@ pub data Person {
 }
 
 export query list(staff: Staff) -> List<Person> {
-  database.members().list().items.map(member => Person {
+  account.everyone().map(((member, name)) => Person {
     id: member.id,
-    name: database.state().names.get(member.id) else panic("every account has a name"),
+    name,
     email: member.name,
     role: roles.with_rank(member.role),
     is_invited: member.invited,

@@ -1,6 +1,7 @@
 // What the committee does: rating the reasoning behind a recommendation.
 import calls { Seen }
 import server/backend { Now, Tx, User }
+import server/members { Member }
 import server/private_rows { Private }
 import ../share/roles
 import ../share/verdict { Tally }
@@ -81,19 +82,12 @@ export query yet_to_rate(user: User, now: Now, id: Text) -> List<Text> {
   found = access.find(db, access.asking(user, now), id)
   if access.status(db, found, now) != :open { return [] }
   have_rated = access.rater_ids(db, found)
-  committee_ids()
-    .filter(it => it != found.author_id and not have_rated.has(it))
-    .map(it => account.name_of(db, it))
+  account.everyone()
+    .filter(((it, _)) => may_rate(it) and it.id != found.author_id and not have_rated.has(it.id))
+    .map(((_, name)) => Text(name))
     .sorted()
 }
 
-fn committee_ids() -> List<Text> {
-  database.members()
-    .list().items
-    .filter(
-      member => access.may(roles.with_rank(member.role), :rate)
-        and not member.disabled
-        and not member.invited
-    )
-    .map(member => member.id)
+fn may_rate(member: Member) -> Bool {
+  access.may(roles.with_rank(member.role), :rate) and not member.disabled and not member.invited
 }
