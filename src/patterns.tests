@@ -1,5 +1,7 @@
+import calls { Edit }
 import test_tabs { css, role }
-import server/scenarios { wait }
+import server/scenarios { TestClient, wait }
+import ./account { UserName }
 import ./history { a_year_on }
 import ./main { play }
 import ./office { correct_result, enter_result, go_to, open_office, rate_and_lock, withdraw, write }
@@ -98,6 +100,21 @@ test "each of the four boxes opens the decisions that it counts" with scenarios,
       anns.click(css(".quadrant.weak_but_lucky"))
       expect anns.texts(css(".row-link")) == ["Crypto"]
     }
+  })
+}
+
+fn rename(chair: TestClient, name: Str, new_name: UserName) {
+  _ = chair.send(Server.people.rename(id_of(chair, name), Edit.of(name, new_name)))
+}
+
+test "a box doesn't open the decisions of another adviser with the same name"
+    with scenarios, test_tabs {
+  play(() => {
+    team = a_year_on()
+    rename(team.chair, "bo", "ann")
+    tab = team.di.open_tab("/advisers/{id_of(team.chair, "ann")}")
+    tab.click(css(".quadrant.weak_but_lucky"))
+    expect tab.texts(css(".row-link")) == ["Crypto"]
   })
 }
 
