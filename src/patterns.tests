@@ -1,6 +1,7 @@
 import calls { Edit }
 import test_tabs { css, role }
 import server/scenarios { TestClient, wait }
+import ../share/verdict { Verdict }
 import ./account { UserName }
 import ./history { a_year_on }
 import ./main { play }
@@ -115,6 +116,31 @@ test "a box doesn't open the decisions of another adviser with the same name"
     tab = team.di.open_tab("/advisers/{id_of(team.chair, "ann")}")
     tab.click(css(".quadrant.weak_but_lucky"))
     expect tab.texts(css(".row-link")) == ["Crypto"]
+  })
+}
+
+test "every box's link has just what it counts, whatever people are called later"
+    with scenarios, test_tabs {
+  set_time_limit(2m)
+  play(() => {
+    team = a_year_on()
+    var links = List<(Text, List<Text>)>()
+    for record in team.di.send(Server.patterns.everyone()).filter(it => it.decisions.size > 0) {
+      tab = team.di.open_tab("/advisers/{record.adviser_id}")
+      for verdict in Verdict.all {
+        link = tab.attribute(css(".quadrant.{verdict.name}"), "href") else panic("a box is a link")
+        counted = record.decisions.filter(it => it.verdict == verdict)
+        links.push((link, counted.reversed().map(it => copy it.title)))
+      }
+    }
+
+    rename(team.chair, "ann", "Tan, Wei Ming")
+    rename(team.chair, "bo", "ann")
+    tab = team.di.open_tab("/")
+    for (link, titles) in links {
+      tab.visit(link)
+      expect tab.texts(css(".row-link")) == titles
+    }
   })
 }
 
