@@ -116,6 +116,8 @@ test "a box doesn't open the decisions of another adviser with the same name"
     tab = team.di.open_tab("/advisers/{id_of(team.chair, "ann")}")
     tab.click(css(".quadrant.weak_but_lucky"))
     expect tab.texts(css(".row-link")) == ["Crypto"]
+    tab.click("Only ann. Show everyone")
+    expect tab.texts(css(".row-link")) == ["Timber", "Crypto"]
   })
 }
 

@@ -19,7 +19,7 @@ view AdviserScreen(id: Text) at "/advisers/{id}" in Shell {
       </p>
     </hgroup>
   </header>
-  <Pattern decisions={@decisions} adviser={@record.name}/>
+  <Pattern decisions={@decisions} adviser_id={id}/>
   if not @decisions.is_empty() {
     <section class="card stack">
       <h2>"Decisions"</h2>
@@ -39,14 +39,14 @@ view AdviserScreen(id: Text) at "/advisers/{id}" in Shell {
 }
 
 // The whole office's pattern is drawn with this too.
-pub view Pattern(decisions: List<Decision>, adviser: Text? = none) {
+pub view Pattern(decisions: List<Decision>, adviser_id: Text? = none) {
   if decisions.is_empty() {
     <p class="empty">
       "Nothing has been judged yet. A pattern appears once the chair has entered a result."
     </p>
   } else {
     <div class="pattern">
-      <section class="card"><Matrix decisions={decisions} adviser={adviser}/></section>
+      <section class="card"><Matrix decisions={decisions} adviser_id={adviser_id}/></section>
       <section class="card stack">
         <p class="reading">{pattern.reading(decisions)}</p>
         <dl class="rates">

@@ -8,22 +8,22 @@ import ./journal_screen
 pub fn percent(share: Share) -> Text { share.percent().map(number => "{number}%") else "–" }
 
 // Reasoning goes down the side, and the result along the top.
-pub view Matrix(decisions: List<Decision>, adviser: Text?) {
+pub view Matrix(decisions: List<Decision>, adviser_id: Text?) {
   <div class="matrix">
     <span></span>
     <span class="axis">"Target met"</span>
     <span class="axis">"Target missed"</span>
     <span class="axis side">"Sound"</span>
-    <Quadrant verdict={:sound_and_successful} decisions={decisions} adviser={adviser}/>
-    <Quadrant verdict={:sound_but_unlucky} decisions={decisions} adviser={adviser}/>
+    <Quadrant verdict={:sound_and_successful} decisions={decisions} adviser_id={adviser_id}/>
+    <Quadrant verdict={:sound_but_unlucky} decisions={decisions} adviser_id={adviser_id}/>
     <span class="axis side">"Weak"</span>
-    <Quadrant verdict={:weak_but_lucky} decisions={decisions} adviser={adviser}/>
-    <Quadrant verdict={:weak_and_failed} decisions={decisions} adviser={adviser}/>
+    <Quadrant verdict={:weak_but_lucky} decisions={decisions} adviser_id={adviser_id}/>
+    <Quadrant verdict={:weak_and_failed} decisions={decisions} adviser_id={adviser_id}/>
   </div>
 }
 
-view Quadrant(verdict: Verdict, decisions: List<Decision>, adviser: Text?) {
-  <a class="quadrant {verdict.name}" href={journal_screen.address_for(verdict, adviser)}>
+view Quadrant(verdict: Verdict, decisions: List<Decision>, adviser_id: Text?) {
+  <a class="quadrant {verdict.name}" href={journal_screen.address_for(verdict, adviser_id)}>
     <strong>"{pattern.count(decisions, verdict)}"</strong>
     <VerdictIcon verdict={verdict}/>
     <b>{verdict.nickname}</b>

@@ -45,10 +45,11 @@ fn row_for(entry: Entry) -> Row {
   }
 }
 
-// Where the journal lists the decisions that got this verdict, for one adviser or for all.
-pub fn address_for(verdict: Verdict, adviser: Text?) -> Href {
+// Where the journal lists the decisions that got this verdict, for one adviser or for all. It goes
+// by their id, since a name may be shared or changed.
+pub fn address_for(verdict: Verdict, adviser_id: Text?) -> Href {
   var query = Query {}.with_filter_value("standing", verdict.label)
-  if adviser is some(name) { query = query.with_filter_value("adviser", name) }
+  if adviser_id is some(id) { query = query.with_filter_value("author", id) }
   "/journal?filter={query.filter}"
 }
 
@@ -69,6 +70,8 @@ view JournalScreen(
     page_size: @page_size,
   }
 
+  live author_id = @query.filter_value("author")
+  live listed = @entries.filter(it => @author_id.is_empty() or it.author_id == @author_id)
   live columns = [
     data_table.column("title", "Recommendation", cell_class: "wrap"),
     data_table.column(
@@ -84,11 +87,12 @@ view JournalScreen(
     data_table.column("standing", "Status", filter: true),
   ]
   live table = data_table.table(
-    @entries.map(row_for),
+    @listed.map(row_for),
     row => row.id,
     @columns,
     @query,
     default_sort: "-check_on",
+    own_filters: ["author"],
     on.query: (@search, @filter, @sort, @page, @page_size) = value.parts(),
   )
 
@@ -113,6 +117,17 @@ view JournalScreen(
     if @me.may_write { <NewButton/> }
   </header>
   <DataTable table={@table} label="Recommendations" empty="Nothing has been recommended yet.">
+    view filters() {
+      if not @author_id.is_empty() {
+        name = @listed.first()?.author else "one adviser"
+        <button
+          aria-label="Only {name}. Show everyone"
+          on.click={@table.show(@query.with_filter_value("author", ""))}
+        >
+          "Only {name}"<Icon name={icons.x}/>
+        </button>
+      }
+    }
     view buttons() {
       <button disabled={@table.total == 0} on.click={download()}>
         <Icon name={icons.download}/>"Download"
