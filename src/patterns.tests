@@ -49,6 +49,18 @@ test "the chart puts each decision in its quarter, under the running shares"
   })
 }
 
+test "a quarter's shares can be read with the keyboard" with scenarios, test_tabs {
+  play(() => {
+    team = a_year_on()
+    tab = team.cy.open_tab("/advisers/{id_of(team.chair, "ann")}")
+    tab.focus(css(".quadrant.weak_and_failed"))
+    for _ in 0..2 { tab.press("tab") }
+    wait(1s)
+    expect tab.texts(css("[role=tooltip]"))
+      == ["By the end of Q3 2027: 50% sound, 100% met the target"]
+  })
+}
+
 test "a pattern that's on the screen follows a correction" with scenarios, test_tabs {
   play(() => {
     team = a_year_on()
