@@ -61,6 +61,27 @@ test "a quarter's shares can be read with the keyboard" with scenarios, test_tab
   })
 }
 
+test "the keyboard can reach every tooltip" with scenarios, test_tabs {
+  play(() => {
+    team = a_year_on()
+    id = team.cy.send(Server.journal.entries())[0].id
+    tab = team.chair.open_tab("/")
+    screens: List<Text> = [
+      "/",
+      "/journal",
+      "/patterns",
+      "/people",
+      "/advisers/{id_of(team.chair, "ann")}",
+      "/recommendations/{id}",
+    ]
+
+    for address in screens {
+      tab.visit(address)
+      expect tab.count(css("[data-tip]:not(a[href]):not(button):not([tabindex='0'])")) == 0
+    }
+  })
+}
+
 test "a pattern that's on the screen follows a correction" with scenarios, test_tabs {
   play(() => {
     team = a_year_on()
