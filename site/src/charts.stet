@@ -89,7 +89,7 @@ view Lines(quarters: List<Quarter>) {
     </svg>
     for i, quarter in quarters key i {
       label = "By the end of Q{quarter.number} {quarter.year}: {percent(quarter.sound_so_far)} sound, {percent(quarter.successful_so_far)} met the target"
-      <div role="img" aria-label={label} data-tip={label}>
+      <div role="img" tabindex="0" aria-label={label} data-tip={label}>
         <i class="success-line" style.bottom="{height(quarter.successful_so_far)}%"></i>
         <i class="sound-line" style.bottom="{height(quarter.sound_so_far)}%"></i>
       </div>
