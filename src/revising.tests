@@ -3,7 +3,7 @@ import test_tabs { css }
 import server/scenarios { TestClient, wait }
 import ../share/figures { Figure }
 import ./main { play }
-import ./office { details, go_to, open_office, proposal, revise, withdraw, write }
+import ./office { details, go_to, open_office, proposal, rate, revise, withdraw, write }
 import ./people { id_of }
 import ./reading
 import ./recommendations
@@ -130,6 +130,22 @@ test "each revision is compared with the one before, and has its own date"
     tab.click("What changed in version 2, on 2 Mar 2027")
     expect tab.has_text(css(".revision[open] del"), "gold")
       and tab.has_text(css(".revision[open] ins"), "silver")
+  })
+}
+
+test "a lapse is put down to the committee only if nothing was revised" with scenarios, test_tabs {
+  play(() => {
+    team = open_office()
+    (unrated, revised) = (write(team.ann), write(team.ann))
+    for rater in [team.cy, team.di, team.chair] { rate(rater, revised, :weak) }
+    go_to("2027-03-03", -1m)
+    revise(team.ann, revised, proposal("Buy Singapore REITs!"))
+    go_to("2027-03-03")
+    expect team.chair.open_tab("/recommendations/{unrated}").texts(css(".alert"))
+      == ["Nobody rated this before its check date, so it gets no verdict."]
+    expect team.chair.open_tab("/recommendations/{revised}").texts(css(".alert")) == [
+      "This was revised on 2 Mar 2027, which set aside any earlier ratings. Nobody rated the new wording before its check date, so it gets no verdict.",
+    ]
   })
 }
 
