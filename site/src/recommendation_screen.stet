@@ -6,7 +6,7 @@ import ../../share/figures
 import ../../share/proposal { Proposal }
 import ../../share/singapore
 import ../../src/rating
-import ../../src/reading { Details }
+import ../../src/reading { Details, Wording }
 import ../../src/recommendations
 import ./badges { StatusBadge }
 import ./chair_forms { ResultForm }
@@ -47,9 +47,7 @@ view RecommendationScreen(id: Text, edit through: Int? = none) at "/recommendati
       "The check date has arrived, so rating has closed. The chair has yet to lock this."
     </p>
   }
-  if @details.status == :lapsed {
-    <p class="alert">"Nobody rated this before its check date, so it gets no verdict."</p>
-  }
+  if @details.status == :lapsed { <p class="alert">{why_lapsed(@details.wording)}</p> }
   <div class="with-aside">
     <div class="stack">
       if @details.actions.has(:enter_result) { <ResultForm details={@details}/> }
@@ -67,6 +65,13 @@ view RecommendationScreen(id: Text, edit through: Int? = none) at "/recommendati
       <History details={@details}/>
     </aside>
   </div>
+}
+
+fn why_lapsed(wording: Wording) -> Text {
+  ending = "before its check date, so it gets no verdict."
+  if wording.version == 1 { return "Nobody rated this {ending}" }
+  day = dates.day_of(wording.written_at)
+  "This was revised on {day}, which set aside any earlier ratings. Nobody rated the new wording {ending}"
 }
 
 view TargetCard(proposal: Proposal) {
