@@ -24,7 +24,7 @@ For every change that the server can save (`State.rules` in src/state.stet):
 - Only its author writes, revises or withdraws a recommendation. Those steps, and rating, end on the check date.
 - Only a chair locks, never their own, and only what has been rated.
 - Only a chair enters a figure, never for their own, and only once it's locked and the date has arrived. No figure is changed or erased.
-- No earlier wording is made up, and only a chair sets someone else's name.
+- No earlier wording is made up, and only a chair changes a name.
 - A rating belongs to its rater, and a figure or an earlier wording to the author. `State.invariants` also checks that on rows that another release saved. The proofs below rest on it.
 
 For each step (src/actions.stet and the mutations):

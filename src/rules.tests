@@ -37,6 +37,7 @@ fn result_from(chair_id: Str, actual: Figure = Figure(9), owner: Str = "ann") ->
 // Ann has a recommendation at each stage, and its id says which.
 fn starting_state() -> State {
   var state = State {}
+  state.names.insert("ann", "Ann")
   state.recommendations.insert("open", anns(:open))
   state.recommendations.insert("withdrawn", anns(withdrawn()))
   state.earlier_wordings.insert(("open", 0), Private("ann", wording(0)))
@@ -65,9 +66,12 @@ fn reword(edit state: State, id: Str, version: Int = 2, check_on: Str = "2027-04
   state.recommendations.put(id, anns(:open, version, check_on))
 }
 
-test "only the chair can set someone else's name" {
-  expect is_allowed(each(ann, chair), it => it.names.put("ann", "Ann"))
-  expect not is_allowed(cy, it => it.names.put("ann", "Ann"))
+test "only the chair changes a name, even someone's own" {
+  expect is_allowed(chair, it => it.names.put("ann", "Cy"))
+  expect not is_allowed(each(ann, cy), it => it.names.put("ann", "Cy"))
+  expect not is_allowed(ann, it => it.names.remove("ann"))
+  expect not is_allowed(ann, it => it.names.put("cy", "Cy"))
+  expect is_allowed(cy, it => it.names.put("cy", "Cy"))
 }
 
 test "a recommendation starts open, in its author's name, before its check date" {

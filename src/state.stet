@@ -80,9 +80,10 @@ pub State is saved_state.Stored {
     // A new table won't compile until it's listed here.
     State { names, recommendations: _, earlier_wordings: _, ratings: _, results } = after
 
-    only_own_name = names.all_changes(before.names, (member_id, _, _) => member_id == tx.user_id)
-    kept_names =
-      tx.keeps_rule("only the chair can set someone else's name", only_own_name or is_chair(tx))
+    // A chair who is added at the start gives themselves their first name.
+    is_own_first_name =
+      names.all_changes(before.names, (id, old_name, _) => id == tx.user_id and old_name is none)
+    kept_names = tx.keeps_rule("only the chair changes a name", is_own_first_name or is_chair(tx))
     proved require kept_names
 
     kept_closed =
