@@ -37,15 +37,17 @@ For verdicts (share/verdict.stet and src/access.stet):
 
 For patterns (src/patterns.stet):
 - An adviser's judged, in progress, withdrawn and lapsed add up to the number that they wrote. Each decision listed is theirs, comes once, and is in order of check date. The office's pattern has every author once.
+- Each decision is listed with its own verdict, and the numbers judged, withdrawn and lapsed are of the recommendations that have that status.
 
 For secrets (src/access.stet):
 - The function that opens a recommendation refuses an adviser anyone else's, and the one that opens a rating refuses someone else's unless that wording is locked. The compiler checks that only these, three helpers for an opened recommendation's wordings and results, and the rules and invariants can look inside the four private tables.
+- Until the lock, a recommendation's details have no tally and no verdict, and its list of raters has nobody's rating but the reader's.
 
 The proofs take the store's and the sign-in library's word for what they do. They say nothing of a call that panics, and they stop at the server's reply.
 
 ## What's only tested
 - That no reply gives away a sealed rating or another adviser's work indirectly. Those tests play a scene twice, with and without the secret, and compare every route's replies, at each stage of a recommendation's life.
-- That each recommendation is under the right heading of a pattern, with its own verdict. The parts that do this are proved, but not the whole query. src/model.tests compares the journal, the details, the patterns and every refusal with a plain model, through random steps, changes of role and restarts.
+- The rest of what the journal and the details say, including the revisions and the list of figures. src/model.tests compares those, the patterns and every refusal with a plain model, through random steps, changes of role and restarts.
 - Each person's desk, and the list of who has yet to rate.
 - Reading and printing figures, a pattern's shares and quarters, accounts and giving roles, and everything on the page.
 - Stale screens, people acting at once, lost replies, restarts, a journal of 3,000 of the largest recommendations, and 1,600 revisions of one.

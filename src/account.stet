@@ -16,7 +16,9 @@ pub fn name_of(db: State, user_id: Str) -> UserName {
 pub fn everyone() -> List<(Member, UserName)> {
   listed = database.members().list().items
   db = database.state()
-  listed.filter(it => not it.invited or db.names.has(it.id)).map(it => (copy it, name_of(db, it.id)))
+  listed
+    .filter(it => not it.invited or db.names.has(it.id))
+    .map(it => (copy it, name_of(db, it.id)))
 }
 
 pub data Profile {

@@ -45,6 +45,11 @@ pub fn visible_entries(db: State, caller: Caller) -> List<Entry> {
       == if caller.sees_work_of(author_id) { access.number_written(db, author_id) } else { 0 }
   }
 
+  claim every listed in result { listed.verdict == verdict_of(db, caller, listed.id) }
+  claim every author_id: Text, status: Status {
+    count_at(result, author_id, status) == number_at(db, caller, author_id, status)
+  }
+
   ids = db.recommendations.keys_in(:all)
   var seen = List<Entry>()
   for done, id in ids {
@@ -63,10 +68,35 @@ pub fn visible_entries(db: State, caller: Caller) -> List<Entry> {
         }
     }
 
+    invariant every listed in seen { listed.verdict == verdict_of(db, caller, listed.id) }
+    invariant every author_id: Text, status: Status {
+      count_at(seen, author_id, status)
+        == ids[..done].count(it => is_at(db, caller, it, author_id, status))
+    }
+
     if access.visible(db, caller, id) is some(found) { seen.push(entry(db, caller, found)) }
   }
 
   seen
+}
+
+pub spec fn count_at(entries: [Entry], author_id: Str, status: Status) -> Int {
+  entries.count(it => it.author_id == author_id and it.status == status)
+}
+
+pub spec fn verdict_of(db: State, caller: Caller, id: Text) -> Verdict? {
+  access.verdict_on(db, caller, try access.visible(db, caller, id))
+}
+
+// How many of an author's recommendations have this status, among those that the caller may see.
+pub spec fn number_at(db: State, caller: Caller, author_id: Str, status: Status) -> Int {
+  db.recommendations.keys_in(:all).count(id => is_at(db, caller, id, author_id, status))
+}
+
+spec fn is_at(db: State, caller: Caller, id: Text, author_id: Str, status: Status) -> Bool {
+  access.visible(db, caller, id) is some(found)
+    and found.author_id == author_id
+    and access.status(db, found, caller.now) == status
 }
 
 fn entry(db: State, caller: Caller, found: Found) -> Entry {

@@ -24,8 +24,17 @@ spec fn Record.accounts_for_all(self, db: State) -> Bool {
     and every judged in @decisions { db.recommendations.row(judged.id)?.owner == @adviser_id }
 }
 
+// Nor that a decision is put in the wrong box, or a withdrawal under another heading.
+spec fn Record.is_sorted_rightly(self, db: State, caller: Caller) -> Bool {
+  @withdrawn == journal.number_at(db, caller, @adviser_id, :withdrawn)
+    and @lapsed == journal.number_at(db, caller, @adviser_id, :lapsed)
+    and @decisions.size == journal.number_at(db, caller, @adviser_id, :judged)
+    and every judged in @decisions { journal.verdict_of(db, caller, judged.id) == judged.verdict }
+}
+
 export query adviser(user: User, db: State, now: Now, id: Text) -> Record {
   claim if succeeds and db.is_valid() { result.adviser_id == id and result.accounts_for_all(db) }
+  claim if succeeds and db.is_valid() { result.is_sorted_rightly(db, access.asking(user, now)) }
 
   caller = access.asking(user, now)
   access.check_sees_record(db, caller, id)
@@ -36,6 +45,10 @@ export query adviser(user: User, db: State, now: Now, id: Text) -> Record {
 export query everyone(user: User, db: State, now: Now) -> List<Record> {
   claim if succeeds and db.is_valid() {
     every listed in result { listed.accounts_for_all(db) }
+  }
+
+  claim if succeeds and db.is_valid() {
+    every listed in result { listed.is_sorted_rightly(db, access.asking(user, now)) }
   }
 
   claim if succeeds { result.all_distinct(it => it.adviser_id) }
@@ -55,10 +68,11 @@ fn record(db: State, adviser_id: Str, entries: [Entry]) -> Record {
   spec own = entries.filter(it => it.author_id == adviser_id)
   claim result.adviser_id == adviser_id
   claim result.decisions.size == own.count(it => it.verdict is not none)
-  claim result.withdrawn == own.count(it => it.status == :withdrawn)
-  claim result.lapsed == own.count(it => it.status == :lapsed)
+  claim result.withdrawn == journal.count_at(entries, adviser_id, :withdrawn)
+  claim result.lapsed == journal.count_at(entries, adviser_id, :lapsed)
   claim if entries.all(it => (it.verdict is not none) == (it.status == :judged)) {
     result.decisions.size + result.in_progress + result.withdrawn + result.lapsed == own.size
+      and result.decisions.size == journal.count_at(entries, adviser_id, :judged)
   }
 
   claim every judged in result.decisions {
@@ -77,6 +91,7 @@ fn record(db: State, adviser_id: Str, entries: [Entry]) -> Record {
 
   theirs = entries.filter(it => it.author_id == adviser_id)
   proof each_is_counted_once(theirs)
+  proof headings_count_just_theirs(entries, adviser_id)
   prove if entries.all_distinct(it => it.id) { theirs.all_distinct(it => it.id) }
   decisions = decisions_among(theirs)
   Record {
@@ -99,6 +114,20 @@ proof fn each_is_counted_once(entries: [Entry]) {
   }
 
   if entries.size > 0 { each_is_counted_once(entries[..entries.size - 1]) }
+}
+
+proof fn headings_count_just_theirs(entries: [Entry], adviser_id: Str) {
+  spec own = entries.filter(it => it.author_id == adviser_id)
+  claim own.count(it => it.status == :withdrawn)
+    == journal.count_at(entries, adviser_id, :withdrawn)
+  claim own.count(it => it.status == :lapsed) == journal.count_at(entries, adviser_id, :lapsed)
+  claim if entries.all(it => (it.verdict is not none) == (it.status == :judged)) {
+    own.count(it => it.verdict is not none) == journal.count_at(entries, adviser_id, :judged)
+  }
+
+  if entries.size > 0 {
+    headings_count_just_theirs(entries[..entries.size - 1], adviser_id)
+  }
 }
 
 fn decisions_among(entries: [Entry]) -> List<Decision> {

@@ -55,6 +55,11 @@ pub data Ratings {
 }
 
 pub fn shown(db: State, caller: Caller, found: Found) -> Ratings {
+  claim if found.saved.stage is not :locked(_) {
+    result.tally is none
+      and every rater in result.raters { rater.id == caller.id or rater.rating is none }
+  }
+
   version = found.saved.wording.version
   raters = access.rater_ids(db, found).map(id => Rater {
     id,

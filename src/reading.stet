@@ -38,6 +38,12 @@ export query details(user: User, db: State, now: Now, id: Text) -> Details {
       and result.wording.proposal == asked.saved.wording.proposal
   }
 
+  claim if succeeds and result.lock is none {
+    result.ratings.tally is none
+      and result.verdict is none
+      and every rater in result.ratings.raters { rater.id == user.id or rater.rating is none }
+  }
+
   caller = access.asking(user, now)
   found = access.find(db, caller, id)
   Details {

@@ -57,7 +57,9 @@ view RecommendationScreen(id: Text, edit through: Int? = none) at "/recommendati
         <p class="reasoning">{@proposal.reasoning}</p>
         <Revisions revisions={@revisions} through={edit @through}/>
       </section>
-      if @details.actions.has(:rate) { <RatingForm details={@details} version={@on_wording.seen}/> }
+      if @details.actions.has(:rate) {
+        <RatingForm details={@details} version={@on_wording.seen}/>
+      }
     </div>
     <aside class="stack">
       <TargetCard proposal={@proposal}/>
