@@ -1,5 +1,6 @@
 import calls { Edit, Seen }
 import server/access_test { Customer }
+import server/request_search
 import server/scenarios { TestClient, anonymous, checkpoint, move_clock, wait }
 import server/two_worlds
 import ../share/singapore
@@ -19,6 +20,11 @@ import ./recommendations
 test "each route keeps advisers apart" with scenarios {
   set_time_limit(5m)
   access_test.run(play, set_up_users, [:shared("/_calls/reset/*")])
+}
+
+test "no run of requests breaks a rule or gets a 500" (seed: request_search.Seed) with scenarios {
+  set_time_limit(10m)
+  request_search.run(play, seed, set_up_users)
 }
 
 // This is called for each of two advisers, on one server.
