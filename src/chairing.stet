@@ -66,6 +66,8 @@ export mutation correct_result(
 
   prove found.id == id and db.results.count_under(found.id) == count
   add_result(edit db, tx, found, actual, reason)
+  prove db.results.row((id, count))
+    == Private(found.author_id, Result { actual, note: reason, chair_id: tx.user_id, at: tx.now })
 }
 
 fn add_result(edit db: State, tx: Tx, found: Found, actual: Figure, note: Note) {

@@ -59,8 +59,13 @@ export query everyone(user: User, db: State, now: Now) -> List<Record> {
   caller = access.asking(user, now)
   access.check_sees_everyone(caller)
   entries = journal.visible_entries(db, caller)
+  prove every id: Text {
+    if access.number_written(db, id) > 0 { entries.any(it => it.author_id == id) }
+  }
+
   var records = List<Record>()
   for id in Set.of(entries.map(it => it.author_id)) { records.push(record(db, id, entries)) }
+  prove every listed in entries { records.any(it => it.adviser_id == listed.author_id) }
   records
 }
 
