@@ -3,12 +3,20 @@
 ## Open questions
 The brief is silent on these. Each says what the app does today.
 
+### To settle before the office relies on the patterns
+Each of these lets someone bend a record while keeping every rule below.
+
+- **How late may an unlocked recommendation be changed?** Until the last minute before its check date, when the result is all but known. So an adviser whose call is failing can withdraw it, put off its date, or change one character, which sets its ratings aside and lets it lapse. It then gets no verdict, even if everyone had rated it weak. Their page counts withdrawals and lapses, but the four boxes don't. Raters can change their minds that late too. Only a prompt lock prevents this. The alternative is to close revising, withdrawing and rating some days after it's written, or to judge the last wording that was rated.
+- **Is there a quorum, and does the chair rate?** One rating is enough, and it may be the chair's. So a chair can rate and lock before anyone else has looked, and decide alone what was sound. They're told who hasn't rated. The alternative is to need more than half of the committee.
+- **Is one chair trusted with accounts?** Yes. A chair can invite a second address of their own as an adviser, and then rate, lock and score their own recommendation. They can also rename anyone, even to a name that's in use, and the new name shows on locked ratings with no trace of the old. The alternative is to have a second chair approve invitations and renames, or to show the committee a history of them.
+- **Should there be a limit on how much one person writes?** There's none, and nothing is ever deleted. A script that wrote some 90,000 recommendations would stop the committee's desks, journal and patterns from opening, and fewer would fill a small server. A chair's corrections have no limit either. The alternative is a daily quota.
+
+### Others
 - **May advisers see each other's work?** No. An adviser sees only their own recommendations and their own pattern, since advisers may be rivals. The committee and the chair see everything.
 - **Do advisers sit on the committee?** They may. A committee member can write recommendations too, and can't rate those.
 - **May the chair recommend?** No, since they'd be locking and scoring their own work. If an adviser is made chair, another chair has to lock and score what they wrote earlier.
 - **What if the check date comes before the chair has locked?** The wording and the ratings freeze on that date, and the chair can still lock, so that a bad call can't vanish by being overlooked. It's shown as locked late. If nobody rated it in time, it lapses and gets no verdict.
 - **Can a mistyped actual figure be put right?** Yes. The chair adds a correction with a reason, the newest figure counts, and the earlier ones stay on show.
-- **Is there a quorum?** One rating is enough. The chair is told who hasn't rated before locking.
 
 ## Rules that must always hold
 
@@ -59,4 +67,5 @@ Nobody joins without an invitation, and a visitor sees nothing.
 - A comma in a figure may only separate thousands, so "1,5" is refused.
 - A pattern is put into words once it has five decisions.
 - Only a chair changes people's names, and a new name shows on old records too.
-- What's typed in a form is kept on that device until it's saved, even after signing out.
+- An unsent recommendation or revision is kept on that device, even after signing out. What's typed in any other form is erased by signing out.
+- If the wording or the figure changes while someone has a recommendation open, their next rating, lock, withdrawal or correction is stopped once, so that they can read it.

@@ -46,13 +46,14 @@ For secrets (src/access.stet):
 The proofs take the store's and the sign-in library's word for what they do. They say nothing of a call that panics, and they stop at the server's reply.
 
 ## What's only tested
-- That no reply gives away a sealed rating or another adviser's work indirectly. Those tests play a scene twice, with and without the secret, and compare every route's replies, at each stage of a recommendation's life.
+- That no reply gives away a sealed rating in any other way, or another adviser's work indirectly. Those tests play a scene twice, with and without the secret, and compare every route's replies, at each stage of a recommendation's life.
 - The rest of what the journal and the details say, including the revisions and the list of figures. src/model.tests compares those, the patterns and every refusal with a plain model, through random steps, changes of role and restarts.
 - Each person's desk, and the list of who has yet to rate.
 - Reading and printing figures, a pattern's shares and quarters, accounts and giving roles, and everything on the page.
+- That no run of requests gets a 500, by a random search.
 - Stale screens, people acting at once, lost replies, restarts, a journal of 3,000 of the largest recommendations, and 1,600 revisions of one.
 
-The seal is on the app's replies. Whoever can read the server's disk can read every rating, and a chair is trusted not to invite a second account of their own.
+The seal is on the app's replies. Whoever can read the server's disk can read every rating, and nothing stops a chair from inviting a second account of their own. The rules above are about accounts, and not people. Nor do they make an adviser face a verdict: see the first questions in NOTES.md.
 
 ## Finding your way
 - share/ has the plain rules and types that both sides use. Start at verdict.stet.
