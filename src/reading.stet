@@ -38,7 +38,9 @@ export query details(user: User, db: State, now: Now, id: Text) -> Details {
       and result.wording.proposal == asked.saved.wording.proposal
   }
 
-  claim if succeeds and result.lock is none {
+  claim if succeeds
+      and access.visible(db, reader, id) is some(asked)
+      and asked.saved.stage is not :locked(_) {
     result.ratings.tally is none
       and result.verdict is none
       and every rater in result.ratings.raters { rater.id == user.id or rater.rating is none }
