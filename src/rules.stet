@@ -88,6 +88,52 @@ fn ratings_are_in_time(before: State, after: State, now: Moment) -> Bool {
   })
 }
 
+// ## Last days
+
+// The last days of the recommendation that's saved as `id`, if it had this wording.
+fn last_days_with(state: State, id: Text, wording: Wording) -> LastDays? {
+  current = try state.recommendations.get(id)
+  first_written_at = if inside(current).wording.version == 1 {
+    inside(current).wording.written_at
+  } else {
+    inside(try state.earlier_wordings.get((id, 1))).written_at
+  }
+
+  last_days.of(singapore.date(first_written_at), wording.proposal.check_on)
+}
+
+// Version 1 is never lost or altered, so nothing can restart the count after this.
+fn counts_start_today(before: State, after: State, now: Moment) -> Bool {
+  after.recommendations.all_changes(before.recommendations, (_, old_row, new_row) => {
+    row = new_row else return true
+    old_row is not none
+      or (inside(row).wording.version == 1 and inside(row).wording.written_at == now)
+  })
+}
+
+// A revision has to be in time by the old check date, and by the new one.
+fn changes_are_by_their_last_day(before: State, after: State, now: Moment) -> Bool {
+  after.recommendations.all_changes(before.recommendations, (id, old_row, new_row) => {
+    previous = old_row else return true
+    next = new_row else return false
+    inside(next).stage is :locked(_)
+      or (may_change(before, id, inside(previous).wording, now)
+        and may_change(before, id, inside(next).wording, now))
+  })
+}
+
+fn may_change(state: State, id: Text, wording: Wording, now: Moment) -> Bool {
+  last_days_with(state, id, wording) is some(last) and not singapore.has_ended(last.changes, now)
+}
+
+fn ratings_are_by_their_last_day(before: State, after: State, now: Moment) -> Bool {
+  after.ratings.all_changes(before.ratings, (key, _, _) => {
+    row = before.recommendations.get(key.0) else return false
+    last_days_with(before, key.0, inside(row).wording) is some(last)
+      and not singapore.has_ended(last.ratings, now)
+  })
+}
+
 // ## Results
 
 fn results_are_allowed(before: State, after: State, tx: saved_state.Tx) -> Bool {

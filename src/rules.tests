@@ -8,10 +8,13 @@ const ann = Actor { id: "ann", role: :adviser }
 const cy = Actor { id: "cy", role: :committee }
 const chair = Actor { id: "chair", role: :chair }
 
-fn on_check_date(actor: Actor) -> Actor { Actor { ..actor, day: "2027-03-03" } }
+fn on_day(actor: Actor, day: Str) -> Actor { Actor { ..actor, day } }
 
-fn wording(version: Int, check_on: Str = "2027-03-03") -> Wording {
-  Wording { version, proposal: proposal("Version {version}", check_on), written_at: Moment.epoch() }
+fn on_check_date(actor: Actor) -> Actor { on_day(actor, "2027-03-03") }
+
+fn wording(version: Int, check_on: Str = "2027-03-03", written_on: Str = "2027-03-01") -> Wording {
+  written_at = date(written_on).start_of_day()
+  Wording { version, proposal: proposal("Version {version}", check_on), written_at }
 }
 
 fn anns(stage: Stage, version: Int = 1, check_on: Str = "2027-03-03") -> Private<Recommendation> {
@@ -34,6 +37,9 @@ fn result_from(chair_id: Str, actual: Figure = Figure(9), owner: Str = "ann") ->
   Private(owner, Result { actual, note: "", chair_id, at: Moment.epoch() })
 }
 
+// Its last days are 8 and 31 March, since version 1 was written on 1 March.
+fn second_wording() -> Wording { wording(2, "2027-12-01", written_on: "2027-03-03") }
+
 // Ann has a recommendation at each stage, and its id says which.
 fn starting_state() -> State {
   var state = State {}
@@ -43,6 +49,11 @@ fn starting_state() -> State {
   state.earlier_wordings.insert(("open", 0), Private("ann", wording(0)))
   state.recommendations.insert("unrated", anns(:open))
   state.recommendations.insert("locked", anns(locked_by(chair)))
+  state.earlier_wordings.insert(("revised", 1), Private("ann", wording(1, "2027-03-11")))
+  state.recommendations.insert("revised", Private("ann", Recommendation {
+    wording: second_wording(),
+  }))
+
   for id in ["open", "locked"] { state.ratings.insert((id, 1, "cy"), rating_by("cy", true)) }
   state.results.insert(("locked", 0), result_from("chair"))
   state
@@ -92,6 +103,41 @@ test "only its author revises or withdraws a recommendation, and only in time" {
 test "a revision needs a new version and a date that's ahead" {
   expect not is_allowed(ann, it => reword(edit it, "open", version: 1))
   expect not is_allowed(ann, it => reword(edit it, "open", check_on: "2027-03-01"))
+}
+
+test "a new recommendation is version 1, and is dated today" {
+  misdated =
+    each(wording(2), wording(1, written_on: "2027-03-02"), wording(1, written_on: "2027-02-28"))
+  expect broken_rule(ann, it => it.recommendations.put("new", Private("ann", Recommendation {
+    wording: misdated,
+  }))) == "the count of days starts when a recommendation is first written"
+}
+
+fn reword_again(edit state: State, check_on: Str) {
+  state.earlier_wordings.put(("revised", 2), Private("ann", second_wording()))
+  state.recommendations.put("revised", anns(:open, 3, check_on))
+}
+
+test "nothing is revised or withdrawn after its last day for changes" {
+  rule = "nothing is revised or withdrawn after its last day for changes"
+  (in_time, late) = (on_day(ann, "2027-03-08"), on_day(ann, "2027-03-09"))
+  given_up = Private("ann", Recommendation { wording: second_wording(), stage: withdrawn() })
+  expect is_allowed(in_time, it => it.recommendations.put("revised", given_up))
+  expect broken_rule(late, it => it.recommendations.put("revised", given_up)) == rule
+  expect is_allowed(in_time, it => reword_again(edit it, "2027-03-29"))
+  expect broken_rule(late, it => reword_again(edit it, "2028-03-29")) == rule
+
+  // Neither a nearer check date nor a further one gets around it.
+  expect broken_rule(in_time, it => reword_again(edit it, "2027-03-28")) == rule
+  expect broken_rule(on_day(ann, "2027-03-02"), it => reword(edit it, "open")) == rule
+}
+
+test "nothing is rated after its last day for ratings" {
+  key = (Text("revised"), 2, Text("cy"))
+  weak = rating_by("cy", false)
+  expect is_allowed(on_day(cy, "2027-03-31"), it => it.ratings.put(key, weak))
+  expect broken_rule(on_day(cy, "2027-04-01"), it => it.ratings.put(key, weak))
+    == "nothing is rated after its last day for ratings"
 }
 
 test "a recommendation is never deleted, reopened or taken over" {

@@ -9,6 +9,7 @@ import server/private_rows { Private }
 import server/saved_state
 import server/store
 import ../share/figures { Figure }
+import ../share/last_days { LastDays }
 import ../share/proposal { Proposal }
 import ../share/roles { Role }
 import ../share/singapore
@@ -95,6 +96,24 @@ pub State is saved_state.Stored {
       steps_are_allowed(before, after, tx),
     )
     proved require kept_steps
+
+    kept_count = tx.keeps_rule(
+      "the count of days starts when a recommendation is first written",
+      counts_start_today(before, after, tx.now),
+    )
+    proved require kept_count
+
+    kept_last_changes = tx.keeps_rule(
+      "nothing is revised or withdrawn after its last day for changes",
+      changes_are_by_their_last_day(before, after, tx.now),
+    )
+    proved require kept_last_changes
+
+    kept_last_ratings = tx.keeps_rule(
+      "nothing is rated after its last day for ratings",
+      ratings_are_by_their_last_day(before, after, tx.now),
+    )
+    proved require kept_last_ratings
 
     kept_wordings = tx.keeps_rule("no wording is lost", wordings_are_kept(before, after))
     proved require kept_wordings
