@@ -6,7 +6,6 @@ The brief is silent on these. Each says what the app does today.
 ### To settle before the office relies on the patterns
 Each of these lets someone bend a record while keeping every rule below.
 
-- **How late may an unlocked recommendation be changed?** Until the last minute before its check date, when the result is all but known. So an adviser whose call is failing can withdraw it, put off its date, or change one character, which sets its ratings aside and lets it lapse. It then gets no verdict, even if everyone had rated it weak. Their page counts withdrawals and lapses, but the four boxes don't. Raters can change their minds that late too. Only a prompt lock prevents this. The alternative is to close revising, withdrawing and rating some days after it's written, or to judge the last wording that was rated.
 - **Is there a quorum, and does the chair rate?** One rating is enough, and it may be the chair's. So a chair can rate and lock before anyone else has looked, and decide alone what was sound. They're told who hasn't rated. The alternative is to need more than half of the committee.
 - **Is one chair trusted with accounts?** Yes. A chair can invite a second address of their own as an adviser, and then rate, lock and score their own recommendation. They can also rename anyone, even to a name that's in use, and the new name shows on locked ratings with no trace of the old. The alternative is to have a second chair approve invitations and renames, or to show the committee a history of them.
 - **Should there be a limit on how much one person writes?** There's none, and nothing is ever deleted. A script that wrote some 90,000 recommendations would stop the committee's desks, journal and patterns from opening, and fewer would fill a small server. A chair's corrections have no limit either. The alternative is a daily quota.
@@ -15,7 +14,7 @@ Each of these lets someone bend a record while keeping every rule below.
 - **May advisers see each other's work?** No. An adviser sees only their own recommendations and their own pattern, since advisers may be rivals. The committee and the chair see everything.
 - **Do advisers sit on the committee?** They may. A committee member can write recommendations too, and can't rate those.
 - **May the chair recommend?** No, since they'd be locking and scoring their own work. If an adviser is made chair, another chair has to lock and score what they wrote earlier.
-- **What if the check date comes before the chair has locked?** The wording and the ratings freeze on that date, and the chair can still lock, so that a bad call can't vanish by being overlooked. It's shown as locked late. If nobody rated it in time, it lapses and gets no verdict.
+- **What if the check date comes before the chair has locked?** The wording and the ratings have frozen by then, and the chair can still lock, so that a bad call can't vanish by being overlooked. It's shown as locked late.
 - **Can a mistyped actual figure be put right?** Yes. The chair adds a correction with a reason, the newest figure counts, and the earlier ones stay on show.
 
 ## Rules that must always hold
@@ -33,7 +32,7 @@ Nobody joins without an invitation, and a visitor sees nothing.
 
 ### Recommendations
 1. Nobody writes a recommendation in someone else's name, and only its author revises or withdraws it.
-2. Nothing is written, revised, withdrawn or rated once its check date has arrived.
+2. Nothing is revised or withdrawn after its last day for changes, or rated after its last day for ratings. None of that happens, and nothing is written, once its check date has arrived.
 3. Only the chair locks a recommendation, never their own, and only if somebody has rated it.
 4. Locking a recommendation fixes its reasoning, target, check date and ratings for good.
 5. No recommendation is ever deleted, and no earlier wording is lost or made up.
@@ -54,6 +53,16 @@ Nobody joins without an invitation, and a visitor sees nothing.
 16. An adviser's pattern counts each of their recommendations once, and nobody else's.
 
 ## Other rules
+
+### The last days
+A recommendation's span is the number of days from the day it was first written to its current check date. Both last days are counted from the day it was first written, and run until midnight.
+- The last day for changes comes after a quarter of the span, rounded down, or 7 days if that's sooner.
+- The last day for ratings comes after half of the span, rounded down, or 30 days if that's sooner.
+- A revision never restarts the count. It may move the check date, and so the last days, but is refused if the last day for changes would then be past.
+- A refusal names the day that was missed.
+- Once ratings have closed, an unlocked recommendation is "Awaiting the chair" if its current wording has a rating, and "Lapsed" if not.
+
+### The rest
 - Dates are Singapore's. A check date arrives at midnight there, wherever the reader is.
 - A target is "at least" or "at most" a figure, so that a cost or a loss can be a target too.
 - Figures are exact, may be negative, and have up to four decimal places and twelve digits before the point.

@@ -1,5 +1,5 @@
-// Where a recommendation stands today. It follows from what's saved and from the date. If the check
-// date comes before the lock, it's `closed` if somebody rated it, and `lapsed` if nobody did.
+// Where a recommendation stands today. It follows from what's saved and from the date. If ratings
+// close before the lock, it's `closed` if somebody rated its current wording, and else `lapsed`.
 pub table Status | label: Str           | is_in_progress: Bool {
   open           | "Open for rating"    | true
   closed         | "Awaiting the chair" | true

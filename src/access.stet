@@ -3,8 +3,11 @@
 part actions
 
 import calls
+import time
 import server/backend { Tx, User }
 import server/private_rows { Private }
+import ../share/dates
+import ../share/last_days { LastDays }
 import ../share/roles { Role }
 import ../share/singapore
 import ../share/status { Status }
@@ -104,6 +107,28 @@ pub fn wording(db: State, found: Found, version: Int) -> Wording {
   row.read(private_rows.read_as(found.author_id)) else panic("a wording belongs to its author")
 }
 
+// The day in Singapore on which version 1 was written.
+pub fn first_day(db: State, found: Found) -> time.Date {
+  claim if found.saved.wording.version == 1 {
+    result == singapore.date(found.saved.wording.written_at)
+  } else {
+    saved_in(db.earlier_wordings.row((found.id, 1))) is some(first)
+      and result == singapore.date(first.written_at)
+  }
+
+  singapore.date(wording(db, found, 1).written_at)
+}
+
+pub fn last_days_of(db: State, found: Found) -> LastDays {
+  last_days.of(first_day(db, found), found.saved.wording.proposal.check_on)
+}
+
+// The check date only comes first if it was chosen while the server's clock was set back.
+fn has_closed(found: Found, last_day: time.Date, now: Moment) -> Bool {
+  singapore.has_ended(last_day, now)
+    or singapore.has_arrived(found.saved.wording.proposal.check_on, now)
+}
+
 pub spec fn number_written(db: State, author_id: Str) -> Int {
   db.recommendations.keys_in(:all).count(id => db.recommendations.row(id)?.owner == author_id)
 }
@@ -117,14 +142,14 @@ pub fn status(db: State, found: Found, now: Moment) -> Status {
   spec stage = found.saved.stage
   claim (result == :withdrawn) == (stage is :withdrawn(_))
   claim (result == :judged) == (stage is :locked(_) and has_result(db, found))
-  claim (result == :lapsed)
-    == (stage is :open
-      and not is_rated(db, found)
-      and singapore.has_arrived(found.saved.wording.proposal.check_on, now))
+  spec ratings_have_closed = singapore.has_ended(last_days_of(db, found).ratings, now)
+    or singapore.has_arrived(found.saved.wording.proposal.check_on, now)
+  claim (result == :closed) == (stage is :open and ratings_have_closed and is_rated(db, found))
+  claim (result == :lapsed) == (stage is :open and ratings_have_closed and not is_rated(db, found))
 
   is_due = singapore.has_arrived(found.saved.wording.proposal.check_on, now)
   match found.saved.stage {
-    :open if not is_due => :open
+    :open if not has_closed(found, last_days_of(db, found).ratings, now) => :open
     :open => if is_rated(db, found) { :closed } else { :lapsed }
     :withdrawn(_) => :withdrawn
     :locked(_) if has_result(db, found) => :judged

@@ -32,17 +32,21 @@ pub fn allowed(db: State, caller: Caller, found: Found) -> List<Action> {
   Action.all.filter(action => refusal(db, caller, found, action) is none)
 }
 
-fn refusal(db: State, caller: Caller, found: Found, action: Action) -> Str? {
+fn refusal(db: State, caller: Caller, found: Found, action: Action) -> Text? {
   // `State.rules` would hold even if everything were refused, so these say when a step is allowed.
   spec is_mine = caller.id == found.author_id
   spec is_open = found.saved.stage is :open
   spec is_due = singapore.has_arrived(found.saved.wording.proposal.check_on, caller.now)
+  spec takes_changes =
+    is_open and not is_due and not singapore.has_ended(last_days_of(db, found).changes, caller.now)
+  spec takes_ratings =
+    is_open and not is_due and not singapore.has_ended(last_days_of(db, found).ratings, caller.now)
   claim if action is :revise | :withdraw {
-    (result is none) == (is_mine and caller.role != :chair and is_open and not is_due)
+    (result is none) == (is_mine and caller.role != :chair and takes_changes)
   }
 
   claim if action == :rate {
-    (result is none) == (not is_mine and caller.role != :adviser and is_open and not is_due)
+    (result is none) == (not is_mine and caller.role != :adviser and takes_ratings)
   }
 
   claim if action == :lock {
@@ -61,6 +65,7 @@ fn refusal(db: State, caller: Caller, found: Found, action: Action) -> Str? {
   is_author = caller.id == found.author_id
   if wrong_person(action, caller.role, is_author) is some(reason) { return reason }
   if wrong_time(action, status(db, found, caller.now)) is some(reason) { return reason }
+  if missed_day(db, found, action, caller.now) is some(reason) { return reason }
   if action == :lock and not is_rated(db, found) {
     return "Nobody has rated this yet, so it can't be locked."
   }
@@ -72,6 +77,19 @@ fn refusal(db: State, caller: Caller, found: Found, action: Action) -> Str? {
   }
 
   none
+}
+
+fn missed_day(db: State, found: Found, action: Action, now: Moment) -> Text? {
+  last = last_days_of(db, found)
+  match action {
+    :revise | :withdraw if has_closed(found, last.changes, now) =>
+      "The last day for changes was {dates.day(last.changes)}, so it's too late for that."
+    :rate if has_closed(found, last.ratings, now) =>
+      "The last day for ratings was {dates.day(last.ratings)}, so it's too late for that."
+    :lock if has_closed(found, last.ratings, now) and not is_rated(db, found) =>
+      "Nobody rated this wording by {dates.day(last.ratings)}, so it's too late to lock it."
+    else => none
+  }
 }
 
 // In these tables, the first row that matches wins.
@@ -86,15 +104,13 @@ table wrong_person(action: Action, role: Role, is_author: Bool) -> Str? {
 }
 
 table wrong_time(action: Action, status: Status) -> Str? {
-  _               | :withdrawn                 => "This recommendation has been withdrawn."
-  :enter_result   | :due                       => none
-  :enter_result   | :locked                    => "The check date hasn't arrived in Singapore yet."
-  :enter_result   | :judged                    => "The actual figure has already been entered."
-  :enter_result   | _                          => "Only a locked recommendation can be given a result."
-  :correct_result | :judged                    => none
-  :correct_result | _                          => "There's no figure to correct yet."
-  :lock           | :closed                    => none
-  _               | :open                      => none
-  _               | :lapsed or :closed         => "The check date has arrived, so it's too late for that."
-  _               | :locked or :due or :judged => "This has been locked, so its reasoning, target and ratings are final."
+  _               | :withdrawn                  => "This recommendation has been withdrawn."
+  :enter_result   | :due                        => none
+  :enter_result   | :locked                     => "The check date hasn't arrived in Singapore yet."
+  :enter_result   | :judged                     => "The actual figure has already been entered."
+  :enter_result   | _                           => "Only a locked recommendation can be given a result."
+  :correct_result | :judged                     => none
+  :correct_result | _                           => "There's no figure to correct yet."
+  _               | :open or :closed or :lapsed => none
+  _               | :locked or :due or :judged  => "This has been locked, so its reasoning, target and ratings are final."
 }

@@ -1,11 +1,13 @@
 // When changes and ratings close. Ann first writes each recommendation on 1 March 2027.
-import server/scenarios
+import test_tabs { css }
+import server/scenarios { TestClient }
 import ./main { play }
 import ./office {
-  details, enter_result, go_to, lock, open_office, proposal, rate, revise, signed_in_again, write,
+  details, enter_result, go_to, lock, open_office, proposal, rate, revise, signed_in_again,
+  withdraw, write,
 }
 
-test "an adviser can't escape a verdict by revising at the last minute" with scenarios {
+test "an adviser can't escape a verdict by revising at the last minute" with scenarios, test_tabs {
   play(() => {
     team = open_office()
     id = write(team.ann, "Buy gold", "2027-12-01")
@@ -23,6 +25,8 @@ test "an adviser can't escape a verdict by revising at the last minute" with sce
     go_to("2027-12-01")
     enter_result(later.chair, id, 7)
     expect details(later.ann, id).verdict?.nickname == "Bad call"
+    expect later.ann.open_tab("/recommendations/{id}").texts(css(".history li"))[1]
+      == "Locked by Chair on 30 Nov 2027"
   })
 }
 
@@ -37,5 +41,72 @@ test "nobody gives or changes a rating with hindsight" with scenarios {
     for late in [later.cy, later.di] {
       expect rate(late, id, :weak) fails e and e.message.contains("31 Mar 2027")
     }
+  })
+}
+
+fn last_days(reader: TestClient, id: Str) -> Text {
+  last = details(reader, id).last_days
+  "{last.changes} and {last.ratings}"
+}
+
+test "changes run until midnight on their last day, and ratings go on" with scenarios {
+  play(() => {
+    team = open_office()
+    id = write(team.ann, "Buy gold", "2027-12-01")
+    expect last_days(team.ann, id) == "2027-03-08 and 2027-03-31"
+    go_to("2027-03-09", -1m)
+    revise(team.ann, id, proposal("Buy silver", "2027-12-01"))
+    go_to("2027-03-09")
+    expect revise(team.ann, id, proposal("Buy copper", "2027-12-01")) fails e
+      and e.message.contains("8 Mar 2027")
+    expect withdraw(team.ann, id, version: 2) fails e and e.message.contains("8 Mar 2027")
+    rate(team.cy, id, :weak, version: 2)
+  })
+}
+
+test "a revision can't move the last day for changes into the past" with scenarios {
+  play(() => {
+    team = open_office()
+    id = write(team.ann, "Buy gold", "2027-12-01")
+    go_to("2027-03-05")
+    expect revise(team.ann, id, proposal("Buy gold", "2027-03-16")) fails e
+      and e.message
+        == "With that check date, the last day for changes would have been 4 Mar 2027. Choose a later one."
+    revise(team.ann, id, proposal("Buy gold", "2027-03-17"))
+    expect last_days(team.ann, id) == "2027-03-05 and 2027-03-09"
+  })
+}
+
+test "a revision doesn't restart the count" with scenarios {
+  play(() => {
+    team = open_office()
+    id = write(team.ann, "Buy gold", "2027-03-11")
+    go_to("2027-03-03")
+    for title in ["Buy gold", "Buy silver"] {
+      revise(team.ann, id, proposal(title, "2027-12-01"))
+      expect last_days(team.ann, id) == "2027-03-08 and 2027-03-31"
+    }
+  })
+}
+
+test "the count starts on the day in Singapore, and not the day in UTC" with scenarios {
+  play(() => {
+    team = open_office()
+    go_to("2027-03-02")
+    expect last_days(team.ann, write(team.ann, "Buy gold", "2027-12-01"))
+      == "2027-03-09 and 2027-04-01"
+  })
+}
+
+test "if the clock was set back, everything still closes on the check date" with scenarios {
+  play(() => {
+    team = open_office()
+    go_to("2027-03-10")
+    id = write(team.ann, "Buy gold", "2027-12-01")
+    go_to("2027-03-02")
+    revise(team.ann, id, proposal("Buy gold", "2027-03-03"))
+    go_to("2027-03-03")
+    expect withdraw(team.ann, id, version: 2) fails e and e.kind is :forbidden
+    expect rate(team.cy, id, :sound, version: 2) fails e and e.kind is :forbidden
   })
 }

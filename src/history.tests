@@ -42,11 +42,11 @@ pub fn a_year_on() -> Office {
   _ = locked(team, team.bo, "Hotels", "2028-01-09", [:sound])
   rate(team.di, write(team.bo, "Ships", "2028-01-08"), :sound)
   _ = locked(team, team.ann, "Farmland", "2028-03-01", [:sound])
-  rate(team.cy, write(team.ann, "Chips", "2028-06-01"), :weak)
-  _ = write(team.cy, "Ports", "2028-05-01")
 
   go_to("2028-01-10", 9h)
   later = signed_in_again()
+  rate(later.cy, write(later.ann, "Chips", "2028-06-01"), :weak)
+  _ = write(later.cy, "Ports", "2028-05-01")
   for (id, actual) in results { enter_result(later.chair, id, actual) }
   later
 }

@@ -39,7 +39,8 @@ test "a lock that comes during a revision leaves the typing on the screen"
   })
 }
 
-test "a rating that arrives after midnight on the check date is refused" with scenarios, test_tabs {
+test "a rating that arrives just after the last day for ratings is refused"
+    with scenarios, test_tabs {
   play(() => {
     team = open_office()
     id = write(team.ann)
@@ -51,7 +52,10 @@ test "a rating that arrives after midnight on the check date is refused" with sc
     wait(5s)
     tab.set_network(:ok)
     wait(20s)
-    expect tab.has_text(css("body"), "The check date has arrived, so it's too late for that.")
+    expect tab.has_text(
+      css("body"),
+      "The last day for ratings was 2 Mar 2027, so it's too late for that.",
+    )
     expect details(team.ann, id).status == :lapsed
   })
 }

@@ -26,6 +26,7 @@ data Case {
   id: Text,
   author: Int,
   direction: Direction,
+  first_day: Int,
   check_day: Int,
   version: Int = 1,
   votes: Map<Int, Bool> = Map(),
@@ -34,12 +35,17 @@ data Case {
   figures: List<Int> = [],
 }
 
+fn Case.last_day_for_changes(self) -> Int { @first_day + min((@check_day - @first_day) / 4, 7) }
+
+fn Case.last_day_for_ratings(self) -> Int { @first_day + min((@check_day - @first_day) / 2, 30) }
+
 fn Case.allows(self, action: Action, person: Int, role: Role, today: Int) -> Bool {
   (is_open, is_due) = (not @is_locked and not @is_withdrawn, today >= @check_day)
   is_other_chair = role == :chair and person != @author
   match action {
-    :revise | :withdraw => person == @author and role != :chair and is_open and not is_due
-    :rate => person != @author and role != :adviser and is_open and not is_due
+    :revise | :withdraw =>
+      person == @author and role != :chair and is_open and today <= @last_day_for_changes()
+    :rate => person != @author and role != :adviser and is_open and today <= @last_day_for_ratings()
     :lock => is_other_chair and is_open and @votes.size > 0
     :enter_result => is_other_chair and @is_locked and is_due and @figures.is_empty()
     :correct_result => is_other_chair and not @figures.is_empty()
@@ -49,11 +55,11 @@ fn Case.allows(self, action: Action, person: Int, role: Role, today: Int) -> Boo
 fn Case.status(self, today: Int) -> Status {
   if @is_withdrawn { return :withdrawn }
   if not @figures.is_empty() { return :judged }
-  if today < @check_day {
-    return if @is_locked { :locked } else { :open }
+  if @is_locked {
+    return if today < @check_day { :locked } else { :due }
   }
 
-  if @is_locked { :due } else if @votes.size > 0 { :closed } else { :lapsed }
+  if today <= @last_day_for_ratings() { :open } else if @votes.size > 0 { :closed } else { :lapsed }
 }
 
 // Every target is 8.
@@ -95,7 +101,7 @@ fn Case.proposal(self) -> Proposal {
 }
 
 fn World.write(edit self, author: Int, direction: Direction, days_ahead: Int) {
-  case = Case { id: "", author, direction, check_day: @today + days_ahead }
+  case = Case { id: "", author, direction, first_day: @today, check_day: @today + days_ahead }
   reply = @members[author].client.post_call(Server.recommendations.write(case.proposal()))
   expected = if @members[author].role == :chair { 403 } else if days_ahead == 0 { 400 } else { 200 }
   expect reply.status() == expected
@@ -114,7 +120,7 @@ fn World.attempt(edit self, person: Int, action: Action, index: Int, choice: Int
       next = Case {
         ..case,
         version: case.version + 1,
-        check_day: @today + 1 + choice,
+        check_day: @today + [1, 3, 7][choice],
         votes: Map(),
       }
 
@@ -148,6 +154,8 @@ fn World.attempt(edit self, person: Int, action: Action, index: Int, choice: Int
     404
   } else if not case.allows(action, person, role, @today) {
     403
+  } else if action == :revise and next.last_day_for_changes() < @today {
+    400
   } else if action == :correct_result and case.figures.last() == 7 + choice {
     400
   } else {
@@ -176,6 +184,8 @@ fn World.check_screens(self, person: Int) {
     expect client.send(Server.reading.revisions(case.id, none)).map(it => Text(it.before.title))
       == List.filled_by(min(case.version - 1, 10), i => "Version {case.version - 1 - i}")
     expect shown.actions == Action.all.filter(it => case.allows(it, person, role, @today))
+    expect Int(shown.last_days.changes.day) == case.last_day_for_changes()
+      and Int(shown.last_days.ratings.day) == case.last_day_for_ratings()
     expect shown.ratings.raters.size == case.votes.size
     for rater, approves in case.votes {
       listed = shown.ratings.raters.first_where(it => it.id == @members[rater].id)
@@ -205,7 +215,7 @@ test "the server agrees with a plain model of the office" (seed: u16) with scena
     var world = new_world(), dice = random.new(seed)
     for _ in 0..5 {
       for _ in 0..3 {
-        world.write(dice.below(5), Direction.all[dice.below(2)], dice.below(3))
+        world.write(dice.below(5), Direction.all[dice.below(2)], [0, 1, 2, 4, 8][dice.below(5)])
       }
 
       for index in 0..world.cases.size {
@@ -213,7 +223,11 @@ test "the server agrees with a plain model of the office" (seed: u16) with scena
           world.attempt(dice.below(5), Action.all[dice.below(6)], index, dice.below(3))
         }
 
-        // Left to chance, few would get as far as a verdict.
+        // Left to chance, few would be revised, or get as far as a verdict.
+        if dice.below(3) == 0 {
+          world.attempt(world.cases[index].author, :revise, index, dice.below(3))
+        }
+
         for _ in 0..dice.below(5) { world.attempt(dice.below(5), :rate, index, dice.below(3)) }
         for action in [Action.lock, :enter_result, :correct_result] {
           if dice.below(2) == 0 { world.attempt(first_chair, action, index, dice.below(3)) }

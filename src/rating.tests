@@ -54,7 +54,7 @@ test "a revision sets the ratings aside, and an unread one can't be rated" with 
   })
 }
 
-test "rating ends on the check date, or with a withdrawal" with scenarios {
+test "rating ends with its last day, or with a withdrawal" with scenarios {
   play(() => {
     team = open_office()
     (id, withdrawn) = (write(team.ann), write(team.ann))

@@ -1,6 +1,7 @@
 // One recommendation, as its screen shows it.
 import server/backend { Now, User }
 import ../share/figures { Figure }
+import ../share/last_days { LastDays }
 import ../share/proposal { Proposal }
 import ../share/status { Status }
 import ../share/verdict { Verdict }
@@ -22,6 +23,7 @@ pub data Details {
   actions: List<Action>,
   wording: Wording,
   first_written_at: Moment,
+  last_days: LastDays,
   withdrawal: Withdrawal?,
   lock: Lock?,
   ratings: rating.Ratings,
@@ -56,6 +58,7 @@ export query details(user: User, db: State, now: Now, id: Text) -> Details {
     actions: access.allowed(db, caller, found),
     wording: shown_wording(found.saved.wording),
     first_written_at: access.wording(db, found, 1).written_at,
+    last_days: access.last_days_of(db, found),
     ratings: rating.shown(db, caller, found),
     results: access.results(db, found).map(it => Result {
       actual: it.actual,

@@ -1,7 +1,10 @@
 // What an adviser does: writing a recommendation, and revising or withdrawing it while it's open.
 import calls { Edit, Seen }
+import time
 import server/backend { Tx }
 import server/private_rows { Private }
+import ../share/dates
+import ../share/last_days
 import ../share/proposal { Proposal }
 import ../share/roles { Role }
 import ../share/singapore
@@ -35,7 +38,11 @@ export mutation revise(edit db: State, edit tx: Tx, id: Text, change: Edit<Propo
   claim succeeds
     == (access.permitted(old db, old tx, id, :revise) is some(asked)
       and change.over(asked.saved.wording.proposal) returns typed
-      and not singapore.has_arrived(typed.check_on, old tx.now))
+      and not singapore.has_arrived(typed.check_on, old tx.now)
+      and not singapore.has_ended(
+        last_days.of(access.first_day(old db, asked), typed.check_on).changes,
+        old tx.now,
+      ))
   claim if succeeds {
     saved_in((old db).recommendations.row(id)) is some(was)
       and change.over(was.wording.proposal) == result
@@ -52,6 +59,7 @@ export mutation revise(edit db: State, edit tx: Tx, id: Text, change: Edit<Propo
   if proposal == earlier.proposal { return proposal }
 
   check_date_is_ahead(proposal, tx.now)
+  check_changes_stay_open(access.first_day(db, found), proposal, tx.now)
   wording = Wording { version: earlier.version + 1, proposal, written_at: tx.now }
   db.earlier_wordings.insert((id, earlier.version), Private(found.author_id, earlier))
   db.recommendations.put(id, Private(found.author_id, Recommendation { wording }))
@@ -96,6 +104,7 @@ export mutation withdraw(
 
   found = access.permit(db, access.acting(tx), id, :withdraw)
   version.check_unchanged(found.saved.wording.version)
+  prove found.id == id and found.is_in(db)
   withdrawn = Recommendation { ..found.saved, stage: :withdrawn(Withdrawal { reason, at: tx.now }) }
   db.recommendations.put(id, Private(found.author_id, withdrawn))
 }
@@ -103,5 +112,15 @@ export mutation withdraw(
 fn check_date_is_ahead(proposal: Proposal, now: Moment) {
   if singapore.has_arrived(proposal.check_on, now) {
     fail calls.invalid("Choose a check date after today.", field: "check_on")
+  }
+}
+
+fn check_changes_stay_open(first_day: time.Date, proposal: Proposal, now: Moment) {
+  last_day = last_days.of(first_day, proposal.check_on).changes
+  if singapore.has_ended(last_day, now) {
+    fail calls.invalid(
+      "With that check date, the last day for changes would have been {dates.day(last_day)}. Choose a later one.",
+      field: "check_on",
+    )
   }
 }

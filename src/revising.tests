@@ -2,6 +2,7 @@ import calls { Edit }
 import test_tabs { css }
 import server/scenarios { TestClient, wait }
 import ../share/figures { Figure }
+import ../share/status { Status }
 import ./main { play }
 import ./office { details, go_to, open_office, proposal, rate, revise, withdraw, write }
 import ./people { id_of }
@@ -37,19 +38,22 @@ test "only its author revises or withdraws a recommendation" with scenarios {
   })
 }
 
-test "once the check date arrives, it's too late to revise or withdraw" with scenarios {
+test "after the last day for changes, it's too late to revise or withdraw" with scenarios {
   play(() => {
     office = open_office()
     id = write(office.ann)
-    go_to("2027-03-03", -1m)
-    expect revise(office.ann, id, proposal(check_on: "2027-03-02")) fails e
+    go_to("2027-03-02", -1m)
+    expect revise(office.ann, id, proposal(check_on: "2027-03-01")) fails e
       and e.message == "Choose a check date after today."
     revise(office.ann, id, proposal("Just in time"))
-    go_to("2027-03-03")
-    expect revise(office.ann, id, proposal(check_on: "2027-04-01")) fails e
-      and e.message.contains("too late")
-    expect withdraw(office.ann, id, 2) fails e and e.message.contains("too late")
-    expect details(office.ann, id).status == :lapsed
+    refusal = "The last day for changes was 1 Mar 2027, so it's too late for that."
+    for (day, status) in [("2027-03-02", Status.open), ("2027-03-03", Status.lapsed)] {
+      go_to(day)
+      expect revise(office.ann, id, proposal(check_on: "2027-04-01")) fails e
+        and e.message == refusal
+      expect withdraw(office.ann, id, 2) fails e and e.message == refusal
+      expect details(office.ann, id).status == status
+    }
   })
 }
 
@@ -121,10 +125,10 @@ test "each revision is compared with the one before, and has its own date"
     with scenarios, test_tabs {
   play(() => {
     office = open_office()
-    id = write(office.ann, "Buy gold")
+    id = write(office.ann, "Buy gold", "2027-12-01")
     go_to("2027-03-02", 1h)
-    revise(office.ann, id, proposal("Buy silver"))
-    revise(office.ann, id, proposal("Buy copper"))
+    revise(office.ann, id, proposal("Buy silver", "2027-12-01"))
+    revise(office.ann, id, proposal("Buy copper", "2027-12-01"))
     tab = office.cy.open_tab("/recommendations/{id}")
     expect tab.texts(css(".history li")) == ["Written on 1 Mar 2027", "Last revised on 2 Mar 2027"]
     tab.click("What changed in version 2, on 2 Mar 2027")
@@ -138,13 +142,13 @@ test "a lapse is put down to the committee only if nothing was revised" with sce
     team = open_office()
     (unrated, revised) = (write(team.ann), write(team.ann))
     for rater in [team.cy, team.di, team.chair] { rate(rater, revised, :weak) }
-    go_to("2027-03-03", -1m)
+    go_to("2027-03-02", -1m)
     revise(team.ann, revised, proposal("Buy Singapore REITs!"))
     go_to("2027-03-03")
     expect team.chair.open_tab("/recommendations/{unrated}").texts(css(".alert"))
-      == ["Nobody rated this before its check date, so it gets no verdict."]
+      == ["Nobody rated this by 2 Mar 2027, the last day for ratings, so it gets no verdict."]
     expect team.chair.open_tab("/recommendations/{revised}").texts(css(".alert")) == [
-      "This was revised on 2 Mar 2027, which set aside any earlier ratings. Nobody rated the new wording before its check date, so it gets no verdict.",
+      "This was revised on 1 Mar 2027, which set aside any earlier ratings. Nobody rated the new wording by 2 Mar 2027, the last day for ratings, so it gets no verdict.",
     ]
   })
 }

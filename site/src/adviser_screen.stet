@@ -1,9 +1,9 @@
 // One adviser's pattern.
+import ../../share/dates
 import ../../share/pattern { Decision, Share }
 import ../../src/patterns { Record }
 import ./badges { StatusBadge }
 import ./charts { Matrix, OverTime, percent }
-import ./dates
 import ./layout { Shell }
 
 view AdviserScreen(id: Text) at "/advisers/{id}" in Shell {

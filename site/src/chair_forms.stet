@@ -3,11 +3,11 @@ import calls { Seen }
 import icons { Icon }
 import locale
 import widgets/dialog
+import ../../share/dates
 import ../../share/figures
 import ../../share/proposal { Target }
 import ../../src/chairing
 import ../../src/reading { Details }
-import ./dates
 import ./layout { Field, TextArea }
 
 pub view LockButton(details: Details, version: Seen<Int>, yet_to_rate: List<Text>) {

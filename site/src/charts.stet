@@ -1,8 +1,8 @@
 // The drawings of a pattern: the four verdicts, and how they've fallen over time.
+import ../../share/dates
 import ../../share/pattern { Decision, Quarter, Share }
 import ../../share/verdict { Verdict }
 import ./badges { VerdictIcon }
-import ./dates
 import ./journal_screen
 
 pub fn percent(share: Share) -> Text { share.percent().map(number => "{number}%") else "–" }

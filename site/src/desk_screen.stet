@@ -1,11 +1,11 @@
 // The first screen, which begins with whatever is waiting for this person.
 import icons { Icon }
+import ../../share/dates
 import ../../share/figures
 import ../../src/account { Profile }
 import ../../src/desk { Desk }
 import ../../src/journal { Entry }
 import ./badges { StatusBadge, approvals }
-import ./dates
 import ./layout { NewButton, Shell }
 
 view DeskScreen() at "/" in Shell {

@@ -4,13 +4,13 @@ import fields
 import icons { Icon }
 import time
 import extra/data_table { DataTable, Query }
+import ../../share/dates
 import ../../share/figures
 import ../../share/status { Status }
 import ../../share/verdict { Verdict }
 import ../../src/account
 import ../../src/journal { Entry }
 import ./badges { StatusBadge }
-import ./dates
 import ./journal_file
 import ./layout { NewButton, Shell }
 

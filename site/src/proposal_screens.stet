@@ -2,12 +2,12 @@
 import drafts
 import editing { Draft }
 import router
+import ../../share/dates
 import ../../share/figures
 import ../../share/proposal { AssetClass, Direction, Proposal, Target, Unit }
 import ../../src/account
 import ../../src/reading { Details }
 import ../../src/recommendations
-import ./dates
 import ./layout { Field, Shell, TextArea }
 
 view NewRecommendation() at "/new" in Shell {

@@ -2,15 +2,15 @@
 import calls { Seen }
 import icons { Icon }
 import widgets/dialog
+import ../../share/dates
 import ../../share/figures
 import ../../share/proposal { Proposal }
 import ../../share/singapore
 import ../../src/rating
-import ../../src/reading { Details, Wording }
+import ../../src/reading { Details }
 import ../../src/recommendations
 import ./badges { StatusBadge }
 import ./chair_forms { ResultForm }
-import ./dates
 import ./layout { Shell, TextArea }
 import ./ratings { RatingForm, RatingsCard }
 import ./revisions { Revisions }
@@ -44,10 +44,10 @@ view RecommendationScreen(id: Text, edit through: Int? = none) at "/recommendati
   }
   if @details.status == :closed {
     <p class="alert warning">
-      "The check date has arrived, so rating has closed. The chair has yet to lock this."
+      "The last day for ratings was {dates.day(@details.last_days.ratings)}. The chair has yet to lock this."
     </p>
   }
-  if @details.status == :lapsed { <p class="alert">{why_lapsed(@details.wording)}</p> }
+  if @details.status == :lapsed { <p class="alert">{why_lapsed(@details)}</p> }
   <div class="with-aside">
     <div class="stack">
       if @details.actions.has(:enter_result) { <ResultForm details={@details}/> }
@@ -69,10 +69,11 @@ view RecommendationScreen(id: Text, edit through: Int? = none) at "/recommendati
   </div>
 }
 
-fn why_lapsed(wording: Wording) -> Text {
-  ending = "before its check date, so it gets no verdict."
-  if wording.version == 1 { return "Nobody rated this {ending}" }
-  day = dates.day_of(wording.written_at)
+fn why_lapsed(details: Details) -> Text {
+  ending =
+    "by {dates.day(details.last_days.ratings)}, the last day for ratings, so it gets no verdict."
+  if details.wording.version == 1 { return "Nobody rated this {ending}" }
+  day = dates.day_of(details.wording.written_at)
   "This was revised on {day}, which set aside any earlier ratings. Nobody rated the new wording {ending}"
 }
 

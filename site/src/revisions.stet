@@ -1,10 +1,10 @@
 // What each revision changed, so that someone who is asked to rate again needn't hunt for it.
 import extra/diff_view
 import extra/prose_diff { Paragraph }
+import ../../share/dates
 import ../../share/figures
 import ../../share/proposal { Proposal }
 import ../../src/reading { Revision }
-import ./dates
 
 // The server sends a few at a time. `through` is the newest to ask for, or none for the latest.
 pub view Revisions(revisions: List<Revision>, edit through: Int?) {

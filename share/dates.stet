@@ -1,6 +1,6 @@
 // Dates as they're written in Singapore, which can't be misread whatever the reader's language.
 import time
-import ../../share/singapore
+import ./singapore
 
 pub fn day(date: time.Date) -> Text { "{date.day} {month(date)}" }
 
