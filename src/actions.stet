@@ -32,7 +32,7 @@ pub fn allowed(db: State, caller: Caller, found: Found) -> List<Action> {
   Action.all.filter(action => refusal(db, caller, found, action) is none)
 }
 
-fn refusal(db: State, caller: Caller, found: Found, action: Action) -> Text? {
+pub fn refusal(db: State, caller: Caller, found: Found, action: Action) -> Text? {
   // `State.rules` would hold even if everything were refused, so these say when a step is allowed.
   spec is_mine = caller.id == found.author_id
   spec is_open = found.saved.stage is :open

@@ -1,6 +1,6 @@
 // When changes and ratings close. Ann first writes each recommendation on 1 March 2027.
 import test_tabs { css }
-import server/scenarios { TestClient }
+import server/scenarios { TestClient, wait }
 import ./main { play }
 import ./office {
   details, enter_result, go_to, lock, open_office, proposal, rate, revise, signed_in_again,
@@ -108,5 +108,72 @@ test "if the clock was set back, everything still closes on the check date" with
     go_to("2027-03-03")
     expect withdraw(team.ann, id, version: 2) fails e and e.kind is :forbidden
     expect rate(team.cy, id, :sound, version: 2) fails e and e.kind is :forbidden
+  })
+}
+
+// ## Through the page
+
+test "a recommendation's screen shows both last days while it's open" with scenarios, test_tabs {
+  play(() => {
+    team = open_office()
+    id = write(team.ann, "Buy gold", "2027-03-11")
+    rate(team.cy, id, :sound)
+    go_to("2027-03-04")
+    (anns, cys) =
+      (team.ann.open_tab("/recommendations/{id}"), team.cy.open_tab("/recommendations/{id}"))
+    for tab in [anns, cys] {
+      expect tab.texts(css(".last-days dt")) == ["For changes", "For ratings"]
+      expect tab.texts(css(".last-days dd")) == ["3 Mar 2027", "6 Mar 2027"]
+    }
+
+    expect not anns.is_visible("Revise")
+      and not anns.is_visible("Withdraw")
+      and cys.is_visible("Change rating")
+    go_to("2027-03-07")
+    wait(5s)
+    expect cys.count(css(".last-days")) == 0 and not cys.is_visible("Change rating")
+    expect cys.texts(css(".alert"))
+      == ["The last day for ratings was 6 Mar 2027. The chair has yet to lock this."]
+  })
+}
+
+test "the form for writing counts the last days from today, even past midnight"
+    with scenarios, test_tabs {
+  play(() => {
+    tab = open_office().ann.open_tab("/new")
+    tab.type("Check date", "2027-03-28")
+    expect tab.texts(css(".last-days"))
+      == ["The last day for changes is 7 Mar 2027, and the last day for ratings is 14 Mar 2027."]
+    go_to("2027-03-02")
+    wait(5s)
+    expect tab.texts(css(".last-days"))
+      == ["The last day for changes is 8 Mar 2027, and the last day for ratings is 15 Mar 2027."]
+    tab.type("Check date", each("2027-03-02", "0001-01-01", ""))
+    expect tab.texts(css(".last-days"))
+      == ["The check date sets the last days for changes and for ratings."]
+  })
+}
+
+test "the form for revising counts from the first wording, and names a day that was missed"
+    with scenarios, test_tabs {
+  play(() => {
+    team = open_office()
+    id = write(team.ann, "Buy gold", "2027-12-01")
+    go_to("2027-03-05")
+    revise(team.ann, id, proposal("Buy silver", "2027-12-01"))
+    tab = team.ann.open_tab("/recommendations/{id}/revise")
+    expect tab.texts(css(".last-days"))
+      == ["The last day for changes is 8 Mar 2027, and the last day for ratings is 31 Mar 2027."]
+    tab.type("Check date", "2027-03-16")
+    tab.click("Save revision")
+    expect tab.has_text(css("form"), "the last day for changes would have been 4 Mar 2027")
+    tab.type("Check date", "2027-03-17")
+    expect tab.texts(css(".last-days"))
+      == ["The last day for changes is 5 Mar 2027, and the last day for ratings is 9 Mar 2027."]
+
+    go_to("2027-03-09")
+    wait(5s)
+    expect tab.has_text(css("main > .alert"), "The last day for changes was 8 Mar 2027")
+      and tab.is_disabled("Save revision")
   })
 }

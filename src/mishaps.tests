@@ -33,8 +33,9 @@ test "a lock that comes during a revision leaves the typing on the screen"
     tab.type("Reasoning", "A better argument.")
     rate_and_lock(team, id, [:sound])
     wait(5s)
-    expect tab.is_visible("You can't revise this recommendation now.")
-      and tab.is_disabled("Save revision")
+    expect tab.is_visible(
+      "You can't revise this recommendation now. This has been locked, so its reasoning, target and ratings are final."
+    ) and tab.is_disabled("Save revision")
     expect tab.value("Reasoning") == "A better argument."
   })
 }

@@ -21,6 +21,7 @@ pub data Details {
   author: Text,
   status: Status,
   actions: List<Action>,
+  why_not_revise: Text?,
   wording: Wording,
   first_written_at: Moment,
   last_days: LastDays,
@@ -56,6 +57,7 @@ export query details(user: User, db: State, now: Now, id: Text) -> Details {
     author: account.name_of(db, found.author_id),
     status: access.status(db, found, now),
     actions: access.allowed(db, caller, found),
+    why_not_revise: access.refusal(db, caller, found, :revise),
     wording: shown_wording(found.saved.wording),
     first_written_at: access.wording(db, found, 1).written_at,
     last_days: access.last_days_of(db, found),

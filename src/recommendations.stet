@@ -1,7 +1,7 @@
 // What an adviser does: writing a recommendation, and revising or withdrawing it while it's open.
 import calls { Edit, Seen }
 import time
-import server/backend { Tx }
+import server/backend { Now, Tx, User }
 import server/private_rows { Private }
 import ../share/dates
 import ../share/last_days
@@ -12,6 +12,9 @@ import ./access { saved_in }
 import ./state { Recommendation, State, Withdrawal, Wording }
 
 pub type Reason = state.Reason
+
+// The form counts the last days from this, since a device's own clock may be wrong.
+export query today(_user: User, now: Now) -> time.Date { singapore.date(now) }
 
 // Returns the new recommendation's id.
 export mutation write(edit db: State, edit tx: Tx, proposal: Proposal) -> Text {

@@ -73,7 +73,8 @@ test "an adviser writes a recommendation, and reads it back" with scenarios, tes
     tab.click("Send to the committee")
     expect tab.texts(css("h1")) == ["Move custody"]
     expect tab.texts(css(".reasoning")) == ["Three banks quoted less."]
-    expect tab.texts(css(".facts dd")) == ["at most S$120,000.50", "30 Sep 2027"]
+    expect tab.texts(css(".facts dd"))
+      == ["at most S$120,000.50", "30 Sep 2027", "8 Mar 2027", "31 Mar 2027"]
   })
 }
 

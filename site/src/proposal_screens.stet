@@ -2,9 +2,12 @@
 import drafts
 import editing { Draft }
 import router
+import time
 import ../../share/dates
 import ../../share/figures
+import ../../share/last_days
 import ../../share/proposal { AssetClass, Direction, Proposal, Target, Unit }
+import ../../share/singapore
 import ../../src/account
 import ../../src/reading { Details }
 import ../../src/recommendations
@@ -12,6 +15,7 @@ import ./layout { Field, Shell, TextArea }
 
 view NewRecommendation() at "/new" in Shell {
   live me = await Server.account.me()
+  live today = await Server.recommendations.today()
 
   <title>"New recommendation"</title>
   <header>
@@ -21,13 +25,13 @@ view NewRecommendation() at "/new" in Shell {
     </hgroup>
   </header>
   if @me.may_write {
-    <NewProposalForm/>
+    <NewProposalForm today={@today}/>
   } else {
     <p class="alert">"The chair locks and scores recommendations, and so can't write one."</p>
   }
 }
 
-view NewProposalForm() {
+view NewProposalForm(today: time.Date) {
   var draft = Draft<Proposal>.blank().preset((edit new) => {
     new.target.direction.set(:at_least)
     new.target.unit.set(:percent)
@@ -43,7 +47,7 @@ view NewProposalForm() {
       router.push("/recommendations/{id}")
     }
   >
-    <ProposalFields proposal={edit @draft}/>
+    <ProposalFields proposal={edit @draft} first_day={today}/>
     <drafts.Autosave name="new recommendation"/>
     <footer>
       <button
@@ -72,8 +76,8 @@ view ReviseRecommendation(id: Text) at "/recommendations/{id}/revise" in Shell {
       </p>
     </hgroup>
   </header>
-  if not @details.actions.has(:revise) {
-    <p class="alert warning">"You can't revise this recommendation now."</p>
+  if @details.why_not_revise is some(reason) {
+    <p class="alert warning">"You can't revise this recommendation now. {reason}"</p>
   }
 
   // The form stays even so, or a lock that came while someone was typing would take their text.
@@ -92,7 +96,7 @@ view RevisionForm(details: Details) {
       router.push("/recommendations/{details.id}")
     }
   >
-    <ProposalFields proposal={edit @draft}/>
+    <ProposalFields proposal={edit @draft} first_day={singapore.date(details.first_written_at)}/>
     <drafts.Autosave name="revision"/>
     <footer>
       <button
@@ -109,7 +113,7 @@ view RevisionForm(details: Details) {
   </form>
 }
 
-view ProposalFields(edit proposal: Draft<Proposal>) {
+view ProposalFields(edit proposal: Draft<Proposal>, first_day: time.Date) {
   <div class="card stack">
     <h2>"The call"</h2>
     <div class="fields title-fields">
@@ -149,6 +153,14 @@ view ProposalFields(edit proposal: Draft<Proposal>) {
         "It succeeds if the figure is {figures.goal(target)} on {dates.day(day)}. "
       }
       "Meeting the target exactly counts as success."
+    </p>
+    <p class="muted last-days" role="status">
+      if @proposal.check_on.value() is some(day) and day > first_day {
+        last = last_days.of(first_day, day)
+        "The last day for changes is {dates.day(last.changes)}, and the last day for ratings is {dates.day(last.ratings)}."
+      } else {
+        "The check date sets the last days for changes and for ratings."
+      }
     </p>
   </div>
 }

@@ -4,6 +4,7 @@ import icons { Icon }
 import widgets/dialog
 import ../../share/dates
 import ../../share/figures
+import ../../share/last_days { LastDays }
 import ../../share/proposal { Proposal }
 import ../../share/singapore
 import ../../src/rating
@@ -63,6 +64,7 @@ view RecommendationScreen(id: Text, edit through: Int? = none) at "/recommendati
     </div>
     <aside class="stack">
       <TargetCard proposal={@proposal}/>
+      if @details.status == :open { <LastDaysCard last={@details.last_days}/> }
       <RatingsCard details={@details} version={@on_wording.seen} yet_to_rate={@yet_to_rate}/>
       <History details={@details}/>
     </aside>
@@ -87,6 +89,17 @@ view TargetCard(proposal: Proposal) {
       </div>
       <div><dt>"Check date"</dt><dd>{dates.day(proposal.check_on)}</dd></div>
     </dl>
+  </section>
+}
+
+view LastDaysCard(last: LastDays) {
+  <section class="card stack last-days">
+    <h2>"Last days"</h2>
+    <dl class="facts">
+      <div><dt>"For changes"</dt><dd>{dates.day(last.changes)}</dd></div>
+      <div><dt>"For ratings"</dt><dd>{dates.day(last.ratings)}</dd></div>
+    </dl>
+    <small class="muted">"Each ends at midnight in Singapore."</small>
   </section>
 }
 
