@@ -4,8 +4,8 @@ import ./access
 import ./journal { Entry }
 import ./state { State }
 
-// `in_progress` has whatever else has yet to be judged. The verdicts are latest first, and the
-// other lists have the soonest check date first.
+// `in_progress` has whatever else has yet to be judged. The verdicts are latest first, and
+// `to_rate` has the soonest last day first. The other lists have the soonest check date first.
 pub data Desk {
   results_due: List<Entry> = [],
   to_rate: List<Entry> = [],
@@ -37,6 +37,7 @@ export query mine(user: User, db: State, now: Now) -> Desk {
     }
   }
 
+  desk.to_rate.sort_by(it => it.rate_by)
   desk.latest_verdicts = desk.latest_verdicts.reversed()
   if desk.latest_verdicts.size > verdicts_shown { desk.latest_verdicts.truncate(verdicts_shown) }
   desk

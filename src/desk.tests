@@ -3,7 +3,7 @@ import server/scenarios { wait }
 import ./account { signed_in }
 import ./history { a_year_on }
 import ./main { play }
-import ./office { open_office, proposal, rate, revise, write }
+import ./office { go_to, open_office, proposal, rate, revise, write }
 
 // The lists here are worked out by hand, from the table in history.tests.
 
@@ -43,6 +43,27 @@ test "an adviser's desk has just their own, and keeps open ratings sealed"
     expect tab.texts(css("#in-progress small"))
       == ["Check on 1 Mar 2028 · 1 of 1 approved", "Check on 1 Jun 2028 · 1 rating"]
     expect titles(tab, "latest") == ["Yen", "Bonds", "Gold", "Crypto", "Banks"]
+  })
+}
+
+test "what's waiting for a rating has the soonest last day first" with scenarios, test_tabs {
+  play(() => {
+    team = open_office()
+    _ = write(team.ann, "Gold", "2027-12-01")
+    go_to("2027-03-05")
+    _ = write(team.bo, "Yen", "2027-06-01")
+    _ = write(team.ann, "Banks", "2027-03-15")
+    tab = team.cy.open_tab("/")
+    expect titles(tab, "to-rate") == ["Banks", "Gold", "Yen"]
+    expect tab.texts(css("#to-rate small")) == [
+      "ann · Rate by 10 Mar 2027 · Check on 15 Mar 2027 · 0 ratings",
+      "ann · Rate by 31 Mar 2027 · Check on 1 Dec 2027 · 0 ratings",
+      "bo · Rate by 4 Apr 2027 · Check on 1 Jun 2027 · 0 ratings",
+    ]
+
+    go_to("2027-03-11")
+    wait(5s)
+    expect titles(tab, "to-rate") == ["Gold", "Yen"]
   })
 }
 

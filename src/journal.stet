@@ -17,6 +17,7 @@ pub data Entry {
   asset_class: AssetClass,
   target: Target,
   check_on: time.Date,
+  rate_by: time.Date,  // The last day for ratings.
   status: Status,
   rater_count: Int,
   tally: Tally?,
@@ -120,6 +121,7 @@ fn entry(db: State, caller: Caller, found: Found) -> Entry {
     asset_class: proposal.asset_class,
     target: proposal.target,
     check_on: proposal.check_on,
+    rate_by: access.last_days_of(db, found).ratings,
     status: access.status(db, found, caller.now),
     rater_count: access.rater_ids(db, found).size,
     tally: access.tally(db, caller, found),

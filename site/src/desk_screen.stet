@@ -36,6 +36,7 @@ view DeskScreen() at "/" in Shell {
           title="Waiting for your rating"
           entries={@desk.to_rate}
           verb="Read and rate"
+          shows_last_day={true}
         />
         <Tray id="to-lock" title="Ready to lock" entries={@desk.to_lock} verb="Review"/>
         <InProgress entries={@desk.in_progress} shows_author={@me.sees_everyone}/>
@@ -51,7 +52,7 @@ fn summary(desk: Desk) -> Text {
   "{waiting.with_noun("recommendation is", "recommendations are")} waiting for you."
 }
 
-view Tray(id: HtmlName, title: Str, entries: List<Entry>, verb: Str) {
+view Tray(id: HtmlName, title: Str, entries: List<Entry>, verb: Str, shows_last_day: Bool = false) {
   if entries.is_empty() { return }
 
   <section id={id} class="card stack">
@@ -59,7 +60,7 @@ view Tray(id: HtmlName, title: Str, entries: List<Entry>, verb: Str) {
     <ul class="list entries">
       for entry in entries {
         <li>
-          <EntryTitle entry={entry} shows_author={true}/>
+          <EntryTitle entry={entry} shows_author={true} shows_last_day={shows_last_day}/>
           <a
             class="button small"
             href="/recommendations/{entry.id}"
@@ -91,13 +92,14 @@ view InProgress(entries: List<Entry>, shows_author: Bool) {
   </section>
 }
 
-view EntryTitle(entry: Entry, shows_author: Bool) {
+view EntryTitle(entry: Entry, shows_author: Bool, shows_last_day: Bool = false) {
   live ratings = entry.tally.map(approvals) else entry.rater_count.with_noun("rating", "ratings")
 
   <div>
     <a href="/recommendations/{entry.id}">{entry.title}</a>
     <small>
       if shows_author { "{entry.author} · " }
+      if shows_last_day { "Rate by {dates.day(entry.rate_by)} · " }
       "Check on {dates.day(entry.check_on)} · {@ratings}"
     </small>
   </div>
