@@ -23,6 +23,18 @@ test "only the chair locks, and only what has been rated" with scenarios {
   })
 }
 
+test "the chair can't decide alone what was sound" with scenarios {
+  play(() => {
+    team = open_office()
+    id = write(team.ann)
+    rate(team.chair, id, :sound)
+    expect lock(team.chair, id) fails e and e.kind is :forbidden
+    rate(team.cy, id, :weak)
+    lock(team.chair, id)
+    expect details(team.ann, id).ratings.tally == Tally { approvals: 1, objections: 1 }
+  })
+}
+
 test "a lock fixes the reasoning, target and ratings, even through a power cut" with scenarios {
   play(() => {
     team = open_office()
