@@ -134,6 +134,19 @@ fn ratings_are_by_their_last_day(before: State, after: State, now: Moment) -> Bo
   })
 }
 
+// `steps_are_allowed` asks for one rating even after they've closed.
+fn locks_have_a_quorum(before: State, after: State, now: Moment) -> Bool {
+  after.recommendations.all_changes(before.recommendations, (id, _, new_row) => {
+    row = new_row else return true
+    next = inside(row)
+    next.stage is not :locked(_)
+      or after.ratings.count_under((id, next.wording.version)) >= 2
+      or is_due(next, now)
+      or (last_days_with(before, id, next.wording) is some(last)
+        and singapore.has_ended(last.ratings, now))
+  })
+}
+
 // ## Results
 
 fn results_are_allowed(before: State, after: State, tx: saved_state.Tx) -> Bool {

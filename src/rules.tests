@@ -54,7 +54,11 @@ fn starting_state() -> State {
     wording: second_wording(),
   }))
 
-  for id in ["open", "locked"] { state.ratings.insert((id, 1, "cy"), rating_by("cy", true)) }
+  for id in ["open", "locked", "revised"] {
+    for rater in ["cy", "di"] { state.ratings.insert((id, 1, rater), rating_by(rater, true)) }
+  }
+
+  state.ratings.insert(("revised", 2, "di"), rating_by("di", true))
   state.results.insert(("locked", 0), result_from("chair"))
   state
 }
@@ -194,6 +198,29 @@ test "only the chair locks, never their own, and only what was rated as it stand
 
   wrong = each(cy, Actor { ..ann, role: :chair })
   expect not is_allowed(wrong, it => it.recommendations.put("open", anns(locked_by(wrong))))
+}
+
+fn lock_revised(edit state: State, actor: Actor) {
+  state.recommendations.put("revised", Private("ann", Recommendation {
+    wording: second_wording(),
+    stage: locked_by(actor),
+  }))
+}
+
+test "a lock needs two ratings of its wording while they're open, and then one" {
+  (too_soon, afterwards) = (on_day(chair, "2027-03-31"), on_day(chair, "2027-04-01"))
+  expect broken_rule(too_soon, it => lock_revised(edit it, too_soon))
+    == "nothing is locked on fewer than two ratings while ratings are open"
+  expect is_allowed(too_soon, it => {
+    it.ratings.put(("revised", 2, "chair"), rating_by("chair", true))
+    lock_revised(edit it, too_soon)
+  })
+
+  expect is_allowed(afterwards, it => lock_revised(edit it, afterwards))
+  expect not is_allowed(
+    afterwards,
+    it => it.recommendations.put("unrated", anns(locked_by(afterwards))),
+  )
 }
 
 test "nobody changes a locked recommendation or its ratings" {

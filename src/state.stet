@@ -115,6 +115,12 @@ pub State is saved_state.Stored {
     )
     proved require kept_last_ratings
 
+    kept_quorum = tx.keeps_rule(
+      "nothing is locked on fewer than two ratings while ratings are open",
+      locks_have_a_quorum(before, after, tx.now),
+    )
+    proved require kept_quorum
+
     kept_wordings = tx.keeps_rule("no wording is lost", wordings_are_kept(before, after))
     proved require kept_wordings
 
