@@ -6,7 +6,6 @@ The brief is silent on these. Each says what the app does today.
 ### To settle before the office relies on the patterns
 Each of these lets someone bend a record while keeping every rule below.
 
-- **Is there a quorum, and does the chair rate?** One rating is enough, and it may be the chair's. So a chair can rate and lock before anyone else has looked, and decide alone what was sound. They're told who hasn't rated. The alternative is to need more than half of the committee.
 - **Is one chair trusted with accounts?** Yes. A chair can invite a second address of their own as an adviser, and then rate, lock and score their own recommendation. They can also rename anyone, even to a name that's in use, and the new name shows on locked ratings with no trace of the old. The alternative is to have a second chair approve invitations and renames, or to show the committee a history of them.
 - **Should there be a limit on how much one person writes?** There's none, and nothing is ever deleted. A script that wrote some 90,000 recommendations would stop the committee's desks, journal and patterns from opening, and fewer would fill a small server. A chair's corrections have no limit either. The alternative is a daily quota.
 
@@ -33,7 +32,7 @@ Nobody joins without an invitation, and a visitor sees nothing.
 ### Recommendations
 1. Nobody writes a recommendation in someone else's name, and only its author revises or withdraws it.
 2. Nothing is revised or withdrawn after its last day for changes, or rated after its last day for ratings. None of that happens, and nothing is written, once its check date has arrived.
-3. Only the chair locks a recommendation, never their own, and only if somebody has rated it.
+3. Only the chair locks a recommendation, and never their own. While ratings are open, a lock needs two ratings of the current wording, of which the chair's may be one. Once they've closed it needs one, so that a call can't vanish because members stayed silent.
 4. Locking a recommendation fixes its reasoning, target, check date and ratings for good.
 5. No recommendation is ever deleted, and no earlier wording is lost or made up.
 

@@ -7,7 +7,7 @@ import ../share/singapore
 import ./account { signed_in }
 import ./main { play }
 import ./office {
-  Office, correct_result, details, enter_result, go_to, lock, open_office, proposal, rate,
+  Office, approve, correct_result, details, enter_result, go_to, lock, open_office, proposal, rate,
   rate_and_lock, revise, withdraw, write,
 }
 import ./rating
@@ -54,11 +54,11 @@ fn set_up_users(name: Str) -> Customer {
 fn take_through_every_step(name: Str, adviser: TestClient, member: TestClient, chair: TestClient) {
   open = write(adviser, "Buy {name}", "2028-01-01")
   revise(adviser, open, proposal("Buy more {name}", "2028-01-01"))
-  rate(member, open, :sound, version: 2)
+  for rater in [member, chair] { rate(rater, open, :sound, version: 2) }
 
   now = Moment.checked_from_ms(checkpoint().at) else panic("that's a time")
   judged = write(adviser, "Sell {name}", "{singapore.date(now + 24h)}")
-  rate(member, judged, :sound)
+  for rater in [member, chair] { rate(rater, judged, :sound) }
   lock(chair, judged)
   move_clock(24h)
   enter_result(chair, judged, 9)
@@ -116,7 +116,7 @@ fn leave_sealed(team: Office, id: Str, fate: Sealed) {
     :revised => revise(team.ann, id, proposal("Buy twice as much"))
     :revised_and_locked => {
       leave_sealed(team, id, :revised)
-      rate(team.cy, id, :sound, version: 2)
+      approve(team, id, version: 2)
       lock(team.chair, id, version: 2)
     }
     :revised_and_judged => {
@@ -135,7 +135,7 @@ test "an adviser can't tell what another has recommended, or what came of it" wi
   two_worlds.run(play, worlds => {
     team = open_office()
     bos = write(team.bo)
-    rate_and_lock(team, bos, [:weak])
+    rate_and_lock(team, bos, [:weak, :weak])
     go_to("2027-03-03", -1m)
     _ = worlds.secretly(owner: team.ann, outsiders: [team.bo, anonymous()], () => {
       reply = team.ann.post_call(Server.recommendations.write(proposal("Sell gold")))
@@ -157,6 +157,7 @@ fn take_as_far_as(team: Office, id: Str, progress: Progress) {
     :rated => rate(team.cy, id, :sound, note: "Convincing")
     :locked => {
       take_as_far_as(team, id, :rated)
+      rate(team.di, id, :sound)
       lock(team.chair, id)
     }
     :judged => {

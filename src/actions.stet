@@ -50,7 +50,11 @@ pub fn refusal(db: State, caller: Caller, found: Found, action: Action) -> Text?
   }
 
   claim if action == :lock {
-    (result is none) == (not is_mine and caller.role == :chair and is_open and is_rated(db, found))
+    (result is none)
+      == (not is_mine
+        and caller.role == :chair
+        and is_open
+        and rater_ids(db, found).size >= if takes_ratings { 2 } else { 1 })
   }
 
   claim if action is :enter_result | :correct_result {
@@ -64,10 +68,17 @@ pub fn refusal(db: State, caller: Caller, found: Found, action: Action) -> Text?
 
   is_author = caller.id == found.author_id
   if wrong_person(action, caller.role, is_author) is some(reason) { return reason }
-  if wrong_time(action, status(db, found, caller.now)) is some(reason) { return reason }
+  standing = status(db, found, caller.now)
+  if wrong_time(action, standing) is some(reason) { return reason }
   if missed_day(db, found, action, caller.now) is some(reason) { return reason }
-  if action == :lock and not is_rated(db, found) {
-    return "Nobody has rated this yet, so it can't be locked."
+  if action == :lock and standing == :open and rater_ids(db, found).size < 2 {
+    so_far = if is_rated(db, found) {
+      "This wording has only one rating."
+    } else {
+      "Nobody has rated this yet."
+    }
+
+    return "{so_far} A lock needs two ratings, or one after {dates.day(last_days_of(db, found).ratings)}."
   }
 
   // This can only happen if the server's clock is set back, as after it has run fast.

@@ -5,8 +5,8 @@ import server/scenarios { TestClient, wait }
 import ./access { Action }
 import ./main { play }
 import ./office {
-  Office, correct_result, details, enter_result, go_to, open_office, proposal, rate, rate_and_lock,
-  revise, write,
+  Office, approve, correct_result, details, enter_result, go_to, open_office, proposal,
+  rate_and_lock, revise, write,
 }
 
 // The other two aren't here, since a revision asks what to keep, and a second figure is refused.
@@ -43,11 +43,11 @@ test "a decision is stopped once if its subject changed on the screen, and other
 fn ready_for(team: Office, action: Action) -> Text {
   id = write(team.ann)
   if action == :correct_result {
-    rate_and_lock(team, id, [:sound])
+    rate_and_lock(team, id, [:sound, :sound])
     go_to("2027-03-03")
     enter_result(team.chair, id, 1)
   } else {
-    rate(team.cy, id, :sound)
+    approve(team, id)
   }
 
   id
@@ -64,7 +64,7 @@ fn change(team: Office, id: Str, action: Action) {
   } else {
     revise(team.ann, id, proposal("Buy twice as much"))
     wait(5s)
-    rate(team.cy, id, :sound, version: 2)
+    approve(team, id, version: 2)
   }
 
   wait(5s)

@@ -3,7 +3,9 @@ import server/scenarios { wait }
 import ./account { signed_in }
 import ./history { a_year_on }
 import ./main { play }
-import ./office { go_to, open_office, proposal, rate, revise, write }
+import ./office {
+  details, go_to, lock, open_office, proposal, rate, revise, signed_in_again, write,
+}
 
 // The lists here are worked out by hand, from the table in history.tests.
 
@@ -15,12 +17,53 @@ test "the chair's desk has what to enter, rate and lock" with scenarios, test_ta
     expect tab.is_visible("4 recommendations are waiting for you.")
     expect titles(tab, "results-due") == ["Hotels"]
     expect titles(tab, "to-rate") == ["Ports", "Chips"]
-    expect titles(tab, "to-lock") == ["Ships", "Chips"]
+    expect titles(tab, "to-lock") == ["Ships"]
     expect titles(tab, "in-progress") == ["Farmland"]
     expect titles(tab, "latest") == ["Yen", "Bonds", "Gold", "Wine", "Timber", "Shophouse"]
     expect tab.texts(css("#latest small"))[2] == "ann · 2% against at least 8%"
     tab.click("Enter result: Hotels")
     expect tab.is_visible("What happened?")
+  })
+}
+
+test "nothing is ready to lock until it has enough ratings" with scenarios, test_tabs {
+  play(() => {
+    team = open_office()
+    ids = ["First", "Second", "Third"].map(title => write(team.ann, title, "2027-12-01"))
+    for id in ids[..2] { rate(team.chair, id, :sound) }
+    go_to("2027-04-01", -1h)
+    later = signed_in_again()
+    tab = later.chair.open_tab("/")
+    expect titles(tab, "to-lock").is_empty() and titles(tab, "in-progress") == ["First", "Second"]
+    for id in ids {
+      expect lock(later.chair, id) fails e and e.kind is :forbidden
+    }
+
+    rate(later.cy, ids[0], :weak)
+    wait(5s)
+    expect titles(tab, "to-lock") == ["First"]
+    lock(later.chair, ids[0])
+
+    go_to("2027-04-01")
+    wait(5s)
+    expect titles(tab, "to-lock") == ["Second"]
+    lock(later.chair, ids[1])
+    expect details(later.ann, ids[2]).status.label == "Lapsed"
+    expect lock(later.chair, ids[2]) fails e and e.message.contains("31 Mar 2027")
+    anns = later.ann.open_tab("/")
+    anns.click("My pattern")
+    expect anns.is_visible("0 judged · 2 in progress · 0 withdrawn · 1 lapsed")
+  })
+}
+
+test "what the chair could either rate or lock is counted once" with scenarios, test_tabs {
+  play(() => {
+    team = open_office()
+    id = write(team.ann, "Gold")
+    for rater in [team.cy, team.di] { rate(rater, id, :sound) }
+    tab = team.chair.open_tab("/")
+    expect titles(tab, "to-rate") == ["Gold"] and titles(tab, "to-lock") == ["Gold"]
+    expect tab.is_visible("1 recommendation is waiting for you.")
   })
 }
 
@@ -41,7 +84,7 @@ test "an adviser's desk has just their own, and keeps open ratings sealed"
     tab = a_year_on().ann.open_tab("/")
     expect titles(tab, "in-progress") == ["Farmland", "Chips"]
     expect tab.texts(css("#in-progress small"))
-      == ["Check on 1 Mar 2028 · 1 of 1 approved", "Check on 1 Jun 2028 · 1 rating"]
+      == ["Check on 1 Mar 2028 · 2 of 2 approved", "Check on 1 Jun 2028 · 1 rating"]
     expect titles(tab, "latest") == ["Yen", "Bonds", "Gold", "Crypto", "Banks"]
   })
 }

@@ -4,7 +4,9 @@ import server/scenarios { power_loss, start, wait }
 import ../share/status { Status }
 import ../share/verdict { Tally }
 import ./main { play }
-import ./office { details, go_to, lock, open_office, proposal, rate, revise, withdraw, write }
+import ./office {
+  approve, details, go_to, lock, open_office, proposal, rate, revise, withdraw, write,
+}
 import ./people { id_of }
 
 test "only the chair locks, and only what has been rated" with scenarios {
@@ -12,7 +14,7 @@ test "only the chair locks, and only what has been rated" with scenarios {
     team = open_office()
     id = write(team.ann)
     expect lock(team.chair, id) fails e and e.message.starts_with("Nobody has rated this yet")
-    rate(team.cy, id, :sound)
+    approve(team, id)
     for other in [team.ann, team.cy] {
       expect not details(other, id).actions.has(:lock)
       expect lock(other, id) fails e and e.message == "Only the chair can do that."
@@ -39,7 +41,7 @@ test "a lock fixes the reasoning, target and ratings, even through a power cut" 
   play(() => {
     team = open_office()
     id = write(team.ann)
-    rate(team.cy, id, :sound)
+    approve(team, id)
     lock(team.chair, id)
     locked = details(team.ann, id)
     power_loss()
@@ -59,14 +61,18 @@ test "a lock fixes the reasoning, target and ratings, even through a power cut" 
 test "only ratings of the wording that was locked count" with scenarios {
   play(() => {
     team = open_office()
-    id = write(team.ann)
-    for rater in [team.cy, team.chair] { rate(rater, id, :sound) }
-    revise(team.ann, id, proposal("Buy twice as much"))
+    id = write(team.ann, "Buy gold", "2027-12-01")
+    approve(team, id)
+    revise(team.ann, id, proposal("Buy twice as much", "2027-12-01"))
     expect lock(team.chair, id, version: 2) fails e and e.message.starts_with("Nobody has rated")
+    rate(team.cy, id, :weak, version: 2)
+    expect lock(team.chair, id, version: 2) fails e
+      and e.message
+        == "This wording has only one rating. A lock needs two ratings, or one after 31 Mar 2027."
     rate(team.di, id, :weak, version: 2)
     expect lock(team.chair, id, version: 1) fails e and e.message.contains("Read it again")
     lock(team.chair, id, version: 2)
-    expect details(team.ann, id).ratings.tally == Tally { approvals: 0, objections: 1 }
+    expect details(team.ann, id).ratings.tally == Tally { approvals: 0, objections: 2 }
   })
 }
 
@@ -74,7 +80,7 @@ test "an adviser who becomes chair can't lock or change their own work" with sce
   play(() => {
     team = open_office()
     id = write(team.ann)
-    rate(team.cy, id, :sound)
+    approve(team, id)
     team.chair.send(Server.people.set_role(id_of(team.chair, "ann"), :chair))
     expect lock(team.ann, id) fails e and e.message.contains("another chair")
     expect revise(team.ann, id, proposal("Sell")) fails e and e.message.starts_with("As chair")
@@ -87,12 +93,12 @@ test "a rating that races the lock is either counted or refused" with scenarios 
   play(() => {
     team = open_office()
     id = write(team.ann)
-    rate(team.cy, id, :sound)
+    for rater in [team.cy, team.chair] { rate(rater, id, :sound) }
     simulate(only: [], () => {
       (_, was_refused) =
         tasks.all(() => lock(team.chair, id), () => rate(team.di, id, :weak) fails _)
       expect details(team.ann, id).ratings.tally
-        == Tally { approvals: 1, objections: if was_refused { 0 } else { 1 } }
+        == Tally { approvals: 2, objections: if was_refused { 0 } else { 1 } }
     })
   })
 }
@@ -102,7 +108,7 @@ test "of a revision and a lock at the same time, just one goes through" with sce
   play(() => {
     team = open_office()
     id = write(team.ann, "Buy")
-    rate(team.cy, id, :sound)
+    approve(team, id)
     simulate(only: [], () => {
       (lock_failed, revision_failed) = tasks.all(
         () => lock(team.chair, id) fails _,
@@ -145,11 +151,11 @@ test "a revision that comes while the chair is confirming isn't locked" with sce
   play(() => {
     team = open_office()
     id = write(team.ann)
-    rate(team.cy, id, :sound)
+    approve(team, id)
     tab = team.chair.open_tab("/recommendations/{id}")
     tab.click("Lock and open the ratings")
     revise(team.ann, id, proposal("Buy twice as much"))
-    rate(team.cy, id, :sound, version: 2)
+    approve(team, id, version: 2)
     wait(5s)
     tab.click("Lock it")
     expect details(team.ann, id).status == :open
@@ -161,11 +167,11 @@ test "the chair is stopped once if it was revised and rated afresh as they read"
   play(() => {
     team = open_office()
     id = write(team.ann)
-    if each(true, false) { rate(team.cy, id, :sound) }
+    if each(true, false) { approve(team, id) }
     tab = team.chair.open_tab("/recommendations/{id}")
     revise(team.ann, id, proposal("Buy twice as much"))
     wait(5s)
-    rate(team.cy, id, :sound, version: 2)
+    approve(team, id, version: 2)
     wait(5s)
     for status in [Status.open, Status.locked] {
       tab.click("Lock and open the ratings")

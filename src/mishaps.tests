@@ -9,7 +9,7 @@ test "a rating that arrives after the lock is refused in words" with scenarios, 
   play(() => {
     team = open_office()
     id = write(team.ann)
-    rate(team.cy, id, :sound)
+    for rater in [team.cy, team.chair] { rate(rater, id, :sound) }
     tab = team.di.open_tab("/recommendations/{id}")
     tab.click(css("input[value=weak]"))
     tab.set_network(:late_request(5s), only: "/_calls/rating/rate")
@@ -20,7 +20,7 @@ test "a rating that arrives after the lock is refused in words" with scenarios, 
       css("body"),
       "This has been locked, so its reasoning, target and ratings are final.",
     )
-    expect tab.texts(css(".tally")) == ["Sound. 1 of 1 approved."]
+    expect tab.texts(css(".tally")) == ["Sound. 2 of 2 approved."]
   })
 }
 
@@ -31,7 +31,7 @@ test "a lock that comes during a revision leaves the typing on the screen"
     id = write(team.ann)
     tab = team.ann.open_tab("/recommendations/{id}/revise")
     tab.type("Reasoning", "A better argument.")
-    rate_and_lock(team, id, [:sound])
+    rate_and_lock(team, id, [:sound, :sound])
     wait(5s)
     expect tab.is_visible(
       "You can't revise this recommendation now. This has been locked, so its reasoning, target and ratings are final."
@@ -65,7 +65,7 @@ test "a result whose reply is lost in a crash is entered once" with scenarios, t
   play(() => {
     team = open_office()
     id = write(team.ann)
-    rate_and_lock(team, id, [:weak])
+    rate_and_lock(team, id, [:weak, :weak])
     go_to("2027-03-03")
     tab = team.chair.open_tab("/recommendations/{id}")
     tab.type("Actual figure", "8")
@@ -84,7 +84,7 @@ test "a caller who skips the page can't send a figure that it would refuse" with
   play(() => {
     team = open_office()
     id = write(team.ann)
-    rate_and_lock(team, id, [:sound])
+    rate_and_lock(team, id, [:sound, :sound])
     go_to("2027-03-03")
     for (figure, status) in [("1000000000000", 400), ("7.99999", 400), ("NaN", 400), ("8", 200)] {
       body = json.fill(`{"id": ?, "actual": ?, "note": ""}`, id, figure)

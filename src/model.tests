@@ -46,7 +46,9 @@ fn Case.allows(self, action: Action, person: Int, role: Role, today: Int) -> Boo
     :revise | :withdraw =>
       person == @author and role != :chair and is_open and today <= @last_day_for_changes()
     :rate => person != @author and role != :adviser and is_open and today <= @last_day_for_ratings()
-    :lock => is_other_chair and is_open and @votes.size > 0
+    :lock => is_other_chair
+      and is_open
+      and @votes.size >= if today <= @last_day_for_ratings() { 2 } else { 1 }
     :enter_result => is_other_chair and @is_locked and is_due and @figures.is_empty()
     :correct_result => is_other_chair and not @figures.is_empty()
   }

@@ -107,6 +107,11 @@ pub fn correct_result(chair: TestClient, id: Str, actual: Amount, entries: Int =
   chair.send(Server.chairing.correct_result(id, Seen.of(entries), Figure(actual), "Mistyped."))
 }
 
+// Cy and Di both approve, which is enough for a lock.
+pub fn approve(team: Office, id: Str, version: Int = 1) {
+  for rater in [team.cy, team.di] { rate(rater, id, :sound, version: version) }
+}
+
 // Cy, Di and the chair give these opinions, in that order, and the chair then locks it.
 pub fn rate_and_lock(team: Office, id: Str, opinions: [rating.Opinion]) {
   raters = [team.cy, team.di, team.chair]

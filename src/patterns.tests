@@ -183,7 +183,7 @@ test "the office's table has an adviser's last eight decisions" with scenarios, 
   play(() => {
     team = open_office()
     ids = List.filled_by(9, i => write(team.ann, "Call {i + 1}", "2027-03-1{i}"))
-    for id in ids { rate_and_lock(team, id, [:sound]) }
+    for id in ids { rate_and_lock(team, id, [:sound, :sound]) }
     withdraw(team.ann, write(team.ann))
     go_to("2027-03-20")
     for id in ids { enter_result(team.chair, id, 9) }

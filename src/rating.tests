@@ -86,7 +86,7 @@ test "only those who may see a recommendation can ask who has yet to rate it" wi
   play(() => {
     team = open_office()
     id = write(team.ann)
-    if each(false, true) { office.rate_and_lock(team, id, [:sound]) }
+    if each(false, true) { office.rate_and_lock(team, id, [:sound, :sound]) }
     team.chair.send(Server.people.set_role(id_of(team.chair, "di"), :adviser))
     for outsider in [team.bo, team.di] {
       hidden = outsider.post_call(Server.rating.yet_to_rate(id))
@@ -111,7 +111,10 @@ test "those yet to rate follow each rating and revision, until rating ends" with
     expect team.ann.send(Server.rating.yet_to_rate(id)) == ["cy", "di"]
 
     match each(Status.locked, Status.withdrawn, Status.closed) {
-      :locked => office.lock(team.chair, id, version: 2)
+      :locked => {
+        office.rate(team.cy, id, :weak, version: 2)
+        office.lock(team.chair, id, version: 2)
+      }
       :withdrawn => withdraw(team.ann, id, version: 2)
       else => go_to("2027-03-03")
     }

@@ -13,7 +13,7 @@ test "a result can be entered from midnight in Singapore, and no sooner" with sc
   play(() => {
     team = open_office()
     id = write(team.ann)
-    rate_and_lock(team, id, [:sound])
+    rate_and_lock(team, id, [:sound, :sound])
     go_to("2027-03-03", -1m)
     expect details(team.chair, id).status == :locked
     expect enter_result(team.chair, id, 9) fails e and e.message.contains("hasn't arrived")
@@ -28,7 +28,7 @@ test "only the chair enters or corrects a result, and never their own" with scen
   play(() => {
     team = open_office()
     (id, unlocked) = (write(team.ann), write(team.ann))
-    rate_and_lock(team, id, [:sound])
+    rate_and_lock(team, id, [:sound, :sound])
     rate(team.cy, unlocked, :sound)
     go_to("2027-03-03")
     expect enter_result(team.chair, unlocked, 9) fails e and e.message.starts_with("Only a locked")
@@ -50,7 +50,7 @@ test "ratings and results sort decisions into the four verdicts" with scenarios 
     team = open_office()
     ids = List.filled_by(4, _ => write(team.ann))
     rate_and_lock(team, ids[0], [:sound, :weak, :sound])
-    rate_and_lock(team, ids[1], [:sound])
+    rate_and_lock(team, ids[1], [:sound, :sound])
     rate_and_lock(team, ids[2], [:sound, :weak])
     rate_and_lock(team, ids[3], [:weak, :sound, :weak])
     go_to("2027-03-03")
@@ -83,7 +83,7 @@ test "if two chairs enter a figure at once, the second is told" with scenarios {
   play(() => {
     (team, (ed, _)) = (open_office(), invited("ed", :chair))
     id = write(team.ann)
-    rate_and_lock(team, id, [:sound])
+    rate_and_lock(team, id, [:sound, :sound])
     go_to("2027-03-03")
     simulate(only: [], () => {
       (first_failed, second_failed) = tasks.all(
@@ -101,7 +101,7 @@ test "a correction can't overrule one that the chair hasn't seen" with scenarios
   play(() => {
     team = open_office()
     id = write(team.ann)
-    rate_and_lock(team, id, [:sound])
+    rate_and_lock(team, id, [:sound, :sound])
     go_to("2027-03-03")
     enter_result(team.chair, id, 1)
     expect enter_result(team.chair, id, 2) fails e and e.message.contains("already been entered")
@@ -115,7 +115,7 @@ test "if the clock is set back, a correction waits for the check date again" wit
   play(() => {
     team = open_office()
     id = write(team.ann)
-    rate_and_lock(team, id, [:sound])
+    rate_and_lock(team, id, [:sound, :sound])
     go_to("2027-03-03")
     enter_result(team.chair, id, 1)
     go_to("2027-03-02")

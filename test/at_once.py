@@ -48,7 +48,8 @@ def a_lock_races_a_rating_and_a_revision(chair):
     change = {"was": first, "now": first | {"title": "Sell"}}
     for round in range(300):
         id = call(ann, "recommendations/write", proposal=first)
-        call(cy, "rating/rate", id=id, version=1, opinion="sound", note="")
+        for rater in cy, chair:
+            call(rater, "rating/rate", id=id, version=1, opinion="sound", note="")
         jobs = [
             lambda: ("lock", is_saved(chair, "chairing/lock", id=id, version=1)),
             lambda: ("rate", is_saved(di, "rating/rate", id=id, version=1, opinion="weak", note="")),
@@ -59,7 +60,7 @@ def a_lock_races_a_rating_and_a_revision(chair):
         assert saved["lock"] != saved["revise"]
         if saved["lock"]:
             assert details["wording"]["proposal"] == first
-            assert details["ratings"]["tally"] == {"approvals": 1, "objections": int(saved["rate"])}
+            assert details["ratings"]["tally"] == {"approvals": 2, "objections": int(saved["rate"])}
         else:
             assert details["status"] == "open" and details["ratings"]["raters"] == []
 

@@ -7,7 +7,7 @@ VERSIONS = 1600
 
 with running_server(STET_MEMORY="256M"):
     chair = sign_in("chair")
-    ann = invited(chair, "ann", "adviser")
+    ann, cy = invited(chair, "ann", "adviser"), invited(chair, "cy", "committee")
     proposal = LARGEST
     id = call(ann, "recommendations/write", proposal=proposal)
     for version in range(2, VERSIONS + 1):
@@ -16,6 +16,7 @@ with running_server(STET_MEMORY="256M"):
 
     assert call(chair, "reading/details", id=id)["wording"]["proposal"] == proposal
     assert call(chair, "reading/revisions", id=id, through=None)[0]["after"] == proposal
-    call(chair, "rating/rate", id=id, version=VERSIONS, opinion="weak", note="")
+    for rater in cy, chair:
+        call(rater, "rating/rate", id=id, version=VERSIONS, opinion="weak", note="")
     call(chair, "chairing/lock", id=id, version=VERSIONS)
     assert call(chair, "reading/details", id=id)["status"] == "locked"
