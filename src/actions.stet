@@ -32,6 +32,12 @@ pub fn allowed(db: State, caller: Caller, found: Found) -> List<Action> {
   Action.all.filter(action => refusal(db, caller, found, action) is none)
 }
 
+// Only a chair is told, and only while a lock is still to come.
+pub fn why_not_lock(db: State, caller: Caller, found: Found) -> Text? {
+  if caller.role != :chair or status(db, found, caller.now) is not :open | :closed { return none }
+  refusal(db, caller, found, :lock)
+}
+
 pub fn refusal(db: State, caller: Caller, found: Found, action: Action) -> Text? {
   // `State.rules` would hold even if everything were refused, so these say when a step is allowed.
   spec is_mine = caller.id == found.author_id

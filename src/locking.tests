@@ -147,6 +147,30 @@ test "the chair is told who hasn't rated, and locking opens the ratings" with sc
   })
 }
 
+test "only the chair is told why it can't be locked, and only until it can"
+    with scenarios, test_tabs {
+  play(() => {
+    team = open_office()
+    id = write(team.ann, "Buy gold", "2027-03-11")
+    (tab, why_not) = (team.chair.open_tab("/recommendations/{id}"), css(".ratings .alert"))
+    needs = "A lock needs two ratings, or one after 6 Mar 2027."
+    expect tab.texts(why_not) == ["You can't lock this now. Nobody has rated this yet. {needs}"]
+    rate(team.chair, id, :sound)
+    wait(5s)
+    expect tab.texts(why_not)
+      == ["You can't lock this now. This wording has only one rating. {needs}"]
+    expect not tab.is_visible("Lock and open the ratings")
+    for other in [team.ann, team.cy] { expect details(other, id).why_not_lock is none }
+
+    if each(true, false) { rate(team.cy, id, :weak) } else { go_to("2027-03-07") }
+    wait(5s)
+    expect tab.count(why_not) == 0
+    tab.click("Lock and open the ratings")
+    tab.click("Lock it")
+    expect tab.count(css(".tally")) == 1 and tab.count(why_not) == 0
+  })
+}
+
 test "a revision that comes while the chair is confirming isn't locked" with scenarios, test_tabs {
   play(() => {
     team = open_office()

@@ -22,6 +22,7 @@ pub data Details {
   status: Status,
   actions: List<Action>,
   why_not_revise: Text?,
+  why_not_lock: Text?,
   wording: Wording,
   first_written_at: Moment,
   last_days: LastDays,
@@ -58,6 +59,7 @@ export query details(user: User, db: State, now: Now, id: Text) -> Details {
     status: access.status(db, found, now),
     actions: access.allowed(db, caller, found),
     why_not_revise: access.refusal(db, caller, found, :revise),
+    why_not_lock: access.why_not_lock(db, caller, found),
     wording: shown_wording(found.saved.wording),
     first_written_at: access.wording(db, found, 1).written_at,
     last_days: access.last_days_of(db, found),

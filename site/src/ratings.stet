@@ -79,6 +79,7 @@ pub view RatingsCard(details: Details, version: Seen<Int>, yet_to_rate: List<Tex
     if details.actions.has(:lock) {
       <LockButton details={details} version={version} yet_to_rate={yet_to_rate}/>
     }
+    if details.why_not_lock is some(reason) { <p class="alert">"You can't lock this now. {reason}"</p> }
   </section>
 }
 
