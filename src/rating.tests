@@ -146,6 +146,30 @@ test "a member rates, and others see only that they have" with scenarios, test_t
   })
 }
 
+test "a rater is reminded of their latest earlier rating, until they rate again"
+    with scenarios, test_tabs {
+  play(() => {
+    team = open_office()
+    id = write(team.ann, "Version 1", "2027-12-01")
+    office.rate(team.cy, id, :sound)
+    revise(team.ann, id, proposal("Version 2", "2027-12-01"))
+    office.rate(team.cy, id, :weak, version: 2)
+    revise(team.ann, id, proposal("Version 3", "2027-12-01"))
+    office.rate(team.chair, id, :sound, version: 3)
+    revise(team.ann, id, proposal("Version 4", "2027-12-01"))
+
+    (cys, dis) =
+      (team.cy.open_tab("/recommendations/{id}"), team.di.open_tab("/recommendations/{id}"))
+    reminder = css(".rating-form .alert")
+    expect cys.texts(reminder)
+      == ["You rated an earlier version weak. It has been revised, so please rate it again."]
+    expect dis.count(reminder) == 0
+    cys.click(css("input[value=sound]"))
+    cys.click("Save rating")
+    expect cys.count(reminder) == 0
+  })
+}
+
 test "a rating is stopped once if the wording changes on the screen" with scenarios, test_tabs {
   play(() => {
     team = open_office()
