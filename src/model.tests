@@ -30,6 +30,7 @@ data Case {
   check_day: Int,
   version: Int = 1,
   votes: Map<Int, Bool> = Map(),
+  earlier_votes: Map<Int, Bool> = Map(),  // Each person's latest.
   is_locked: Bool = false,
   is_withdrawn: Bool = false,
   figures: List<Int> = [],
@@ -126,6 +127,7 @@ fn World.attempt(edit self, person: Int, action: Action, index: Int, choice: Int
         votes: Map(),
       }
 
+      for rater, approves in case.votes { next.earlier_votes[rater] = approves }
       client.post_call(Server.recommendations.revise(id, Edit.of(case.proposal(), next.proposal())))
     }
     :withdraw => {
@@ -188,6 +190,8 @@ fn World.check_screens(self, person: Int) {
     expect shown.actions == Action.all.filter(it => case.allows(it, person, role, @today))
     expect Int(shown.last_days.changes.day) == case.last_day_for_changes()
       and Int(shown.last_days.ratings.day) == case.last_day_for_ratings()
+    expect shown.ratings.mine_before_revision.map(it => it.opinion == :sound)
+      == case.earlier_votes.get(person)
     expect shown.ratings.raters.size == case.votes.size
     for rater, approves in case.votes {
       listed = shown.ratings.raters.first_where(it => it.id == @members[rater].id)

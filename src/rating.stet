@@ -50,14 +50,32 @@ pub data Rater { key id: Text, name: Text, rating: Rating? }
 pub data Ratings {
   raters: List<Rater>,
   mine: Rating?,
-  mine_before_revision: Rating?,
+  mine_before_revision: Rating?,  // The reader's latest rating of any earlier wording.
   tally: Tally?,
+}
+
+spec fn is_latest_earlier(db: State, found: Found, rater_id: Text, version: Int) -> Bool {
+  version < found.saved.wording.version
+    and db.ratings.has((found.id, version, rater_id))
+    and every later in version + 1..found.saved.wording.version { not db.ratings.has((found.id, later, rater_id)) }
 }
 
 pub fn shown(db: State, caller: Caller, found: Found) -> Ratings {
   claim if found.saved.stage is not :locked(_) {
     result.tally is none
       and every rater in result.raters { rater.id == caller.id or rater.rating is none }
+  }
+
+  // The reminder is the reader's own latest earlier rating, and there's none if they gave none.
+  claim every earlier: Int {
+    if db.is_valid() and is_latest_earlier(db, found, caller.id, earlier) {
+      saved_in(db.ratings.row((found.id, earlier, caller.id))) is some(given)
+        and result.mine_before_revision == Rating { opinion: if given.approves { :sound } else { :weak }, note: given.note }
+    }
+  }
+
+  claim if result.mine_before_revision is not none {
+    any earlier: Int { earlier < found.saved.wording.version and db.ratings.has((found.id, earlier, caller.id)) }
   }
 
   version = found.saved.wording.version
