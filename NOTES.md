@@ -67,6 +67,7 @@ A recommendation's span is the number of days from the day it was first written 
 - Figures are exact, may be negative, and have up to four decimal places and twelve digits before the point.
 - Who has rated is shown before the lock. How they rated, and their notes, are shown after it, by name, to the author too.
 - The ratings of a withdrawn recommendation, or of an earlier wording, are never shown to anyone but their raters.
+- Until someone rates the current wording, their form reminds them of their own latest rating of any earlier one.
 - A rating still counts if its rater later leaves the committee or the office.
 - Withdrawn and lapsed recommendations get no verdict, but an adviser's page counts them.
 - A recommendation's revisions are shown ten at a time, newest first.

@@ -177,6 +177,23 @@ pub fn rater_ids(db: State, found: Found) -> List<Text> {
   db.ratings.keys_in(:under((found.id, found.saved.wording.version))).map(key => key.2)
 }
 
+// The latest wording before the current one that the caller rated.
+pub fn earlier_rated_version(db: State, caller: Caller, found: Found) -> Int? {
+  spec current = found.saved.wording.version
+  claim if result is some(version) {
+    version < current and db.ratings.has((found.id, version, caller.id))
+  }
+
+  claim every other: Int {
+    if other < current and db.ratings.has((found.id, other, caller.id)) {
+      result is some(version) and other <= version
+    }
+  }
+
+  keys = db.ratings.keys_in(:under(found.id))
+  keys.last_where(key => key.1 < found.saved.wording.version and key.2 == caller.id)?.1
+}
+
 // Returns none if that person hasn't rated that version, or if their rating is sealed.
 pub fn rating(db: State, caller: Caller, found: Found, version: Int, rater_id: Str) -> Rating? {
   claim if result is not none and rater_id != caller.id {

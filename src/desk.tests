@@ -120,7 +120,7 @@ test "a revision puts a recommendation back on its raters' desks" with scenarios
     revise(team.ann, id, proposal("Buy twice as much"))
     wait(5s)
     tab.click("Read and rate: Buy twice as much")
-    expect tab.has_text(css("form"), "You rated the previous version sound.")
+    expect tab.has_text(css("form"), "You rated an earlier version sound.")
   })
 }
 

@@ -57,7 +57,9 @@ pub data Ratings {
 spec fn is_latest_earlier(db: State, found: Found, rater_id: Text, version: Int) -> Bool {
   version < found.saved.wording.version
     and db.ratings.has((found.id, version, rater_id))
-    and every later in version + 1..found.saved.wording.version { not db.ratings.has((found.id, later, rater_id)) }
+    and every later in version + 1..found.saved.wording.version {
+      not db.ratings.has((found.id, later, rater_id))
+    }
 }
 
 pub fn shown(db: State, caller: Caller, found: Found) -> Ratings {
@@ -70,12 +72,15 @@ pub fn shown(db: State, caller: Caller, found: Found) -> Ratings {
   claim every earlier: Int {
     if db.is_valid() and is_latest_earlier(db, found, caller.id, earlier) {
       saved_in(db.ratings.row((found.id, earlier, caller.id))) is some(given)
-        and result.mine_before_revision == Rating { opinion: if given.approves { :sound } else { :weak }, note: given.note }
+        and result.mine_before_revision
+          == Rating { opinion: if given.approves { :sound } else { :weak }, note: given.note }
     }
   }
 
   claim if result.mine_before_revision is not none {
-    any earlier: Int { earlier < found.saved.wording.version and db.ratings.has((found.id, earlier, caller.id)) }
+    any earlier: Int {
+      earlier < found.saved.wording.version and db.ratings.has((found.id, earlier, caller.id))
+    }
   }
 
   version = found.saved.wording.version
@@ -88,9 +93,13 @@ pub fn shown(db: State, caller: Caller, found: Found) -> Ratings {
   Ratings {
     raters: raters.sorted_by(rater => rater.name),
     mine: shown_rating(db, caller, found, version, caller.id),
-    mine_before_revision: shown_rating(db, caller, found, version - 1, caller.id),
+    mine_before_revision: latest_earlier_rating(db, caller, found),
     tally: access.tally(db, caller, found),
   }
+}
+
+fn latest_earlier_rating(db: State, caller: Caller, found: Found) -> Rating? {
+  shown_rating(db, caller, found, try access.earlier_rated_version(db, caller, found), caller.id)
 }
 
 fn shown_rating(db: State, caller: Caller, found: Found, version: Int, rater_id: Str) -> Rating? {

@@ -27,7 +27,7 @@ pub view RatingForm(details: Details, version: Seen<Int>) {
     </hgroup>
     if @mine is none and details.ratings.mine_before_revision is some(earlier) {
       <p class="alert warning">
-        "You rated the previous version {earlier.opinion.name}. It has been revised, so please rate it again."
+        "You rated an earlier version {earlier.opinion.name}. It has been revised, so please rate it again."
       </p>
     }
     <fieldset class="choices" aria-label="Is the reasoning sound?">
@@ -79,7 +79,9 @@ pub view RatingsCard(details: Details, version: Seen<Int>, yet_to_rate: List<Tex
     if details.actions.has(:lock) {
       <LockButton details={details} version={version} yet_to_rate={yet_to_rate}/>
     }
-    if details.why_not_lock is some(reason) { <p class="alert">"You can't lock this now. {reason}"</p> }
+    if details.why_not_lock is some(reason) {
+      <p class="alert">"You can't lock this now. {reason}"</p>
+    }
   </section>
 }
 
