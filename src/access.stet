@@ -163,7 +163,12 @@ fn is_rated(db: State, found: Found) -> Bool {
   claim result == (rater_ids(db, found).size > 0)
   claim result == (db.ratings.count_under((found.id, found.saved.wording.version)) > 0)
 
-  db.ratings.count_under((found.id, found.saved.wording.version)) > 0
+  rating_count(db, found) > 0
+}
+
+// Of the current wording.
+fn rating_count(db: State, found: Found) -> Int {
+  db.ratings.count_under((found.id, found.saved.wording.version))
 }
 
 // Who has rated the current wording isn't a secret.

@@ -60,7 +60,8 @@ pub fn refusal(db: State, caller: Caller, found: Found, action: Action) -> Text?
       == (not is_mine
         and caller.role == :chair
         and is_open
-        and rater_ids(db, found).size >= if takes_ratings { 2 } else { 1 })
+        and db.ratings.count_under((found.id, found.saved.wording.version))
+          >= if takes_ratings { 2 } else { 1 })
   }
 
   claim if action is :enter_result | :correct_result {
@@ -77,7 +78,7 @@ pub fn refusal(db: State, caller: Caller, found: Found, action: Action) -> Text?
   standing = status(db, found, caller.now)
   if wrong_time(action, standing) is some(reason) { return reason }
   if missed_day(db, found, action, caller.now) is some(reason) { return reason }
-  if action == :lock and standing == :open and rater_ids(db, found).size < 2 {
+  if action == :lock and standing == :open and rating_count(db, found) < 2 {
     so_far = if is_rated(db, found) {
       "This wording has only one rating."
     } else {
