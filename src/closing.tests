@@ -1,11 +1,17 @@
 // When changes and ratings close. Ann first writes each recommendation on 1 March 2027.
 import test_tabs { css }
+import server/private_rows { Private }
+import server/saved_state
 import server/scenarios { TestClient, wait }
+import ../share/roles { Role }
+import ../share/status { Status }
+import ./access
 import ./main { play }
 import ./office {
-  details, enter_result, go_to, lock, open_office, proposal, rate, revise, signed_in_again,
+  date, details, enter_result, go_to, lock, open_office, proposal, rate, revise, signed_in_again,
   withdraw, write,
 }
+import ./state { Lock, Rating, Recommendation, Stage, State, Withdrawal, Wording }
 
 test "an adviser can't escape a verdict by revising at the last minute" with scenarios, test_tabs {
   play(() => {
@@ -109,6 +115,45 @@ test "if the clock was set back, everything still closes on the check date" with
     expect withdraw(team.ann, id, version: 2) fails e and e.kind is :forbidden
     expect rate(team.cy, id, :sound, version: 2) fails e and e.kind is :forbidden
   })
+}
+
+// ## What was saved before there were last days
+
+// Ann wrote it on 1 March and revised it on 1 June, which no route would now allow.
+fn revised_late(stage: Stage, is_rated: Bool) -> State {
+  first = Wording {
+    version: 1,
+    proposal: proposal("Buy gold", "2027-12-01"),
+    written_at: date("2027-03-01").start_of_day(),
+  }
+
+  wording = Wording { ..first, version: 2, written_at: date("2027-06-01").start_of_day() }
+  var db = State {}
+  db.earlier_wordings.insert(("gold", 1), Private("ann", first))
+  db.recommendations.insert("gold", Private("ann", Recommendation { wording, stage }))
+  if is_rated {
+    db.ratings.insert(("gold", 2, "cy"), Private("cy", Rating { approves: true, note: "" }))
+  }
+
+  db
+}
+
+test "what's already saved closes by the same days, unless it's locked or withdrawn" {
+  now = date("2027-06-02").start_of_day()
+  (stage, is_rated, status, may_lock) = each(
+    (Stage.open, true, Status.closed, true),
+    (Stage.open, false, Status.lapsed, false),
+    (Stage.locked(Lock { chair_id: "chair", at: now }), true, Status.locked, false),
+    (Stage.withdrawn(Withdrawal { reason: "Too dear.", at: now }), true, Status.withdrawn, false),
+  )
+
+  db = revised_late(stage, is_rated)
+  chair = access.acting(saved_state.fake_tx("chair", now, Role.chair.rank))
+  ann = access.acting(saved_state.fake_tx("ann", now, Role.adviser.rank))
+  found = access.find(db, chair, "gold")
+  expect access.status(db, found, now) == status
+  expect access.allowed(db, chair, found) == if may_lock { [:lock] } else { [] }
+  expect access.allowed(db, ann, found).is_empty()
 }
 
 // ## Through the page
