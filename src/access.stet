@@ -116,6 +116,8 @@ pub fn first_day(db: State, found: Found) -> time.Date {
       and result == singapore.date(first.written_at)
   }
 
+  // The lists ask this of every recommendation, and `wording` would copy its reasoning.
+  if found.saved.wording.version == 1 { return singapore.date(found.saved.wording.written_at) }
   singapore.date(wording(db, found, 1).written_at)
 }
 
