@@ -1,20 +1,7 @@
 # Notes
 
 ## Open questions
-The brief is silent on these. Each says what the app does today.
-
-### To settle before the office relies on the patterns
-Each of these lets someone bend a record while keeping every rule below.
-
-- **Is one chair trusted with accounts?** Yes. A chair can invite a second address of their own as an adviser, and then rate, lock and score their own recommendation. They can also rename anyone, even to a name that's in use, and the new name shows on locked ratings with no trace of the old. The alternative is to have a second chair approve invitations and renames, or to show the committee a history of them.
-- **Should there be a limit on how much one person writes?** There's none, and nothing is ever deleted. A script that wrote some 90,000 recommendations would stop the committee's desks, journal and patterns from opening, and fewer would fill a small server. A chair's corrections have no limit either. The alternative is a daily quota.
-
-### Others
-- **May advisers see each other's work?** No. An adviser sees only their own recommendations and their own pattern, since advisers may be rivals. The committee and the chair see everything.
-- **Do advisers sit on the committee?** They may. A committee member can write recommendations too, and can't rate those.
-- **May the chair recommend?** No, since they'd be locking and scoring their own work. If an adviser is made chair, another chair has to lock and score what they wrote earlier.
-- **What if the check date comes before the chair has locked?** The wording and the ratings have frozen by then, and the chair can still lock, so that a bad call can't vanish by being overlooked. It's shown as locked late.
-- **Can a mistyped actual figure be put right?** Yes. The chair adds a correction with a reason, the newest figure counts, and the earlier ones stay on show.
+There are none.
 
 ## Rules that must always hold
 
@@ -60,11 +47,23 @@ A recommendation's span is the number of days from the day it was first written 
 - A revision never restarts the count. It may move the check date, and so the last days, but is refused if the last day for changes would then be past.
 - A refusal names the day that was missed.
 - Once ratings have closed, an unlocked recommendation is "Awaiting the chair" if its current wording has a rating, and "Lapsed" if not.
+- The chair can still lock what's awaiting them, so that a bad call can't vanish by being overlooked. A lock is only shown as late if the check date had arrived.
+- Recommendations that were saved before there were last days follow them too, unless they're locked or withdrawn. A rating that was already given still counts, however late it came.
+
+### People
+- An adviser sees only their own recommendations and their own pattern, since advisers may be rivals.
+- A committee member can write recommendations too, and can't rate those.
+- The chair can't recommend. If an adviser is made chair, another chair has to lock and score what they wrote earlier.
+- A chair is trusted with accounts and names. They can invite any address and rename anyone, even to a name that's in use, and nobody else has to approve.
+- Only a chair changes people's names, and a new name shows on old records too.
+- Any chair can demote or disable any other, and nobody can change their own role.
+- There's no quota on writing or correcting.
 
 ### The rest
 - Dates are Singapore's. A check date arrives at midnight there, wherever the reader is.
 - A target is "at least" or "at most" a figure, so that a cost or a loss can be a target too.
 - Figures are exact, may be negative, and have up to four decimal places and twelve digits before the point.
+- A mistyped actual figure is put right by a correction with a reason. The newest figure counts, and the earlier ones stay on show.
 - Who has rated is shown before the lock. How they rated, and their notes, are shown after it, by name, to the author too.
 - The ratings of a withdrawn recommendation, or of an earlier wording, are never shown to anyone but their raters.
 - Until someone rates the current wording, their form reminds them of their own latest rating of any earlier one.
@@ -72,9 +71,7 @@ A recommendation's span is the number of days from the day it was first written 
 - Withdrawn and lapsed recommendations get no verdict, but an adviser's page counts them.
 - A recommendation's revisions are shown ten at a time, newest first.
 - A pattern is in order of check date, whenever the figures were entered.
-- Any chair can demote or disable any other, and nobody can change their own role.
 - A comma in a figure may only separate thousands, so "1,5" is refused.
 - A pattern is put into words once it has five decisions.
-- Only a chair changes people's names, and a new name shows on old records too.
 - An unsent recommendation or revision is kept on that device, even after signing out. What's typed in any other form is erased by signing out.
 - If the wording or the figure changes while someone has a recommendation open, their next rating, lock, withdrawal or correction is stopped once, so that they can read it.

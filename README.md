@@ -7,7 +7,15 @@ A decision journal for a family investment office in Singapore. Advisers write d
 | **Sound reasoning** | Good call | Bad luck |
 | **Weak reasoning** | Good luck | Bad call |
 
-Each person has a desk with what's waiting for them. There's a journal to search and download, and a pattern for each adviser and for the office, quarter by quarter. NOTES.md has the rules, and the questions that the brief left open.
+Each person has a desk with what's waiting for them. There's a journal to search and download, and a pattern for each adviser and for the office, quarter by quarter. NOTES.md has the rules.
+
+Each recommendation has a last day for changes, at most 7 days after it's first written, and a last day for ratings, at most 30 days after. Until ratings close, a lock needs two of them.
+
+## Limits
+- **With a span of one day, both last days are the day of writing.** So if the check date is tomorrow, or a revision makes it so, its author can revise at 23:59 and let it lapse. With any longer span, the committee has at least a whole day to rate the last revision, which still lapses if nobody does.
+- **The largest journal known to open has 70,000 recommendations,** each of the greatest length. That was measured by hand on a server with 24 GB of memory, which answered for the desk, the journal and the patterns in under a second each. The journal's reply was 80 MB, and wasn't tried in a browser. At 95,000 those lists have failed, and there's no quota to stop anyone from writing that many.
+- **A chair is trusted with accounts and names.** Nothing stops one from inviting a second account of their own, to write with or to give a second rating, or from changing the name on a locked rating. The rules below are about accounts, and not people.
+- **The seal is on the app's replies.** Whoever can read the server's disk can read every rating.
 
 ## Starting it
 
@@ -21,15 +29,19 @@ Open http://127.0.0.1:8081, and sign in with those. You're the chair. Under Peop
 For every change that the server can save (`State.rules` in src/state.stet):
 - A locked or withdrawn recommendation never changes, and nor do its ratings. No recommendation or earlier wording is ever lost.
 - Nobody rates their own recommendation. Only the committee and the chair rate, each in their own name, and only the current wording.
-- Only its author writes, revises or withdraws a recommendation. Those steps, and rating, end on the check date.
-- Only a chair locks, never their own, and only what has been rated.
+- Only its author writes, revises or withdraws a recommendation.
+- Nothing is revised or withdrawn after its last day for changes, or rated after its last day for ratings, and no revision puts the last day for changes in the past. The days are counted from when version 1 was really written. None of those steps is taken once the check date has arrived.
+- Only a chair locks, and never their own. Nothing is locked on fewer than two ratings of its wording while ratings are open, or ever on none.
 - Only a chair enters a figure, never for their own, and only once it's locked and the date has arrived. No figure is changed or erased.
 - No earlier wording is made up, and only a chair changes a name.
 - A rating belongs to its rater, and a figure or an earlier wording to the author. `State.invariants` also checks that on rows that another release saved. The proofs below rest on it.
 
 For each step (src/actions.stet and the mutations):
 - Writing, revising, withdrawing, rating, locking, and entering or correcting a figure are never refused when the rules allow them, unless the screen was out of date or a correction repeats the figure. Each saves what was sent.
-- A check date arrives at midnight in Singapore, and each saved rank is read as the right role.
+- A check date arrives, and a last day ends, at midnight in Singapore. Each saved rank is read as the right role.
+- The last days are as NOTES.md gives them (share/last_days.stet). Unless the span is one day, ratings close at least a day after changes do.
+- An unlocked recommendation that isn't withdrawn awaits the chair or has lapsed exactly when its ratings have closed, according to whether its wording has a rating.
+- A rater's reminder (src/rating.stet) is their own latest rating of an earlier wording, and there's none if they gave none. Showing it is only tested.
 
 For verdicts (share/verdict.stet and src/access.stet):
 - Reasoning is sound exactly when more than half of the votes approve, and meeting the target exactly is a success. Neither finding affects the other.
@@ -47,13 +59,11 @@ The proofs take the store's and the sign-in library's word for what they do. The
 
 ## What's only tested
 - That no reply gives away a sealed rating in any other way, or another adviser's work indirectly. Those tests play a scene twice, with and without the secret, and compare every route's replies, at each stage of a recommendation's life.
-- The rest of what the journal and the details say, including the revisions and the list of figures. src/model.tests compares those, the patterns and every refusal with a plain model, through random steps, changes of role and restarts.
-- Each person's desk, and the list of who has yet to rate.
+- The rest of what the journal and the details say, including the last days that they show, the revisions and the list of figures. src/model.tests compares those, the patterns and every refusal with a plain model, through random steps, changes of role and restarts.
+- Each person's desk, the list of who has yet to rate, and the words of a refusal, including the day that it names.
 - Reading and printing figures, a pattern's shares and quarters, accounts and giving roles, and everything on the page.
 - That no run of requests gets a 500, by a random search.
 - Stale screens, people acting at once, lost replies, restarts, a journal of 3,000 of the largest recommendations, and 1,600 revisions of one.
-
-The seal is on the app's replies. Whoever can read the server's disk can read every rating, and nothing stops a chair from inviting a second account of their own. The rules above are about accounts, and not people. Nor do they make an adviser face a verdict: see the first questions in NOTES.md.
 
 ## Finding your way
 - share/ has the plain rules and types that both sides use. Start at verdict.stet.
