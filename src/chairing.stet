@@ -21,6 +21,7 @@ export mutation lock(edit db: State, edit tx: Tx, id: Text, version: Seen<Int>) 
     found.saved.wording.version,
     message: "This was revised after you opened it. Read it again before you lock it.",
   )
+  prove found.id == id and found.is_in(db)
   locked = Recommendation {
     ..found.saved,
     stage: :locked(Lock { chair_id: tx.user_id, at: tx.now }),
