@@ -12,6 +12,8 @@ There are none.
 | Write a recommendation, and revise or withdraw their own | yes | yes | no |
 | Rate someone else's reasoning | no | yes | yes |
 | Lock, and enter or correct the actual figure | no | no | someone else's |
+| Chase ratings | no | no | someone else's |
+| Switch morning mail off or on | their own | their own | their own |
 | Invite people, give roles and disable accounts | no | no | yes |
 
 Nobody joins without an invitation, and a visitor sees nothing.
@@ -38,6 +40,11 @@ Nobody joins without an invitation, and a visitor sees nothing.
 15. A verdict counts every rating of the locked wording once, uses the newest figure, and is the same for every reader.
 16. An adviser's pattern counts each of their recommendations once, and nobody else's.
 
+### Mail
+17. A mail never mentions a recommendation that its reader can't open, and never holds any reasoning, note, target or actual figure, or how anyone rated.
+18. Nobody gets two morning mails in one day, even across restarts.
+19. Nothing counts as told unless the relay took the mail.
+
 ## Other rules
 
 ### The last days
@@ -49,6 +56,33 @@ A recommendation's span is the number of days from the day it was first written 
 - Once ratings have closed, an unlocked recommendation is "Awaiting the chair" if its current wording has a rating, and "Lapsed" if not.
 - The chair can still lock what's awaiting them, so that a bad call can't vanish by being overlooked. A lock is only shown as late if the check date had arrived.
 - Recommendations that were saved before there were last days follow them too, unless they're locked or withdrawn. A rating that was already given still counts, however late it came.
+
+### The morning mail
+At 08:00, each person whose account is accepted and enabled gets a mail, if one is due and they haven't switched it off. Anything later waits for the next morning. Empty headings are left out.
+- "Results to enter", "Waiting for your rating" and "Ready to lock" are as on their desk. A line has the title, author and check date.
+- One that's waiting for a rating adds its last day, and "Revised" if they rated an earlier wording.
+- One that's ready to lock adds how many could still rate it, as in "2 ratings, 1 to come", and so does the desk. That counts the reader too, and is 0 once ratings have closed.
+- "Your recommendations" has the news: each of their own that has been locked, has lapsed or has got a verdict since they were last told. It comes once, with its title and how it now stands, latest check date first.
+- A corrected verdict is news only if it differs from what they were told. A check date's arrival isn't news.
+- Nothing is news that happened before the first start of a release with morning mail. A later correction is, if it changes the verdict from what it was then.
+- Every line links to its recommendation. A heading lists 20 at most, and then says how many more, which count as told.
+- The subject says how many different recommendations are under the first three headings, or else that there's news.
+- A mail is due if it isn't empty, and it has news, or a wording that hasn't been mailed to them under that heading, or something to rate whose last day is today or in exactly three days, or if their last morning mail was seven or more days ago.
+- Morning mail starts on. News waits while it's off, or while the server has no mail settings.
+- In a mail, a line break or other control character in a title or a name becomes a space. A title is otherwise sent as its author wrote it, even if it has a figure in it.
+
+### Chasing
+- While ratings are open, a chair can chase someone else's recommendation. Its line is mailed at once to every other person who could rate it and hasn't, even if their morning mail is off.
+- A chase is refused if there's nobody to mail, if any chair has already chased it that day, or if there are no mail settings.
+- Only chairs are shown when it was last chased. Chasing has no effect on morning mails.
+
+### When mail can't go
+These go for morning mails and chases alike.
+- If the server or the relay is down, or the relay refuses a mail, it's tried again at least hourly until midnight. Missed days aren't sent afterwards.
+- A late mail goes by roles, accounts and recommendations as they stand when it's sent. If a try finds that it's no longer due, it's dropped for that day.
+- If it can't be known whether the relay took a mail, it has failed, and isn't tried again that day.
+- People shows who has morning mail off, and whose latest morning mail or chase failed, until one gets through to them. Invitations and password resets don't count.
+- Mail trouble never holds up anything else.
 
 ### People
 - An adviser sees only their own recommendations and their own pattern, since advisers may be rivals.
