@@ -1,6 +1,6 @@
 // Signing in, and a user's own account. Nobody joins by themselves: people.stet invites them.
 import server/backend { Password, Session, User }
-import server/members { Member }
+import server/members { Member, Members }
 import ../share/roles { Role }
 import ./access
 import ./state { database, State }
@@ -20,6 +20,11 @@ pub fn everyone() -> List<(Member, UserName)> {
     .filter(it => not it.invited or db.names.has(it.id))
     .map(it => (copy it, name_of(db, it.id)))
 }
+
+// Those who have accepted their invitation, and haven't been disabled.
+pub fn active(accounts: Members) -> List<Member> { accounts.list().items.filter(is_active) }
+
+pub fn is_active(member: Member) -> Bool { not member.disabled and not member.invited }
 
 pub data Profile {
   id: Text,

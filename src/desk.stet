@@ -1,8 +1,11 @@
 // The first screen: what's waiting for this person, and what has lately been judged.
 import server/backend { Now, User }
-import ./access
+import server/members { Member }
+import ./access { Caller }
+import ./account
 import ./journal { Entry }
-import ./state { State }
+import ./rating
+import ./state { database, State }
 
 // `in_progress` has whatever else has yet to be judged. The verdicts are latest first, and
 // `to_rate` has the soonest last day first. The other lists have the soonest check date first.
@@ -10,14 +13,19 @@ pub data Desk {
   results_due: List<Entry> = [],
   to_rate: List<Entry> = [],
   to_lock: List<Entry> = [],
+  ratings_to_come: Map<Text, Int> = Map(),  // For each id in `to_lock`.
   in_progress: List<Entry> = [],
   latest_verdicts: List<Entry> = [],
 }
 
 const verdicts_shown = 6
 
-export query mine(user: User, db: State, now: Now) -> Desk {
-  caller = access.asking(user, now)
+// A query that takes the State can't read the accounts.
+export query mine(user: User, now: Now) -> Desk {
+  of(database.state(), account.active(database.members()), access.asking(user, now))
+}
+
+pub fn of(db: State, people: [Member], caller: Caller) -> Desk {
   var desk = Desk {}
   for entry in journal.visible_entries(db, caller).sorted_by(it => it.check_on) {
     found = access.find(db, caller, entry.id)
@@ -28,6 +36,8 @@ export query mine(user: User, db: State, now: Now) -> Desk {
     if needs_rating { desk.to_rate.push(entry) }
     if actions.has(:lock) {
       desk.to_lock.push(entry)
+      desk.ratings_to_come[entry.id] =
+        people.count(it => rating.is_awaited(db, found, it, caller.now))
     } else if actions.has(:enter_result) {
       desk.results_due.push(entry)
     } else if entry.status == :judged {

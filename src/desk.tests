@@ -6,6 +6,7 @@ import ./main { play }
 import ./office {
   details, go_to, lock, open_office, proposal, rate, revise, signed_in_again, write,
 }
+import ./people { invited }
 
 // The lists here are worked out by hand, from the table in history.tests.
 
@@ -64,6 +65,26 @@ test "what the chair could either rate or lock is counted once" with scenarios, 
     tab = team.chair.open_tab("/")
     expect titles(tab, "to-rate") == ["Gold"] and titles(tab, "to-lock") == ["Gold"]
     expect tab.is_visible("1 recommendation is waiting for you.")
+  })
+}
+
+test "what's ready to lock says how many could still rate it" with scenarios, test_tabs {
+  play(() => {
+    team = open_office()
+    id = write(team.cy, "Gold")
+    ((_, eds_id), _) = (invited("ed", :committee), invited("flo", :chair))
+    team.chair.send(Server.people.invite("gus", "gus@example.com", :committee))
+    for rater in [team.di, team.chair] { rate(rater, id, :sound) }
+    tab = team.chair.open_tab("/")
+    expect tab.texts(css("#to-lock small")) == ["cy · Check on 3 Mar 2027 · 2 ratings, 2 to come"]
+
+    team.chair.send(Server.people.set_disabled(eds_id, true))
+    wait(5s)
+    expect tab.texts(css("#to-lock small")) == ["cy · Check on 3 Mar 2027 · 2 ratings, 1 to come"]
+
+    go_to("2027-03-03")
+    wait(5s)
+    expect tab.texts(css("#to-lock small")) == ["cy · Check on 3 Mar 2027 · 2 ratings, 0 to come"]
   })
 }
 

@@ -112,14 +112,17 @@ fn shown_rating(db: State, caller: Caller, found: Found, version: Int, rater_id:
 export query yet_to_rate(user: User, now: Now, id: Text) -> List<Text> {
   db = database.state()
   found = access.find(db, access.asking(user, now), id)
-  if access.status(db, found, now) != :open { return [] }
-  have_rated = access.rater_ids(db, found)
   account.everyone()
-    .filter(((it, _)) => may_rate(it) and it.id != found.author_id and not have_rated.has(it.id))
+    .filter(((it, _)) => is_awaited(db, found, it, now))
     .map(((_, name)) => Text(name))
     .sorted()
 }
 
-fn may_rate(member: Member) -> Bool {
-  access.may(roles.with_rank(member.role), :rate) and not member.disabled and not member.invited
+// Whether they could still rate it, and haven't.
+pub fn is_awaited(db: State, found: Found, member: Member, now: Moment) -> Bool {
+  account.is_active(member)
+    and access.may(roles.with_rank(member.role), :rate)
+    and member.id != found.author_id
+    and not db.ratings.has((found.id, found.saved.wording.version, member.id))
+    and access.status(db, found, now) == :open
 }
