@@ -115,7 +115,7 @@ h2 .badge { font-family: var(--font-sans); vertical-align: middle }
 .sign-in-again[open] { display: grid }
 .sign-in-again > .row { order: -1 }
 .sign-in-again::backdrop { background: var(--background) }
-.password { max-width: 26rem }
+.password, .morning-mail { max-width: 26rem }
 
 @media (max-width: 60rem) {
   .with-aside, .pattern { grid-template-columns: minmax(0, 1fr) }

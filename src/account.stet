@@ -1,5 +1,5 @@
 // Signing in, and a user's own account. Nobody joins by themselves: people.stet invites them.
-import server/backend { Password, Session, User }
+import server/backend { Password, Session, Tx, User }
 import server/members { Member, Members }
 import ../share/roles { Role }
 import ./access
@@ -26,6 +26,10 @@ pub fn active(accounts: Members) -> List<Member> { accounts.list().items.filter(
 
 pub fn is_active(member: Member) -> Bool { not member.disabled and not member.invited }
 
+pub fn gets_morning_mail(db: State, user_id: Str) -> Bool {
+  db.morning_mail_is_on.get(user_id) else true
+}
+
 pub data Profile {
   id: Text,
   name: Text,
@@ -33,6 +37,7 @@ pub data Profile {
   may_write: Bool,
   sees_everyone: Bool,
   manages_people: Bool,
+  gets_morning_mail: Bool,
 }
 
 export query me(user: User, db: State) -> Profile {
@@ -44,7 +49,14 @@ export query me(user: User, db: State) -> Profile {
     may_write: access.may(role, :write),
     sees_everyone: access.may(role, :see_everyone),
     manages_people: access.may(role, :manage_people),
+    gets_morning_mail: gets_morning_mail(db, user.id),
   }
+}
+
+export mutation set_morning_mail(edit db: State, edit tx: Tx, is_on: Bool) {
+  claim gets_morning_mail(db, tx.user_id) == is_on
+
+  db.morning_mail_is_on.put(tx.user_id, is_on)
 }
 
 export mutation sign_in(edit session: Session, email: Text, password: Password) by anyone {

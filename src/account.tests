@@ -1,6 +1,8 @@
 // Scenes get their users from `signed_in`, and from `invited` in people.tests.
-import test_tabs { BrowserTab, open_tab }
-import server/scenarios { Checkpoint, TestClient, anonymous, as_user, becomes_true, last_as_reply }
+import test_tabs { BrowserTab, css, open_tab }
+import server/scenarios {
+  Checkpoint, TestClient, anonymous, as_user, becomes_true, last_as_reply, wait,
+}
 import ./main { play }
 import ./people { invited }
 
@@ -46,5 +48,27 @@ test "nobody signs in without having accepted an invitation" with scenarios {
       expect anonymous().send(Server.account.sign_in(email, "a-password")) fails e
         and e.message == "Those details don't match an account."
     }
+  })
+}
+
+test "each person switches their own morning mail, and People shows it" with scenarios, test_tabs {
+  play(() => {
+    (tab, _) = (invited("ann").0.open_tab("/"), invited("bo"))
+    people = signed_in("chair").open_tab("/people")
+    switches = css("tbody td:nth-child(5)")
+    expect people.texts(switches) == ["On", "On", "On"]
+
+    tab.click("Your account")
+    tab.click("Morning mail")
+    expect tab.is_checked("Send me morning mail")
+    tab.click("Send me morning mail")
+    wait(5s)
+    expect people.texts(switches) == ["Off", "On", "On"]
+
+    tab.reload()
+    expect not tab.is_checked("Send me morning mail")
+    tab.click("Send me morning mail")
+    wait(5s)
+    expect people.texts(switches) == ["On", "On", "On"]
   })
 }

@@ -31,10 +31,12 @@ pub data Person {
   role: Role,
   is_invited: Bool,
   is_disabled: Bool,
+  gets_morning_mail: Bool,
   may_change: Bool,
 }
 
 export query list(staff: Staff) -> List<Person> {
+  db = database.state()
   account.everyone().map(((member, name)) => Person {
     id: member.id,
     name,
@@ -42,6 +44,7 @@ export query list(staff: Staff) -> List<Person> {
     role: roles.with_rank(member.role),
     is_invited: member.invited,
     is_disabled: member.disabled,
+    gets_morning_mail: account.gets_morning_mail(db, member.id),
     may_change: member.id != staff.id,
   })
 }

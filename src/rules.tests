@@ -272,6 +272,14 @@ test "a figure is never changed or erased" {
     == "a figure is never changed or erased"
 }
 
+// ## Mail
+
+test "nobody switches someone else's morning mail, not even a chair" {
+  expect is_allowed(ann, it => it.morning_mail_is_on.put("ann", false))
+  expect broken_rule(each(cy, chair), it => it.morning_mail_is_on.put("ann", false))
+    == "nobody switches someone else's morning mail"
+}
+
 // ## Invariants
 
 // A start tests all the rows like this, if another release may have saved them.

@@ -54,6 +54,9 @@ pub type State {
   // By recommendation, and then in order from 0. Each after the first is a correction. A row's
   // owner is the recommendation's author.
   pub results: store.Table<(Text, Int), Private<Result>> = store.Table(),
+
+  // By user id. Someone who has no row gets morning mail.
+  pub morning_mail_is_on: store.Table<Text, Bool> = store.Table(),
 }
 
 pub State is store.Tables
@@ -79,7 +82,14 @@ pub State is saved_state.Stored {
   // shows that no mutation can break that rule. rules.tests breaks each one on purpose.
   fn rules(before: State, after: State, edit tx: saved_state.Tx) {
     // A new table won't compile until it's listed here.
-    State { names, recommendations: _, earlier_wordings: _, ratings: _, results } = after
+    State {
+      names,
+      recommendations: _,
+      earlier_wordings: _,
+      ratings: _,
+      results,
+      morning_mail_is_on,
+    } = after
 
     // A chair who is added at the start gives themselves their first name.
     is_own_first_name =
@@ -151,6 +161,12 @@ pub State is saved_state.Stored {
       results.all_old_rows(before.results, _ => false),
     )
     proved require kept_figures
+
+    kept_switches = tx.keeps_rule(
+      "nobody switches someone else's morning mail",
+      morning_mail_is_on.all_changes(before.morning_mail_is_on, (id, _, _) => id == tx.user_id),
+    )
+    proved require kept_switches
 
     // So no mutation relies on `invariants` to stop it.
     if not tx.skips_proof {

@@ -3,6 +3,7 @@ import ../../src/account
 import ./layout { Field, Shell }
 
 view AccountScreen() at "/account" in Shell {
+  live me = await Server.account.me()
   var is_changed = false
 
   <title>"Your account"</title>
@@ -35,4 +36,20 @@ view AccountScreen() at "/account" in Shell {
       if @is_changed { "Your password has been changed." }
     </p>
   </form>
+  <MorningMail is_on={@me.gets_morning_mail}/>
+}
+
+view MorningMail(is_on: Bool) {
+  live shown = Server.account.set_morning_mail.pending.last()?.args.is_on else is_on
+
+  <section class="card stack morning-mail">
+    <h2>"Morning mail"</h2>
+    <label>
+      <input type="checkbox" checked={@shown} on.change={Server.account.set_morning_mail(checked)}/>
+      "Send me morning mail"
+    </label>
+    <p class="muted">
+      "It comes at 08:00 in Singapore, when something is waiting for you or there's news of your recommendations. Even with it off, a chair can chase you for a rating."
+    </p>
+  </section>
 }

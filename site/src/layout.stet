@@ -72,6 +72,7 @@ view AccountMenu(me: Profile) {
       <span class="wide-only">{me.name}<small>{me.role.label}</small></span>
     }
     <menus.MenuLink href="/account">"Change password"</menus.MenuLink>
+    <menus.MenuLink href="/account">"Morning mail"</menus.MenuLink>
     <menus.MenuItem on.click={Server.sign_out("/")}>"Sign out"</menus.MenuItem>
   </menus.Menu>
 }

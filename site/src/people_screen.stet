@@ -10,7 +10,7 @@ import ../../share/roles { Role }
 import ../../src/people { Person }
 import ./layout { Field, Shell }
 
-data Row { id: Text, name: Text, email: Text, role: Text, status: Text }
+data Row { id: Text, name: Text, email: Text, role: Text, status: Text, mail: Text }
 
 Row is fields.Fields
 
@@ -23,7 +23,8 @@ fn row_for(person: Person) -> Row {
     "Active"
   }
 
-  Row { id: person.id, name: person.name, email: person.email, role: person.role.label, status }
+  mail = if person.gets_morning_mail { "On" } else { "Off" }
+  Row { id: person.id, name: person.name, email: person.email, role: person.role.label, status, mail }
 }
 
 view PeopleScreen() at "/people" in Shell {
@@ -33,6 +34,7 @@ view PeopleScreen() at "/people" in Shell {
     data_table.column("email", "Email"),
     data_table.column("role", "Role"),
     data_table.column("status", "Status"),
+    data_table.column("mail", "Morning mail"),
     data_table.actions_column("Actions"),
   ]
   live table = data_table.table(
