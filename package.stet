@@ -12,6 +12,8 @@ limits src/main.stet
   // The accounts and the State are read one after the other, so a change can come between them.
   // src/account lists them together, in a way that allows for that.
   only src/account may use members.Members.list
+  // It makes a Caller for anyone at all, so no export may have it.
+  only src/mailing may use src/access.mailed
 
 // The sites that the page may load from or send to. It checks each address against this as it runs (stet doc NEEDS, Pages).
 limits site

@@ -4,6 +4,10 @@ import time
 // Singapore has been eight hours ahead of UTC since 1982, and has no daylight saving.
 pub fn date(moment: Moment) -> time.Date { time.date(moment + 8h) }
 
+pub fn time_of_day(moment: Moment) -> time.TimeOfDay {
+  time.TimeOfDay.from_ms_since_midnight((moment + 8h).ms().floor_mod(86_400_000))
+}
+
 pub fn has_arrived(day: time.Date, now: Moment) -> Bool {
   // A day begins there eight hours before it does in UTC.
   claim if now.ms() >= 0 {

@@ -5,6 +5,7 @@ part actions
 import calls
 import time
 import server/backend { Tx, User }
+import server/members { Member }
 import server/private_rows { Private }
 import ../share/dates
 import ../share/last_days { LastDays }
@@ -12,7 +13,7 @@ import ../share/roles { Role }
 import ../share/singapore
 import ../share/status { Status }
 import ../share/verdict { Tally, Verdict, judge }
-import ./state { Rating, Recommendation, Result, State, Wording }
+import ./state { Fact, Rating, Recommendation, Result, State, Wording }
 
 pub type Duty = write | see_everyone | rate | manage_people
 
@@ -38,6 +39,13 @@ pub fn acting(tx: Tx) -> Caller {
   claim result.id == tx.user_id and result.role == roles.with_rank(tx.role) and result.now == tx.now
 
   Caller { id: tx.user_id, role: roles.with_rank(tx.role), now: tx.now }
+}
+
+// A mail is written as its reader would be answered. package.stet keeps this from the exports.
+pub fn mailed(reader: Member, now: Moment) -> Caller {
+  claim result.id == reader.id and result.role == roles.with_rank(reader.role) and result.now == now
+
+  Caller { id: reader.id, role: roles.with_rank(reader.role), now }
 }
 
 pub fn check_may_write(caller: Caller) {
@@ -309,4 +317,12 @@ pub proof fn every_reader_gets_the_same_verdict(db: State, one: Caller, other: C
     tally(db, one, first) == tally(db, other, second)
       and verdict_on(db, one, first) == verdict_on(db, other, second)
   }
+}
+
+// ## Mail
+
+// What the caller's morning mail last said of a recommendation, under that heading.
+pub fn told(db: State, caller: Caller, id: Str, heading: Str) -> Fact? {
+  row = try db.told.get((caller.id, id, heading))
+  row.read(private_rows.read_as(caller.id))?.fact
 }

@@ -28,7 +28,7 @@ export query mine(user: User, now: Now) -> Desk {
 pub fn of(db: State, people: [Member], caller: Caller) -> Desk {
   var desk = Desk {}
   for entry in journal.visible_entries(db, caller).sorted_by(it => it.check_on) {
-    found = access.find(db, caller, entry.id)
+    found = journal.opened(db, caller, entry)
     actions = access.allowed(db, caller, found)
     needs_rating = actions.has(:rate) and not access.rater_ids(db, found).has(caller.id)
 

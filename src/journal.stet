@@ -81,6 +81,11 @@ pub fn visible_entries(db: State, caller: Caller) -> List<Entry> {
   seen
 }
 
+// The recommendation behind one of the caller's `visible_entries`.
+pub fn opened(db: State, caller: Caller, listed: Entry) -> Found {
+  access.visible(db, caller, listed.id) else panic("only what the caller may see is listed")
+}
+
 pub spec fn count_at(entries: [Entry], author_id: Str, status: Status) -> Int {
   entries.count(it => it.author_id == author_id and it.status == status)
 }

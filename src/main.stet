@@ -24,6 +24,7 @@ claim never uses private_rows.read_as except [
   access.rating,
   access.results,
   access.latest_result,
+  access.told,
   state.State.rules,
   state.State.invariants,
 ]

@@ -9,6 +9,7 @@ import ./recommendations
 import ./chairing
 import ./desk
 import ./journal
+import ./mailing
 import ./patterns
 import ./people
 import ./reset
@@ -34,6 +35,8 @@ pub fn add(edit router: backend.Router) {
   reset.add_routes(edit router)
   backend.add_sign_out(edit router, database)
   router.background(() => account_mail.send_links(database))
+  router.background(() => mailing.start_each_morning())
+  router.background(() => mailing.run_errands())
 }
 
 // Says who sent each request.

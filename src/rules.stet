@@ -163,3 +163,23 @@ fn results_are_allowed(before: State, after: State, tx: saved_state.Tx) -> Bool 
       and number == before.results.count_under(id)
   })
 }
+
+// ## Mail
+
+fn mail_goes_once(before: State, after: State, now: Moment) -> Bool {
+  after.handovers.all_changes(before.handovers, (key, old_row, new_row) => match old_row {
+    none => new_row == :unconfirmed and key.2 == singapore.date(now)
+    some(:unconfirmed) => true
+    some(:taken) => false
+  })
+}
+
+fn tellings_were_taken(before: State, after: State) -> Bool {
+  after.told.all_changes(before.told, (key, _, new_row) => {
+    row = new_row else return false
+    mail = (key.0, Text(morning_topic), inside(row).on)
+    row.owner == key.0
+      and before.handovers.get(mail) == :unconfirmed
+      and after.handovers.get(mail) == :taken
+  })
+}

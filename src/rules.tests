@@ -40,6 +40,10 @@ fn result_from(chair_id: Str, actual: Figure = Figure(9), owner: Str = "ann") ->
 // Its last days are 8 and 31 March, since version 1 was written on 1 March.
 fn second_wording() -> Wording { wording(2, "2027-12-01", written_on: "2027-03-03") }
 
+fn morning_mail(reader_id: Text, day: Str = "2027-03-01") -> (Text, Text, time.Date) {
+  (reader_id, morning_topic, date(day))
+}
+
 // Ann has a recommendation at each stage, and its id says which.
 fn starting_state() -> State {
   var state = State {}
@@ -60,6 +64,8 @@ fn starting_state() -> State {
 
   state.ratings.insert(("revised", 2, "di"), rating_by("di", true))
   state.results.insert(("locked", 0), result_from("chair"))
+  state.handovers.insert(morning_mail("cy"), :unconfirmed)
+  state.handovers.insert(morning_mail("di"), :taken)
   state
 }
 
@@ -278,6 +284,32 @@ test "nobody switches someone else's morning mail, not even a chair" {
   expect is_allowed(ann, it => it.morning_mail_is_on.put("ann", false))
   expect broken_rule(each(cy, chair), it => it.morning_mail_is_on.put("ann", false))
     == "nobody switches someone else's morning mail"
+}
+
+test "a mail is handed over on its own day, and never again once it's taken" {
+  expect is_allowed(ann, it => it.handovers.put(morning_mail("ann"), :unconfirmed))
+  expect is_allowed(ann, it => it.handovers.remove(morning_mail("cy")))
+  expect not is_allowed(ann, it => it.handovers.put(morning_mail("ann"), :taken))
+  expect not is_allowed(
+    ann,
+    it => it.handovers.put(morning_mail("ann", "2027-02-28"), :unconfirmed),
+  )
+  expect not is_allowed(ann, it => it.handovers.put(morning_mail("di"), :unconfirmed))
+  expect not is_allowed(ann, it => it.handovers.remove(morning_mail("di")))
+}
+
+fn tell(edit state: State, reader_id: Text, as_mail_is_taken_for: Text) {
+  told = Told { fact: :waiting(1), on: date("2027-03-01") }
+  state.told.put((reader_id, "open", "to_rate"), Private(reader_id, told))
+  state.handovers.put(morning_mail(as_mail_is_taken_for), :taken)
+}
+
+test "nothing counts as told unless the relay has just taken that person's mail" {
+  rule = "nothing counts as told unless the relay took the mail"
+  expect is_allowed(ann, it => tell(edit it, "cy", "cy"))
+  for (reader_id, other_id) in [("cy", "di"), ("di", "di"), ("ann", "cy")] {
+    expect broken_rule(ann, it => tell(edit it, reader_id, other_id)) == rule
+  }
 }
 
 // ## Invariants

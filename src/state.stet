@@ -4,6 +4,7 @@
 part invariants
 part rules
 
+import time
 import server/members
 import server/private_rows { Private }
 import server/saved_state
@@ -38,6 +39,16 @@ pub data Rating { approves: Bool, note: Note }
 
 pub data Result { actual: Figure, note: Note, chair_id: Text, at: Moment }
 
+// What a morning mail said of one recommendation, under one heading.
+pub type Fact = waiting(version: Int)
+
+pub data Told { fact: Fact, on: time.Date }
+
+// A mail is `unconfirmed` from just before the relay can take it, until it says that it has.
+pub type Handover = unconfirmed | taken
+
+pub const morning_topic = "morning"
+
 pub type State {
   // By user id. Show these to others, and not email addresses.
   pub names: store.Table<Text, UserName> = store.Table(),
@@ -57,6 +68,12 @@ pub type State {
 
   // By user id. Someone who has no row gets morning mail.
   pub morning_mail_is_on: store.Table<Text, Bool> = store.Table(),
+
+  // By reader, topic and day. A mail that's known not to have been taken has no row.
+  pub handovers: store.Table<(Text, Text, time.Date), Handover> = store.Table(),
+
+  // By reader, recommendation and heading. A row's owner is the reader.
+  pub told: store.Table<(Text, Text, Text), Private<Told>> = store.Table(),
 }
 
 pub State is store.Tables
@@ -89,6 +106,8 @@ pub State is saved_state.Stored {
       ratings: _,
       results,
       morning_mail_is_on,
+      handovers: _,
+      told: _,
     } = after
 
     // A chair who is added at the start gives themselves their first name.
@@ -167,6 +186,18 @@ pub State is saved_state.Stored {
       morning_mail_is_on.all_changes(before.morning_mail_is_on, (id, _, _) => id == tx.user_id),
     )
     proved require kept_switches
+
+    kept_handovers = tx.keeps_rule(
+      "a mail is handed over on its own day, and never again once it's taken",
+      mail_goes_once(before, after, tx.now),
+    )
+    proved require kept_handovers
+
+    kept_tellings = tx.keeps_rule(
+      "nothing counts as told unless the relay took the mail",
+      tellings_were_taken(before, after),
+    )
+    proved require kept_tellings
 
     // So no mutation relies on `invariants` to stop it.
     if not tx.skips_proof {

@@ -1,0 +1,62 @@
+// What the scenes about mail share.
+import time
+import zone
+import server/scenarios { Checkpoint, checkpoint, move_clock, wait }
+import ../share/singapore
+import ./office { Office, open_office, write }
+
+// `to` is a name, such as "cy".
+pub data Mail { to: Text, at: Moment, subject: Text, text: Text }
+
+// By day, and then by name.
+pub fn mails(since: Checkpoint) -> List<Mail> {
+  since
+    .outgoing_calls("MAIL")
+    .map(call => Mail {
+      to: call.text.strip_prefix("MAIL ")?.cut('@').0 else panic("a mail begins with its address"),
+      at: zone.parse_email_date(call.header("date"))?.moment() else panic("a mail is dated"),
+      subject: call.header("subject"),
+      text: call.body.replace("\r\n", "\n"),
+    })
+    .sorted_by(it => (singapore.date(it.at), copy it.to))
+}
+
+// Each is like "03-02 08:00 cy".
+pub fn deliveries(since: Checkpoint) -> List<Text> {
+  mails(since).map(it => "{"{it.at + 8h}"[5..16].replace("T", " ")} {it.to}")
+}
+
+pub fn latest_to(name: Str, since: Checkpoint) -> Mail {
+  copy (mails(since).last_where(it => it.to == name) else panic("they weren't mailed"))
+}
+
+// The headings and what's under them, without the links.
+pub fn Mail.lines(self) -> List<Text> {
+  @text.lines().filter(it => not it.is_blank() and not it.contains("https://")).map(it => Text(it))
+}
+
+pub fn moment(day: Str, offset: Duration) -> Moment {
+  (time.parse("{day}T00:00:00+08:00") else panic("that isn't a date")) + offset
+}
+
+fn clock() -> Moment { Moment.checked_from_ms(checkpoint().at) else panic("that's a time") }
+
+// Like `go_to`, but the server lives through 08:00 on each day along the way.
+pub fn live_until(day: Str, offset: Duration = 12h) {
+  loop {
+    morning = moment("{singapore.date(clock() + 16h)}", 8h)
+    if morning > moment(day, offset) { break }
+    move_clock(morning - clock() - 3s)
+    wait(8s)
+  }
+
+  move_clock(moment(day, offset) - clock())
+  wait(3s)
+}
+
+// How each of the ticket's cases begins. Gold's last day for ratings is 31 March.
+pub fn office_with_gold() -> (Office, Text, Checkpoint) {
+  team = open_office()
+  id = write(team.ann, "Gold", "2027-12-01")
+  (team, id, checkpoint())
+}

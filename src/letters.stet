@@ -1,0 +1,117 @@
+// What a mail says, and whether one is due. mailing.stet sends it.
+import time
+import server/members { Member }
+import ../share/dates
+import ../share/singapore
+import ./access { Caller }
+import ./desk
+import ./journal { Entry }
+import ./state { Fact, State }
+
+// A case's name is saved, in the keys of `State.told`.
+pub table Heading | label: Str {
+  results_due     | "Results to enter"
+  to_rate         | "Waiting for your rating"
+  to_lock         | "Ready to lock"
+}
+
+pub data Telling { id: Text, heading: Heading, fact: Fact }
+
+// `tellings` is what its reader hasn't yet been told, including what there was no room to list.
+pub data Letter { subject: Text, text: Text, tellings: List<Telling> = [] }
+
+data Line { telling: Telling, text: Text }
+
+const lines_listed = 20
+
+// Returns none if no mail is due.
+pub fn morning(db: State, people: [Member], reader: Caller, site_url: Href) -> Letter? {
+  theirs = desk.of(db, people, reader)
+  lines = theirs.results_due.map(it => waiting_line(db, reader, it, :results_due, ""))
+    + theirs.to_rate.map(it => rating_line(db, reader, it))
+    + theirs.to_lock.map(it => lock_line(db, reader, it, theirs.ratings_to_come))
+  if lines.is_empty() { return none }
+
+  today = singapore.date(reader.now)
+  tellings = lines.map(it => it.telling).filter(it => is_untold(db, reader, it))
+  is_due = not tellings.is_empty()
+    or theirs.to_rate.any(it => it.rate_by.day_number() - today.day_number() is 0 | 3)
+    or not was_mailed_this_week(db, reader.id, today)
+  if not is_due { return none }
+
+  Letter { subject: subject(lines), text: sections(lines, site_url) + footer(site_url), tellings }
+}
+
+fn is_untold(db: State, reader: Caller, telling: Telling) -> Bool {
+  access.told(db, reader, telling.id, telling.heading.name) != telling.fact
+}
+
+fn was_mailed_this_week(db: State, reader_id: Text, today: time.Date) -> Bool {
+  [0, 1, 2, 3, 4, 5, 6].any(days_ago => {
+    today.plus_days(-days_ago) is some(day)
+      and db.handovers.get((reader_id, state.morning_topic, day)) == :taken
+  })
+}
+
+// ## Lines
+
+fn waiting_line(db: State, reader: Caller, entry: Entry, heading: Heading, more: Str) -> Line {
+  version = journal.opened(db, reader, entry).saved.wording.version
+  Line {
+    telling: Telling { id: entry.id, heading, fact: :waiting(version) },
+    text: "{entry.title} · {entry.author} · Check on {dates.day(entry.check_on)}{more}",
+  }
+}
+
+fn rating_line(db: State, reader: Caller, entry: Entry) -> Line {
+  earlier = access.earlier_rated_version(db, reader, journal.opened(db, reader, entry))
+  revised = if earlier is none { "" } else { " · Revised" }
+  waiting_line(db, reader, entry, :to_rate, " · Rate by {dates.day(entry.rate_by)}{revised}")
+}
+
+fn lock_line(db: State, reader: Caller, entry: Entry, to_come: Map<Text, Int>) -> Line {
+  count = to_come.get(entry.id) else panic("the desk counts them for each that's ready to lock")
+  ratings = entry.rater_count.with_noun("rating", "ratings")
+  waiting_line(db, reader, entry, :to_lock, " · {ratings}, {count} to come")
+}
+
+// ## The text
+
+fn subject(lines: [Line]) -> Text {
+  waiting = Set.of(lines.map(it => it.telling.id)).size
+  "{waiting.with_noun("recommendation is", "recommendations are")} waiting for you"
+}
+
+fn sections(lines: [Line], site_url: Href) -> Text {
+  Heading.all.map(heading => section(lines, heading, site_url)).join("")
+}
+
+fn section(lines: [Line], heading: Heading, site_url: Href) -> Text {
+  var text = "{heading.label}\n\n", count = 0
+  for line in lines {
+    if line.telling.heading != heading { continue }
+    count += 1
+    if count > lines_listed { continue }
+    link: Href = "{site_url}/recommendations/{line.telling.id}"
+    text.add("- {on_one_line(line.text)}\n  {link}\n")
+  }
+
+  if count == 0 { return "" }
+  if count > lines_listed { text.add("- and {count - lines_listed} more\n") }
+  text + "\n"
+}
+
+// Otherwise a title could pass for a line of its own, or make the whole mail invalid.
+fn on_one_line(text: Str) -> Text {
+  var plain = ""
+  for char in text.chars {
+    plain.push_char(if char.is_unsafe_to_print() or char.is_space() { ' ' } else { char })
+  }
+
+  plain
+}
+
+fn footer(site_url: Href) -> Text {
+  link: Href = "{site_url}/account"
+  "You can switch morning mail off at {link}\n"
+}

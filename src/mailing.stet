@@ -1,0 +1,144 @@
+// Sends the mail that letters.stet writes, each at most once.
+import error
+import json { Json }
+import smtp
+import time
+import server/backend { Tx }
+import server/jobs
+import server/mail
+import server/members { Member }
+import server/private_rows { Private }
+import server/rules
+import ../share/singapore
+import ./access
+import ./account
+import ./account_mail
+import ./letters { Letter, Telling }
+import ./mail_settings { Mailer }
+import ./state { database, State, Told }
+
+// One mail that may be due. It holds no text, since each try goes by how things then stand.
+data Errand { reader_id: Text, topic: Text, day: time.Date }
+
+Errand is Json { is_saved = true }
+
+fn Errand.key(self) -> (Text, Text, time.Date) { (@reader_id, @topic, @day) }
+
+data Errands {}
+
+Errands is jobs.Queue {
+  name = "errands"
+  Value = Errand
+}
+
+// An errand ends by itself at midnight.
+const queue_options = jobs.Options {
+  waits: jobs.doubling(10s, 5m),
+  give_up: :not_ever,
+  max_concurrent: 8,
+  try_timeout: mail.try_timeout,
+}
+
+// A relay that hangs is left soon enough for everyone to get their turn within the hour.
+const send_options = mail.Options { command_timeout: 1m, stall_timeout: 1m }
+
+// ## Each morning
+
+// Runs until the server stops. Midnight in UTC is 08:00 in Singapore.
+pub fn start_each_morning() {
+  _ = account_mail.read_settings() catch _ { return }
+  jobs.every(database, "morning mail", 24h, start_morning)
+}
+
+fn start_morning(edit _db: State, edit tx: Tx) {
+  // A server that missed yesterday's turn takes it as it starts, which may be before today's.
+  if singapore.time_of_day(tx.now).hour < 8 { return }
+  for member in account.active(tx.members) {
+    errand = Errand { reader_id: member.id, topic: state.morning_topic, day: singapore.date(tx.now) }
+    Errands {}.add(edit tx, member.id, errand)
+  }
+}
+
+// ## Sending
+
+type Outcome = not_sent | taken(List<Telling>)
+
+data Draft { reader: Member, letter: Letter }
+
+// Runs until the server stops.
+pub fn run_errands() {
+  (mailer, site_url) = account_mail.read_settings() catch _ { return }
+  Errands {}.run(database, :exact, job => deliver(mailer, site_url, job.value), save, queue_options)
+}
+
+// Returns none if there's nothing to send now.
+fn draft(errand: Errand, site_url: Href) -> Draft? {
+  (db, accounts, now) = (database.state(), database.members(), Clock.now())
+  reader = try accounts.get(errand.reader_id)
+  if not is_wanted(db, errand, reader, now) { return none }
+  letter = try letters.morning(db, account.active(accounts), access.mailed(reader, now), site_url)
+  Draft { reader, letter }
+}
+
+fn is_wanted(db: State, errand: Errand, reader: Member, now: Moment) -> Bool {
+  errand.day == singapore.date(now)
+    and account.is_active(reader)
+    and account.gets_morning_mail(db, reader.id)
+    and not db.handovers.has(errand.key())
+}
+
+// If this fails, the relay hasn't taken the mail, and the queue tries again.
+fn deliver(mailer: Mailer, site_url: Href, errand: Errand) -> Outcome {
+  first = draft(errand, site_url) else return :not_sent
+  address = smtp.Address.parse_international(first.reader.name) else return :not_sent
+  message = smtp.Mail {
+    sender: smtp.Mailbox { name: "", address: mailer.sender },
+    to: [smtp.Mailbox { name: "", address }],
+    subject: first.letter.subject,
+    text: first.letter.text,
+  }
+
+  var is_handed_over = false, is_stale = false
+  verdict = mail.try_send_smtp_if(mailer.relay, "", message, send_options, confirm: () => {
+    // A slow relay may have taken minutes to get this far.
+    is_handed_over = draft(errand, site_url) == first
+      and database.change(rules.no_caller(), (db, tx) => hand_over(edit db, tx, errand, first.reader))
+    is_stale = not is_handed_over
+    is_handed_over
+  })
+
+  match verdict {
+    :done(_) => :taken(first.letter.tellings)
+    :outcome_unknown(_) if is_handed_over => :not_sent
+    :retry(_) if is_stale => fail jobs.again_in(1s)
+    :retry(why) | :busy(why) | :give_up(why, _) | :outcome_unknown(why) => {
+      if is_handed_over { database.change(rules.no_caller(), (db, _) => take_back(edit db, errand)) }
+      fail error.other("{why}")
+    }
+  }
+}
+
+// This is saved before the relay can take the mail, so that not even a crash leads to a second one.
+fn hand_over(edit db: State, tx: Tx, errand: Errand, reader: Member) -> Bool {
+  if tx.members.get(reader.id) != reader or not is_wanted(db, errand, reader, tx.now) {
+    return false
+  }
+
+  db.handovers.insert(errand.key(), :unconfirmed)
+  true
+}
+
+fn take_back(edit db: State, errand: Errand) {
+  if db.handovers.get(errand.key()) == :unconfirmed { db.handovers.remove(errand.key()) }
+}
+
+fn save(edit db: State, edit _tx: Tx, errand: Errand, outcome: Outcome) {
+  :taken(tellings) = outcome else return
+  if db.handovers.get(errand.key()) != :unconfirmed { panic("what was taken was handed over") }
+  db.handovers.put(errand.key(), :taken)
+  if errand.topic != state.morning_topic { return }
+  for telling in tellings {
+    told = Private(errand.reader_id, Told { fact: telling.fact, on: errand.day })
+    db.told.put((errand.reader_id, telling.id, telling.heading.name), told)
+  }
+}
