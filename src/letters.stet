@@ -3,9 +3,11 @@ import time
 import server/members { Member }
 import ../share/dates
 import ../share/singapore
+import ../share/status { Status }
 import ./access { Caller }
 import ./desk
 import ./journal { Entry }
+import ./news
 import ./state { Fact, State }
 
 // A case's name is saved, in the keys of `State.told`.
@@ -13,6 +15,7 @@ pub table Heading | label: Str {
   results_due     | "Results to enter"
   to_rate         | "Waiting for your rating"
   to_lock         | "Ready to lock"
+  news            | "Your recommendations"
 }
 
 pub data Telling { id: Text, heading: Heading, fact: Fact }
@@ -30,6 +33,7 @@ pub fn morning(db: State, people: [Member], reader: Caller, site_url: Href) -> L
   lines = theirs.results_due.map(it => waiting_line(db, reader, it, :results_due, ""))
     + theirs.to_rate.map(it => rating_line(db, reader, it))
     + theirs.to_lock.map(it => lock_line(db, reader, it, theirs.ratings_to_come))
+    + news_lines(db, reader)
   if lines.is_empty() { return none }
 
   today = singapore.date(reader.now)
@@ -75,10 +79,33 @@ fn lock_line(db: State, reader: Caller, entry: Entry, to_come: Map<Text, Int>) -
   waiting_line(db, reader, entry, :to_lock, " · {ratings}, {count} to come")
 }
 
+// Latest check date first.
+fn news_lines(db: State, reader: Caller) -> List<Line> {
+  var dated = List<(Int, Line)>()
+  for id in db.recommendations.keys_in(:all) {
+    if db.recommendations.read(id, row => row.owner == reader.id) != true { continue }
+    found = access.visible(db, reader, id) else panic("an author can open their own")
+    fact = news.of(db, reader, found, access.told(db, reader, id, Heading.news.name)) else continue
+    proposal = found.saved.wording.proposal
+    text = "{proposal.title} · {how_it_stands(fact, access.status(db, found, reader.now))}"
+    dated.push(
+      (proposal.check_on.day_number(), Line { telling: Telling { id, heading: :news, fact }, text })
+    )
+  }
+
+  dated.sorted_by(it => -it.0).map(it => it.1)
+}
+
+fn how_it_stands(fact: Fact, status: Status) -> Text {
+  if fact is :judged(verdict) { return verdict.nickname }
+  if status == :due { "Locked · {status.label}" } else { status.label }
+}
+
 // ## The text
 
 fn subject(lines: [Line]) -> Text {
-  waiting = Set.of(lines.map(it => it.telling.id)).size
+  waiting = Set.of(lines.filter(it => it.telling.heading != :news).map(it => it.telling.id)).size
+  if waiting == 0 { return "There's news of your recommendations" }
   "{waiting.with_noun("recommendation is", "recommendations are")} waiting for you"
 }
 

@@ -18,8 +18,8 @@ test "case 1: raters are mailed at once, weekly, and as the last day nears" with
     (_, _, since) = office_with_gold()
     live_until("2027-04-20")
     expect deliveries(since)
-      == to_the_raters(["03-02", "03-09", "03-16", "03-23", "03-28", "03-31"])
-    for mail in mails(since) {
+      == to_the_raters(["03-02", "03-09", "03-16", "03-23", "03-28", "03-31"]) + ["04-01 08:00 ann"]
+    for mail in mails(since).filter(it => it.to != "ann") {
       expect mail.subject == "1 recommendation is waiting for you"
       expect mail.lines() == ["Waiting for your rating", gold_to_rate]
     }
@@ -79,7 +79,8 @@ test "case 3: the chair is told what's ready to lock, and when its result is due
 
     lock(team.chair, id)
     live_until("2027-12-08")
-    expect deliveries(since) == ["03-03 08:00 chair", "12-01 08:00 chair", "12-08 08:00 chair"]
+    expect deliveries(since)
+      == ["03-03 08:00 chair", "03-04 08:00 ann", "12-01 08:00 chair", "12-08 08:00 chair"]
     expect latest_to("chair", since).lines()
       == ["Results to enter", "- Gold · ann · Check on 1 Dec 2027"]
   })

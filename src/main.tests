@@ -1,4 +1,5 @@
 // Scenes run the real main on a simulated network, disk and clock.
+import server/rules
 import server/scenarios
 
 // Starts the server and runs a scene.
@@ -11,5 +12,18 @@ pub fn play(scene: fn()) {
     "SITE_URL=https://app.example",
   ]
 
-  scenarios.run(main, settings: settings, scene)
+  scenarios.run(main_or_forget, settings: settings, scene)
+}
+
+fn main_or_forget() -> u8 {
+  if Env.get("FORGET") != "yes" { return main() }
+  forget() catch e { panic("{e}") }
+  0
+}
+
+// If no morning mail has been sent, this leaves the data as a release without it would have.
+fn forget() {
+  with saved_state.Store = database.open(state.store_options) {
+    database.change(rules.no_caller(), (db, _) => db.mail_began_at = none)
+  }
 }

@@ -14,6 +14,7 @@ import ../share/last_days { LastDays }
 import ../share/proposal { Proposal }
 import ../share/roles { Role }
 import ../share/singapore
+import ../share/verdict { Verdict }
 
 // A form shows the message that follows each `where`.
 pub type UserName = Text
@@ -40,7 +41,7 @@ pub data Rating { approves: Bool, note: Note }
 pub data Result { actual: Figure, note: Note, chair_id: Text, at: Moment }
 
 // What a morning mail said of one recommendation, under one heading.
-pub type Fact = waiting(version: Int)
+pub type Fact = waiting(version: Int) | locked | lapsed | judged(Verdict)
 
 pub data Told { fact: Fact, on: time.Date }
 
@@ -74,6 +75,9 @@ pub type State {
 
   // By reader, recommendation and heading. A row's owner is the reader.
   pub told: store.Table<(Text, Text, Text), Private<Told>> = store.Table(),
+
+  // When a release with morning mail first started. Nothing from before then is news.
+  pub mail_began_at: Moment? = none,
 }
 
 pub State is store.Tables
@@ -108,6 +112,7 @@ pub State is saved_state.Stored {
       morning_mail_is_on,
       handovers: _,
       told: _,
+      mail_began_at: _,
     } = after
 
     // A chair who is added at the start gives themselves their first name.
