@@ -54,14 +54,20 @@ fn start_morning(edit _db: State, edit tx: Tx) {
   // A server that missed yesterday's turn takes it as it starts, which may be before today's.
   if singapore.time_of_day(tx.now).hour < 8 { return }
   for member in account.active(tx.members) {
-    errand = Errand { reader_id: member.id, topic: state.morning_topic, day: singapore.date(tx.now) }
+    errand = Errand {
+      reader_id: member.id,
+      topic: state.morning_topic,
+      day: singapore.date(tx.now),
+    }
+
     Errands {}.add(edit tx, member.id, errand)
   }
 }
 
 // ## Sending
 
-type Outcome = not_sent | taken(List<Telling>)
+// None of these is tried again.
+type Outcome = not_due | failed | taken(List<Telling>)
 
 data Draft { reader: Member, letter: Letter }
 
@@ -89,8 +95,10 @@ fn is_wanted(db: State, errand: Errand, reader: Member, now: Moment) -> Bool {
 
 // If this fails, the relay hasn't taken the mail, and the queue tries again.
 fn deliver(mailer: Mailer, site_url: Href, errand: Errand) -> Outcome {
-  first = draft(errand, site_url) else return :not_sent
-  address = smtp.Address.parse_international(first.reader.name) else return :not_sent
+  // An earlier try was cut short, and the relay may have taken it.
+  if database.state().handovers.get(errand.key()) == :unconfirmed { return :failed }
+  first = draft(errand, site_url) else return :not_due
+  address = smtp.Address.parse_international(first.reader.name) else return :failed
   message = smtp.Mail {
     sender: smtp.Mailbox { name: "", address: mailer.sender },
     to: [smtp.Mailbox { name: "", address }],
@@ -102,17 +110,24 @@ fn deliver(mailer: Mailer, site_url: Href, errand: Errand) -> Outcome {
   verdict = mail.try_send_smtp_if(mailer.relay, "", message, send_options, confirm: () => {
     // A slow relay may have taken minutes to get this far.
     is_handed_over = draft(errand, site_url) == first
-      and database.change(rules.no_caller(), (db, tx) => hand_over(edit db, tx, errand, first.reader))
+      and database.change(
+        rules.no_caller(),
+        (db, tx) => hand_over(edit db, tx, errand, first.reader),
+      )
     is_stale = not is_handed_over
     is_handed_over
   })
 
   match verdict {
     :done(_) => :taken(first.letter.tellings)
-    :outcome_unknown(_) if is_handed_over => :not_sent
+    :outcome_unknown(_) if is_handed_over => :failed
     :retry(_) if is_stale => fail jobs.again_in(1s)
     :retry(why) | :busy(why) | :give_up(why, _) | :outcome_unknown(why) => {
-      if is_handed_over { database.change(rules.no_caller(), (db, _) => take_back(edit db, errand)) }
+      database.change(rules.no_caller(), (db, _) => {
+        if is_handed_over { take_back(edit db, errand) }
+        db.latest_mail_failed.put(errand.reader_id, true)
+      })
+
       fail error.other("{why}")
     }
   }
@@ -133,6 +148,8 @@ fn take_back(edit db: State, errand: Errand) {
 }
 
 fn save(edit db: State, edit _tx: Tx, errand: Errand, outcome: Outcome) {
+  if outcome is :not_due { return }
+  db.latest_mail_failed.put(errand.reader_id, outcome is :failed)
   :taken(tellings) = outcome else return
   if db.handovers.get(errand.key()) != :unconfirmed { panic("what was taken was handed over") }
   db.handovers.put(errand.key(), :taken)

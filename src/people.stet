@@ -32,6 +32,7 @@ pub data Person {
   is_invited: Bool,
   is_disabled: Bool,
   gets_morning_mail: Bool,
+  latest_mail_failed: Bool,
   may_change: Bool,
 }
 
@@ -45,6 +46,7 @@ export query list(staff: Staff) -> List<Person> {
     is_invited: member.invited,
     is_disabled: member.disabled,
     gets_morning_mail: account.gets_morning_mail(db, member.id),
+    latest_mail_failed: db.latest_mail_failed.get(member.id) == true,
     may_change: member.id != staff.id,
   })
 }

@@ -73,6 +73,9 @@ pub type State {
   // By reader, topic and day. A mail that's known not to have been taken has no row.
   pub handovers: store.Table<(Text, Text, time.Date), Handover> = store.Table(),
 
+  // By user id.
+  pub latest_mail_failed: store.Table<Text, Bool> = store.Table(),
+
   // By reader, recommendation and heading. A row's owner is the reader.
   pub told: store.Table<(Text, Text, Text), Private<Told>> = store.Table(),
 
@@ -111,6 +114,7 @@ pub State is saved_state.Stored {
       results,
       morning_mail_is_on,
       handovers: _,
+      latest_mail_failed: _,
       told: _,
       mail_began_at: _,
     } = after

@@ -10,7 +10,7 @@ import ../../share/roles { Role }
 import ../../src/people { Person }
 import ./layout { Field, Shell }
 
-data Row { id: Text, name: Text, email: Text, role: Text, status: Text, mail: Text }
+data Row { id: Text, name: Text, email: Text, role: Text, status: Text, morning_mail: Text, latest_mail: Text }
 
 Row is fields.Fields
 
@@ -23,8 +23,15 @@ fn row_for(person: Person) -> Row {
     "Active"
   }
 
-  mail = if person.gets_morning_mail { "On" } else { "Off" }
-  Row { id: person.id, name: person.name, email: person.email, role: person.role.label, status, mail }
+  Row {
+    id: person.id,
+    name: person.name,
+    email: person.email,
+    role: person.role.label,
+    status,
+    morning_mail: if person.gets_morning_mail { "On" } else { "Off" },
+    latest_mail: if person.latest_mail_failed { "Failed" } else { "" },
+  }
 }
 
 view PeopleScreen() at "/people" in Shell {
@@ -34,7 +41,8 @@ view PeopleScreen() at "/people" in Shell {
     data_table.column("email", "Email"),
     data_table.column("role", "Role"),
     data_table.column("status", "Status"),
-    data_table.column("mail", "Morning mail"),
+    data_table.column("morning_mail", "Morning mail"),
+    data_table.column("latest_mail", "Latest mail"),
     data_table.actions_column("Actions"),
   ]
   live table = data_table.table(
@@ -60,6 +68,9 @@ view PeopleScreen() at "/people" in Shell {
     view cell(row, field) {
       match field {
         "status" => <span class="badge" class.success={row.status == "Active"}>{row.status}</span>
+        "latest_mail" => if not row.latest_mail.is_empty() {
+          <span class="badge danger">{row.latest_mail}</span>
+        }
         "actions" => if @everyone.first_where(it => it.id == row.id) is some(person) {
           <PersonMenu person={person}/>
         }
