@@ -10,4 +10,9 @@ pub fn month(date: time.Date) -> Text {
 
 pub fn day_of(moment: Moment) -> Text { day(singapore.date(moment)) }
 
+pub fn day_and_time(moment: Moment) -> Text {
+  clock = singapore.time_of_day(moment)
+  "{day_of(moment)} at {clock.hour.zero_pad(2)}:{clock.minute.zero_pad(2)}"
+}
+
 expect day(time.Date { year: 2027, month: 12, day: 3 }) == "3 Dec 2027"

@@ -1,7 +1,7 @@
 // Who may do what to a recommendation, and when. Each refusal says why.
 part of access
 
-pub type Action = revise | withdraw | rate | lock | enter_result | correct_result
+pub type Action = revise | withdraw | rate | lock | enter_result | correct_result | chase
 
 // Returns the recommendation if the caller may do `action` to it now, and otherwise says why not.
 pub fn permit(db: State, caller: Caller, id: Str, action: Action) -> Found {
@@ -36,6 +36,11 @@ pub fn allowed(db: State, caller: Caller, found: Found) -> List<Action> {
 pub fn why_not_lock(db: State, caller: Caller, found: Found) -> Text? {
   if caller.role != :chair or status(db, found, caller.now) is not :open | :closed { return none }
   refusal(db, caller, found, :lock)
+}
+
+// Only a chair is told.
+pub fn last_chased_at(db: State, caller: Caller, found: Found) -> Moment? {
+  if caller.role == :chair { db.chases.get(found.id) } else { none }
 }
 
 pub fn refusal(db: State, caller: Caller, found: Found, action: Action) -> Text? {
@@ -73,6 +78,15 @@ pub fn refusal(db: State, caller: Caller, found: Found, action: Action) -> Text?
         and has_result(db, found) == (action == :correct_result))
   }
 
+  claim if action == :chase {
+    (result is none)
+      == (not is_mine
+        and caller.role == :chair
+        and takes_ratings
+        and not (db.chases.row(found.id) is some(at)
+          and singapore.date(at) == singapore.date(caller.now)))
+  }
+
   is_author = caller.id == found.author_id
   if wrong_person(action, caller.role, is_author) is some(reason) { return reason }
   standing = status(db, found, caller.now)
@@ -86,6 +100,10 @@ pub fn refusal(db: State, caller: Caller, found: Found, action: Action) -> Text?
     }
 
     return "{so_far} A lock needs two ratings, or one after {dates.day(last_days_of(db, found).ratings)}."
+  }
+
+  if action == :chase and db.chases.get(found.id).map(singapore.date) == singapore.date(caller.now) {
+    return "This has already been chased today."
   }
 
   // This can only happen if the server's clock is set back, as after it has run fast.
@@ -102,7 +120,7 @@ fn missed_day(db: State, found: Found, action: Action, now: Moment) -> Text? {
   match action {
     :revise | :withdraw if has_closed(found, last.changes, now) =>
       "The last day for changes was {dates.day(last.changes)}, so it's too late for that."
-    :rate if has_closed(found, last.ratings, now) =>
+    :rate | :chase if has_closed(found, last.ratings, now) =>
       "The last day for ratings was {dates.day(last.ratings)}, so it's too late for that."
     :lock if has_closed(found, last.ratings, now) and not is_rated(db, found) =>
       "Nobody rated this wording by {dates.day(last.ratings)}, so it's too late to lock it."
@@ -116,8 +134,8 @@ table wrong_person(action: Action, role: Role, is_author: Bool) -> Str? {
   :revise or :withdraw                      | :chair                 | _     => "As chair, you can no longer change what you recommended."
   :rate                                     | _                      | true  => "You can't rate your own recommendation."
   :rate                                     | :adviser               | _     => "Only the committee rates recommendations."
-  :lock or :enter_result or :correct_result | :adviser or :committee | _     => "Only the chair can do that."
-  :lock or :enter_result or :correct_result | _                      | true  => "You wrote this, so another chair has to do that."
+  :lock or :enter_result or :correct_result or :chase | :adviser or :committee | _     => "Only the chair can do that."
+  :lock or :enter_result or :correct_result or :chase | _                      | true  => "You wrote this, so another chair has to do that."
   _                                         | _                      | _     => none
 }
 

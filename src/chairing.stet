@@ -1,13 +1,36 @@
-// What the chair does to a recommendation: locking it, and later entering what happened.
+// What the chair does to a recommendation: chasing its ratings, locking it, and later entering what happened.
 import calls { Seen }
-import server/backend { Tx }
+import server/backend { After, Tx, User }
 import server/private_rows { Private }
 import ../share/figures { Figure }
 import ./access { Found, saved_in }
+import ./account
+import ./account_mail
+import ./mailing
+import ./rating
 import ./state { Lock, Recommendation, Result, State }
 
 pub type Note = state.Note
 pub type Reason = state.Reason
+
+// Checking the mail settings needs a port, which a transaction can't use.
+export mutation chase(_: User, id: Text) -> After<Chase, ()> {
+  account_mail.check_can_send()
+  After(Chase { id })
+}
+
+data Chase { id: Text }
+
+Chase is backend.Change {
+  fn save(self, _: User, edit db: State, edit tx: Tx) {
+    found = access.permit(db, access.acting(tx), @id, :chase)
+    awaited = account.active(tx.members)
+      .filter(it => it.id != tx.user_id and rating.is_awaited(db, found, it, tx.now))
+    if awaited.is_empty() { fail calls.forbidden("Nobody else has yet to rate this.") }
+    db.chases.put(@id, tx.now)
+    mailing.send_today(edit tx, awaited, @id)
+  }
+}
 
 export mutation lock(edit db: State, edit tx: Tx, id: Text, version: Seen<Int>) {
   claim succeeds

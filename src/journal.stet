@@ -105,7 +105,7 @@ spec fn is_at(db: State, caller: Caller, id: Text, author_id: Str, status: Statu
     and access.status(db, found, caller.now) == status
 }
 
-fn entry(db: State, caller: Caller, found: Found) -> Entry {
+pub fn entry(db: State, caller: Caller, found: Found) -> Entry {
   claim result.id == found.id and result.author_id == found.author_id
   claim result.check_on == found.saved.wording.proposal.check_on
   claim result.status == access.status(db, found, caller.now)

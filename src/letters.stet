@@ -46,6 +46,20 @@ pub fn morning(db: State, people: [Member], reader: Caller, site_url: Href) -> L
   Letter { subject: subject(lines), text: sections(lines, site_url) + footer(site_url), tellings }
 }
 
+// Returns none if they can no longer rate it, or have done so.
+pub fn chase(db: State, reader: Caller, id: Str, site_url: Href) -> Letter? {
+  found = try access.visible(db, reader, id)
+  if access.refusal(db, reader, found, :rate) is not none or access.rater_ids(db, found).has(reader.id) {
+    return none
+  }
+
+  entry = journal.entry(db, reader, found)
+  Letter {
+    subject: "Please rate: {on_one_line(entry.title)}",
+    text: sections([rating_line(db, reader, entry)], site_url),
+  }
+}
+
 fn is_untold(db: State, reader: Caller, telling: Telling) -> Bool {
   access.told(db, reader, telling.id, telling.heading.name) != telling.fact
 }

@@ -24,6 +24,8 @@ Errand is Json { is_saved = true }
 
 fn Errand.key(self) -> (Text, Text, time.Date) { (@reader_id, @topic, @day) }
 
+fn Errand.is_chase(self) -> Bool { @topic != state.morning_topic }
+
 data Errands {}
 
 Errands is jobs.Queue {
@@ -42,6 +44,12 @@ const queue_options = jobs.Options {
 // A relay that hangs is left soon enough for everyone to get their turn within the hour.
 const send_options = mail.Options { command_timeout: 1m, stall_timeout: 1m }
 
+pub fn send_today(edit tx: Tx, readers: [Member], topic: Str) {
+  for reader in readers {
+    Errands {}.add(edit tx, reader.id, Errand { reader_id: reader.id, topic, day: singapore.date(tx.now) })
+  }
+}
+
 // ## Each morning
 
 // Runs until the server stops. Midnight in UTC is 08:00 in Singapore.
@@ -53,15 +61,7 @@ pub fn start_each_morning() {
 fn start_morning(edit _db: State, edit tx: Tx) {
   // A server that missed yesterday's turn takes it as it starts, which may be before today's.
   if singapore.time_of_day(tx.now).hour < 8 { return }
-  for member in account.active(tx.members) {
-    errand = Errand {
-      reader_id: member.id,
-      topic: state.morning_topic,
-      day: singapore.date(tx.now),
-    }
-
-    Errands {}.add(edit tx, member.id, errand)
-  }
+  send_today(edit tx, account.active(tx.members), state.morning_topic)
 }
 
 // ## Sending
@@ -74,7 +74,7 @@ data Draft { reader: Member, letter: Letter }
 // Runs until the server stops.
 pub fn run_errands() {
   (mailer, site_url) = account_mail.read_settings() catch _ { return }
-  Errands {}.run(database, :exact, job => deliver(mailer, site_url, job.value), save, queue_options)
+  Errands {}.run(database, :exact, job => deliver(mailer, site_url, job), save, queue_options)
 }
 
 // Returns none if there's nothing to send now.
@@ -82,21 +82,34 @@ fn draft(errand: Errand, site_url: Href) -> Draft? {
   (db, accounts, now) = (database.state(), database.members(), Clock.now())
   reader = try accounts.get(errand.reader_id)
   if not is_wanted(db, errand, reader, now) { return none }
-  letter = try letters.morning(db, account.active(accounts), access.mailed(reader, now), site_url)
+  caller = access.mailed(reader, now)
+  letter = if errand.is_chase() {
+    try letters.chase(db, caller, errand.topic, site_url)
+  } else {
+    try letters.morning(db, account.active(accounts), caller, site_url)
+  }
+
   Draft { reader, letter }
 }
 
 fn is_wanted(db: State, errand: Errand, reader: Member, now: Moment) -> Bool {
   errand.day == singapore.date(now)
     and account.is_active(reader)
-    and account.gets_morning_mail(db, reader.id)
+    and (errand.is_chase() or account.gets_morning_mail(db, reader.id))
     and not db.handovers.has(errand.key())
 }
 
 // If this fails, the relay hasn't taken the mail, and the queue tries again.
-fn deliver(mailer: Mailer, site_url: Href, errand: Errand) -> Outcome {
+fn deliver(mailer: Mailer, site_url: Href, job: jobs.Job<Errand>) -> Outcome {
+  errand = job.value
+
   // An earlier try was cut short, and the relay may have taken it.
   if database.state().handovers.get(errand.key()) == :unconfirmed { return :failed }
+
+  // The server was down until midnight, so no try has recorded that this chase never went.
+  is_missed = job.earlier_tries == 0 and singapore.has_ended(errand.day, Clock.now())
+  if is_missed and errand.is_chase() { return :failed }
+
   first = draft(errand, site_url) else return :not_due
   address = smtp.Address.parse_international(first.reader.name) else return :failed
   message = smtp.Mail {
@@ -153,7 +166,7 @@ fn save(edit db: State, edit _tx: Tx, errand: Errand, outcome: Outcome) {
   :taken(tellings) = outcome else return
   if db.handovers.get(errand.key()) != :unconfirmed { panic("what was taken was handed over") }
   db.handovers.put(errand.key(), :taken)
-  if errand.topic != state.morning_topic { return }
+  if errand.is_chase() { return }
   for telling in tellings {
     told = Private(errand.reader_id, Told { fact: telling.fact, on: errand.day })
     db.told.put((errand.reader_id, telling.id, telling.heading.name), told)

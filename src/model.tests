@@ -34,6 +34,7 @@ data Case {
   is_locked: Bool = false,
   is_withdrawn: Bool = false,
   figures: List<Int> = [],
+  chased_on: Int? = none,
 }
 
 fn Case.last_day_for_changes(self) -> Int { @first_day + min((@check_day - @first_day) / 4, 7) }
@@ -52,6 +53,8 @@ fn Case.allows(self, action: Action, person: Int, role: Role, today: Int) -> Boo
       and @votes.size >= if today <= @last_day_for_ratings() { 2 } else { 1 }
     :enter_result => is_other_chair and @is_locked and is_due and @figures.is_empty()
     :correct_result => is_other_chair and not @figures.is_empty()
+    :chase =>
+      is_other_chair and is_open and today <= @last_day_for_ratings() and @chased_on != today
   }
 }
 
@@ -103,6 +106,12 @@ fn Case.proposal(self) -> Proposal {
   proposal
 }
 
+fn World.yet_to_rate(self, case: Case) -> List<Int> {
+  [0, 1, 2, 3, 4].filter(
+    it => case.allows(:rate, it, @members[it].role, @today) and not case.votes.has(it)
+  )
+}
+
 fn World.write(edit self, author: Int, direction: Direction, days_ahead: Int) {
   case = Case { id: "", author, direction, first_day: @today, check_day: @today + days_ahead }
   reply = @members[author].client.post_call(Server.recommendations.write(case.proposal()))
@@ -142,6 +151,10 @@ fn World.attempt(edit self, person: Int, action: Action, index: Int, choice: Int
       next.is_locked = true
       client.post_call(Server.chairing.lock(id, version))
     }
+    :chase => {
+      next.chased_on = @today
+      client.post_call(Server.chairing.chase(id))
+    }
     :enter_result => {
       next.figures.push(7 + choice)
       client.post_call(Server.chairing.enter_result(id, figure, ""))
@@ -157,6 +170,8 @@ fn World.attempt(edit self, person: Int, action: Action, index: Int, choice: Int
   expected = if role == :adviser and person != case.author {
     404
   } else if not case.allows(action, person, role, @today) {
+    403
+  } else if action == :chase and @yet_to_rate(case).all(it => it == person) {
     403
   } else if action == :revise and next.last_day_for_changes() < @today {
     400
@@ -226,7 +241,7 @@ test "the server agrees with a plain model of the office" (seed: u16) with scena
 
       for index in 0..world.cases.size {
         for _ in 0..3 {
-          world.attempt(dice.below(5), Action.all[dice.below(6)], index, dice.below(3))
+          world.attempt(dice.below(5), Action.all[dice.below(7)], index, dice.below(3))
         }
 
         // Left to chance, few would be revised, or get as far as a verdict.
@@ -235,7 +250,7 @@ test "the server agrees with a plain model of the office" (seed: u16) with scena
         }
 
         for _ in 0..dice.below(5) { world.attempt(dice.below(5), :rate, index, dice.below(3)) }
-        for action in [Action.lock, :enter_result, :correct_result] {
+        for action in [Action.chase, :lock, :enter_result, :correct_result] {
           if dice.below(2) == 0 { world.attempt(first_chair, action, index, dice.below(3)) }
         }
       }

@@ -23,6 +23,7 @@ pub data Details {
   actions: List<Action>,
   why_not_revise: Text?,
   why_not_lock: Text?,
+  last_chased_at: Moment?,
   wording: Wording,
   first_written_at: Moment,
   last_days: LastDays,
@@ -60,6 +61,7 @@ export query details(user: User, db: State, now: Now, id: Text) -> Details {
     actions: access.allowed(db, caller, found),
     why_not_revise: access.refusal(db, caller, found, :revise),
     why_not_lock: access.why_not_lock(db, caller, found),
+    last_chased_at: access.last_chased_at(db, caller, found),
     wording: shown_wording(found.saved.wording),
     first_written_at: access.wording(db, found, 1).written_at,
     last_days: access.last_days_of(db, found),

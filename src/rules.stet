@@ -166,6 +166,19 @@ fn results_are_allowed(before: State, after: State, tx: saved_state.Tx) -> Bool 
 
 // ## Mail
 
+fn chases_are_allowed(before: State, after: State, tx: saved_state.Tx) -> Bool {
+  after.chases.all_changes(before.chases, (id, old_row, new_row) => {
+    row = before.recommendations.get(id) else return false
+    is_chair(tx)
+      and row.owner != tx.user_id
+      and new_row == tx.now
+      and not (old_row is some(at) and singapore.date(at) == singapore.date(tx.now))
+      and inside(row).stage is :open
+      and last_days_with(before, id, inside(row).wording) is some(last)
+      and not singapore.has_ended(last.ratings, tx.now)
+  })
+}
+
 fn mail_goes_once(before: State, after: State, now: Moment) -> Bool {
   after.handovers.all_changes(before.handovers, (key, old_row, new_row) => match old_row {
     none => new_row == :unconfirmed and key.2 == singapore.date(now)

@@ -64,6 +64,7 @@ fn starting_state() -> State {
 
   state.ratings.insert(("revised", 2, "di"), rating_by("di", true))
   state.results.insert(("locked", 0), result_from("chair"))
+  state.chases.insert("revised", date("2027-03-05").start_of_day() - 8h)
   state.handovers.insert(morning_mail("cy"), :unconfirmed)
   state.handovers.insert(morning_mail("di"), :taken)
   state
@@ -279,6 +280,19 @@ test "a figure is never changed or erased" {
 }
 
 // ## Mail
+
+fn may_chase(actor: Actor, id: Str) -> Bool {
+  is_allowed(actor, it => it.chases.put(id, date(actor.day).start_of_day()))
+}
+
+test "a chair chases someone else's, once a day, while ratings are open" {
+  expect may_chase(chair, "open") and may_chase(on_day(chair, "2027-03-31"), "revised")
+  expect not may_chase(each(cy, Actor { ..ann, role: :chair }), "open")
+  expect not may_chase(chair, each("locked", "withdrawn", "missing"))
+  expect not may_chase(on_day(chair, each("2027-03-05", "2027-04-01")), "revised")
+  expect not is_allowed(chair, it => it.chases.put("open", Moment.epoch()))
+  expect not is_allowed(chair, it => it.chases.remove("revised"))
+}
 
 test "nobody switches someone else's morning mail, not even a chair" {
   expect is_allowed(ann, it => it.morning_mail_is_on.put("ann", false))

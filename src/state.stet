@@ -48,6 +48,7 @@ pub data Told { fact: Fact, on: time.Date }
 // A mail is `unconfirmed` from just before the relay can take it, until it says that it has.
 pub type Handover = unconfirmed | taken
 
+// A chase's topic is its recommendation's id.
 pub const morning_topic = "morning"
 
 pub type State {
@@ -66,6 +67,9 @@ pub type State {
   // By recommendation, and then in order from 0. Each after the first is a correction. A row's
   // owner is the recommendation's author.
   pub results: store.Table<(Text, Int), Private<Result>> = store.Table(),
+
+  // When each recommendation was last chased.
+  pub chases: store.Table<Text, Moment> = store.Table(),
 
   // By user id. Someone who has no row gets morning mail.
   pub morning_mail_is_on: store.Table<Text, Bool> = store.Table(),
@@ -112,6 +116,7 @@ pub State is saved_state.Stored {
       earlier_wordings: _,
       ratings: _,
       results,
+      chases: _,
       morning_mail_is_on,
       handovers: _,
       latest_mail_failed: _,
@@ -189,6 +194,12 @@ pub State is saved_state.Stored {
       results.all_old_rows(before.results, _ => false),
     )
     proved require kept_figures
+
+    kept_chases = tx.keeps_rule(
+      "a chair chases someone else's, once a day, while ratings are open",
+      chases_are_allowed(before, after, tx),
+    )
+    proved require kept_chases
 
     kept_switches = tx.keeps_rule(
       "nobody switches someone else's morning mail",

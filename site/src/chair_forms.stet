@@ -3,12 +3,29 @@ import calls { Seen }
 import icons { Icon }
 import locale
 import widgets/dialog
+import widgets/toasts
 import ../../share/dates
 import ../../share/figures
 import ../../share/proposal { Target }
 import ../../src/chairing
 import ../../src/reading { Details }
 import ./layout { Field, TextArea }
+
+pub view ChaseButton(details: Details) {
+  if details.actions.has(:chase) {
+    <button
+      on.click={
+        await Server.chairing.chase(details.id)
+        toasts.show("A mail is on its way to those who have yet to rate.", kind: :success)
+      }
+    >
+      <Icon name={icons.bell}/>"Chase ratings"
+    </button>
+  }
+  if details.last_chased_at is some(at) {
+    <small class="muted chased">"Last chased on {dates.day_and_time(at)}"</small>
+  }
+}
 
 pub view LockButton(details: Details, version: Seen<Int>, yet_to_rate: List<Text>) {
   <button

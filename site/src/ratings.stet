@@ -6,7 +6,7 @@ import widgets/toasts
 import ../../src/rating { Opinion, Rater }
 import ../../src/reading { Details }
 import ./badges { approvals }
-import ./chair_forms { LockButton }
+import ./chair_forms { ChaseButton, LockButton }
 import ./layout { TextArea }
 
 pub view RatingForm(details: Details, version: Seen<Int>) {
@@ -76,6 +76,7 @@ pub view RatingsCard(details: Details, version: Seen<Int>, yet_to_rate: List<Tex
         <li class="muted"><Avatar name={name}/><span>{name}</span><small>"Not yet"</small></li>
       }
     </ul>
+    <ChaseButton details={details}/>
     if details.actions.has(:lock) {
       <LockButton details={details} version={version} yet_to_rate={yet_to_rate}/>
     }
