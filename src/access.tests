@@ -13,6 +13,7 @@ import ./office {
 import ./rating
 import ./people { id_of, invited }
 import ./recommendations
+import ./chairing
 
 // This fails if an adviser can see or change what's another's, or use what's only for the committee
 // or the chair. It finds each export by itself. It can't see a leak by `yet_to_rate`, whose reply
@@ -35,6 +36,10 @@ fn set_up_users(name: Str) -> Customer {
   // The committee serves every adviser, so its names mustn't look like this one's data.
   (chair, (member, _)) = (signed_in("chair"), invited("member-{name.size}", :committee))
   (leaver, leaver_id) = invited("left-{name.size}", :committee)
+
+  // Their morning mails rightly list both advisers' work, which the test would take for a leak.
+  // letters.tests and model.tests say what those have in them, and that a leaver gets none.
+  for reader in [chair, member, leaver] { reader.send(Server.account.set_morning_mail(false)) }
   chair.send(Server.people.invite("asked-{name}", "asked-{name}@example.com", :adviser))
   chair.send(Server.people.withdraw(id_of(chair, "asked-{name}")))
   take_through_every_step(name, adviser, member, chair)
@@ -54,6 +59,7 @@ fn set_up_users(name: Str) -> Customer {
 fn take_through_every_step(name: Str, adviser: TestClient, member: TestClient, chair: TestClient) {
   open = write(adviser, "Buy {name}", "2028-01-01")
   revise(adviser, open, proposal("Buy more {name}", "2028-01-01"))
+  chair.send(Server.chairing.chase(open))
   for rater in [member, chair] { rate(rater, open, :sound, version: 2) }
 
   now = Moment.checked_from_ms(checkpoint().at) else panic("that's a time")
@@ -78,6 +84,21 @@ test "only the chair can tell what someone's email address is" with scenarios {
       () => chair.post_call(Server.people.invite("Ann", "ann@example.com", :adviser)),
       () => chair.post_call(Server.people.invite("Ann", "amy@example.com", :adviser)),
     )
+  })
+}
+
+test "only a chair can tell who has switched mail off, or what has been chased" with scenarios {
+  set_time_limit(5m)
+  is_chase = each(false, true)
+  two_worlds.run(play, worlds => {
+    team = open_office()
+    id = write(team.ann)
+    rate(team.cy, id, :sound)
+    owner = if is_chase { team.chair } else { team.di }
+    _ = worlds.secretly(owner: owner, outsiders: [team.ann, team.cy], () => {
+      if is_chase { return owner.post_call(Server.chairing.chase(id)) }
+      owner.post_call(Server.account.set_morning_mail(false))
+    })
   })
 }
 

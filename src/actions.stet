@@ -102,7 +102,8 @@ pub fn refusal(db: State, caller: Caller, found: Found, action: Action) -> Text?
     return "{so_far} A lock needs two ratings, or one after {dates.day(last_days_of(db, found).ratings)}."
   }
 
-  if action == :chase and db.chases.get(found.id).map(singapore.date) == singapore.date(caller.now) {
+  if action == :chase
+      and db.chases.get(found.id).map(singapore.date) == singapore.date(caller.now) {
     return "This has already been chased today."
   }
 
@@ -130,13 +131,13 @@ fn missed_day(db: State, found: Found, action: Action, now: Moment) -> Text? {
 
 // In these tables, the first row that matches wins.
 table wrong_person(action: Action, role: Role, is_author: Bool) -> Str? {
-  :revise or :withdraw                      | _                      | false => "Only its author can revise or withdraw a recommendation."
-  :revise or :withdraw                      | :chair                 | _     => "As chair, you can no longer change what you recommended."
-  :rate                                     | _                      | true  => "You can't rate your own recommendation."
-  :rate                                     | :adviser               | _     => "Only the committee rates recommendations."
-  :lock or :enter_result or :correct_result or :chase | :adviser or :committee | _     => "Only the chair can do that."
-  :lock or :enter_result or :correct_result or :chase | _                      | true  => "You wrote this, so another chair has to do that."
-  _                                         | _                      | _     => none
+  :revise or :withdraw | _                                | false                  => "Only its author can revise or withdraw a recommendation."
+  :revise or :withdraw | :chair                           | _                      => "As chair, you can no longer change what you recommended."
+  :rate                | _                                | true                   => "You can't rate your own recommendation."
+  :rate                | :adviser                         | _                      => "Only the committee rates recommendations."
+  :lock or :enter_result or :correct_result or :chase | :adviser or :committee | _ => "Only the chair can do that."
+  :lock or :enter_result or :correct_result or :chase | _ | true                   => "You wrote this, so another chair has to do that."
+  _                    | _                                | _                      => none
 }
 
 table wrong_time(action: Action, status: Status) -> Str? {

@@ -49,7 +49,8 @@ pub fn morning(db: State, people: [Member], reader: Caller, site_url: Href) -> L
 // Returns none if they can no longer rate it, or have done so.
 pub fn chase(db: State, reader: Caller, id: Str, site_url: Href) -> Letter? {
   found = try access.visible(db, reader, id)
-  if access.refusal(db, reader, found, :rate) is not none or access.rater_ids(db, found).has(reader.id) {
+  if access.refusal(db, reader, found, :rate) is not none
+      or access.rater_ids(db, found).has(reader.id) {
     return none
   }
 

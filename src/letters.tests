@@ -1,11 +1,14 @@
 import test_tabs { css, open_tab }
 import server/scenarios { checkpoint }
+import ../share/figures { Figure }
 import ./account { sign_in_by_form }
+import ./chairing
 import ./inbox { deliveries, latest_to, live_until, mails, office_with_gold }
 import ./main { play }
 import ./office { lock, open_office, proposal, rate, revise, write }
 import ./people { id_of }
 import ./rating
+import ./recommendations
 
 const gold_to_rate = "- Gold · ann · Check on 1 Dec 2027 · Rate by 31 Mar 2027"
 
@@ -127,5 +130,50 @@ test "no title can add a line to a mail, or keep it from being sent" with scenar
       "Waiting for your rating",
       "- 金 Ready to lock · ann · Check on 3 Mar 2027 · Rate by 2 Mar 2027",
     ]
+  })
+}
+
+test "no mail has any reasoning, note, target or figure, or another adviser's work" with scenarios {
+  play(() => {
+    (team, since) = (open_office(), checkpoint())
+    var gold = proposal("Gold", "2027-03-09")
+    gold.reasoning = "It glitters."
+    gold.target.measure = "Ounces held"
+    gold.target.figure = Figure(31_415.9265)
+    id = team.ann.send(Server.recommendations.write(gold))
+    rate(team.cy, id, :weak, note: "Wishful thinking")
+    team.chair.send(Server.chairing.chase(id))
+    live_until("2027-03-02")
+    rate(team.di, id, :weak, note: "Wishful thinking")
+    live_until("2027-03-03")
+    lock(team.chair, id)
+    live_until("2027-03-09")
+    team.chair.send(Server.chairing.enter_result(id, Figure(27_182.8183), "From the custodian"))
+    live_until("2027-03-10")
+    expect latest_to("ann", since).lines()[1] == "- Gold · Bad call"
+    since.check_places_reached(
+      [
+        ("the title", "Gold"),
+        ("the reasoning", "glitters"),
+        ("the measure", "Ounces"),
+        ("the target", ".9265"),
+        ("a rating", "weak"),
+        ("a rater's note", "Wishful"),
+        ("the figure", ".8183"),
+        ("the chair's note", "custodian"),
+      ],
+      """
+        the title: mail to ann@example.com
+        the title: mail to chair@example.com
+        the title: mail to di@example.com
+        the reasoning: nowhere
+        the measure: nowhere
+        the target: nowhere
+        a rating: nowhere
+        a rater's note: nowhere
+        the figure: nowhere
+        the chair's note: nowhere
+        """,
+    )
   })
 }

@@ -2,14 +2,16 @@
 // person is shown. The model is written from NOTES.md, and mustn't call the server's rules.
 import calls { Edit, Seen }
 import random
-import server/scenarios { TestClient, kill, start }
+import server/scenarios { TestClient, checkpoint, kill, set_peer, start, wait }
 import ../share/figures { Amount, Figure }
 import ../share/proposal { Direction, Proposal }
 import ../share/roles { Role }
 import ../share/status { Status }
 import ../share/verdict { Verdict }
 import ./access { Action }
+import ./account
 import ./chairing
+import ./inbox { live_until, mails }
 import ./journal
 import ./main { play }
 import ./office { details, go_to, open_office }
@@ -81,7 +83,18 @@ fn Case.verdict(self) -> Verdict? {
 
 // ## Taking steps in both
 
-data Member { client: TestClient, id: Text, role: Role }
+data Member {
+  client: TestClient,
+  id: Text,
+  role: Role,
+  gets_mail: Bool = true,
+  mailed_on: Int? = none,
+  mailed_wordings: Set<(Text, Text, Int)> = Set(),  // By heading, id and version.
+  told: Map<Text, Text> = Map(),                    // How each of their own then stood.
+}
+
+const names: List<Text> = ["ann", "bo", "cy", "di", "chair"]
+
 data World { members: List<Member>, cases: List<Case> = [], today: Int = 1 }
 
 // Person 4 stays chair, so that someone can always change the others' roles.
@@ -122,7 +135,8 @@ fn World.write(edit self, author: Int, direction: Direction, days_ahead: Int) {
 
 // `choice` is 0, 1 or 2, and picks the vote, the figure or the new check date.
 fn World.attempt(edit self, person: Int, action: Action, index: Int, choice: Int) {
-  Member { client, id: _, role } = copy @members[person]
+  Member { client, role, .. } = copy @members[person]
+  since = checkpoint()
   case = copy @cases[index]
   var next = copy case
   (id, version) = (case.id, Seen.of(case.version))
@@ -183,6 +197,14 @@ fn World.attempt(edit self, person: Int, action: Action, index: Int, choice: Int
 
   expect reply.status() == expected
   if expected == 200 { @cases[index] = next }
+  if action == :chase {
+    wait(1s)
+    chased = @yet_to_rate(case).filter(it => expected == 200 and it != person)
+    expect mails(since).map(it => (it.to, it.lines().join(" ")))
+      == chased
+        .map(it => (names[it], "{to_rate} {@line(case, to_rate, it)}"))
+        .sorted_by(it => copy it.0)
+  }
 }
 
 fn World.set_role(edit self, person: Int, role: Role) {
@@ -193,7 +215,7 @@ fn World.set_role(edit self, person: Int, role: Role) {
 // ## Comparing them
 
 fn World.check_screens(self, person: Int) {
-  Member { client, id: _, role } = @members[person]
+  Member { client, role, .. } = @members[person]
   seen = @cases.filter(it => role != :adviser or it.author == person)
   expect client.send(Server.journal.entries()).map(it => (it.id, it.status, it.verdict))
     == seen.map(it => (it.id, it.status(@today), it.verdict()))
@@ -230,6 +252,101 @@ fn World.check_pattern(self, person: Int) {
   expect @members[first_chair].client.send(Server.patterns.everyone()).has(record) == (own.size > 0)
 }
 
+// ## The morning mail
+
+const to_enter = "Results to enter"
+const to_rate = "Waiting for your rating"
+const to_lock = "Ready to lock"
+
+fn Case.standing(self, today: Int) -> Text? {
+  if @verdict() is some(verdict) { return verdict.nickname }
+  if @is_locked { "Locked" } else if @status(today) == :lapsed { "Lapsed" } else { none }
+}
+
+fn World.waiting(self, heading: Str, person: Int) -> List<Case> {
+  (role, soonest) = (@members[person].role, @cases.sorted_by(it => it.check_day))
+  if heading == to_enter {
+    return soonest.filter(it => it.allows(:enter_result, person, role, @today))
+  }
+
+  if heading == to_lock {
+    return soonest.filter(it => it.allows(:lock, person, role, @today))
+  }
+
+  soonest.filter(it => @yet_to_rate(it).has(person)).sorted_by(it => it.last_day_for_ratings())
+}
+
+fn World.line(self, case: Case, heading: Str, person: Int) -> Text {
+  author = if case.author == first_chair { "Chair" } else { names[case.author] }
+  var line = "- Version {case.version} · {author} · Check on {case.check_day} Mar 2027"
+  if heading == to_rate {
+    line.add(" · Rate by {case.last_day_for_ratings()} Mar 2027")
+    if case.earlier_votes.has(person) { line.add(" · Revised") }
+  } else if heading == to_lock {
+    line.add(
+      " · {case.votes.size.with_noun("rating", "ratings")}, {@yet_to_rate(case).size} to come"
+    )
+  }
+
+  line
+}
+
+// Returns the lines of their mail, if one is due, and takes it as sent.
+fn World.mail_to(edit self, person: Int) -> List<Text>? {
+  var member = copy @members[person], lines = List<Text>()
+  var is_due = member.mailed_on.map(day => @today - day >= 7) == true
+  for heading in [to_enter, to_rate, to_lock] {
+    for i, case in @waiting(heading, person) {
+      if i == 0 { lines.push(heading) }
+      lines.push(@line(case, heading, person))
+      wording = (Text(heading), case.id, case.version)
+      days_left = case.last_day_for_ratings() - @today
+      if not member.mailed_wordings.has(wording) { is_due = true }
+      if heading == to_rate and (days_left == 0 or days_left == 3) { is_due = true }
+      _ = member.mailed_wordings.add(wording)
+    }
+  }
+
+  for case in @cases.filter(it => it.author == person).sorted_by(it => -it.check_day) {
+    standing = case.standing(@today) else continue
+    if member.told.get(case.id) == standing { continue }
+    if not lines.has("Your recommendations") { lines.push("Your recommendations") }
+    is_overdue = case.status(@today) == :due
+    lines.push(
+      "- Version {case.version} · {standing}{if is_overdue { " · Result due" } else { "" }}"
+    )
+    member.told[case.id] = standing
+    is_due = true
+  }
+
+  if lines.is_empty() or not is_due or not member.gets_mail { return none }
+  @members[person] = Member { ..member, mailed_on: @today }
+  lines
+}
+
+fn World.switch_mail(edit self, person: Int, is_on: Bool) {
+  @members[person].client.send(Server.account.set_morning_mail(is_on))
+  @members[person].gets_mail = is_on
+}
+
+// This ends at midnight.
+fn World.finish_day(edit self, is_relay_down: Bool) {
+  var expected = List<(Text, List<Text>)>()
+  for person in 0..5 {
+    // The first day's steps came after its morning.
+    if is_relay_down or @today == 1 { break }
+    if @mail_to(person) is some(lines) { expected.push((names[person], lines)) }
+  }
+
+  since = checkpoint()
+  if is_relay_down { set_peer("smtp", :down, optional: true) }
+  live_until("2027-03-{@today.zero_pad(2)}", 20h)
+  expect mails(since).map(it => (it.to, it.lines())) == expected.sorted_by(it => copy it.0)
+  @today += 1
+  go_to("2027-03-{@today.zero_pad(2)}")
+  set_peer("smtp", :ok, optional: true)
+}
+
 test "the server agrees with a plain model of the office" (seed: u16) with scenarios {
   set_time_limit(5m)
   play(() => {
@@ -261,12 +378,16 @@ test "the server agrees with a plain model of the office" (seed: u16) with scena
         start([])
       }
 
-      world.today += 1
-      go_to("2027-03-{world.today.zero_pad(2)}")
+      world.switch_mail(dice.below(5), dice.below(2) == 0)
+      world.finish_day(dice.below(5) == 0)
       for person in 0..5 {
         world.check_screens(person)
         world.check_pattern(person)
       }
     }
+
+    // Nobody does anything more, so the last days pass and the weekly mail comes round.
+    for person in 0..5 { world.switch_mail(person, true) }
+    for _ in 0..16 { world.finish_day(dice.below(5) == 0) }
   })
 }
