@@ -1,4 +1,5 @@
-// What the chair does to a recommendation: chasing its ratings, locking it, and later entering what happened.
+// What the chair does to a recommendation: chasing its ratings, locking it, and later entering what
+// happened.
 import calls { Seen }
 import server/backend { After, Tx, User }
 import server/private_rows { Private }

@@ -18,6 +18,13 @@ pub data Desk {
   latest_verdicts: List<Entry> = [],
 }
 
+// Whether the caller can open everything that's waiting.
+pub spec fn Desk.waits_for(self, db: State, caller: Caller) -> Bool {
+  (every entry in @results_due { access.may_see(db, caller, entry.id) })
+    and (every entry in @to_rate { access.may_see(db, caller, entry.id) })
+    and (every entry in @to_lock { access.may_see(db, caller, entry.id) })
+}
+
 const verdicts_shown = 6
 
 // A query that takes the State can't read the accounts.
@@ -26,8 +33,12 @@ export query mine(user: User, now: Now) -> Desk {
 }
 
 pub fn of(db: State, people: [Member], caller: Caller) -> Desk {
+  claim result.waits_for(db, caller)
+
   var desk = Desk {}
   for entry in journal.visible_entries(db, caller).sorted_by(it => it.check_on) {
+    invariant desk.waits_for(db, caller)
+
     found = journal.opened(db, caller, entry)
     actions = access.allowed(db, caller, found)
     needs_rating = actions.has(:rate) and not access.rater_ids(db, found).has(caller.id)

@@ -10,8 +10,7 @@ pub data Mail { to: Text, at: Moment, subject: Text, text: Text }
 
 // By day, and then by name.
 pub fn mails(since: Checkpoint) -> List<Mail> {
-  since
-    .outgoing_calls("MAIL")
+  since.outgoing_calls("MAIL")
     .map(call => Mail {
       to: call.text.strip_prefix("MAIL ")?.cut('@').0 else panic("a mail begins with its address"),
       at: zone.parse_email_date(call.header("date"))?.moment() else panic("a mail is dated"),
@@ -39,7 +38,9 @@ pub fn moment(day: Str, offset: Duration) -> Moment {
   (time.parse("{day}T00:00:00+08:00") else panic("that isn't a date")) + offset
 }
 
-fn clock() -> Moment { Moment.checked_from_ms(checkpoint().at) else panic("that's a time") }
+fn clock() -> Moment {
+  Moment.checked_from_ms(checkpoint().at) else panic("that's a time")
+}
 
 // Like `go_to`, but the server lives through 08:00 on each day along the way.
 pub fn live_until(day: Str, offset: Duration = 12h) {

@@ -5,7 +5,7 @@ import ../share/dates
 import ../share/singapore
 import ../share/status { Status }
 import ./access { Caller }
-import ./desk
+import ./desk { Desk }
 import ./journal { Entry }
 import ./news
 import ./state { Fact, State }
@@ -29,11 +29,12 @@ const lines_listed = 20
 
 // Returns none if no mail is due.
 pub fn morning(db: State, people: [Member], reader: Caller, site_url: Href) -> Letter? {
+  claim if result is some(letter) {
+    every telling in letter.tellings { access.may_see(db, reader, telling.id) }
+  }
+
   theirs = desk.of(db, people, reader)
-  lines = theirs.results_due.map(it => waiting_line(db, reader, it, :results_due, ""))
-    + theirs.to_rate.map(it => rating_line(db, reader, it))
-    + theirs.to_lock.map(it => lock_line(db, reader, it, theirs.ratings_to_come))
-    + news_lines(db, reader)
+  lines = morning_lines(db, reader, theirs)
   if lines.is_empty() { return none }
 
   today = singapore.date(reader.now)
@@ -48,6 +49,10 @@ pub fn morning(db: State, people: [Member], reader: Caller, site_url: Href) -> L
 
 // Returns none if they can no longer rate it, or have done so.
 pub fn chase(db: State, reader: Caller, id: Str, site_url: Href) -> Letter? {
+  claim if result is some(letter) {
+    access.may_see(db, reader, id) and letter.tellings.is_empty()
+  }
+
   found = try access.visible(db, reader, id)
   if access.refusal(db, reader, found, :rate) is not none
       or access.rater_ids(db, found).has(reader.id) {
@@ -74,6 +79,16 @@ fn was_mailed_this_week(db: State, reader_id: Text, today: time.Date) -> Bool {
 
 // ## Lines
 
+fn morning_lines(db: State, reader: Caller, theirs: Desk) -> List<Line> {
+  proved require theirs.waits_for(db, reader)
+  claim every line in result { access.may_see(db, reader, line.telling.id) }
+
+  theirs.results_due.map(it => waiting_line(db, reader, it, :results_due, ""))
+    + theirs.to_rate.map(it => rating_line(db, reader, it))
+    + theirs.to_lock.map(it => lock_line(db, reader, it, theirs.ratings_to_come))
+    + news_lines(db, reader)
+}
+
 fn waiting_line(db: State, reader: Caller, entry: Entry, heading: Heading, more: Str) -> Line {
   version = journal.opened(db, reader, entry).saved.wording.version
   Line {
@@ -96,8 +111,14 @@ fn lock_line(db: State, reader: Caller, entry: Entry, to_come: Map<Text, Int>) -
 
 // Latest check date first.
 fn news_lines(db: State, reader: Caller) -> List<Line> {
+  claim every line in result { db.recommendations.row(line.telling.id)?.owner == reader.id }
+
   var dated = List<(Int, Line)>()
   for id in db.recommendations.keys_in(:all) {
+    invariant every item in dated {
+      db.recommendations.row(item.1.telling.id)?.owner == reader.id
+    }
+
     if db.recommendations.read(id, row => row.owner == reader.id) != true { continue }
     found = access.visible(db, reader, id) else panic("an author can open their own")
     fact = news.of(db, reader, found, access.told(db, reader, id, Heading.news.name)) else continue

@@ -9,6 +9,7 @@ import server/mail
 import server/members { Member }
 import server/private_rows { Private }
 import server/rules
+import server/store
 import ../share/singapore
 import ./access
 import ./account
@@ -46,7 +47,11 @@ const send_options = mail.Options { command_timeout: 1m, stall_timeout: 1m }
 
 pub fn send_today(edit tx: Tx, readers: [Member], topic: Str) {
   for reader in readers {
-    Errands {}.add(edit tx, reader.id, Errand { reader_id: reader.id, topic, day: singapore.date(tx.now) })
+    Errands {}.add(edit tx, reader.id, Errand {
+      reader_id: reader.id,
+      topic,
+      day: singapore.date(tx.now),
+    })
   }
 }
 
@@ -101,6 +106,9 @@ fn is_wanted(db: State, errand: Errand, reader: Member, now: Moment) -> Bool {
 
 // If this fails, the relay hasn't taken the mail, and the queue tries again.
 fn deliver(mailer: Mailer, site_url: Href, job: jobs.Job<Errand>) -> Outcome {
+  claim mail.try_send_smtp_if.calls.size <= 1
+  claim if succeeds and result is :taken(_) { mail.try_send_smtp_if returned :done(_) }
+
   errand = job.value
 
   // An earlier try was cut short, and the relay may have taken it.
@@ -148,6 +156,14 @@ fn deliver(mailer: Mailer, site_url: Href, job: jobs.Job<Errand>) -> Outcome {
 
 // This is saved before the relay can take the mail, so that not even a crash leads to a second one.
 fn hand_over(edit db: State, tx: Tx, errand: Errand, reader: Member) -> Bool {
+  claim if result {
+    (old db).handovers.row(errand.key()) is none
+      and db.handovers.row(errand.key()) == :unconfirmed
+      and errand.day == singapore.date(tx.now)
+      and not reader.disabled
+      and not reader.invited
+  }
+
   if tx.members.get(reader.id) != reader or not is_wanted(db, errand, reader, tx.now) {
     return false
   }
@@ -161,14 +177,34 @@ fn take_back(edit db: State, errand: Errand) {
 }
 
 fn save(edit db: State, edit _tx: Tx, errand: Errand, outcome: Outcome) {
+  claim if outcome is not :taken(_) or errand.is_chase() { identical(db.told, (old db).told) }
+
   if outcome is :not_due { return }
   db.latest_mail_failed.put(errand.reader_id, outcome is :failed)
   :taken(tellings) = outcome else return
   if db.handovers.get(errand.key()) != :unconfirmed { panic("what was taken was handed over") }
   db.handovers.put(errand.key(), :taken)
-  if errand.is_chase() { return }
+  if not errand.is_chase() { tell(edit db.told, errand, tellings) }
+}
+
+type ToldRows = store.Table<(Text, Text, Text), Private<Told>>
+
+fn tell(edit told: ToldRows, errand: Errand, tellings: [Telling]) {
+  claim has_only_told(old told, told, errand)
+
   for telling in tellings {
-    told = Private(errand.reader_id, Told { fact: telling.fact, on: errand.day })
-    db.told.put((errand.reader_id, telling.id, telling.heading.name), told)
+    invariant has_only_told(old told, told, errand)
+
+    row = Private(errand.reader_id, Told { fact: telling.fact, on: errand.day })
+    told.put((errand.reader_id, telling.id, telling.heading.name), row)
+  }
+}
+
+spec fn has_only_told(before: ToldRows, after: ToldRows, errand: Errand) -> Bool {
+  every key: (Text, Text, Text) {
+    after.row(key) == before.row(key)
+      or (key.0 == errand.reader_id
+        and after.row(key)?.owner == errand.reader_id
+        and access.saved_in(after.row(key))?.on == errand.day)
   }
 }

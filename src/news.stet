@@ -15,6 +15,9 @@ pub fn begin() {
 
 // `last_told` is what they were last told of it, if anything.
 pub fn of(db: State, author: Caller, found: Found, last_told: Fact?) -> Fact? {
+  claim if result is some(fact) { last_told != fact }
+  claim if result is some(:judged(given)) { access.verdict_on(db, author, found) == given }
+
   began_at = db.mail_began_at else panic("main saves that before it serves")
   current = try standing(db, author, found)
   known = if last_told is none { earlier_standing(db, author, found, began_at) } else { last_told }

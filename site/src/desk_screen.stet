@@ -38,7 +38,13 @@ view DeskScreen() at "/" in Shell {
           verb="Read and rate"
           shows_last_day={true}
         />
-        <Tray id="to-lock" title="Ready to lock" entries={@desk.to_lock} verb="Review" to_come={@desk.ratings_to_come}/>
+        <Tray
+          id="to-lock"
+          title="Ready to lock"
+          entries={@desk.to_lock}
+          verb="Review"
+          to_come={@desk.ratings_to_come}
+        />
         <InProgress entries={@desk.in_progress} shows_author={@me.sees_everyone}/>
       </div>
       <LatestVerdicts entries={@desk.latest_verdicts} shows_author={@me.sees_everyone}/>
@@ -52,7 +58,14 @@ fn summary(desk: Desk) -> Text {
   "{waiting.with_noun("recommendation is", "recommendations are")} waiting for you."
 }
 
-view Tray(id: HtmlName, title: Str, entries: List<Entry>, verb: Str, shows_last_day: Bool = false, to_come: Map<Text, Int> = Map()) {
+view Tray(
+  id: HtmlName,
+  title: Str,
+  entries: List<Entry>,
+  verb: Str,
+  shows_last_day: Bool = false,
+  to_come: Map<Text, Int> = Map(),
+) {
   if entries.is_empty() { return }
 
   <section id={id} class="card stack">
@@ -60,7 +73,12 @@ view Tray(id: HtmlName, title: Str, entries: List<Entry>, verb: Str, shows_last_
     <ul class="list entries">
       for entry in entries {
         <li>
-          <EntryTitle entry={entry} shows_author={true} shows_last_day={shows_last_day} to_come={to_come.get(entry.id)}/>
+          <EntryTitle
+            entry={entry}
+            shows_author={true}
+            shows_last_day={shows_last_day}
+            to_come={to_come.get(entry.id)}
+          />
           <a
             class="button small"
             href="/recommendations/{entry.id}"
@@ -92,7 +110,12 @@ view InProgress(entries: List<Entry>, shows_author: Bool) {
   </section>
 }
 
-view EntryTitle(entry: Entry, shows_author: Bool, shows_last_day: Bool = false, to_come: Int? = none) {
+view EntryTitle(
+  entry: Entry,
+  shows_author: Bool,
+  shows_last_day: Bool = false,
+  to_come: Int? = none,
+) {
   live ratings = entry.tally.map(approvals) else entry.rater_count.with_noun("rating", "ratings")
 
   <div>

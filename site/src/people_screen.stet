@@ -10,7 +10,15 @@ import ../../share/roles { Role }
 import ../../src/people { Person }
 import ./layout { Field, Shell }
 
-data Row { id: Text, name: Text, email: Text, role: Text, status: Text, morning_mail: Text, latest_mail: Text }
+data Row {
+  id: Text,
+  name: Text,
+  email: Text,
+  role: Text,
+  status: Text,
+  morning_mail: Text,
+  latest_mail: Text,
+}
 
 Row is fields.Fields
 
