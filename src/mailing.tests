@@ -103,7 +103,7 @@ test "what comes after 08:00 waits for the next morning, even if the server rest
   })
 }
 
-type Doubt = no_answer | hung_up | crash
+type Doubt = no_answer | hung_up | crash | shutdown
 
 test "a mail that the relay may have taken has failed, and isn't tried again that day"
     with scenarios {
@@ -117,8 +117,8 @@ test "a mail that the relay may have taken has failed, and isn't tried again tha
     // Nothing is held up meanwhile.
     office.withdraw(team.bo, write(team.bo, "Yen", "2027-12-01"))
     set_peer("smtp", :ok)
-    if doubt == :crash {
-      power_loss()
+    if doubt is :crash | :shutdown {
+      if doubt == :crash { power_loss() } else { scenarios.send_sigterm() }
       start([])
     }
 
@@ -129,6 +129,20 @@ test "a mail that the relay may have taken has failed, and isn't tried again tha
     live_until("2027-03-03")
     expect deliveries(since)[3..] == to_the_raters("03-03 08:00")
     expect whose_mail_failed(team.chair).is_empty()
+  })
+}
+
+test "a mail that a slow relay takes during a shutdown counts as told" with scenarios {
+  play(() => {
+    (team, _, since) = office_with_gold()
+    set_peer("smtp", :slow(20s))
+    live_until("2027-03-02", 8h + 6s)
+    scenarios.send_sigterm()
+    start([])
+    wait(1m)
+    expect whose_mail_failed(team.chair).is_empty()
+    live_until("2027-03-04")
+    expect deliveries(since) == to_the_raters("03-02 08:00")
   })
 }
 

@@ -1,9 +1,10 @@
 #!/usr/bin/env python3
 # Gives the built server a journal of 3,000 of the largest recommendations, kills it, and checks that
 # they're all there after a restart. It gets too little memory for a request to hold all their
-# reasoning at once, so every query that lists them has to do without that.
+# reasoning at once, so every query that lists them has to do without that. One of them is
+# then chased.
 import time
-from helpers.office import LARGEST, call, invited, running_server, sign_in
+from helpers.office import LARGEST, call, invited, running_server, sign_in, wait_for
 
 COUNT = 3000
 MEMORY = "256M"
@@ -21,3 +22,7 @@ with running_server(STET_MEMORY=MEMORY):
     assert call(ann, "patterns/adviser", id=call(ann, "account/me")["id"])["in_progress"] == COUNT
     assert call(ann, "reading/details", id=ids[-1])["wording"]["proposal"] == LARGEST
     print(f"The queries took {time.monotonic() - began:.2f} s.")
+
+    invited(chair, "cy", "committee")
+    call(chair, "chairing/chase", id=ids[-1])
+    wait_for(lambda: f"/recommendations/{ids[-1]}" in open("server.log").read())
