@@ -11,9 +11,13 @@ Each person has a desk with what's waiting for them. There's a journal to search
 
 Each recommendation has a last day for changes, at most 7 days after it's first written, and a last day for ratings, at most 30 days after. Until ratings close, a lock needs two of them.
 
+At 08:00 in Singapore, each person is mailed what's waiting for them and any news of their own recommendations, if a mail is due. They can switch that off on their account screen. A chair can also chase those who have yet to rate something.
+
 ## Limits
+- **Titles and verdicts now leave the app by mail,** with authors' names, dates and the number of ratings. The relay and each reader's mail provider can read them, and a mail can't be taken back if its reader later loses access. So keep anything out of a title that shouldn't be mailed, such as its target.
+- **A mail can be lost, so that none comes twice in a day.** If it can't be known whether the relay took one, as when the server or the connection dies just then, it counts as failed and isn't tried again that day. If it did arrive, the next morning's repeats it. People only knows what the relay took, and not what later bounced. Restoring a backup also forgets the mail that was sent since.
 - **With a span of one day, both last days are the day of writing.** So if the check date is tomorrow, or a revision makes it so, its author can revise at 23:59 and let it lapse. With any longer span, the committee has at least a whole day to rate the last revision, which still lapses if nobody does.
-- **The largest journal known to open has 70,000 recommendations,** each of the greatest length. That was measured by hand on a server with 24 GB of memory, which answered for the desk, the journal and the patterns in under a second each. The journal's reply was 80 MB, and wasn't tried in a browser. At 95,000 those lists have failed, and there's no quota to stop anyone from writing that many.
+- **The largest journal known to open has 70,000 recommendations,** each of the greatest length. That was measured by hand on a server with 24 GB of memory, which answered for the desk, the journal and the patterns in under a second each. The journal's reply was 80 MB, and wasn't tried in a browser. At 95,000 those lists have failed, and there's no quota to stop anyone from writing that many. With all 70,000 new to each of ten raters, their morning mails went within a minute, and other saves waited up to 5 s while that was recorded. With the relay down, nothing waited.
 - **A chair is trusted with accounts and names.** Nothing stops one from inviting a second account of their own, to write with or to give a second rating, or from changing the name on a locked rating. The rules below are about accounts, and not people.
 - **The seal is on the app's replies.** Whoever can read the server's disk can read every rating.
 
@@ -21,7 +25,7 @@ Each recommendation has a last day for changes, at most 7 days after it's first 
 
     ADMIN_EMAIL=you@example.com ADMIN_PASSWORD=choose-your-own stet run --watch
 
-Open http://127.0.0.1:8081, and sign in with those. You're the chair. Under People, give yourself a name and invite an adviser and a committee member. With no mail settings, each invitation's link is printed in the terminal. The server starts without those two settings too, but nobody can sign in until it has had them once.
+Open http://127.0.0.1:8081, and sign in with those. You're the chair. Under People, give yourself a name and invite an adviser and a committee member. With no mail settings, `stet run` prints each mail in the terminal, including the invitations' links. The server starts without those two settings too, but nobody can sign in until it has had them once.
 
 `stet prove` proves the claims, and `stet test --scripts` runs the tests, which need Node 22.15 or later, Chromium and Python 3. Run `stet accept` after changing a saved type.
 
@@ -34,6 +38,9 @@ For every change that the server can save (`State.rules` in src/state.stet):
 - Only a chair locks, and never their own. Nothing is locked on fewer than two ratings of its wording while ratings are open, or ever on none.
 - Only a chair enters a figure, never for their own, and only once it's locked and the date has arrived. No figure is changed or erased.
 - No earlier wording is made up, and only a chair changes a name.
+- Only a chair chases, never their own, only while ratings are open, and never on the day that it was last chased.
+- Nobody switches someone else's morning mail.
+- A mail is only recorded as handed to the relay on its own day, and the record that the relay took it is never changed. Nothing is recorded as told except along with that record, for that person's morning mail.
 - A rating belongs to its rater, and a figure or an earlier wording to the author. `State.invariants` also checks that on rows that another release saved. The proofs below rest on it.
 
 For each step (src/actions.stet and the mutations):
@@ -51,8 +58,14 @@ For patterns (src/patterns.stet):
 - An adviser's judged, in progress, withdrawn and lapsed add up to the number that they wrote. Each decision listed is theirs, comes once, and is in order of check date. The office's pattern has every author once.
 - Each decision is listed with its own verdict, and the numbers judged, withdrawn and lapsed are of the recommendations that have that status.
 
+For mail (src/letters.stet, src/news.stet and src/mailing.stet):
+- Each line of a morning mail, and each chase, is about a recommendation that its reader may open. Turning those lines into text is only tested.
+- News is never what its reader was last told, and a verdict in it is the recommendation's own. Finding all the news is only tested.
+- A try sends at most one mail, and only reports it as taken if the relay said so. Any other outcome, and any chase, leaves what's been told as it was.
+- The step that lets the relay finish taking a mail refuses if that person's is already recorded for that day. That this stops a second mail, through crashes and lost replies, is only tested.
+
 For secrets (src/access.stet):
-- The function that opens a recommendation refuses an adviser anyone else's, and the one that opens a rating refuses someone else's unless that wording is locked. The compiler checks that only these, three helpers for an opened recommendation's wordings and results, and the rules and invariants can look inside the four private tables.
+- The function that opens a recommendation refuses an adviser anyone else's, and the one that opens a rating refuses someone else's unless that wording is locked. The compiler checks that only these, three helpers for an opened recommendation's wordings and results, one for what the reader has been told, and the rules and invariants can look inside the five private tables.
 - Until the lock, a recommendation's details have no tally and no verdict, and its list of raters has nobody's rating but the reader's.
 
 The proofs take the store's and the sign-in library's word for what they do. They say nothing of a call that panics, and they stop at the server's reply.
@@ -61,13 +74,16 @@ The proofs take the store's and the sign-in library's word for what they do. The
 - That no reply gives away a sealed rating in any other way, or another adviser's work indirectly. Those tests play a scene twice, with and without the secret, and compare every route's replies, at each stage of a recommendation's life.
 - The rest of what the journal and the details say, including the last days that they show, the revisions and the list of figures. src/model.tests compares those, the patterns and every refusal with a plain model, through random steps, changes of role and restarts.
 - Each person's desk, the list of who has yet to rate, and the words of a refusal, including the day that it names.
+- When a morning mail is due, what it lists, and whom a chase reaches. The model compares those too, with switches and days when the relay is down.
+- That no mail has any reasoning, note, target, figure or rating in it, and that nothing from before there was morning mail is news.
+- Late and failed mail, through outages, crashes, a full disk and a clock that's put back, and what People shows of it.
 - Reading and printing figures, a pattern's shares and quarters, accounts and giving roles, and everything on the page.
 - That no run of requests gets a 500, by a random search.
 - Stale screens, people acting at once, lost replies, restarts, a journal of 3,000 of the largest recommendations, and 1,600 revisions of one.
 
 ## Finding your way
 - share/ has the plain rules and types that both sides use. Start at verdict.stet.
-- src/ is the server. state.stet and rules.stet have the data and what must hold, and access.stet and actions.stet say who may do what. The other files export what the screens call.
+- src/ is the server. state.stet and rules.stet have the data and what must hold, and access.stet and actions.stet say who may do what. letters.stet and news.stet say what's in a mail, and mailing.stet sends it. The other files export what the screens call.
 - site/src/ is the page, which starts in app.stet.
 
 The page uses Stet's look, data table, diff view, dialogs, menus, toasts, tooltips and icons. The charts are drawn by hand, since there's no part for them. It leaves out the combobox, since no choice has more than six options; tabs, since each screen is read as a whole; and relative times, since a journal needs dates.
@@ -80,4 +96,4 @@ For a hosting service, run `stet release --verify --target x86_64-linux-gnu` and
 - STET_BEHIND_PROXY=https says that a proxy in front of it handles TLS. With no proxy, as on a local network, set it to `none`. Passwords and cookies then travel unencrypted.
 - DATA is the folder that it saves in, which has to be on a disk that lasts. After the first start, set DATA_THERE=1, so that it won't start empty if that disk is missing. Back it up with `out/backup --from FOLDER --to NEW_FOLDER`, and never with cp.
 - ADMIN_EMAIL and ADMIN_PASSWORD add a chair. Use an address that's yours, since its mail can reset the password. If no chair can sign in, a new address adds another.
-- SMTP is the mail relay's HOST:PORT, and SMTP_LOGIN is user:password@HOST if it needs a login. MAIL_FROM is the sender's address, and SITE_URL is where a mail's links lead.
+- SMTP is the mail relay's HOST:PORT, and SMTP_LOGIN is user:password@HOST if it needs a login. MAIL_FROM is the sender's address, and SITE_URL is where a mail's links lead. Without them no mail is sent, so chasing, inviting and resetting a password are refused.
