@@ -241,6 +241,10 @@ pub State is saved_state.Stored {
       authors_and_locks_stay(before, after),
     )
 
+    // The parts come one at a time, since a search for all three is too long.
+    proved require if before.is_valid() and checks.have_passed() { after.ratings_are_valid() }
+    proved require if before.is_valid() and checks.have_passed() { after.results_are_valid() }
+    proved require if before.is_valid() and checks.have_passed() { after.wordings_are_valid() }
     proved require if before.is_valid() and checks.have_passed() { after.is_valid() }
   }
 }
