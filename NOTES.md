@@ -45,6 +45,11 @@ Nobody joins without an invitation, and a visitor sees nothing.
 18. Nobody gets two morning mails in one day, even across restarts.
 19. Nothing counts as told unless the relay took the mail.
 
+### Searching
+20. A search only goes by what its reader may read. So someone else's sealed note never decides whether a row is found, and is never quoted.
+21. A search finds every row whose columns have all its words, and lists each row once.
+22. A passage is what its writer wrote, from that row's recommendation, and is labelled with the right source.
+
 ## Other rules
 
 ### The last days
@@ -83,6 +88,16 @@ These go for morning mails and chases alike.
 - If it can't be known whether the relay took a mail, it has failed, and isn't tried again that day.
 - People shows who has morning mail off, and whose latest morning mail or chase failed, until one gets through to them. Invitations and password resets don't count.
 - Mail trouble never holds up anything else.
+
+### Searching the journal
+- A search reads each row's columns, including hidden ones and the target's measure, its current reasoning, and the notes on its current wording.
+- Until the lock, and for good if it's withdrawn or never locked, the only note that's searched is the reader's own.
+- Every word has to be found, each in any of those places, anywhere within a word, ignoring case and accents.
+- A word with a comma or a point is also tried as a plain number, as the table has always done, so "1,250" finds "1250" and "8,5" finds "8.5".
+- If a row's columns lack a word, it has one passage, for the first such word that was typed. That's from the reasoning if the word is there, or else from the first note that has it, in alphabetical order of the raters' names, ignoring case and accents.
+- A passage is labelled "Reasoning" or as in "Cy's note". It has the word's first occurrence, marked, with up to 60 characters on each side, and "…" where it's cut. A letter with its accents is one character, and so is an emoji.
+- Filters, sorting, pages, the number of rows and the download all go by the search. An open search follows what's written, revised, rated and locked.
+- While a search is under way, or if it can't be finished, the journal says so, and never that nothing was found. It still lists what it has found, but that can't be downloaded.
 
 ### People
 - An adviser sees only their own recommendations and their own pattern, since advisers may be rivals.
