@@ -78,6 +78,9 @@ h2 { font: 600 1.3rem/1.25 var(--font-heading) }
 .entries li p { margin-top: 0.35rem }
 h2 .badge { font-family: var(--font-sans); vertical-align: middle }
 
+/* The journal */
+.measure { display: block; color: var(--muted-foreground); white-space: normal; overflow-wrap: anywhere }
+
 /* A desk with nothing on it yet */
 .steps { display: grid; grid-template-columns: repeat(auto-fit, minmax(14rem, 1fr)); gap: 1.25rem; padding: 0; list-style: none }
 .steps li { display: grid; gap: 0.5rem; align-content: start; margin: 0 }

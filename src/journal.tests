@@ -2,7 +2,9 @@ import test_tabs { css }
 import server/scenarios { wait }
 import ./history { a_year_on }
 import ./main { play }
+import ./office { proposal }
 import ./people { invited }
+import ./recommendations
 
 test "the journal shows an adviser just their own, latest check date first"
     with scenarios, test_tabs {
@@ -38,6 +40,18 @@ test "the committee searches everyone's, and opens one" with scenarios, test_tab
 
     tab.click("Shophouse")
     expect tab.texts(css(".verdict-card h2")) == ["Bad call"]
+  })
+}
+
+test "a target shows its measure, which can be searched for" with scenarios, test_tabs {
+  play(() => {
+    ann = invited("ann").0
+    var fees = proposal("Index funds")
+    fees.target.measure = "Yearly fees"
+    for written in [proposal("Gold"), fees] { _ = ann.send(Server.recommendations.write(written)) }
+    tab = ann.open_tab("/journal?search=yearly")
+    expect tab.texts(css(".row-link")) == ["Index funds"]
+    expect tab.texts(css("td:has(.measure)")) == ["at least 8% Yearly fees"]
   })
 }
 

@@ -21,6 +21,7 @@ data Row {
   adviser: Text,
   asset_class: Text,
   target: Text,
+  measure: Text,
   actual: Text,
   check_on: time.Date,
   standing: Text,
@@ -37,6 +38,7 @@ fn row_for(entry: Entry) -> Row {
     adviser: entry.author,
     asset_class: entry.asset_class.label,
     target: figures.goal(entry.target),
+    measure: entry.target.measure,
     actual: entry.actual.map(actual => figures.text(actual, entry.target.unit)) else "",
     check_on: entry.check_on,
     standing: entry.verdict?.label else entry.status.label,
@@ -81,7 +83,7 @@ view JournalScreen(
       hidden: not @me.sees_everyone,
     ),
     data_table.column("asset_class", "Asset class", filter: true),
-    data_table.column("target", "Target", sortable: false, numeric: true),
+    data_table.column("target", "Target", sortable: false, numeric: true, also_shows: ["measure"]),
     data_table.column("actual", "Actual", sortable: false, numeric: true),
     data_table.column("check_on", "Check date"),
     data_table.column("standing", "Status", filter: true),
@@ -136,6 +138,7 @@ view JournalScreen(
     view cell(row, field) {
       match field {
         "title" => <a class="row-link" href="/recommendations/{row.id}">{row.title}</a>
+        "target" => <div>{row.target}<small class="measure">{row.measure}</small></div>
         "check_on" => "{dates.day(row.check_on)}"
         "standing" => <StatusBadge status={row.status} verdict={row.verdict}/>
         else => "{@table.cell_text(row, field)}"
