@@ -14,6 +14,7 @@ import ./rating
 import ./people { id_of, invited }
 import ./recommendations
 import ./chairing
+import ./search { Wanted }
 
 // This fails if an adviser can see or change what's another's, or use what's only for the committee
 // or the chair. It finds each export by itself. It can't see a leak by `yet_to_rate`, whose reply
@@ -69,6 +70,12 @@ fn take_through_every_step(name: Str, adviser: TestClient, member: TestClient, c
   move_clock(24h)
   enter_result(chair, judged, 9)
   correct_result(chair, judged, 7)
+  search_for(adviser, open, "peaked")
+}
+
+fn search_for(reader: TestClient, id: Str, word: Str) {
+  _ = reader.send(Server.search.hits([id], [word]))
+  _ = reader.send(Server.search.passages([Wanted { id, spellings: [word] }]))
 }
 
 // Each test below plays a scene twice, changing only a secret, and fails if any route then sends an
@@ -122,9 +129,11 @@ test "nobody else can tell how someone rated a wording that isn't locked" with s
     leave_sealed(team, id, fate)
 
     // two_worlds can't always make up a revision, so each outsider sends one that changes nothing.
+    // Nor would it guess a word of the note.
     shown = details(team.ann, id).wording.proposal
     for outsider in [team.ann, team.di, team.chair] {
       _ = outsider.post_call(Server.recommendations.revise(id, Edit.of(shown, shown)))
+      search_for(outsider, id, "wishful")
     }
   })
 }

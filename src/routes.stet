@@ -13,6 +13,7 @@ import ./mailing
 import ./patterns
 import ./people
 import ./reset
+import ./search
 import ./state { database }
 
 pub fn config() -> http.Config {
@@ -33,6 +34,7 @@ pub fn add(edit router: backend.Router) {
   patterns.add_routes(edit router)
   people.add_routes(edit router)
   reset.add_routes(edit router)
+  search.add_routes(edit router)
   backend.add_sign_out(edit router, database)
   router.background(() => account_mail.send_links(database))
   router.background(() => mailing.start_each_morning())

@@ -1,0 +1,115 @@
+import calls { Edit }
+import server/scenarios { TestClient }
+import ../share/proposal { Proposal }
+import ./account { UserName }
+import ./main { play }
+import ./office { approve, go_to, lock, open_office, rate, revise, withdraw }
+import ./people { id_of }
+import ./recommendations
+import ./search
+
+pub fn write_up(
+  author: TestClient,
+  title: Str,
+  reasoning: Str,
+  check_on: Str = "2027-12-01",
+) -> Text {
+  author.send(Server.recommendations.write(Proposal {
+    ..office.proposal(title, check_on),
+    reasoning,
+  }))
+}
+
+pub fn reword(author: TestClient, id: Str, reasoning: Str) {
+  revise(author, id, Proposal { ..office.details(author, id).wording.proposal, reasoning })
+}
+
+// `login` is the name that they were invited with.
+pub fn rename(chair: TestClient, login: Str, name: Str) {
+  _ = chair.send(
+    Server.people.rename(id_of(chair, login), Edit.of(UserName(login), UserName(name)))
+  )
+}
+
+// Where the reader is shown that word, if they find it at all.
+fn source_of(reader: TestClient, id: Str, word: Str) -> Source? {
+  shown = reader.send(Server.search.passages([Wanted { id, spellings: [word] }]))
+  expect reader.send(Server.search.hits([id], [word])).size == shown.size
+  shown.first()?.source
+}
+
+test "each word may be in a different place, but isn't found across two" with scenarios {
+  play(() => {
+    team = open_office()
+    (gold, ships) =
+      (write_up(team.ann, "Gold", "The YEN is weak"), write_up(team.bo, "Ships", "Freight"))
+    rate(team.cy, gold, :sound, note: "Storage")
+    rate(team.di, gold, :sound, note: "Liquidité")
+    lock(team.chair, gold)
+    sought: List<Text> = ["liquidite", "weakstorage", "tora", "cy", "yen"]
+    expect team.chair.send(Server.search.hits([ships, gold, "missing"], sought))
+      == [Hit { id: gold, spellings: ["liquidite", "tora", "yen"] }]
+  })
+}
+
+test "a passage is from the reasoning, or else from the first note by its rater's name"
+    with scenarios {
+  play(() => {
+    team = open_office()
+    id = write_up(team.ann, "Gold", "The yen is weak.")
+    for rater in [team.cy, team.di] { rate(rater, id, :sound, note: "Yen and storage.") }
+    lock(team.chair, id)
+    (cy, di, first) =
+      each(("Cy", "Di", "Cy"), ("Zoe", "Di", "Di"), ("Zoe", "di", "di"), ("Émile", "Fay", "Émile"))
+    rename(team.chair, "cy", cy)
+    rename(team.chair, "di", di)
+    expect source_of(team.ann, id, "yen") == :reasoning
+    expect source_of(team.ann, id, "storage") == :note(first)
+  })
+}
+
+test "a note is only its rater's to find, unless it's locked" with scenarios {
+  play(() => {
+    team = open_office()
+    id = write_up(team.ann, "Gold", "The yen is weak.", "2027-03-03")
+    rate(team.cy, id, :weak, note: "Storage will cost us.")
+    match each("open", "withdrawn", "closed") {
+      "withdrawn" => withdraw(team.ann, id)
+      "closed" => go_to("2027-03-03")
+      else => {}
+    }
+
+    expect source_of(team.cy, id, "storage") == :note("cy")
+    for reader in [team.ann, team.di, team.chair] {
+      expect source_of(reader, id, "storage") is none
+    }
+  })
+}
+
+test "earlier wordings and their notes are left out, even for their writers" with scenarios {
+  play(() => {
+    team = open_office()
+    id = write_up(team.ann, "Ships", "Freight is rising.")
+    rate(team.cy, id, :weak, note: "Storage will cost us.")
+    reword(team.ann, id, "Tankers are scarce.")
+    if each(false, true) {
+      approve(team, id, version: 2)
+      lock(team.chair, id, version: 2)
+    }
+
+    for reader in [team.ann, team.cy, team.chair] {
+      expect source_of(reader, id, "tankers") == :reasoning
+      expect source_of(reader, id, "freight") is none and source_of(reader, id, "storage") is none
+    }
+  })
+}
+
+test "an adviser finds nothing in another's, even with its id" with scenarios {
+  play(() => {
+    team = open_office()
+    id = write_up(team.ann, "Gold", "The yen is weak.")
+    for rater in [team.cy, team.di] { rate(rater, id, :sound, note: "Storage will cost us.") }
+    lock(team.chair, id)
+    expect source_of(team.bo, id, "yen") is none and source_of(team.bo, id, "storage") is none
+  })
+}
