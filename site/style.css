@@ -79,6 +79,7 @@ h2 { font: 600 1.3rem/1.25 var(--font-heading) }
 h2 .badge { font-family: var(--font-sans); vertical-align: middle }
 
 /* The journal */
+.searching:empty { position: absolute }
 .measure { display: block; color: var(--muted-foreground); white-space: normal; overflow-wrap: anywhere }
 
 /* A desk with nothing on it yet */

@@ -3,7 +3,7 @@ import browser
 import fields
 import icons { Icon }
 import time
-import extra/data_table { DataTable, Query }
+import extra/data_table { Query }
 import ../../share/dates
 import ../../share/figures
 import ../../share/status { Status }
@@ -13,6 +13,7 @@ import ../../src/journal { Entry }
 import ./badges { StatusBadge }
 import ./journal_file
 import ./layout { NewButton, Shell }
+import ./searching { searching }
 
 // The table searches, filters and sorts by these fields, so they hold the words that it shows.
 data Row {
@@ -27,11 +28,12 @@ data Row {
   standing: Text,
   status: Status,
   verdict: Verdict?,
+  said: Text,  // Those of the search's words that are in its reasoning or notes.
 }
 
 Row is fields.Fields
 
-fn row_for(entry: Entry) -> Row {
+fn row_for(entry: Entry, said: Str) -> Row {
   Row {
     id: entry.id,
     title: entry.title,
@@ -44,6 +46,7 @@ fn row_for(entry: Entry) -> Row {
     standing: entry.verdict?.label else entry.status.label,
     status: entry.status,
     verdict: entry.verdict,
+    said,
   }
 }
 
@@ -74,8 +77,9 @@ view JournalScreen(
 
   live author_id = @query.filter_value("author")
   live listed = @entries.filter(it => @author_id.is_empty() or it.author_id == @author_id)
+  live looking = searching(@listed, @query.search_words())
   live columns = [
-    data_table.column("title", "Recommendation", cell_class: "wrap"),
+    data_table.column("title", "Recommendation", cell_class: "wrap", also_shows: ["said"]),
     data_table.column(
       "adviser",
       "Adviser",
@@ -89,11 +93,12 @@ view JournalScreen(
     data_table.column("standing", "Status", filter: true),
   ]
   live table = data_table.table(
-    @listed.map(row_for),
+    @listed.map(entry => row_for(entry, @looking.found.get(entry.id) else "")),
     row => row.id,
     @columns,
     @query,
     default_sort: "-check_on",
+    is_loading: not @looking.is_finished,  // Or it would leave a page that's still to be found.
     own_filters: ["author"],
     on.query: (@search, @filter, @sort, @page, @page_size) = value.parts(),
   )
@@ -118,7 +123,7 @@ view JournalScreen(
     </hgroup>
     if @me.may_write { <NewButton/> }
   </header>
-  <DataTable table={@table} label="Recommendations" empty="Nothing has been recommended yet.">
+  <data_table.Toolbar table={@table}>
     view filters() {
       if not @author_id.is_empty() {
         name = @listed.first()?.author else "one adviser"
@@ -130,19 +135,37 @@ view JournalScreen(
         </button>
       }
     }
-    view buttons() {
-      <button disabled={@table.total == 0} on.click={download()}>
-        <Icon name={icons.download}/>"Download"
-      </button>
-    }
-    view cell(row, field) {
-      match field {
-        "title" => <a class="row-link" href="/recommendations/{row.id}">{row.title}</a>
-        "target" => <div>{row.target}<small class="measure">{row.measure}</small></div>
-        "check_on" => "{dates.day(row.check_on)}"
-        "standing" => <StatusBadge status={row.status} verdict={row.verdict}/>
-        else => "{@table.cell_text(row, field)}"
+    <button disabled={@table.total == 0 or not @looking.is_finished} on.click={download()}>
+      <Icon name={icons.download}/>"Download"
+    </button>
+  </data_table.Toolbar>
+  if @looking.has_failed {
+    <div class="alert danger row" role="alert">
+      "The search couldn't be finished, so some recommendations may be missing."
+      <button class="small end" on.click={@looking.try_again()}>"Try again"</button>
+    </div>
+  }
+  <p class="searching muted" role="status">
+    if not @looking.is_finished and not @looking.has_failed { "Searching reasoning and notes…" }
+  </p>
+
+  // Until then, the table would say that nothing was found.
+  if @looking.is_finished or @table.total != 0 {
+    <data_table.Table
+      table={@table}
+      label="Recommendations"
+      empty="Nothing has been recommended yet."
+    >
+      view cell(row, field) {
+        match field {
+          "title" => <a class="row-link" href="/recommendations/{row.id}">{row.title}</a>
+          "target" => <div>{row.target}<small class="measure">{row.measure}</small></div>
+          "check_on" => "{dates.day(row.check_on)}"
+          "standing" => <StatusBadge status={row.status} verdict={row.verdict}/>
+          else => "{@table.cell_text(row, field)}"
+        }
       }
-    }
-  </DataTable>
+    </data_table.Table>
+    <data_table.Footer table={@table}/>
+  }
 }

@@ -1,0 +1,50 @@
+// Looks for a search's words in what was written about each of the journal's entries.
+import ../../share/words
+import ../../src/journal { Entry }
+import ../../src/search
+
+// The server reads this many of the largest recommendations in about a tenth of a second.
+const batch_size = 500
+
+// `typed` has the words, folded.
+pub helper searching(entries: List<Entry>, typed: List<Text>) {
+  // By id, the spellings that were found. An earlier search's stay until this one has finished.
+  // They can't match a row wrongly, since its writers did use them.
+  pub var found = Map<Text, Text>()
+  pub var has_failed = false
+  var searched_for = List<Text>()
+  var searched = Set<Text>()
+
+  live spellings = typed.flat_map(words.spellings)
+  live waiting = entries.filter(it => is_waiting(it)).map(it => it.id)
+  pub live is_finished = @waiting.is_empty()
+
+  fn is_waiting(entry: Entry) -> Bool {
+    not @spellings.is_empty() and (@searched_for != @spellings or not @searched.has(entry.id))
+  }
+
+  pub fn try_again() { @has_failed = false }
+
+  task keep_up {
+    restart on @spellings
+
+    @has_failed = false
+    loop {
+      await until not @is_finished and not @has_failed
+      await search_in(@waiting) catch _ { @has_failed = true }
+    }
+  }
+
+  fn search_in(ids: List<Text>) {
+    var hits = List<search.Hit>()
+    for batch in ids.chunks(batch_size) { hits.extend(await Server.search.hits(batch, @spellings)) }
+
+    // The table goes through all its rows again whenever one changes, so it's told just once.
+    if @searched_for != @spellings {
+      (@searched_for, @searched, @found) = (@spellings, Set(), Map())
+    }
+
+    for id in ids { _ = @searched.add(id) }
+    for hit in hits { @found[hit.id] = hit.spellings.join(" ") }
+  }
+}
