@@ -78,9 +78,14 @@ h2 { font: 600 1.3rem/1.25 var(--font-heading) }
 .entries li p { margin-top: 0.35rem }
 h2 .badge { font-family: var(--font-sans); vertical-align: middle }
 
-/* The journal */
-.searching:empty { position: absolute }
-.measure { display: block; color: var(--muted-foreground); white-space: normal; overflow-wrap: anywhere }
+/* The journal. A search's progress goes in the gap above the table, so that the rows don't jump. */
+.searching { height: 0; margin: 0; font-size: 0.85em; line-height: 1.6 }
+tbody :has(> div > .passage) { padding-block: 0.5rem }
+.passage { max-width: 30rem; margin: 0.15rem 0 0; color: var(--muted-foreground); font-size: 0.9em; font-weight: 400; overflow-wrap: anywhere }
+.passage .source { margin-inline-end: 0.25rem; font-weight: 600 }
+.passage mark { font-weight: 600 }
+.measure { display: block; max-width: 14rem; color: var(--muted-foreground); white-space: normal; overflow-wrap: anywhere }
+.target { display: inline-block }
 
 /* A desk with nothing on it yet */
 .steps { display: grid; grid-template-columns: repeat(auto-fit, minmax(14rem, 1fr)); gap: 1.25rem; padding: 0; list-style: none }

@@ -1,5 +1,5 @@
 // Searching from the journal's screen.
-import test_tabs { BrowserTab, css }
+import test_tabs { BrowserTab, css, role }
 import server/scenarios { wait }
 import ./main { play }
 import ./office { Office, lock, open_office, rate, withdraw }
@@ -44,6 +44,101 @@ test "every word has to be found, in the columns, the reasoning or a note"
     expect find(tab, "CAFE") == ["Hotels"]
     expect find(tab, "liquidity visitors").is_empty() and tab.has_text(css("main"), "No results")
     expect find(team.ann.open_tab("/journal"), "yen") == ["Gold"]
+  })
+}
+
+// Each row that's found, with any passage after its title, and the words that are marked.
+fn quoted(tab: BrowserTab, search: Str) -> (List<Text>, List<Text>) {
+  _ = find(tab, search)
+  (tab.texts(css("tbody tr > :has(.row-link)")), tab.texts(css("mark")))
+}
+
+const golds_reasoning = "Gold Reasoning Central banks keep buying, and the yen is weak."
+const dis_note = "Gold Di's note Storage and liquidity worry me."
+
+test "a passage shows the first word that the columns lack, and where it's from"
+    with scenarios, test_tabs {
+  play(() => {
+    team = gold_and_hotels()
+    tab = team.chair.open_tab("/journal")
+    expect quoted(tab, "yen")
+      == ([golds_reasoning, "Hotels Cy's note A cheap yen helps."], ["yen", "yen"])
+    expect quoted(tab, "GOLD") == (["Gold"], [])
+    expect quoted(tab, "gold liquid") == ([dis_note], ["liquid"])
+    expect quoted(tab, "CAFE")
+      == (["Hotels Reasoning Visitors are back, and every café is full."], ["café"])
+    for search in ["return", ""] { expect quoted(tab, search) == (["Gold", "Hotels"], []) }
+    expect tab.texts(css("td:has(.measure)")) == List.filled(2, Text("at least 8% Total return"))
+    for reader in [tab, team.ann.open_tab("/journal")] {
+      expect quoted(reader, "storage") == (["Gold Cy's note Storage will cost us."], ["Storage"])
+      expect quoted(reader, "liquidity storage") == ([dis_note], ["liquidity"])
+      expect quoted(reader, "yen liquidity") == ([golds_reasoning], ["yen"])
+    }
+  })
+}
+
+test "a passage is cut at 60 characters, and shown as it was typed" with scenarios, test_tabs {
+  play(() => {
+    team = open_office()
+    _ = write_up(team.ann, "Steel", "{"a".repeat(100)}tariff{"b".repeat(100)}")
+    _ = write_up(team.ann, "Homes", "<b>新加坡房地产</b>")
+    tab = team.chair.open_tab("/journal")
+    expect quoted(tab, "tariff")
+      == (["Steel Reasoning …{"a".repeat(60)}tariff{"b".repeat(60)}…"], ["tariff"])
+    expect quoted(tab, "房地") == (["Homes Reasoning <b>新加坡房地产</b>"], ["房地"])
+  })
+}
+
+test "a word that's in any column needs no passage, even if that's hidden"
+    with scenarios, test_tabs {
+  play(() => {
+    ann = open_office().ann
+    in_columns = "gold ann property least 8% return 2027-12-01 Dec 1, open"
+    for reasoning in ["Yen. {in_columns}", "Yen."] { _ = write_up(ann, "Gold", reasoning) }
+    tab = ann.open_tab("/journal")
+    tab.click("Columns")
+    tab.click(role(:checkbox, "Target"))
+    tab.press("escape")
+    expect quoted(tab, in_columns) == (["Gold", "Gold"], [])
+    expect quoted(tab, "{in_columns} yen").1 == ["Yen", "Yen"]
+  })
+}
+
+test "a word matches in the reasoning just as it does in a title" with scenarios, test_tabs {
+  play(() => {
+    team = open_office()
+    for text in ["1250", "1,250", "8.5", "0.125", "0125", "1234.5", "1.23.456", "Straße", "don’t"] {
+      _ = write_up(team.ann, text, "No more.")
+      _ = write_up(team.bo, "Call", text)
+    }
+
+    (in_titles, in_reasoning) = (team.ann.open_tab("/journal"), team.bo.open_tab("/journal"))
+    for search in [
+      "1,250", "1.250", "1250", "8,5", "0,125", "1.234,5", "1,234.5", "1,23,456", "STRASSE",
+      "don't",
+    ] {
+      found = find(in_titles, search)
+      expect not found.is_empty() and in_titles.count(css(".passage")) == 0
+      expect quoted(in_reasoning, search).0 == found.map(text => "Call Reasoning {text}")
+    }
+  })
+}
+
+test "a sealed note is only found by its rater" with scenarios, test_tabs {
+  play(() => {
+    team = open_office()
+    rate(
+      team.cy,
+      write_up(team.ann, "Gold", "The yen is weak."),
+      :weak,
+      note: "Storage will cost us.",
+    )
+    expect quoted(team.cy.open_tab("/journal"), "storage").0
+      == ["Gold cy's note Storage will cost us."]
+    for reader in [team.ann, team.di, team.chair] {
+      tab = reader.open_tab("/journal")
+      expect find(tab, "storage").is_empty() and not tab.received_text().contains("will cost")
+    }
   })
 }
 
@@ -117,6 +212,19 @@ test "a search that can't be finished says so, and can be tried again" with scen
     wait(1s)
     expect titles(tab) == ["Gold", "Yen bonds", "Hotels"] and tab.is_enabled("Download")
     expect not tab.screen().contains("couldn't be finished")
+  })
+}
+
+test "rows whose passages can't be fetched are listed without them" with scenarios, test_tabs {
+  play(() => {
+    tab = gold_and_hotels().chair.open_tab("/journal")
+    tab.set_network(:lost_request(1_000), only: "/_calls/search/passages")
+    expect quoted(tab, "yen") == (["Gold", "Hotels"], [])
+    wait(1m)
+    expect tab.has_text(css("main"), "The passages couldn't be shown.")
+    tab.set_network(:ok)
+    wait(1m)
+    expect tab.count(css(".passage")) == 2 and not tab.screen().contains("couldn't be shown")
   })
 }
 

@@ -1,15 +1,20 @@
 // Every recommendation that the reader may see, to search, filter and sort.
 import browser
+import calls
 import fields
 import icons { Icon }
+import locale
+import text_search
 import time
 import extra/data_table { Query }
 import ../../share/dates
 import ../../share/figures
 import ../../share/status { Status }
 import ../../share/verdict { Verdict }
+import ../../share/words
 import ../../src/account
 import ../../src/journal { Entry }
+import ../../src/search { Passage, Wanted }
 import ./badges { StatusBadge }
 import ./journal_file
 import ./layout { NewButton, Shell }
@@ -103,6 +108,30 @@ view JournalScreen(
     on.query: (@search, @filter, @sort, @page, @page_size) = value.parts(),
   )
 
+  live wanted = @table.page.filter_map(row => word_to_show(row.record))
+  live passages = Server.search.passages(@wanted)
+  live kept_passages = calls.keep_previous(@passages)
+
+  // The first word of the search that the row's columns lack.
+  fn word_to_show(row: Row) -> Wanted? {
+    // The table also searches a date as the reader's language writes it.
+    texts = @table.cell_texts(row, @columns) + [row.measure, locale.date(row.check_on)]
+    in_columns = text_search.fold(texts.join(" "))
+    for word in @query.search_words() {
+      spellings = words.spellings(word)
+      if not spellings.any(it => in_columns.contains(it)) {
+        return Wanted { id: row.id, spellings }
+      }
+    }
+
+    none
+  }
+
+  fn passage_for(row: Row) -> Passage? {
+    asked = try @wanted.first_where(it => it.id == row.id)
+    (try @kept_passages.value).first_where(it => it.wanted == asked)
+  }
+
   fn download() {
     entries_by_id = Map.of(@entries, entry => (entry.id, entry))
     shown = @table.matching_rows().filter_map(row => entries_by_id.get(row.id).map(it => copy it))
@@ -144,6 +173,8 @@ view JournalScreen(
       "The search couldn't be finished, so some recommendations may be missing."
       <button class="small end" on.click={@looking.try_again()}>"Try again"</button>
     </div>
+  } else if @passages.failure is some(failure) and not @wanted.is_empty() {
+    <p class="alert danger" role="alert">"The passages couldn't be shown. {failure.message}"</p>
   }
   <p class="searching muted" role="status">
     if not @looking.is_finished and not @looking.has_failed { "Searching reasoning and notes…" }
@@ -158,8 +189,13 @@ view JournalScreen(
     >
       view cell(row, field) {
         match field {
-          "title" => <a class="row-link" href="/recommendations/{row.id}">{row.title}</a>
-          "target" => <div>{row.target}<small class="measure">{row.measure}</small></div>
+          "title" => <div>
+            <a class="row-link" href="/recommendations/{row.id}">{row.title}</a>
+            if passage_for(row) is some(passage) { <Quoted passage={passage}/> }
+          </div>
+          "target" => <div class="target">
+            {row.target}<small class="measure">{row.measure}</small>
+          </div>
           "check_on" => "{dates.day(row.check_on)}"
           "standing" => <StatusBadge status={row.status} verdict={row.verdict}/>
           else => "{@table.cell_text(row, field)}"
@@ -168,4 +204,23 @@ view JournalScreen(
     </data_table.Table>
     <data_table.Footer table={@table}/>
   }
+}
+
+view Quoted(passage: Passage) {
+  excerpt = passage.excerpt
+
+  <p class="passage">
+    <bdi class="source">
+      match passage.source {
+        :reasoning => "Reasoning"
+        :note(rater) => "{rater}'s note"
+      }
+    </bdi>
+    " "
+    <bdi>
+      if excerpt.is_cut_before { "…" }
+      {excerpt.before}<mark>{excerpt.word}</mark>{excerpt.after}
+      if excerpt.is_cut_after { "…" }
+    </bdi>
+  </p>
 }
