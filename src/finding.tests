@@ -189,6 +189,30 @@ test "only the current reasoning is searched, even once it's withdrawn" with sce
   })
 }
 
+test "an open search follows what's written, revised, rated and locked" with scenarios, test_tabs {
+  play(() => {
+    team = open_office()
+    tab = team.cy.open_tab("/journal?search=yen")
+    id = write_up(team.ann, "Ships", "The yen is weak.")
+    expect soon_shows(tab, ["Ships Reasoning The yen is weak."])
+    reword(team.ann, id, "Tankers are scarce.")
+    expect soon_shows(tab, [])
+    rate(team.cy, id, :sound, version: 2, note: "A cheap yen helps.")
+    expect soon_shows(tab, ["Ships cy's note A cheap yen helps."])
+    rate(team.cy, id, :sound, version: 2, note: "Agreed.")
+    expect soon_shows(tab, [])
+    rate(team.di, id, :sound, version: 2, note: "Mind the yen.")
+    expect soon_shows(tab, [])
+    lock(team.chair, id, version: 2)
+    expect soon_shows(tab, ["Ships di's note Mind the yen."])
+  })
+}
+
+fn soon_shows(tab: BrowserTab, rows: [Text]) -> Bool {
+  wait(3s)
+  tab.texts(css("tbody tr > :has(.row-link)")) == rows
+}
+
 test "a search that can't be finished says so, and can be tried again" with scenarios, test_tabs {
   play(() => {
     team = gold_and_hotels()

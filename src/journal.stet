@@ -1,4 +1,5 @@
 // Recommendations in brief, for the screens that list several.
+import crc
 import time
 import server/backend { Now, User }
 import ../share/figures { Figure }
@@ -23,6 +24,7 @@ pub data Entry {
   tally: Tally?,
   actual: Figure?,
   verdict: Verdict?,
+  stamp: Text,  // Changes with the reasoning and notes that the reader may read.
 }
 
 // Everything that the caller may see, oldest first.
@@ -132,5 +134,14 @@ pub fn entry(db: State, caller: Caller, found: Found) -> Entry {
     tally: access.tally(db, caller, found),
     actual: access.latest_result(db, found)?.actual,
     verdict: access.verdict_on(db, caller, found),
+    stamp: stamp(db, caller, found),
   }
+}
+
+// It tells an open search which entries to look at again. Nobody else's note may go into it.
+fn stamp(db: State, caller: Caller, found: Found) -> Text {
+  if found.saved.stage is :locked(_) { return "locked" }
+  version = found.saved.wording.version
+  mine = access.rating(db, caller, found, version, caller.id) else return "{version}"
+  "{version} {crc.crc32(0, mine.note)}"
 }

@@ -13,14 +13,15 @@ pub helper searching(entries: List<Entry>, typed: List<Text>) {
   pub var found = Map<Text, Text>()
   pub var has_failed = false
   var searched_for = List<Text>()
-  var searched = Set<Text>()
+  var searched = Map<Text, Text>()  // By id, the stamp that the entry then had.
 
   live spellings = typed.flat_map(words.spellings)
-  live waiting = entries.filter(it => is_waiting(it)).map(it => it.id)
+  live waiting = entries.filter(it => is_waiting(it)).map(it => (it.id, it.stamp))
   pub live is_finished = @waiting.is_empty()
 
   fn is_waiting(entry: Entry) -> Bool {
-    not @spellings.is_empty() and (@searched_for != @spellings or not @searched.has(entry.id))
+    not @spellings.is_empty()
+      and (@searched_for != @spellings or @searched.get(entry.id) != entry.stamp)
   }
 
   pub fn try_again() { @has_failed = false }
@@ -31,20 +32,26 @@ pub helper searching(entries: List<Entry>, typed: List<Text>) {
     @has_failed = false
     loop {
       await until not @is_finished and not @has_failed
-      await search_in(@waiting) catch _ { @has_failed = true }
+      await search_in(@waiting, @spellings) catch _ { @has_failed = true }
     }
   }
 
-  fn search_in(ids: List<Text>) {
+  fn search_in(stamped: List<(Text, Text)>, sought: List<Text>) {
     var hits = List<search.Hit>()
-    for batch in ids.chunks(batch_size) { hits.extend(await Server.search.hits(batch, @spellings)) }
-
-    // The table goes through all its rows again whenever one changes, so it's told just once.
-    if @searched_for != @spellings {
-      (@searched_for, @searched, @found) = (@spellings, Set(), Map())
+    for batch in stamped.chunks(batch_size) {
+      hits.extend(await Server.search.hits(batch.map(it => it.0), sought))
     }
 
-    for id in ids { _ = @searched.add(id) }
+    // The table goes through all its rows again whenever one changes, so it's told just once.
+    if @searched_for != sought {
+      (@searched_for, @searched, @found) = (sought, Map(), Map())
+    }
+
+    for (id, stamp) in stamped {
+      @searched[id] = stamp
+      _ = @found.swap_remove(id)
+    }
+
     for hit in hits { @found[hit.id] = hit.spellings.join(" ") }
   }
 }
