@@ -11,6 +11,7 @@ import ../share/verdict { Verdict }
 import ./access { Action }
 import ./account
 import ./chairing
+import ./excerpts { Excerpt }
 import ./inbox { live_until, mails }
 import ./journal
 import ./main { play }
@@ -20,6 +21,7 @@ import ./people { id_of }
 import ./rating
 import ./reading
 import ./recommendations
+import ./search { Hit, Source, Wanted }
 
 // ## The model
 
@@ -70,6 +72,23 @@ fn Case.status(self, today: Int) -> Status {
   if today <= @last_day_for_ratings() { :open } else if @votes.size > 0 { :closed } else { :lapsed }
 }
 
+fn Case.reasoning(self) -> Text { "Take{@version}, of {@direction.name}." }
+
+fn Case.note(self, rater: Int, approves: Bool) -> Text {
+  "Take{@version} is {if approves { "Wise" } else { "Rash" }}, says Rater{rater}."
+}
+
+// What that person's search reads, in the order in which a passage is chosen.
+fn Case.readable(self, person: Int) -> List<(Source, Text)> {
+  var texts: List<(Source, Text)> = [(:reasoning, @reasoning())]
+  for (rater, name) in [(0, "ann"), (1, "bo"), (4, "Chair"), (2, "cy"), (3, "di")] {
+    approves = @votes.get(rater) else continue
+    if @is_locked or rater == person { texts.push((:note(name), @note(rater, approves))) }
+  }
+
+  texts
+}
+
 // Every target is 8.
 fn Case.verdict(self) -> Verdict? {
   actual = try @figures.last()
@@ -116,6 +135,7 @@ fn new_world() -> World {
 fn Case.proposal(self) -> Proposal {
   var proposal = office.proposal("Version {@version}", "2027-03-{@check_day.zero_pad(2)}")
   proposal.target.direction = @direction
+  proposal.reasoning = @reasoning()
   proposal
 }
 
@@ -159,7 +179,10 @@ fn World.attempt(edit self, person: Int, action: Action, index: Int, choice: Int
     }
     :rate => {
       next.votes[person] = choice > 0
-      client.post_call(Server.rating.rate(id, version, if choice > 0 { :sound } else { :weak }, ""))
+      note = case.note(person, choice > 0)
+      client.post_call(
+        Server.rating.rate(id, version, if choice > 0 { :sound } else { :weak }, note)
+      )
     }
     :lock => {
       next.is_locked = true
@@ -237,6 +260,32 @@ fn World.check_screens(self, person: Int) {
         == if case.is_locked or rater == person { some(approves) } else { none }
     }
   }
+}
+
+const sought: List<Text> = ["take1", "take2", "most", "wise", "rash", "says", "rater2", "rater4"]
+
+// It asks about everyone's. Each text is short enough to be quoted whole.
+fn World.check_search(self, person: Int) {
+  Member { client, role, .. } = @members[person]
+  var hits = List<Hit>(), quoted = List<(Text, Source, Text, Text)>()
+  for case in @cases.filter(it => role != :adviser or it.author == person) {
+    var spellings = List<Text>()
+    for word in sought {
+      (source, text) =
+        case.readable(person).first_where(it => it.1.lower_ascii().contains(word)) else continue
+      spellings.push(word)
+      quoted.push((case.id, source, text, word))
+    }
+
+    if not spellings.is_empty() { hits.push(Hit { id: case.id, spellings }) }
+  }
+
+  expect client.send(Server.search.hits(@cases.map(it => it.id), sought)) == hits
+  wanted = @cases.flat_map(case => sought.map(word => Wanted { id: case.id, spellings: [word] }))
+  expect quoted == client.send(Server.search.passages(wanted)).map(it => {
+    Excerpt { before, word, after, .. } = it.excerpt
+    (it.wanted.id, it.source, "{before}{word}{after}", word.lower_ascii())
+  })
 }
 
 fn World.check_pattern(self, person: Int) {
@@ -382,6 +431,7 @@ test "the server agrees with a plain model of the office" (seed: u16) with scena
       world.finish_day(dice.below(5) == 0)
       for person in 0..5 {
         world.check_screens(person)
+        world.check_search(person)
         world.check_pattern(person)
       }
     }
