@@ -43,9 +43,7 @@ pub helper searching(entries: List<Entry>, typed: List<Text>) {
     }
 
     // The table goes through all its rows again whenever one changes, so it's told just once.
-    if @searched_for != sought {
-      (@searched_for, @searched, @found) = (sought, Map(), Map())
-    }
+    if @searched_for != sought { (@searched_for, @searched, @found) = (sought, Map(), Map()) }
 
     for (id, stamp) in stamped {
       @searched[id] = stamp
