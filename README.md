@@ -9,6 +9,8 @@ A decision journal for a family investment office in Singapore. Advisers write d
 
 Each person has a desk with what's waiting for them. There's a journal to search and download, and a pattern for each adviser and for the office, quarter by quarter. NOTES.md has the rules.
 
+The journal's search reads the columns, the current reasoning and the raters' notes, and quotes a passage where the columns don't explain a match. Until the lock, the only note that it reads is the searcher's own.
+
 Each recommendation has a last day for changes, at most 7 days after it's first written, and a last day for ratings, at most 30 days after. Until ratings close, a lock needs two of them.
 
 At 08:00 in Singapore, each person is mailed what's waiting for them and any news of their own recommendations, if a mail is due. They can switch that off on their account screen. A chair can also chase those who have yet to rate something.
@@ -17,7 +19,8 @@ At 08:00 in Singapore, each person is mailed what's waiting for them and any new
 - **Titles and verdicts now leave the app by mail,** with authors' names, dates and the number of ratings. The relay and each reader's mail provider can read them, and a mail can't be taken back if its reader later loses access. So keep anything out of a title that shouldn't be mailed, such as its target.
 - **A mail can be lost, so that none comes twice in a day.** If it can't be known whether the relay took one, as when the server or the connection dies just then, it counts as failed and isn't tried again that day. If it did arrive, the next morning's repeats it. People only knows what the relay took, and not what later bounced. Restoring a backup also forgets the mail that was sent since.
 - **With a span of one day, both last days are the day of writing.** So if the check date is tomorrow, or a revision makes it so, its author can revise at 23:59 and let it lapse. With any longer span, the committee has at least a whole day to rate the last revision, which still lapses if nobody does.
-- **The largest journal known to open has 70,000 recommendations,** each of the greatest length. That was measured by hand on a server with 24 GB of memory, which answered for the desk, the journal and the patterns in under a second each. The journal's reply was 80 MB, and wasn't tried in a browser. At 95,000 those lists have failed, and there's no quota to stop anyone from writing that many. With all 70,000 new to each of ten raters, their morning mails went within a minute, and other saves waited up to 5 s while that was recorded. With the relay down, nothing waited.
+- **The largest journal known to open has 70,000 recommendations,** each of the greatest length. That was measured by hand on a server with 24 GB of memory, which answered for the desk, the journal and the patterns in about a second each, or less. The journal's reply was 81 MB, and Chromium on the same machine opened it in under 4 s. At 95,000 those lists have failed, and there's no quota to stop anyone from writing that many. With all 70,000 new to each of ten raters, their morning mails went within a minute, and other saves waited up to 5 s while that was recorded. With the relay down, nothing waited.
+- **A search of that journal takes about 30 seconds,** or 40 if each is locked with two of the longest notes. There's no index, so the server reads everything, 500 recommendations to a request, which took 13 s and 21 s of that. A slow network adds 140 round trips. Most of the rest is the table going through its rows, which freezes the page for 5 to 10 s at a time and takes about 2 GB of the browser's memory. A word of 300 characters, with 1,000 passages on the page, took a minute. The server searches 3,000 of the largest in under a second.
 - **A chair is trusted with accounts and names.** Nothing stops one from inviting a second account of their own, to write with or to give a second rating, or from changing the name on a locked rating. The rules below are about accounts, and not people.
 - **The seal is on the app's replies.** Whoever can read the server's disk can read every rating.
 
@@ -64,6 +67,10 @@ For mail (src/letters.stet, src/news.stet and src/mailing.stet):
 - A try sends at most one mail, and only reports it as taken if the relay said so. Any other outcome, and any chase, leaves what's been told as it was.
 - The step that lets the relay finish taking a mail refuses if that person's is already recorded for that day. That this stops a second mail, through crashes and lost replies, is only tested.
 
+For searching (src/search.stet and src/excerpts.stet):
+- Of the recommendations that it's asked about, the server reports a word in exactly those that the reader may open, and that have it in their current reasoning or in a note on that wording which is locked or the reader's own. That takes the library's word for ignoring case and accents.
+- A passage is one unbroken part of such a text, from the recommendation that it was asked for, with its own source and its rater's name. It's marked as cut exactly where it's cut. That there is one, which one it is and how long it is are only tested.
+
 For secrets (src/access.stet):
 - The function that opens a recommendation refuses an adviser anyone else's, and the one that opens a rating refuses someone else's unless that wording is locked. The compiler checks that only these, three helpers for an opened recommendation's wordings and results, one for what the reader has been told, and the rules and invariants can look inside the five private tables.
 - Until the lock, a recommendation's details have no tally and no verdict, and its list of raters has nobody's rating but the reader's.
@@ -73,6 +80,7 @@ The proofs take the store's and the sign-in library's word for what they do. The
 ## What's only tested
 - That no reply gives away a sealed rating in any other way, or another adviser's work indirectly. Those tests play a scene twice, with and without the secret, and compare every route's replies, at each stage of a recommendation's life.
 - The rest of what the journal and the details say, including the last days that they show, the revisions and the list of figures. src/model.tests compares those, the patterns and every refusal with a plain model, through random steps, changes of role and restarts.
+- The rest of a search: the columns, putting its batches together, filters, pages and the download, following changes, and saying that it couldn't be finished. The model compares what each person finds, and which text is quoted.
 - Each person's desk, the list of who has yet to rate, and the words of a refusal, including the day that it names.
 - When a morning mail is due, what it lists, and whom a chase reaches. The model compares those too, with switches and days when the relay is down.
 - That no mail has any reasoning, note, target, figure or rating in it, and that nothing from before there was morning mail is news.
@@ -83,7 +91,7 @@ The proofs take the store's and the sign-in library's word for what they do. The
 
 ## Finding your way
 - share/ has the plain rules and types that both sides use. Start at verdict.stet.
-- src/ is the server. state.stet and rules.stet have the data and what must hold, and access.stet and actions.stet say who may do what. letters.stet and news.stet say what's in a mail, and mailing.stet sends it. The other files export what the screens call.
+- src/ is the server. state.stet and rules.stet have the data and what must hold, and access.stet and actions.stet say who may do what. letters.stet and news.stet say what's in a mail, and mailing.stet sends it. search.stet looks through reasoning and notes. The other files export what the screens call.
 - site/src/ is the page, which starts in app.stet.
 
 The page uses Stet's look, data table, diff view, dialogs, menus, toasts, tooltips and icons. The charts are drawn by hand, since there's no part for them. It leaves out the combobox, since no choice has more than six options; tabs, since each screen is read as a whole; and relative times, since a journal needs dates.
