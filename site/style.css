@@ -79,7 +79,7 @@ h2 { font: 600 1.3rem/1.25 var(--font-heading) }
 h2 .badge { font-family: var(--font-sans); vertical-align: middle }
 
 /* The journal. A search's progress goes in the gap above the table, so that the rows don't jump. */
-.searching { height: 0; margin: 0; font-size: 0.85em; line-height: 1.6 }
+.searching { position: absolute; margin: 0; translate: 0 -100%; font-size: 0.85em; line-height: 1rem }
 tbody :has(> div > .passage) { padding-block: 0.5rem }
 .passage { max-width: 30rem; margin: 0.15rem 0 0; color: var(--muted-foreground); font-size: 0.9em; font-weight: 400; overflow-wrap: anywhere }
 .passage .source { margin-inline-end: 0.25rem; font-weight: 600 }
