@@ -33,24 +33,27 @@ Open http://127.0.0.1:8081, and sign in with those. You're the chair. Under Peop
 `stet prove` proves the claims, and `stet test --scripts` runs the tests, which need Node 22.15 or later, Chromium and Python 3. Run `stet accept` after changing a saved type.
 
 ## What's proved
+The proofs are about the server, and stop at its reply. They take the libraries' word for saving, signing in, sending mail and ignoring case and accents, and say nothing of a call that panics.
+
 For every change that the server can save (`State.rules` in src/state.stet):
 - A locked or withdrawn recommendation never changes, and nor do its ratings. No recommendation or earlier wording is ever lost.
 - Nobody rates their own recommendation. Only the committee and the chair rate, each in their own name, and only the current wording.
 - Only its author writes, revises or withdraws a recommendation.
-- Nothing is revised or withdrawn after its last day for changes, or rated after its last day for ratings, and no revision puts the last day for changes in the past. The days are counted from when version 1 was really written. None of those steps is taken once the check date has arrived.
+- Nothing is revised or withdrawn after its last day for changes, or rated after its last day for ratings, and no revision puts the last day for changes in the past. The days are counted from when it was first written. None of those steps is taken once the check date has arrived.
 - Only a chair locks, and never their own. Nothing is locked on fewer than two ratings of its wording while ratings are open, or ever on none.
 - Only a chair enters a figure, never for their own, and only once it's locked and the date has arrived. No figure is changed or erased.
 - No earlier wording is made up, and only a chair changes a name.
-- Only a chair chases, never their own, only while ratings are open, and never on the day that it was last chased.
+- A chase is only recorded for a chair, never on their own recommendation, only while ratings are open, and never twice in a day. That no chase is mailed without being recorded is only tested.
 - Nobody switches someone else's morning mail.
-- A mail is only recorded as handed to the relay on its own day, and the record that the relay took it is never changed. Nothing is recorded as told except along with that record, for that person's morning mail.
-- A rating belongs to its rater, and a figure or an earlier wording to the author. `State.invariants` also checks that on rows that another release saved. The proofs below rest on it.
+- A mail is only recorded as going out on the day that it's for. Once it's recorded as sent, that never changes. Nobody counts as told of anything until their morning mail is recorded as sent.
+- A rating belongs to its rater, and a figure or an earlier wording to the recommendation's author. The proofs below rest on that, so the server also checks it on data that another release saved.
 
 For each step (src/actions.stet and the mutations):
 - Writing, revising, withdrawing, rating, locking, and entering or correcting a figure are never refused when the rules allow them, unless the screen was out of date or a correction repeats the figure. Each saves what was sent.
-- A check date arrives, and a last day ends, at midnight in Singapore. Each saved rank is read as the right role.
+- A check date arrives, and a last day ends, at midnight in Singapore.
+- Each account is read as having the role that was saved for it.
 - The last days are as NOTES.md gives them (share/last_days.stet). Unless the span is one day, ratings close at least a day after changes do.
-- An unlocked recommendation that isn't withdrawn awaits the chair or has lapsed exactly when its ratings have closed, according to whether its wording has a rating.
+- If ratings close on a recommendation that's neither locked nor withdrawn, it awaits the chair if its wording has a rating, and has lapsed if not. Nothing else has either status.
 - A rater's reminder (src/rating.stet) is their own latest rating of an earlier wording, and there's none if they gave none. Showing it is only tested.
 
 For verdicts (share/verdict.stet and src/access.stet):
@@ -62,20 +65,18 @@ For patterns (src/patterns.stet):
 - Each decision is listed with its own verdict, and the numbers judged, withdrawn and lapsed are of the recommendations that have that status.
 
 For mail (src/letters.stet, src/news.stet and src/mailing.stet):
-- Each line of a morning mail, and each chase, is about a recommendation that its reader may open. Turning those lines into text is only tested.
-- News is never what its reader was last told, and a verdict in it is the recommendation's own. Finding all the news is only tested.
-- A try sends at most one mail, and only reports it as taken if the relay said so. Any other outcome, and any chase, leaves what's been told as it was.
-- The step that lets the relay finish taking a mail refuses if that person's is already recorded for that day. That this stops a second mail, through crashes and lost replies, is only tested.
+- Each line of a morning mail, and each chase, is about a recommendation that the person it's written for may open. Its words, and that it goes to that person's address, are only tested.
+- A verdict in someone's news is the recommendation's own. Each piece of news comes once, but the proof only covers comparing it with what they were last told. Remembering that, and finding all the news, are only tested.
+- Each try sends at most one mail, which only counts as sent if the relay said that it took it. A failed mail or a chase never changes what someone counts as told.
+- The last check before a mail goes refuses one that's already recorded for that person that day. That this stops a second mail, even through crashes and lost replies, is only tested.
 
 For searching (src/search.stet and src/excerpts.stet):
-- Of the recommendations that it's asked about, the server reports a word in exactly those that the reader may open, and that have it in their current reasoning or in a note on that wording which is locked or the reader's own. That takes the library's word for ignoring case and accents.
-- A passage is one unbroken part of such a text, from the recommendation that it was asked for, with its own source and its rater's name. It's marked as cut exactly where it's cut. That there is one, which one it is and how long it is are only tested.
+- The server finds a word in a recommendation exactly when the reader may open it, and the word is in its current reasoning or a note on that. Until the lock, only the reader's own note counts. Which rows the journal then lists is only tested.
+- A passage is one unbroken part of such a reasoning or note, from the right recommendation, with the right source and rater's name. It's marked as cut exactly where it's cut. That there is one, which one it is, that it marks the word and how long it is are only tested.
 
 For secrets (src/access.stet):
-- The function that opens a recommendation refuses an adviser anyone else's, and the one that opens a rating refuses someone else's unless that wording is locked. The compiler checks that only these, three helpers for an opened recommendation's wordings and results, one for what the reader has been told, and the rules and invariants can look inside the five private tables.
+- An adviser can't open anyone else's recommendation, and nobody can open someone else's rating unless that wording is locked. The compiler checks that only the few functions listed in src/main.stet can look inside a saved recommendation, wording, rating or figure, or what someone has been told.
 - Until the lock, a recommendation's details have no tally and no verdict, and its list of raters has nobody's rating but the reader's.
-
-The proofs take the store's and the sign-in library's word for what they do. They say nothing of a call that panics, and they stop at the server's reply.
 
 ## What's only tested
 - That no reply gives away a sealed rating in any other way, or another adviser's work indirectly. Those tests play a scene twice, with and without the secret, and compare every route's replies, at each stage of a recommendation's life.
