@@ -27,6 +27,17 @@ pub fn sign_in_by_form(tab: BrowserTab, name: Str, password: Str) {
   tab.click("Sign in")
 }
 
+// They change their password on another device, which this returns. It's then changed back, so that
+// they sign in as before.
+pub fn end_sessions(name: Str) -> TestClient {
+  device = signed_in(name)
+  changed = device.with_login(
+    device.post_call(Server.account.change_password("a-password", "another-password"))
+  )
+  changed.send(Server.account.change_password("another-password", "a-password"))
+  signed_in(name)
+}
+
 test "signing in takes the right password, which its owner can change" with scenarios, test_tabs {
   play(() => {
     (_, tab) = (invited("ann"), open_tab("/"))

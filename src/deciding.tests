@@ -1,13 +1,17 @@
 // A screen follows other people's changes, but the person at it may not have noticed them. So
 // whatever they decide next is stopped once.
 import test_tabs { BrowserTab, css }
-import server/scenarios { TestClient, wait }
+import server/scenarios { TestClient, kill, start, wait }
+import ../share/figures { Figure }
 import ./access { Action }
+import ./account { end_sessions, sign_in_by_form }
 import ./main { play }
 import ./office {
   Office, approve, correct_result, details, enter_result, go_to, open_office, proposal,
   rate_and_lock, revise, write,
 }
+import ./people { invited }
+import ./rating { Rating }
 
 // The other two aren't here, since a revision asks what to keep, and a second figure is refused.
 const decisions: List<Action> = [:withdraw, :rate, :lock, :correct_result]
@@ -97,4 +101,133 @@ fn finish(tab: BrowserTab, action: Action) {
     }
     else => tab.click("Save correction")
   }
+}
+
+// ## Changes that come with the answer to something else
+
+fn write_gold(team: Office) -> Text { write(team.ann, "Gold", "2027-12-01") }
+
+fn lower_target(author: TestClient, id: Str) {
+  var lower = details(author, id).wording.proposal
+  lower.target.figure = Figure(1)
+  revise(author, id, lower)
+}
+
+// Ends their session, and signs them in on the form that then covers the screen. `meanwhile` is
+// given their other device, and so is the caller.
+fn sign_in_again(tab: BrowserTab, name: Str, meanwhile: fn(TestClient)) -> TestClient {
+  device = end_sessions(name)
+  wait(5s)
+  expect tab.is_visible("Your session has ended.")
+  meanwhile(device)
+  sign_in_by_form(tab, name, "a-password")
+  wait(1s)
+  device
+}
+
+// Whether they're told of a change, at a press that isn't the second half of a double click.
+fn is_stopped(tab: BrowserTab, action: Action) -> Bool {
+  wait(1s)
+  finish(tab, action)
+  tab.has_text(css("body"), "has changed since you opened it")
+}
+
+test "a rating is stopped once by a revision from before its rater signed in again"
+    with scenarios, test_tabs {
+  is_revised = each(true, false)
+  play(() => {
+    team = open_office()
+    id = write_gold(team)
+    tab = team.cy.open_tab("/recommendations/{id}")
+    tab.click(css("input[value=sound]"))
+    tab.type("Note (optional)", "Eight is a fair bar.")
+    cy = sign_in_again(tab, "cy", _ => if is_revised { lower_target(team.ann, id) })
+    if is_revised {
+      expect is_stopped(tab, :rate) and details(cy, id).ratings.raters.is_empty()
+      expect tab.is_checked(css("input[value=sound]"))
+        and tab.value("Note (optional)") == "Eight is a fair bar."
+    }
+
+    expect not is_stopped(tab, :rate)
+    expect details(cy, id).ratings.mine == Rating { opinion: :sound, note: "Eight is a fair bar." }
+  })
+}
+
+test "a lock is stopped once by a revision from before the chair signed in again"
+    with scenarios, test_tabs {
+  play(() => {
+    team = open_office()
+    id = write_gold(team)
+    approve(team, id)
+    tab = team.chair.open_tab("/recommendations/{id}")
+    tab.type("Note (optional)", "Eight is a fair bar.")
+    _ = sign_in_again(tab, "chair", _ => {
+      lower_target(team.ann, id)
+      approve(team, id, version: 2)
+    })
+
+    expect is_stopped(tab, :lock) and details(team.ann, id).status == :open
+    expect not is_stopped(tab, :lock) and details(team.ann, id).status == :locked
+  })
+}
+
+test "a withdrawal is stopped once by its author's revision on another device"
+    with scenarios, test_tabs {
+  play(() => {
+    team = open_office()
+    id = write_gold(team)
+    tab = team.ann.open_tab("/recommendations/{id}")
+    begin(tab, :withdraw)
+    ann = sign_in_again(tab, "ann", device => lower_target(device, id))
+    expect is_stopped(tab, :withdraw) and details(ann, id).status == :open
+    expect not is_stopped(tab, :withdraw)
+    expect details(ann, id).withdrawal?.reason == "The price ran away."
+  })
+}
+
+test "a correction is stopped once by another chair's, and never by the chair's own"
+    with scenarios, test_tabs {
+  play(() => {
+    (team, (ed, _)) = (open_office(), invited("ed", :chair))
+    id = write(team.ann, "Gold")
+    rate_and_lock(team, id, [:sound, :sound])
+    go_to("2027-03-03")
+    tab = team.chair.open_tab("/recommendations/{id}")
+    tab.type("Actual figure", "1")
+    tab.click("Enter the result")
+    wait(1s)
+    begin(tab, :correct_result)
+    _ = sign_in_again(tab, "chair", _ => correct_result(ed, id, 9))
+
+    nickname = css(".verdict-card h2")
+    expect is_stopped(tab, :correct_result) and tab.texts(nickname) == ["Good call"]
+    expect not is_stopped(tab, :correct_result) and tab.texts(nickname) == ["Bad luck"]
+    wait(1s)
+    begin(tab, :correct_result)
+    tab.type("Actual figure", "4")
+    expect not is_stopped(tab, :correct_result)
+    expect details(ed, id).results.map(it => "{it.actual}") == ["1", "9", "3", "4"]
+  })
+}
+
+test "a rating is stopped once by a revision that a chase has brought" with scenarios, test_tabs {
+  is_revised = each(true, false)
+  play(() => {
+    team = open_office()
+    id = write_gold(team)
+    tab = team.chair.open_tab("/recommendations/{id}")
+    tab.click(css("input[value=sound]"))
+    kill()
+    wait(40s)
+    start([])
+    if is_revised { lower_target(team.ann, id) }
+    expect tab.is_visible("at least 8%")
+    tab.click("Chase ratings")
+    if is_revised {
+      expect tab.is_visible("at least 1%")
+      expect is_stopped(tab, :rate) and details(team.chair, id).ratings.mine is none
+    }
+
+    expect not is_stopped(tab, :rate) and details(team.chair, id).ratings.mine?.opinion == :sound
+  })
 }
