@@ -2,7 +2,7 @@
 // whatever they decide next is stopped once.
 import test_tabs { BrowserTab, css }
 import server/scenarios { TestClient, kill, start, wait }
-import ../share/figures { Figure }
+import ../share/figures { Amount, Figure }
 import ./access { Action }
 import ./account { end_sessions, sign_in_by_form }
 import ./main { play }
@@ -94,7 +94,7 @@ fn begin(tab: BrowserTab, action: Action) {
 fn finish(tab: BrowserTab, action: Action) {
   match action {
     :withdraw => tab.click("Withdraw it")
-    :rate => tab.click("Save rating")
+    :rate => tab.click(css(".rating-form button"))
     :lock => {
       if not tab.is_visible("Lock it") { begin(tab, action) }  // Its question doesn't stay open.
       tab.click("Lock it")
@@ -230,4 +230,122 @@ test "a rating is stopped once by a revision that a chase has brought" with scen
 
     expect not is_stopped(tab, :rate) and details(team.chair, id).ratings.mine?.opinion == :sound
   })
+}
+
+// ## Any run of steps
+
+// What may happen around an open screen. The Bools say whether there's a change meanwhile.
+type Step =
+  | change
+  | fall_behind
+  | catch_up
+  | sign_in_again(Bool)
+  | leave_and_go_back(Bool)
+  | chase
+  | rate
+  | decide
+
+type Decision = Action where decisions.has(it)
+type Steps = List<Step> where it.size <= 8
+
+// Someone at a recommendation's screen. All that the test knows of the rule is `is_untold`.
+type Sitting {
+  team: Office,
+  id: Text,
+  action: Action,
+  tab: BrowserTab,
+  device: TestClient,  // Their other one, on which the changes are made that they may make.
+  is_untold: Bool = false,
+  figure: Int = 0,  // A new one is used each time.
+}
+
+test "a decision is stopped exactly when there's been a change elsewhere since they were last told" (
+  action: Decision,
+  steps: Steps,
+) with scenarios, test_tabs {
+  set_time_limit(10m)
+  play(() => {
+    team = open_office()
+    id = write(team.ann)
+    approve(team, id)
+    if action == :correct_result {
+      office.lock(team.chair, id)
+      go_to("2027-03-03")
+    }
+
+    device = decider(team, action)
+    tab = device.open_tab("/recommendations/{id}")
+    var sitting = Sitting { team, id, action, tab, device }
+    for step in steps + [Step.decide, Step.decide] {
+      if details(sitting.device, id).status is :locked | :withdrawn { break }
+      sitting.take_step(step)
+      wait(1s)
+    }
+  })
+}
+
+fn Sitting.take_step(edit self, step: Step) {
+  match step {
+    :change => @change()
+    :fall_behind => @tab.set_network(:hold_streams, optional: true)
+    :catch_up => @tab.set_network(:ok)
+    :sign_in_again(is_changed) => {
+      name = if @action == :withdraw { "ann" } else { "chair" }
+      @tab.set_network(:ok)
+      @device = end_sessions(name)
+      wait(5s)
+      if is_changed { @change() }
+      sign_in_by_form(@tab, name, "a-password")
+    }
+    :leave_and_go_back(is_changed) => {
+      @tab.click("Desk")
+      if is_changed { @change() }
+      @tab.back()
+    }
+    :chase => if @tab.is_visible("Chase ratings") { @tab.click("Chase ratings") }
+    :rate => if @action is :rate | :lock { @decide(:rate) }
+    :decide => @decide(@action)
+  }
+}
+
+fn Sitting.change(edit self) {
+  @figure += 1
+  was = details(@device, @id)
+  if @action != :correct_result {
+    revise(if @action == :withdraw { @device } else { @team.ann }, @id, proposal("Buy {@figure}"))
+    approve(@team, @id, version: was.wording.version + 1)
+  } else if was.results.is_empty() {
+    enter_result(@device, @id, Amount(@figure))
+  } else {
+    correct_result(@device, @id, Amount(@figure), entries: was.results.size)
+  }
+
+  @is_untold = true
+  wait(2s)
+}
+
+fn Sitting.decide(edit self, action: Action) {
+  @figure += 2
+  if @tab.is_visible("Enter the result") {
+    @tab.type("Actual figure", "{@figure - 1}")
+    @tab.click("Enter the result")
+    wait(1s)
+  }
+
+  undecided = details(@device, @id)
+  begin(@tab, action)
+  if action == :rate { @tab.type("Note (optional)", "Note {@figure}") }
+  if action == :correct_result { @tab.type("Actual figure", "{@figure}") }
+  wait(1s)
+  finish(@tab, action)
+  expect (details(@device, @id) == undecided) == @is_untold
+  if @is_untold {
+    expect @tab.has_text(css("body"), "has changed since you opened it")
+  }
+
+  @is_untold = false
+  wait(1s)
+  for closing in ["Keep it", "Cancel"] {
+    if @tab.is_visible(closing) { @tab.click(closing) }
+  }
 }
