@@ -50,6 +50,9 @@ Nobody joins without an invitation, and a visitor sees nothing.
 21. A search finds every row whose columns have all its words, and lists each row once.
 22. A passage is what its writer wrote, from that row's recommendation, and is labelled with the right source.
 
+### Open screens
+23. Nobody rates, locks, withdraws or corrects over a wording or figure that changed elsewhere while they had it open, without first being told.
+
 ## Other rules
 
 ### The last days
@@ -123,4 +126,5 @@ These go for morning mails and chases alike.
 - A comma in a figure may only separate thousands, so "1,5" is refused.
 - A pattern is put into words once it has five decisions.
 - An unsent recommendation or revision is kept on that device, even after signing out. What's typed in any other form is erased by signing out.
-- If the wording or the figure changes while someone has a recommendation open, their next rating, lock, withdrawal or correction is stopped once, so that they can read it.
+- However a new wording or figure reaches an open recommendation, the next rating, lock, withdrawal or correction there is stopped once, with the reason, and what was typed stays. A first figure counts, and so does their own change on another device. What they did on that screen never does.
+- Signing in again leaves a recommendation open, and so does going Back to the one that was last opened. A link or a reload opens it afresh.

@@ -88,6 +88,7 @@ For secrets (src/access.stet):
 - Late and failed mail, through outages, crashes, a full disk and a clock that's put back, and what People shows of it.
 - Reading and printing figures, a pattern's shares and quarters, accounts and giving roles, and everything on the page.
 - That no run of requests gets a 500, by a random search.
+- That a decision is stopped once after a change elsewhere, and at no other time. src/deciding.tests tries that through random sign-ins, outages, chases and Back.
 - Stale screens, people acting at once, lost replies, restarts, a journal of 3,000 of the largest recommendations, and 1,600 revisions of one.
 
 ## Finding your way

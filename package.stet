@@ -18,6 +18,9 @@ limits src/main.stet
 // The sites that the page may load from or send to. It checks each address against this as it runs (stet doc NEEDS, Pages).
 limits site
   may connect to self
+  // A decision that went round site/src/deciding could go through on a change that wasn't read.
+  nobody may use calls.deciding_on
+  only site/src/deciding may use calls.Seen.of
 
 ui site/
 shared share/  // Both the server and the page may import these files, so anyone can read them.

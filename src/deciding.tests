@@ -1,6 +1,6 @@
 // A screen follows other people's changes, but the person at it may not have noticed them. So
 // whatever they decide next is stopped once.
-import test_tabs { BrowserTab, css }
+import test_tabs { BrowserTab, becomes_true, css }
 import server/scenarios { TestClient, kill, start, wait }
 import ../share/figures { Amount, Figure }
 import ./access { Action }
@@ -237,8 +237,7 @@ test "a rating is stopped once by a revision that a chase has brought" with scen
 // What may happen around an open screen. The Bools say whether there's a change meanwhile.
 type Step =
   | change
-  | fall_behind
-  | catch_up
+  | outage(Bool)
   | sign_in_again(Bool)
   | leave_and_go_back(Bool)
   | chase
@@ -279,7 +278,7 @@ test "a decision is stopped exactly when there's been a change elsewhere since t
     for step in steps + [Step.decide, Step.decide] {
       if details(sitting.device, id).status is :locked | :withdrawn { break }
       sitting.take_step(step)
-      wait(1s)
+      if step is not :outage(_) { wait(3s) }  // That one leaves the screen out of date.
     }
   })
 }
@@ -287,13 +286,16 @@ test "a decision is stopped exactly when there's been a change elsewhere since t
 fn Sitting.take_step(edit self, step: Step) {
   match step {
     :change => @change()
-    :fall_behind => @tab.set_network(:hold_streams, optional: true)
-    :catch_up => @tab.set_network(:ok)
+    :outage(is_changed) => {
+      kill()
+      wait(40s)
+      start([])
+      if is_changed { @change() }
+    }
     :sign_in_again(is_changed) => {
       name = if @action == :withdraw { "ann" } else { "chair" }
-      @tab.set_network(:ok)
       @device = end_sessions(name)
-      wait(5s)
+      expect becomes_true(1m, () => @tab.is_visible("Your session has ended."))
       if is_changed { @change() }
       sign_in_by_form(@tab, name, "a-password")
     }
@@ -321,7 +323,6 @@ fn Sitting.change(edit self) {
   }
 
   @is_untold = true
-  wait(2s)
 }
 
 fn Sitting.decide(edit self, action: Action) {
@@ -348,4 +349,112 @@ fn Sitting.decide(edit self, action: Action) {
   for closing in ["Keep it", "Cancel"] {
     if @tab.is_visible(closing) { @tab.click(closing) }
   }
+}
+
+// ## What those steps leave out
+
+test "a double click doesn't get past the stop" with scenarios, test_tabs {
+  action = each(Action.withdraw, Action.rate, Action.correct_result)
+  play(() => {
+    team = open_office()
+    id = ready_for(team, action)
+    tab = decider(team, action).open_tab("/recommendations/{id}")
+    begin(tab, action)
+    change(team, id, action)
+    undecided = details(team.chair, id)
+    tab.double_click(css("form footer > button:last-child"))
+    expect details(team.chair, id) == undecided
+      and tab.has_text(css("body"), "has changed since you opened it")
+  })
+}
+
+test "a change that comes with the answer to their own save stops the next"
+    with scenarios, test_tabs {
+  action = each(Action.rate, Action.correct_result)
+  play(() => {
+    team = open_office()
+    id = ready_for(team, action)
+    tab = team.chair.open_tab("/recommendations/{id}")
+    begin(tab, action)
+    tab.set_network(:late_reply(1500ms))
+    finish(tab, action)
+    if action == :rate {
+      lower_target(team.ann, id)
+    } else {
+      correct_result(team.chair, id, 9, entries: 2)
+    }
+
+    wait(5s)
+    begin(tab, action)
+    expect is_stopped(tab, action) and not is_stopped(tab, action)
+  })
+}
+
+test "their own figure doesn't stop them even if no answer came, unless it wasn't the one saved"
+    with scenarios, test_tabs {
+  is_saved = each(true, false)
+  play(() => {
+    team = open_office()
+    id = write(team.ann)
+    rate_and_lock(team, id, [:sound, :sound])
+    go_to("2027-03-03")
+    tab = team.chair.open_tab("/recommendations/{id}")
+    tab.type("Actual figure", "1")
+    tab.set_network(
+      if is_saved { :lost_reply(1_000) } else { :lost_request(1_000) },
+      only: "enter_result",
+    )
+    tab.click("Enter the result")
+    device = end_sessions("chair")
+    wait(1m)
+    tab.set_network(:ok)
+    if not is_saved { enter_result(device, id, 2) }
+    sign_in_by_form(tab, "chair", "a-password")
+    wait(5s)
+    begin(tab, :correct_result)
+    expect is_stopped(tab, :correct_result) == not is_saved
+    if not is_saved { finish(tab, :correct_result) }
+    expect details(team.ann, id).results.last()?.actual == Figure(3)
+  })
+}
+
+test "entering the figure doesn't make up for a revision that they weren't told of"
+    with scenarios, test_tabs {
+  play(() => {
+    team = open_office()
+    id = write(team.ann)
+    tab = team.chair.open_tab("/recommendations/{id}")
+    lower_target(team.ann, id)
+    approve(team, id, version: 2)
+    office.lock(team.chair, id, version: 2)
+    go_to("2027-03-03")
+    wait(1m)
+    tab.type("Actual figure", "1")
+    tab.click("Enter the result")
+    wait(1s)
+    begin(tab, :correct_result)
+    expect is_stopped(tab, :correct_result) and not is_stopped(tab, :correct_result)
+  })
+}
+
+test "a screen that's opened afresh isn't stopped by what came before" with scenarios, test_tabs {
+  play(() => {
+    team = open_office()
+    id = write_gold(team)
+    (cys, anns) =
+      (team.cy.open_tab("/recommendations/{id}"), team.ann.open_tab("/recommendations/{id}"))
+    cys.click("Desk")
+    anns.click("Revise")
+    anns.type("Target figure", "1")
+    anns.click("Save revision")
+    wait(5s)
+    cys.click("Gold")
+    for (tab, action) in [(cys, Action.rate), (anns, Action.withdraw)] {
+      begin(tab, action)
+      expect not is_stopped(tab, action)
+    }
+
+    expect details(team.cy, id).ratings.mine is not none
+      and details(team.cy, id).status == :withdrawn
+  })
 }

@@ -1,21 +1,22 @@
 // The form that rates a recommendation's reasoning, and the list of who has rated it.
 import avatar { Avatar }
-import calls { Seen }
 import icons { Icon }
 import widgets/toasts
 import ../../src/rating { Opinion, Rater }
 import ../../src/reading { Details }
 import ./badges { approvals }
 import ./chair_forms { ChaseButton, LockButton }
+import ./deciding { deciding }
 import ./layout { TextArea }
 
-pub view RatingForm(details: Details, version: Seen<Int>) {
+pub view RatingForm(details: Details, decisions: deciding) {
   live mine = details.ratings.mine
 
+  // allow(unchecked-edit): it's their own rating, and `decisions` says which wording it's of.
   <form
     class="card rating-form"
     on.submit={
-      await Server.rating.rate(details.id, version, form)
+      await decisions.rate(form)
       toasts.show("Your rating is saved.", kind: :success)
     }
   >
@@ -54,7 +55,7 @@ view Choice(opinion: Opinion, chosen: Opinion?, children: view()) {
   </label>
 }
 
-pub view RatingsCard(details: Details, version: Seen<Int>, yet_to_rate: List<Text>) {
+pub view RatingsCard(details: Details, decisions: deciding, yet_to_rate: List<Text>) {
   live ratings = details.ratings
 
   <section class="card stack ratings">
@@ -78,7 +79,7 @@ pub view RatingsCard(details: Details, version: Seen<Int>, yet_to_rate: List<Tex
     </ul>
     <ChaseButton details={details}/>
     if details.actions.has(:lock) {
-      <LockButton details={details} version={version} yet_to_rate={yet_to_rate}/>
+      <LockButton details={details} decisions={decisions} yet_to_rate={yet_to_rate}/>
     }
     if details.why_not_lock is some(reason) {
       <p class="alert">"You can't lock this now. {reason}"</p>

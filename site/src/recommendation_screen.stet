@@ -1,5 +1,4 @@
 // One recommendation, from its reasoning to its verdict.
-import calls { Seen }
 import icons { Icon }
 import widgets/dialog
 import ../../share/dates
@@ -9,9 +8,9 @@ import ../../share/proposal { Proposal }
 import ../../share/singapore
 import ../../src/rating
 import ../../src/reading { Details }
-import ../../src/recommendations
 import ./badges { StatusBadge }
 import ./chair_forms { ResultForm }
+import ./deciding { deciding }
 import ./layout { Shell, TextArea }
 import ./ratings { RatingForm, RatingsCard }
 import ./revisions { Revisions }
@@ -23,10 +22,9 @@ view RecommendationScreen(id: Text, edit through: Int? = none) at "/recommendati
   live yet_to_rate = await Server.rating.yet_to_rate(id)
   live proposal = @details.wording.proposal
 
-  // A decision is stopped once if its subject has changed on the screen. These belong here, since a
-  // dialog or a button that comes and goes would miss a change from before it was drawn.
-  live on_wording = calls.deciding_on(@details.wording.version)
-  live on_results = calls.deciding_on(Int(@details.results.size))
+  // This belongs here, since a dialog or a button that comes and goes would miss a change from
+  // before it was drawn.
+  live decisions = deciding(@details)
 
   <title>{@proposal.title}</title>
   <header>
@@ -38,7 +36,7 @@ view RecommendationScreen(id: Text, edit through: Int? = none) at "/recommendati
         <span>{@proposal.asset_class.label}</span>
       </p>
     </hgroup>
-    <AuthorButtons details={@details} version={@on_wording.seen}/>
+    <AuthorButtons details={@details} decisions={@decisions}/>
   </header>
   if @details.withdrawal is some(withdrawal) {
     <p class="alert">"Withdrawn on {dates.day_of(withdrawal.at)}: {withdrawal.reason}"</p>
@@ -51,21 +49,23 @@ view RecommendationScreen(id: Text, edit through: Int? = none) at "/recommendati
   if @details.status == :lapsed { <p class="alert">{why_lapsed(@details)}</p> }
   <div class="with-aside">
     <div class="stack">
-      if @details.actions.has(:enter_result) { <ResultForm details={@details}/> }
-      <VerdictCard details={@details} entries={@on_results.seen}/>
+      if @details.actions.has(:enter_result) {
+        <ResultForm details={@details} decisions={@decisions}/>
+      }
+      <VerdictCard details={@details} decisions={@decisions}/>
       <section class="card stack">
         <h2>"Reasoning"</h2>
         <p class="reasoning">{@proposal.reasoning}</p>
         <Revisions revisions={@revisions} through={edit @through}/>
       </section>
       if @details.actions.has(:rate) {
-        <RatingForm details={@details} version={@on_wording.seen}/>
+        <RatingForm details={@details} decisions={@decisions}/>
       }
     </div>
     <aside class="stack">
       <TargetCard proposal={@proposal}/>
       if @details.status == :open { <LastDaysCard last={@details.last_days}/> }
-      <RatingsCard details={@details} version={@on_wording.seen} yet_to_rate={@yet_to_rate}/>
+      <RatingsCard details={@details} decisions={@decisions} yet_to_rate={@yet_to_rate}/>
       <History details={@details}/>
     </aside>
   </div>
@@ -127,7 +127,7 @@ view History(details: Details) {
   </ol>
 }
 
-view AuthorButtons(details: Details, version: Seen<Int>) {
+view AuthorButtons(details: Details, decisions: deciding) {
   var is_withdrawing = false
 
   if details.actions.has(:revise) {
@@ -139,16 +139,16 @@ view AuthorButtons(details: Details, version: Seen<Int>) {
     <button class="ghost" on.click={@is_withdrawing = true}>"Withdraw"</button>
   }
   if @is_withdrawing {
-    <WithdrawDialog id={details.id} version={version} on.close={@is_withdrawing = false}/>
+    <WithdrawDialog decisions={decisions} on.close={@is_withdrawing = false}/>
   }
 }
 
-view WithdrawDialog(id: Text, version: Seen<Int>, on.close) {
+view WithdrawDialog(decisions: deciding, on.close) {
   <dialog.Dialog aria-label="Withdraw this recommendation?" on.close={on.close()}>
     <h2>"Withdraw this recommendation?"</h2>
     <form
       on.submit={
-        await Server.recommendations.withdraw(id, version, form)
+        await decisions.withdraw(form)
         on.close()
       }
     >

@@ -1,12 +1,12 @@
 // The verdict on a recommendation, and the two findings that it rests on.
-import calls { Seen }
 import ../../share/figures
 import ../../share/verdict { Verdict }
 import ../../src/reading { Details }
 import ./badges { VerdictIcon, approvals }
 import ./chair_forms { CorrectionDialog }
+import ./deciding { deciding }
 
-pub view VerdictCard(details: Details, entries: Seen<Int>) {
+pub view VerdictCard(details: Details, decisions: deciding) {
   var is_correcting = false
 
   given = details.verdict else return
@@ -38,7 +38,7 @@ pub view VerdictCard(details: Details, entries: Seen<Int>) {
     }
   </section>
   if @is_correcting {
-    <CorrectionDialog details={details} entries={entries} on.close={@is_correcting = false}/>
+    <CorrectionDialog details={details} decisions={decisions} on.close={@is_correcting = false}/>
   }
 }
 
