@@ -4,6 +4,7 @@ import ../share/status { Status }
 import ./main { play }
 import ./office { details, go_to, open_office, proposal, revise, withdraw, write }
 import ./people { id_of }
+import ./search { reword }
 
 test "nobody rates their own recommendation, even from the committee" with scenarios, test_tabs {
   play(() => {
@@ -167,6 +168,37 @@ test "a rater is reminded of their latest earlier rating, until they rate again"
     cys.click(css("input[value=sound]"))
     cys.click("Save rating")
     expect cys.count(reminder) == 0
+  })
+}
+
+test "the reminder has the note of the rating that it recalls, for its rater alone"
+    with scenarios, test_tabs {
+  play(() => {
+    team = open_office()
+    id = write(team.ann, "Gold", "2027-12-01")
+    office.rate(team.cy, id, :weak, note: "<b>Storage</b> will cost us.")
+    for reasoning in ["The yen is weak.", "The yen is weak. "] { reword(team.ann, id, reasoning) }
+
+    cys = team.cy.open_tab("/recommendations/{id}")
+    reminder = css(".rating-form .alert")
+    expect cys.has_text(reminder, "You rated an earlier version weak.")
+    expect cys.has_text(reminder, "<b>Storage</b> will cost us.")
+    expect cys.count(css(".rating-form input:checked")) == 0 and cys.value("Note (optional)") == ""
+    for other in [team.ann, team.di, team.chair] {
+      expect not other.open_tab("/recommendations/{id}").received_text().contains("will cost")
+    }
+
+    for reader in [team.ann, team.cy, team.di, team.chair] {
+      expect reader.open_tab("/journal?search=storage").has_text(css("main"), "No results")
+    }
+
+    cys.click(css("input[value=sound]"))
+    cys.click("Save rating")
+    expect cys.count(reminder) == 0
+    reword(team.ann, id, "The yen is weaker.")
+    wait(5s)
+    expect cys.texts(reminder)
+      == ["You rated an earlier version sound. It has been revised, so please rate it again."]
   })
 }
 
