@@ -202,6 +202,52 @@ test "the reminder has the note of the rating that it recalls, for its rater alo
   })
 }
 
+table Remark | note: Str {
+  nothing    | ""
+  markup     | "<i>Rates</i> &amp; \{yields\}"
+  lines      | "Two doubts:\n\n  1. 利率  may rise\n  2. 👎🏽"
+  longest    | "{"W".repeat(1_996)}END."
+}
+
+type Move = revise | rate(Opinion, Remark)
+type Moves = List<Move> where it.size <= 6
+
+test "a rater's latest rating is always on their screen, whole: in the form, or else in the reminder" (
+  moves: Moves,
+) with scenarios, test_tabs {
+  set_time_limit(10m)
+  play(() => {
+    team = open_office()
+    id = write(team.ann, "Gold", "2027-12-01")
+    tab = team.cy.open_tab("/recommendations/{id}")
+    var latest: (Opinion, Remark)? = none
+    for number, move in moves {
+      match move {
+        :revise => reword(team.ann, id, "Take {number}.")
+        :rate(opinion, remark) => {
+          version = details(team.cy, id).wording.version
+          office.rate(team.cy, id, opinion, version: version, note: remark.note)
+          latest = (opinion, remark)
+        }
+      }
+
+      wait(5s)
+      (opinion, remark) = latest else continue
+      reminders = tab.texts(css(".rating-form .alert"))
+      if move is :rate(_, _) {
+        expect reminders.is_empty() and tab.value("Note (optional)") == remark.note
+        expect tab.is_checked(css("input[value={opinion.name}]"))
+      } else {
+        expect reminders[0].starts_with("You rated an earlier version {opinion.name}.")
+        expect tab.texts(css(".rating-form .alert .note")).join("")
+          == remark.note.words().list().join(" ")
+        expect tab.count(css(".rating-form input:checked")) == 0
+          and tab.value("Note (optional)") == ""
+      }
+    }
+  })
+}
+
 test "a rating is stopped once if the wording changes on the screen" with scenarios, test_tabs {
   play(() => {
     team = open_office()
