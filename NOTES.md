@@ -50,8 +50,9 @@ Nobody joins without an invitation, and a visitor sees nothing.
 21. A search finds every row whose columns have all its words, and lists each row once.
 22. A passage is what its writer wrote, from that row's recommendation, and is labelled with the right source.
 
-### Open screens
+### Screens
 23. Nobody rates, locks, withdraws or corrects over a wording or figure that changed elsewhere while they had it open, without first being told.
+24. A note on an earlier wording is shown only to its rater.
 
 ## Other rules
 
@@ -118,7 +119,7 @@ These go for morning mails and chases alike.
 - A mistyped actual figure is put right by a correction with a reason. The newest figure counts, and the earlier ones stay on show.
 - Who has rated is shown before the lock. How they rated, and their notes, are shown after it, by name, to the author too.
 - The ratings of a withdrawn recommendation, or of an earlier wording, are never shown to anyone but their raters.
-- Until someone rates the current wording, their form reminds them of their own latest rating of any earlier one.
+- Until someone rates the current wording, their form reminds them of their own latest rating of any earlier one, with its note, whole and as it was typed. The form itself starts empty.
 - A rating still counts if its rater later leaves the committee or the office.
 - Withdrawn and lapsed recommendations get no verdict, but an adviser's page counts them.
 - A recommendation's revisions are shown ten at a time, newest first.

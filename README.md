@@ -54,7 +54,7 @@ For each step (src/actions.stet and the mutations):
 - Each account is read as having the role that was saved for it.
 - The last days are as NOTES.md gives them (share/last_days.stet). Unless the span is one day, ratings close at least a day after changes do.
 - If ratings close on a recommendation that's neither locked nor withdrawn, it awaits the chair if its wording has a rating, and has lapsed if not. Nothing else has either status.
-- A rater's reminder (src/rating.stet) is their own latest rating of an earlier wording, and there's none if they gave none. Showing it is only tested.
+- A rater's reminder (src/rating.stet) is their own latest rating of an earlier wording, and there's none if they gave none. Showing it, with its note, is only tested.
 
 For verdicts (share/verdict.stet and src/access.stet):
 - Reasoning is sound exactly when more than half of the votes approve, and meeting the target exactly is a success. Neither finding affects the other.

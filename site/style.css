@@ -56,6 +56,8 @@ h2 { font: 600 1.3rem/1.25 var(--font-heading) }
 }
 .choices label:has(:checked) { border-color: var(--ring); background: var(--selected) }
 .choices small { display: block; font-weight: 400 }
+.reminder { display: grid; gap: 0.35rem }
+.reminder p { margin: 0 }
 .raters { display: grid; gap: 0.6rem; margin: 0; padding: 0; list-style: none }
 .raters li { display: grid; grid-template-columns: auto minmax(0, 1fr) auto; gap: 0.15rem 0.65rem; align-items: center }
 .note { white-space: pre-wrap; overflow-wrap: anywhere }

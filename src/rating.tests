@@ -248,6 +248,28 @@ test "a rater's latest rating is always on their screen, whole: in the form, or 
   })
 }
 
+test "an earlier note keeps its lines, and fits a phone" with scenarios, test_tabs {
+  set_time_limit(2m)
+  play(() => {
+    team = open_office()
+    id = write(team.ann, "Gold", "2027-12-01")
+    for (rater, note) in [
+      (team.cy, "One"),
+      (team.di, "One\n\nThree"),
+      (team.chair, Remark.longest.note),
+    ] {
+      office.rate(rater, id, :weak, note: note)
+    }
+
+    reword(team.ann, id, "The yen is weak.")
+    tabs = [team.cy, team.di, team.chair].map(it => it.open_tab("/recommendations/{id}"))
+    heights = tabs.map(tab => tab.bounding_box(css(".reminder .note")).height)
+    expect (heights[1] / heights[0]).round() == 3.0
+    tabs[2].resize(360, 800)
+    expect not tabs[2].overflows_horizontally(css("html, .reminder"))
+  })
+}
+
 test "a rating is stopped once if the wording changes on the screen" with scenarios, test_tabs {
   play(() => {
     team = open_office()

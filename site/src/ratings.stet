@@ -27,9 +27,15 @@ pub view RatingForm(details: Details, decisions: deciding) {
       </p>
     </hgroup>
     if @mine is none and details.ratings.mine_before_revision is some(earlier) {
-      <p class="alert warning">
-        "You rated an earlier version {earlier.opinion.name}. It has been revised, so please rate it again."
-      </p>
+      <div class="alert warning reminder">
+        <p>
+          "You rated an earlier version {earlier.opinion.name}. It has been revised, so please rate it again."
+        </p>
+        if not earlier.note.is_blank() {
+          <p class="muted">"Your note was:"</p>
+          <p class="note">{earlier.note}</p>
+        }
+      </div>
     }
     <fieldset class="choices" aria-label="Is the reasoning sound?">
       <Choice opinion={:sound} chosen={@mine?.opinion}>
