@@ -1,6 +1,6 @@
 // Searching from the journal's screen.
 import test_tabs { BrowserTab, css, role }
-import server/scenarios { wait }
+import server/scenarios { kill, start, wait }
 import ./main { play }
 import ./office { Office, lock, open_office, rate, withdraw }
 import ./search { rename, reword, write_up }
@@ -260,5 +260,44 @@ test "an answer that comes late isn't taken for a newer search's" with scenarios
     expect find(tab, "visitors") == ["Hotels"]
     wait(5s)
     expect titles(tab) == ["Hotels"] and tab.is_enabled("Download")
+  })
+}
+
+// ## Later pages of an unfinished search
+
+// They all have the word in their reasoning, and the first few in their titles too. Returns the
+// titles, in order.
+fn write_of_yen(team: Office, count: Int, in_titles: Int) -> List<Text> {
+  written =
+    List.filled_by(count, i => "Call {i.zero_pad(2)} {if i < in_titles { "Yen" } else { "Gold" }}")
+  for title in written { _ = write_up(team.ann, title, "The yen is weak.") }
+  written
+}
+
+test "a later page of an unfinished search lists what was found, and is shown once it's finished"
+    with scenarios, test_tabs {
+  play(() => {
+    team = open_office()
+    written = write_of_yen(team, 30, 5)
+    tab = team.chair.open_tab("/journal?sort=title")
+    _ = find(tab, "yen")
+    tab.click("Next page")
+    page_two = tab.address()
+    tab.click(written[29])
+    kill()
+    tab.back()
+    wait(1m)
+    expect tab.has_text(css("main"), "The search couldn't be finished")
+    expect titles(tab) == written[..5] and tab.has_text(css("main"), "1–5 of 5")
+    start([])
+    tab.click("Try again")
+    wait(1s)
+    expect titles(tab) == written[25..] and tab.has_text(css("main"), "26–30 of 30")
+
+    tab.set_network(:late_reply(1500ms), only: "/_calls/search/hits")
+    tab.visit(page_two)
+    expect titles(tab) == written[..5] and tab.has_text(css("main"), "1–5 of 5")
+    wait(5s)
+    expect titles(tab) == written[25..] and tab.has_text(css("main"), "26–30 of 30")
   })
 }
