@@ -301,3 +301,45 @@ test "a later page of an unfinished search lists what was found, and is shown on
     expect titles(tab) == written[25..] and tab.has_text(css("main"), "26–30 of 30")
   })
 }
+
+// Whether the journal shows that page of these rows, two to a page, or else their last, and says
+// so.
+fn shows_page(tab: BrowserTab, rows: [Text], page: Int) -> Bool {
+  if rows.is_empty() {
+    return titles(tab).is_empty() and not tab.has_text(css("main"), " of ")
+  }
+
+  first = min(page, rows.size.ceil_div(2)) * 2 - 1
+  last = min(first + 1, rows.size)
+  titles(tab) == rows[first - 1..last]
+    and tab.has_text(css("main"), "{first}–{last} of {rows.size}")
+}
+
+test "on any page, a search lists and counts what it has found, and ends where they last asked to be"
+    with scenarios, test_tabs {
+  set_time_limit(3m)
+  (in_titles, has_failed) = (each(0, 1, 2, 4, 5, 7), each(false, true))
+  play(() => {
+    team = open_office()
+    written = write_of_yen(team, 7, in_titles)
+    pages_found = in_titles.ceil_div(2)
+    tab = team.chair.open_tab("/")
+    for page in [1, 2, 3, 4, 9] {
+      shown = min(page, pages_found)
+      for (move, moved_to) in [("", page), ("Previous page", shown - 1), ("Next page", shown + 1)] {
+        if not move.is_empty() and not (1 <= moved_to <= pages_found) { continue }
+        tab.set_network(:lost_request(1_000), only: "/_calls/search/hits")
+        tab.visit("/journal?search=yen&sort=title&page_size=2&page={page}")
+        if has_failed { wait(1m) }
+        expect shows_page(tab, written[..in_titles], page)
+        if not move.is_empty() { tab.click(move) }
+        expect shows_page(tab, written[..in_titles], moved_to)
+
+        tab.set_network(:ok)
+        if has_failed { tab.click("Try again") }
+        wait(5s)
+        expect shows_page(tab, written, moved_to)
+      }
+    }
+  })
+}
