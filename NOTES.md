@@ -102,6 +102,7 @@ These go for morning mails and chases alike.
 - A passage is labelled "Reasoning" or as in "Cy's note". It has the word's first occurrence, marked, with up to 60 characters on each side, and "…" where it's cut. A letter with its accents is one character, and so is an emoji.
 - Filters, sorting, pages, the number of rows and the download all go by the search. An open search follows what's written, revised, rated and locked.
 - While a search is under way, or if it can't be finished, the journal says so, and never that nothing was found. It still lists what it has found, but that can't be downloaded.
+- If the page that was asked for hasn't been found yet, the last one that has is shown. The reader gets theirs once it's found, unless they've moved since.
 
 ### People
 - An adviser sees only their own recommendations and their own pattern, since advisers may be rivals.

@@ -97,13 +97,18 @@ view JournalScreen(
     data_table.column("check_on", "Check date"),
     data_table.column("standing", "Status", filter: true),
   ]
+
+  // The page that's asked for may be still to be found. It stays in the address meanwhile, and the
+  // last of those that have been found is shown.
+  var pages_found = 1
+  live page_to_show = if @looking.is_finished { @page } else { min(@page, @pages_found) }
   live table = data_table.table(
     @listed.map(entry => row_for(entry, @looking.found.get(entry.id) else "")),
     row => row.id,
     @columns,
-    @query,
+    @query.with_page(@page_to_show),
     default_sort: "-check_on",
-    is_loading: not @looking.is_finished,  // Or it would leave a page that's still to be found.
+    is_loading: not @looking.is_finished,
     own_filters: ["author"],
     on.query: (@search, @filter, @sort, @page, @page_size) = value.parts(),
   )
@@ -111,6 +116,13 @@ view JournalScreen(
   live wanted = @table.page.filter_map(row => word_to_show(row.record))
   live passages = Server.search.passages(@wanted)
   live kept_passages = calls.keep_previous(@passages)
+
+  // A live value can't do this, since the table depends on it.
+  task count_pages {
+    restart on @table.page_count
+
+    @pages_found = @table.page_count
+  }
 
   // The first word of the search that the row's columns lack.
   fn word_to_show(row: Row) -> Wanted? {
