@@ -343,3 +343,21 @@ test "on any page, a search lists and counts what it has found, and ends where t
     }
   })
 }
+
+// ## What an earlier search found
+
+test "an unfinished search doesn't list a row for a word that was revised away"
+    with scenarios, test_tabs {
+  play(() => {
+    team = open_office()
+    id = write_up(team.ann, "Ships", "Freight is rising.")
+    tab = team.chair.open_tab("/journal")
+    expect find(tab, "freight") == ["Ships"] and find(tab, "") == ["Ships"]
+    reword(team.ann, id, "Tankers are scarce.")
+    wait(5s)
+    kill()
+    expect find(tab, "freight").is_empty() and tab.is_visible("Searching reasoning and notes…")
+    wait(1m)
+    expect titles(tab).is_empty() and tab.has_text(css("main"), "The search couldn't be finished")
+  })
+}
