@@ -361,3 +361,72 @@ test "an unfinished search doesn't list a row for a word that was revised away"
     expect titles(tab).is_empty() and tab.has_text(css("main"), "The search couldn't be finished")
   })
 }
+
+table Word | text: Str {
+  nothing  | ""
+  freight  | "freight"
+  part     | "eight"
+  tankers  | "tankers"
+}
+
+// Cy has the journal open. The Bool chooses between two recommendations.
+type Event =
+  | search(Word)
+  | revise(Bool, Word)
+  | note(Bool, Word)
+  | answer_searches(Bool)
+  | let_time_pass
+
+type Events = List<Event> where it.size <= 10
+
+test "a search lists only rows that match as they now stand, and all of those once it's finished" (
+  events: Events,
+) with scenarios, test_tabs {
+  set_time_limit(10m)
+  play(() => {
+    team = open_office()
+    names: List<Text> = ["Banks", "Ships"]
+    ids = names.map(name => write_up(team.ann, name, "On freight."))
+    var reasoning: List<Text> = ["freight", "freight"], notes: List<Text> = ["", ""]
+    var sought = Word.freight
+    tab = team.cy.open_tab("/journal?search=freight&sort=title")
+    wait(1s)
+
+    // It begins with a search that has finished, and no more being answered.
+    for number, event in [Event.answer_searches(false)] + events {
+      match event {
+        :search(word) => {
+          sought = word
+          _ = find(tab, word.text)
+        }
+        :revise(is_second, word) => {
+          i = if is_second { 1 } else { 0 }
+          reword(team.ann, ids[i], "On {word.text}, take {number}.")
+          (reasoning[i], notes[i]) = (word.text, "")
+        }
+        :note(is_second, word) => {
+          i = if is_second { 1 } else { 0 }
+          version = office.details(team.cy, ids[i]).wording.version
+          rate(team.cy, ids[i], :sound, version: version, note: word.text)
+          notes[i] = word.text
+        }
+        :answer_searches(true) => tab.set_network(:ok)
+        :answer_searches(false) =>
+          tab.set_network(:lost_request(1_000), only: "/_calls/search/hits", optional: true)
+        :let_time_pass => wait(1m)
+      }
+
+      wait(3s)
+      var matching = List<Text>()
+      for i, name in names {
+        if "{reasoning[i]} {notes[i]}".contains(sought.text) { matching.push(name) }
+      }
+
+      listed = titles(tab)
+      expect listed.all(it => matching.has(it)) and shows_page(tab, listed, 1)
+      if not (tab.screen().contains("Searching") or tab.is_visible("Try again")) {
+        expect listed == matching
+      }
+    }
+  })
+}
