@@ -49,10 +49,11 @@ Nobody joins without an invitation, and a visitor sees nothing.
 20. A search only goes by what its reader may read. So someone else's sealed note never decides whether a row is found, and is never quoted.
 21. A search finds every row whose columns have all its words, and lists each row once.
 22. A passage is what its writer wrote, from that row's recommendation, and is labelled with the right source.
+23. An unfinished search may miss rows, but lists only those that match, as far as the page has heard, and counts them truly.
 
 ### Screens
-23. Nobody rates, locks, withdraws or corrects over a wording or figure that changed elsewhere while they had it open, without first being told.
-24. A note on an earlier wording is shown only to its rater.
+24. Nobody rates, locks, withdraws or corrects over a wording or figure that changed elsewhere while they had it open, without first being told.
+25. A note on an earlier wording is shown only to its rater.
 
 ## Other rules
 

@@ -81,7 +81,7 @@ For secrets (src/access.stet):
 ## What's only tested
 - That no reply gives away a sealed rating in any other way, or another adviser's work indirectly. Those tests play a scene twice, with and without the secret, and compare every route's replies, at each stage of a recommendation's life.
 - The rest of what the journal and the details say, including the last days that they show, the revisions and the list of figures. src/model.tests compares those, the patterns and every refusal with a plain model, through random steps, changes of role and restarts.
-- The rest of a search: the columns, putting its batches together, filters, pages and the download, following changes, and saying that it couldn't be finished. The model compares what each person finds, and which text is quoted.
+- The rest of a search: the columns, putting its batches together, filters, pages and the download, following changes, what it lists and counts while it's unfinished, and saying that it couldn't be finished. The model compares what each person finds, and which text is quoted.
 - Each person's desk, the list of who has yet to rate, and the words of a refusal, including the day that it names.
 - When a morning mail is due, what it lists, and whom a chase reaches. The model compares those too, with switches and days when the relay is down.
 - That no mail has any reasoning, note, target, figure or rating in it, and that nothing from before there was morning mail is news.

@@ -103,7 +103,7 @@ view JournalScreen(
   var pages_found = 1
   live page_to_show = if @looking.is_finished { @page } else { min(@page, @pages_found) }
   live table = data_table.table(
-    @listed.map(entry => row_for(entry, @looking.found.get(entry.id) else "")),
+    @listed.map(entry => row_for(entry, @looking.found_in(entry))),
     row => row.id,
     @columns,
     @query.with_page(@page_to_show),

@@ -9,8 +9,7 @@ const batch_size = 500
 // `typed` has the words, folded.
 pub helper searching(entries: List<Entry>, typed: List<Text>) {
   // By id, the spellings that were found. An earlier search's stay until this one has finished.
-  // They can't match a row wrongly, since its writers did use them.
-  pub var found = Map<Text, Text>()
+  var found = Map<Text, Text>()
   pub var has_failed = false
   var searched_for = List<Text>()
   var searched = Map<Text, Text>()  // By id, the stamp that the entry then had.
@@ -22,6 +21,12 @@ pub helper searching(entries: List<Entry>, typed: List<Text>) {
   fn is_waiting(entry: Entry) -> Bool {
     not @spellings.is_empty()
       and (@searched_for != @spellings or @searched.get(entry.id) != entry.stamp)
+  }
+
+  // Whichever search found them, these are in the entry's writings until its stamp changes.
+  pub fn found_in(entry: Entry) -> Text {
+    if @searched.get(entry.id) != entry.stamp { return "" }
+    @found.get(entry.id) else ""
   }
 
   pub fn try_again() { @has_failed = false }
