@@ -26,9 +26,8 @@ pub fn reword(author: TestClient, id: Str, reasoning: Str) {
 
 // `login` is the name that they were invited with.
 pub fn rename(chair: TestClient, login: Str, name: Str) {
-  _ = chair.send(
-    Server.people.rename(id_of(chair, login), Edit.of(UserName(login), UserName(name)))
-  )
+  was = if login == "chair" { "Chair" } else { login }
+  _ = chair.send(Server.people.rename(id_of(chair, login), Edit.of(UserName(was), UserName(name))))
 }
 
 // Where the reader is shown that word, if they find it at all.
