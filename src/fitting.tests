@@ -2,7 +2,8 @@
 import test_tabs { BrowserTab, css }
 import server/scenarios
 import ./main { play }
-import ./office { open_office }
+import ./office { enter_result, go_to, lock, open_office, rate, write }
+import ./people { id_of }
 import ./search { rename }
 
 const widths = [360, 768, 800, 820, 900, 1_024, 1_280]
@@ -39,6 +40,43 @@ test "the header fits a long name, and all of it can be used" with scenarios, te
       for link in ["Journal", "Patterns", if is_chair { "People" } else { "My pattern" }, "Desk"] {
         tab.click(css(".shell nav a", text: link))
         expect tab.texts(css(".shell nav a[aria-current]")) == [link]
+      }
+    }
+  })
+}
+
+test "every screen fits at every width, when everyone has a long name" with scenarios, test_tabs {
+  set_time_limit(5m)
+  (name, is_chair) = (long_names[each(0..long_names.size)], each(false, true))
+  play(() => {
+    team = open_office()
+    (judged, open) = (write(team.ann), write(team.ann, "Gold", "2027-12-01"))
+    for id in [judged, open] {
+      for rater in [team.cy, team.chair] { rate(rater, id, :sound, note: "Storage is cheap.") }
+    }
+
+    lock(team.chair, judged)
+    go_to("2027-03-03")
+    enter_result(team.chair, judged, 9)
+    ann = id_of(team.chair, "ann")
+    for login in ["ann", "cy", "di", "chair"] { rename(team.chair, login, name) }
+
+    tab = (if is_chair { team.chair } else { team.cy }).open_tab("/")
+    for address in [
+      "/",
+      "/journal?search=storage&filter=author:{ann}",
+      "/patterns",
+      "/advisers/{ann}",
+      "/account",
+      "/recommendations/{open}",
+      "/recommendations/{judged}",
+      if is_chair { "/people" } else { "/new" },
+    ] {
+      tab.visit(address)
+      for width in widths {
+        tab.resize(width, 800)
+        check_header(tab, width)
+        expect not tab.overflows_horizontally(css("html, .card, .raters li > *"))
       }
     }
   })
