@@ -112,6 +112,7 @@ These go for morning mails and chases alike.
 - A chair is trusted with accounts and names. They can invite any address and rename anyone, even to a name that's in use, and nobody else has to approve.
 - Only a chair changes people's names, and a new name shows on old records too.
 - Any chair can demote or disable any other, and nobody can change their own role.
+- The header shortens a long name, and leaves any name out in a window of 960 pixels or less.
 - There's no quota on writing or correcting.
 
 ### The rest

@@ -9,6 +9,7 @@
 
 h1 { font-size: 2rem; font-weight: 600; overflow-wrap: anywhere }
 h2 { font: 600 1.3rem/1.25 var(--font-heading) }
+dialog :is(h2, p) { overflow-wrap: anywhere }
 
 /* Each verdict's colors, which whatever has its class can use */
 .sound_and_successful { --ink: light-dark(#17613f, #7fd6a8); --tint: light-dark(#e4f3ea, #16301f); --mark: light-dark(#23855a, #3fa876) }
@@ -21,9 +22,11 @@ h2 { font: 600 1.3rem/1.25 var(--font-heading) }
 .badge.stage { background: none; box-shadow: inset 0 0 0 1px var(--input); color: var(--muted-foreground) }
 .badge.stage.in-progress { color: var(--foreground) }
 
-/* The frame */
+/* The frame. When the header is short of room, only the person's name gives way. */
+.brand, .shell > header > nav { flex-shrink: 0 }
 .brand { font-family: var(--font-heading); font-size: 1.1rem }
-.account { height: auto; padding-block: 0.25rem; text-align: start; line-height: 1.2 }
+.account { flex: 0 1 auto; min-width: 0; max-width: 20rem; height: auto; padding-block: 0.25rem; text-align: start; line-height: 1.2 }
+.account .who { overflow: hidden; text-overflow: ellipsis; white-space: nowrap }
 .account small { display: block; color: var(--muted-foreground); font-weight: 400 }
 
 /* A main column, with a narrower one beside it */
@@ -39,7 +42,7 @@ h2 { font: 600 1.3rem/1.25 var(--font-heading) }
 .title-fields { grid-template-columns: minmax(0, 1fr) 14rem }
 
 /* Reading one */
-.byline { display: flex; flex-wrap: wrap; align-items: center; gap: 0.25rem 0.85rem }
+.byline { display: flex; flex-wrap: wrap; align-items: center; gap: 0.25rem 0.85rem; overflow-wrap: anywhere }
 .alert { overflow-wrap: anywhere }
 .reasoning { font: 1.1rem/1.6 var(--font-heading); white-space: pre-wrap; overflow-wrap: anywhere }
 .facts { display: grid; gap: 0.85rem; margin: 0 }
@@ -58,7 +61,7 @@ h2 { font: 600 1.3rem/1.25 var(--font-heading) }
 .choices small { display: block; font-weight: 400 }
 .reminder { display: grid; gap: 0.35rem }
 .reminder p { margin: 0 }
-.raters { display: grid; gap: 0.6rem; margin: 0; padding: 0; list-style: none }
+.raters { display: grid; gap: 0.6rem; margin: 0; padding: 0; list-style: none; overflow-wrap: anywhere }
 .raters li { display: grid; grid-template-columns: auto minmax(0, 1fr) auto; gap: 0.15rem 0.65rem; align-items: center }
 .note { white-space: pre-wrap; overflow-wrap: anywhere }
 .raters .note { grid-column: 2 / -1; color: var(--muted-foreground) }
@@ -88,6 +91,7 @@ tbody :has(> div > .passage) { padding-block: 0.5rem }
 .passage mark { font-weight: 600 }
 .measure { display: block; max-width: 14rem; color: var(--muted-foreground); white-space: normal; overflow-wrap: anywhere }
 .target { display: inline-block }
+.only-adviser span { max-width: 16rem; overflow: hidden; text-overflow: ellipsis }
 
 /* A desk with nothing on it yet */
 .steps { display: grid; grid-template-columns: repeat(auto-fit, minmax(14rem, 1fr)); gap: 1.25rem; padding: 0; list-style: none }
@@ -129,6 +133,7 @@ tbody :has(> div > .passage) { padding-block: 0.5rem }
 .password, .morning-mail { max-width: 26rem }
 
 @media (max-width: 60rem) {
+  .account .who { display: none }
   .with-aside, .pattern { grid-template-columns: minmax(0, 1fr) }
 
   /* In one column, the target has to come before the form that rates the reasoning. */

@@ -6,7 +6,8 @@ import ./office { enter_result, go_to, lock, open_office, rate, write }
 import ./people { id_of }
 import ./search { rename }
 
-const widths = [360, 768, 800, 820, 900, 1_024, 1_280]
+// The links move into the header above 768 pixels, and the name above 960.
+const widths = [360, 768, 769, 800, 820, 900, 961, 1_024, 1_280]
 const long_names: List<Text> = ["Muhammad Faizal bin Abdul Rahman", "W".repeat(100)]
 
 // The app's name is on one line, and no link or button is cut off or lies over another.
@@ -79,5 +80,24 @@ test "every screen fits at every width, when everyone has a long name" with scen
         expect not tab.overflows_horizontally(css("html, .card, .raters li > *"))
       }
     }
+  })
+}
+
+test "a dialog that names someone fits a phone" with scenarios, test_tabs {
+  set_time_limit(2m)
+  play(() => {
+    team = open_office()
+    id = write(team.ann)
+    for rater in [team.cy, team.chair] { rate(rater, id, :sound) }
+    rename(team.chair, "di", long_names[1])
+    tab = team.chair.open_tab("/recommendations/{id}")
+    tab.resize(360, 800)
+    tab.click("Lock and open the ratings")
+    expect not tab.overflows_horizontally(css("html, dialog[open]"))
+    tab.click("Cancel")
+    tab.click("People")
+    tab.click("Change {long_names[1]}")
+    tab.click("Rename")
+    expect not tab.overflows_horizontally(css("html, dialog[open]"))
   })
 }

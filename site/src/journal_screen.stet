@@ -169,10 +169,11 @@ view JournalScreen(
       if not @author_id.is_empty() {
         name = @listed.first()?.author else "one adviser"
         <button
+          class="only-adviser"
           aria-label="Only {name}. Show everyone"
           on.click={@table.show(@query.with_filter_value("author", ""))}
         >
-          "Only {name}"<Icon name={icons.x}/>
+          <span>"Only {name}"</span><Icon name={icons.x}/>
         </button>
       }
     }

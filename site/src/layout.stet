@@ -69,7 +69,7 @@ view AccountMenu(me: Profile) {
   <menus.Menu aria-label="Your account" class="ghost account">
     view label() {
       <Avatar name={me.name}/>
-      <span class="wide-only">{me.name}<small>{me.role.label}</small></span>
+      <span class="who">{me.name}<small>{me.role.label}</small></span>
     }
     <menus.MenuLink href="/account">"Change password"</menus.MenuLink>
     <menus.MenuLink href="/account">"Morning mail"</menus.MenuLink>
