@@ -22,6 +22,11 @@ At 08:00 in Singapore, each person is mailed what's waiting for them and any new
 - **The largest journal known to open has 70,000 recommendations,** each of the greatest length. That was measured by hand on a server with 24 GB of memory, which answered for the desk, the journal and the patterns in about a second each, or less. The journal's reply was 81 MB, and Chromium on the same machine opened it in under 4 s. At 95,000 those lists have failed, and there's no quota to stop anyone from writing that many. With all 70,000 new to each of ten raters, their morning mails went within a minute, and other saves waited up to 5 s while that was recorded. With the relay down, nothing waited.
 - **A search of that journal takes about 30 seconds,** or 40 if each is locked with two of the longest notes. There's no index, so the server reads everything, 500 recommendations to a request, which took 13 s and 21 s of that. A slow network adds 140 round trips. Most of the rest is the table going through its rows, which freezes the page for 5 to 10 s at a time and takes about 2 GB of the browser's memory. A word of 300 characters, with 1,000 passages on the page, took a minute. The server searches 3,000 of the largest in under a second.
 - **A chair is trusted with accounts and names.** Nothing stops one from inviting a second account of their own, to write with or to give a second rating, or from changing the name on a locked rating. The rules below are about accounts, and not people.
+- **The chair chooses when to lock,** and so can lock early on a tie, or pick among late ones with hindsight.
+- **Disabling a chair doesn't cancel the invitations that they sent.**
+- **There's no latest check date.**
+- **An unsent draft can be read on its device after signing out.**
+- **A search for "1250" doesn't find "1,250".**
 - **The seal is on the app's replies.** Whoever can read the server's disk can read every rating.
 
 ## Starting it
@@ -86,7 +91,7 @@ For secrets (src/access.stet):
 - When a morning mail is due, what it lists, and whom a chase reaches. The model compares those too, with switches and days when the relay is down.
 - That no mail has any reasoning, note, target, figure or rating in it, and that nothing from before there was morning mail is news.
 - Late and failed mail, through outages, crashes, a full disk and a clock that's put back, and what People shows of it.
-- Reading and printing figures, a pattern's shares and quarters, accounts and giving roles, and everything on the page.
+- Reading and printing figures, a pattern's shares and quarters, accounts and giving roles, and everything on the page, including that each screen fits a long name at widths from 360 to 1,280 pixels.
 - That no run of requests gets a 500, by a random search.
 - That a decision is stopped once after a change elsewhere, and at no other time. src/deciding.tests tries that through random sign-ins, outages, chases and Back.
 - Stale screens, people acting at once, lost replies, restarts, a journal of 3,000 of the largest recommendations, and 1,600 revisions of one.
