@@ -139,7 +139,9 @@ test "the chair enters a figure, and then corrects it in the open" with scenario
     tab = team.chair.open_tab("/recommendations/{id}")
     tab.type("Actual figure", "a lot")
     tab.click("Enter the result")
-    expect tab.has_text(css("form"), "Enter a number such as 8.5 or 1,250,000")
+    expect tab.texts(css(".field-error")) == [
+      "This can't be read as a figure. Enter a number such as 8.5 or 1,250,000, with up to 4 decimal places.",
+    ]
     tab.type("Actual figure", "210,000")
     tab.click("Enter the result")
     expect tab.texts(css(".verdict-card h2")) == ["Bad luck"]
