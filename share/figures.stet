@@ -21,7 +21,8 @@ pub Figure is Shown {
 }
 
 pub Figure is FromText {
-  misfit = "Enter a number such as 8.5 or 1,250,000, with up to 4 decimal places."
+  // A form puts "This" before it, and a full stop after.
+  misfit = "can't be read as a figure. Enter a number such as 8.5 or 1,250,000, with up to 4 decimal places"
 
   fn read(text: Str) -> Figure? {
     typed = text.trim().replace("−", "-")
