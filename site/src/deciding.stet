@@ -28,8 +28,8 @@ fn all_of(details: Details) -> Known {
   Known { id: details.id, version: details.wording.version, figures: details.results.size }
 }
 
-// After Back, a screen shows what it last had, and then starts over if that has changed. This outlasts
-// the screen, so that it doesn't then take the change for read.
+// After Back, a screen shows what it last had, and then starts over if that has changed. This
+// outlasts the screen, so that it doesn't then take the change for read.
 var last_known: Known? = none
 
 pub helper deciding(details: Details) {
@@ -42,6 +42,7 @@ pub helper deciding(details: Details) {
 
   // allow(unchecked-edit): a refresh doesn't change what's known.
   live version = Seen.of(@known.version)
+
   live figures = match details.results.get(@known.figures) {
     some(next) if (next.actual, next.note) == @known.maybe_saved => @known.figures + 1
     else => @known.figures
