@@ -131,4 +131,5 @@ These go for morning mails and chases alike.
 - A pattern is put into words once it has five decisions.
 - An unsent recommendation or revision is kept on that device, even after signing out. What's typed in any other form is erased by signing out.
 - However a new wording or figure reaches an open recommendation, the next rating, lock, withdrawal or correction there is stopped once, with the reason, and what was typed stays. A first figure counts, and so does their own change on another device. What they did on that screen never does.
-- Signing in again leaves a recommendation open, and so does going Back to the one that was last opened. A link or a reload opens it afresh.
+- A link or a reload opens a recommendation afresh. It stays open through signing in on the form that covers it. A page that nobody has clicked or typed in isn't covered when its session ends, but closes.
+- Going Back to the recommendation that was last opened counts as still having it open. If it has changed, what was typed is quoted in a notice, and not put back in the form.

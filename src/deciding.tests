@@ -294,6 +294,7 @@ fn Sitting.take_step(edit self, step: Step) {
     }
     :sign_in_again(is_changed) => {
       name = if @action == :withdraw { "ann" } else { "chair" }
+      @tab.click(css("h1"))  // In a real browser, a page that nobody has touched would just close.
       @device = end_sessions(name)
       expect becomes_true(1m, () => @tab.is_visible("Your session has ended."))
       if is_changed { @change() }
