@@ -4,17 +4,17 @@ import server/request_search
 import server/scenarios { TestClient, anonymous, checkpoint, move_clock, wait }
 import server/two_worlds
 import ../share/singapore
-import ./account { signed_in }
 import ./main { play }
 import ./office {
-  Office, approve, correct_result, details, enter_result, go_to, lock, open_office, proposal, rate,
-  rate_and_lock, revise, withdraw, write,
+  Office, approve, correct_result, details, enter_result, go_to, id_of, invited, lock, open_office,
+  proposal, rate, rate_and_lock, revise, signed_in, withdraw, write,
 }
 import ./rating
-import ./people { id_of, invited }
 import ./recommendations
 import ./chairing
 import ./search { Wanted }
+import ./account
+import ./people
 
 // This fails if an adviser can see or change what's another's, or use what's only for the committee
 // or the chair. It finds each export by itself. It can't see a leak by `yet_to_rate`, whose reply

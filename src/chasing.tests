@@ -1,14 +1,15 @@
 import tasks
 import test_tabs { css }
 import server/scenarios { TestClient, checkpoint, kill, set_peer, start, wait }
-import ./account { signed_in }
 import ./chairing
 import ./inbox { deliveries, latest_to, live_until, mails, office_with_gold }
 import ./main { play }
 import ./office {
-  approve, details, go_to, lock, open_office, proposal, rate, revise, withdraw, write,
+  approve, details, go_to, id_of, invited, lock, open_office, proposal, rate, revise, signed_in,
+  withdraw, write,
 }
-import ./people { id_of, invited }
+import ./account
+import ./people
 
 fn chase(chair: TestClient, id: Str) {
   chair.send(Server.chairing.chase(id))

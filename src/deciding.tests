@@ -4,13 +4,11 @@ import test_tabs { BrowserTab, becomes_true, css }
 import server/scenarios { TestClient, kill, start, wait }
 import ../share/figures { Amount, Figure }
 import ./access { Action }
-import ./account { end_sessions, sign_in_by_form }
 import ./main { play }
 import ./office {
-  Office, approve, correct_result, details, enter_result, go_to, open_office, proposal,
-  rate_and_lock, revise, write,
+  Office, approve, correct_result, details, end_sessions, enter_result, go_to, invited, open_office,
+  proposal, rate_and_lock, revise, sign_in_by_form, write,
 }
-import ./people { invited }
 import ./rating { Rating }
 
 // The other two aren't here, since a revision asks what to keep, and a second figure is refused.

@@ -1,12 +1,12 @@
 import test_tabs { BrowserTab, css }
 import server/scenarios { wait }
-import ./account { signed_in }
 import ./history { a_year_on }
 import ./main { play }
 import ./office {
-  details, go_to, lock, open_office, proposal, rate, revise, signed_in_again, write,
+  details, go_to, invited, lock, open_office, proposal, rate, revise, signed_in, signed_in_again,
+  write,
 }
-import ./people { invited }
+import ./people
 
 // The lists here are worked out by hand, from the table in history.tests.
 

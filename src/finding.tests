@@ -2,8 +2,8 @@
 import test_tabs { BrowserTab, css, role }
 import server/scenarios { kill, start, wait }
 import ./main { play }
-import ./office { Office, lock, open_office, rate, withdraw }
-import ./search { rename, reword, write_up }
+import ./office { Office, lock, open_office, rate, rename, reword, withdraw }
+import ./search { write_up }
 
 // The chair has locked Ann's "Gold" and Bo's "Hotels".
 fn gold_and_hotels() -> Office {

@@ -2,9 +2,7 @@
 import test_tabs { BrowserTab, css }
 import server/scenarios
 import ./main { play }
-import ./office { enter_result, go_to, lock, open_office, rate, write }
-import ./people { id_of }
-import ./search { rename }
+import ./office { enter_result, go_to, id_of, lock, open_office, rate, rename, write }
 
 // The links move into the header above 768 pixels, and the name above 960.
 const widths = [360, 768, 769, 800, 820, 900, 961, 1_024, 1_280]

@@ -2,8 +2,7 @@ import test_tabs { css }
 import server/scenarios { wait }
 import ./history { a_year_on }
 import ./main { play }
-import ./office { proposal }
-import ./people { invited }
+import ./office { invited, proposal }
 import ./recommendations
 
 test "the journal shows an adviser just their own, latest check date first"

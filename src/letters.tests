@@ -1,14 +1,14 @@
 import test_tabs { css, open_tab }
 import server/scenarios { checkpoint }
 import ../share/figures { Figure }
-import ./account { sign_in_by_form }
 import ./chairing
 import ./inbox { deliveries, latest_to, live_until, mails, office_with_gold }
 import ./main { play }
-import ./office { lock, open_office, proposal, rate, revise, write }
-import ./people { id_of }
+import ./office { id_of, lock, open_office, proposal, rate, revise, sign_in_by_form, write }
 import ./rating
 import ./recommendations
+import ./people
+import ./account
 
 const gold_to_rate = "- Gold · ann · Check on 1 Dec 2027 · Rate by 31 Mar 2027"
 

@@ -5,9 +5,9 @@ import ../share/status { Status }
 import ../share/verdict { Tally }
 import ./main { play }
 import ./office {
-  approve, details, go_to, lock, open_office, proposal, rate, revise, withdraw, write,
+  approve, details, go_to, id_of, lock, open_office, proposal, rate, revise, withdraw, write,
 }
-import ./people { id_of }
+import ./people
 
 test "only the chair locks, and only what has been rated" with scenarios {
   play(() => {

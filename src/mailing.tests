@@ -5,8 +5,8 @@ import server/scenarios {
 }
 import ./inbox { deliveries, latest_to, live_until, mails, office_with_gold }
 import ./main { play }
-import ./office { approve, go_to, lock, proposal, revise, write }
-import ./people { id_of }
+import ./office { approve, go_to, id_of, lock, proposal, revise, write }
+import ./people
 
 fn whose_mail_failed(chair: TestClient) -> List<Text> {
   chair.send(Server.people.list()).filter(it => it.latest_mail_failed).map(it => Text(it.name))

@@ -15,13 +15,13 @@ import ./excerpts { Excerpt }
 import ./inbox { live_until, mails }
 import ./journal
 import ./main { play }
-import ./office { details, go_to, open_office }
+import ./office { details, go_to, id_of, open_office }
 import ./patterns
-import ./people { id_of }
 import ./rating
 import ./reading
 import ./recommendations
 import ./search { Hit, Source, Wanted }
+import ./people
 
 // ## The model
 

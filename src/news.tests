@@ -1,12 +1,12 @@
 import server/scenarios { checkpoint, kill, start }
 import ../share/singapore
-import ./account { signed_in }
 import ./inbox { deliveries, latest_to, live_until, mails, office_with_gold }
 import ./main { play }
 import ./office {
   Office, approve, correct_result, enter_result, go_to, lock, open_office, rate, rate_and_lock,
-  withdraw, write,
+  signed_in, withdraw, write,
 }
+import ./account
 
 fn news_for(name: Str, since: scenarios.Checkpoint) -> List<Text> {
   mails(since).filter(it => it.to == name).map(it => {

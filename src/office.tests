@@ -1,32 +1,74 @@
 // What the scenes share. A scene starts on 1 March 2027, at 17:00 in Singapore.
 import calls { Edit, Seen }
+import test_tabs { BrowserTab }
 import time
-import server/scenarios { TestClient, checkpoint, move_clock }
+import server/scenarios {
+  Checkpoint, TestClient, anonymous, as_user, becomes_true, checkpoint, last_as_reply, move_clock,
+}
 import ../share/figures { Amount, Figure }
 import ../share/proposal { Proposal, Target }
-import ./account { signed_in }
+import ../share/roles { Role }
+import ./account { UserName }
 import ./chairing
-import ./people { invited }
+import ./people { Person }
 import ./rating
 import ./reading { Details }
 import ./recommendations
+import ./reset
 
-pub fn date(text: Str) -> time.Date { time.Date.parse(text) else panic("that isn't a date") }
+// ## People
 
-// Its target is a return of at least 8%.
-pub fn proposal(title: Str = "Buy Singapore REITs", check_on: Str = "2027-03-03") -> Proposal {
-  Proposal {
-    title,
-    asset_class: :property,
-    reasoning: "Rates have peaked, and yields are well above their average.",
-    target: Target {
-      measure: "Total return",
-      direction: :at_least,
-      figure: Figure(8),
-      unit: :percent,
-    },
-    check_on: date(check_on),
-  }
+// Returns the code in the newest mail to them, which starts with that or with a link that ends in
+// it.
+pub fn mailed_code(name: Str, since: Checkpoint) -> Text {
+  to_them: Text = "MAIL {name.lower_ascii()}@example.com"
+  expect becomes_true(20s, () => not since.outgoing_calls(to_them).is_empty())
+  line = copy last_as_reply(since.outgoing_calls(to_them)).body.lines()[0]
+  Text(line.cut('#').1 else line)
+}
+
+// The settings in `play` add a chair, who is `signed_in("chair")`.
+pub fn signed_in(name: Str) -> TestClient {
+  signing_in = Server.account.sign_in("{name}@example.com", "a-password")
+  as_user(name).with_login(anonymous().post_call(signing_in))
+}
+
+pub fn sign_in_by_form(tab: BrowserTab, name: Str, password: Str) {
+  tab.type("Email", "{name}@example.com")
+  tab.type("Password", password)
+  tab.click("Sign in")
+}
+
+// They change their password on another device, which this returns. It's then changed back, so that
+// they sign in as before.
+pub fn end_sessions(name: Str) -> TestClient {
+  device = signed_in(name)
+  changed = device.with_login(
+    device.post_call(Server.account.change_password("a-password", "another-password"))
+  )
+  changed.send(Server.account.change_password("another-password", "a-password"))
+  signed_in(name)
+}
+
+// Returns someone whom the chair has invited, and their account's id.
+pub fn invited(name: Str, role: Role = :adviser) -> (TestClient, Text) {
+  (chair, since) = (signed_in("chair"), checkpoint())
+  chair.send(Server.people.invite(name, "{name}@example.com", role))
+  anonymous().send(Server.reset.set_password(mailed_code(name, since), "a-password"))
+  (signed_in(name), id_of(chair, name))
+}
+
+fn listed(chair: TestClient, login: Str) -> Person {
+  everyone = chair.send(Server.people.list())
+  copy (everyone.first_where(it => it.email == "{login}@example.com") else panic("not listed"))
+}
+
+pub fn id_of(chair: TestClient, login: Str) -> Text { listed(chair, login).id }
+
+// `login` is the name that they were invited with.
+pub fn rename(chair: TestClient, login: Str, name: UserName) {
+  person = listed(chair, login)
+  _ = chair.send(Server.people.rename(person.id, Edit.of(person.name, name)))
 }
 
 // Ann and Bo are advisers, and Cy and Di are on the committee.
@@ -59,10 +101,32 @@ pub fn signed_in_again() -> Office {
   }
 }
 
+// ## Time
+
+pub fn date(text: Str) -> time.Date { time.Date.parse(text) else panic("that isn't a date") }
+
 // Sets the clock to `offset` after the start of that day in Singapore.
 pub fn go_to(day: Str, offset: Duration = 0s) {
   midnight = time.parse("{day}T00:00:00+08:00") else panic("that isn't a date")
   move_clock(Duration.from_ms(midnight.ms() - checkpoint().at) + offset)
+}
+
+// ## Recommendations
+
+// Its target is a return of at least 8%.
+pub fn proposal(title: Str = "Buy Singapore REITs", check_on: Str = "2027-03-03") -> Proposal {
+  Proposal {
+    title,
+    asset_class: :property,
+    reasoning: "Rates have peaked, and yields are well above their average.",
+    target: Target {
+      measure: "Total return",
+      direction: :at_least,
+      figure: Figure(8),
+      unit: :percent,
+    },
+    check_on: date(check_on),
+  }
 }
 
 pub fn write(
@@ -79,6 +143,10 @@ pub fn revise(author: TestClient, id: Str, revised: Proposal) {
   _ = author.send(
     Server.recommendations.revise(id, Edit.of(details(author, id).wording.proposal, revised))
   )
+}
+
+pub fn reword(author: TestClient, id: Str, reasoning: Str) {
+  revise(author, id, Proposal { ..details(author, id).wording.proposal, reasoning })
 }
 
 pub fn withdraw(author: TestClient, id: Str, version: Int = 1) {

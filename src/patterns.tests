@@ -2,11 +2,12 @@ import calls { Edit }
 import test_tabs { css, role }
 import server/scenarios { TestClient, wait }
 import ../share/verdict { Verdict }
-import ./account { UserName }
 import ./history { a_year_on }
 import ./main { play }
-import ./office { correct_result, enter_result, go_to, open_office, rate_and_lock, withdraw, write }
-import ./people { id_of, invited }
+import ./office {
+  correct_result, enter_result, go_to, id_of, invited, open_office, rate_and_lock, rename, withdraw,
+  write,
+}
 
 // The figures here are worked out by hand, from the table in history.tests.
 
@@ -135,10 +136,6 @@ test "each of the four boxes opens the decisions that it counts" with scenarios,
       expect anns.texts(css(".row-link")) == ["Crypto"]
     }
   })
-}
-
-fn rename(chair: TestClient, name: Str, new_name: UserName) {
-  _ = chair.send(Server.people.rename(id_of(chair, name), Edit.of(name, new_name)))
 }
 
 test "a box doesn't open the decisions of another adviser with the same name"

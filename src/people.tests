@@ -1,23 +1,10 @@
 import test_tabs { css }
 import server/scenarios { TestClient, anonymous, checkpoint }
-import ./account { mailed_code, signed_in }
 import ./main { play }
+import ./office { id_of, invited, mailed_code, signed_in }
 import ./people
 import ./reset
 import ../share/roles { Role }
-
-// Returns someone whom the chair has invited, and their account's id.
-pub fn invited(name: Str, role: Role = :adviser) -> (TestClient, Text) {
-  (chair, since) = (signed_in("chair"), checkpoint())
-  chair.send(Server.people.invite(name, "{name}@example.com", role))
-  anonymous().send(Server.reset.set_password(mailed_code(name, since), "a-password"))
-  (signed_in(name), id_of(chair, name))
-}
-
-pub fn id_of(chair: TestClient, name: Str) -> Text {
-  everyone = chair.send(Server.people.list())
-  copy (everyone.first_where(it => it.email == "{name}@example.com") else panic("not listed")).id
-}
 
 test "the chair invites someone, changes their role and disables them" with scenarios, test_tabs {
   play(() => {

@@ -2,9 +2,8 @@ import test_tabs { css }
 import server/scenarios { anonymous, wait }
 import ../share/status { Status }
 import ./main { play }
-import ./office { details, go_to, open_office, proposal, revise, withdraw, write }
-import ./people { id_of }
-import ./search { reword }
+import ./office { details, go_to, id_of, open_office, proposal, revise, reword, withdraw, write }
+import ./people
 
 test "nobody rates their own recommendation, even from the committee" with scenarios, test_tabs {
   play(() => {

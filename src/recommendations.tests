@@ -1,10 +1,8 @@
 import test_tabs { BrowserTab, css }
 import server/scenarios { anonymous, kill, start, wait }
-import ./people { invited }
-import ./account { signed_in }
 import ./journal
 import ./main { play }
-import ./office { proposal }
+import ./office { invited, proposal, signed_in }
 import ./reading
 
 test "a recommendation is saved once, even if it's sent again after a crash" with scenarios {

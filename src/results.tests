@@ -4,10 +4,11 @@ import server/scenarios { wait }
 import ../share/figures { Figure }
 import ./main { play }
 import ./office {
-  correct_result, details, enter_result, go_to, open_office, proposal, rate, rate_and_lock, write,
+  correct_result, details, enter_result, go_to, id_of, invited, open_office, proposal, rate,
+  rate_and_lock, write,
 }
-import ./people { id_of, invited }
 import ./recommendations
+import ./people
 
 test "a result can be entered from midnight in Singapore, and no sooner" with scenarios {
   play(() => {

@@ -4,8 +4,7 @@ import server/scenarios { TestClient, wait }
 import ../share/figures { Figure }
 import ../share/status { Status }
 import ./main { play }
-import ./office { details, go_to, open_office, proposal, rate, revise, withdraw, write }
-import ./people { id_of }
+import ./office { details, go_to, id_of, open_office, proposal, rate, revise, withdraw, write }
 import ./reading
 import ./recommendations
 

@@ -1,10 +1,8 @@
 import calls { Edit }
 import server/scenarios { TestClient }
 import ../share/proposal { Proposal }
-import ./account { UserName }
 import ./main { play }
-import ./office { approve, go_to, lock, open_office, rate, revise, withdraw }
-import ./people { id_of }
+import ./office { approve, go_to, lock, open_office, rate, rename, revise, reword, withdraw }
 import ./recommendations
 import ./search
 
@@ -18,16 +16,6 @@ pub fn write_up(
     ..office.proposal(title, check_on),
     reasoning,
   }))
-}
-
-pub fn reword(author: TestClient, id: Str, reasoning: Str) {
-  revise(author, id, Proposal { ..office.details(author, id).wording.proposal, reasoning })
-}
-
-// `login` is the name that they were invited with.
-pub fn rename(chair: TestClient, login: Str, name: Str) {
-  was = if login == "chair" { "Chair" } else { login }
-  _ = chair.send(Server.people.rename(id_of(chair, login), Edit.of(UserName(was), UserName(name))))
 }
 
 // Where the reader is shown that word, if they find it at all.
