@@ -6,8 +6,8 @@ import server/two_worlds
 import ../share/singapore
 import ./main { play }
 import ./office {
-  Office, approve, correct_result, details, enter_result, go_to, id_of, invited, lock, open_office,
-  proposal, rate, rate_and_lock, revise, signed_in, withdraw, write,
+  Office, approve, clock, correct_result, details, enter_result, go_to, id_of, invited, lock,
+  open_office, proposal, rate, rate_and_lock, revise, signed_in, withdraw, write,
 }
 import ./rating
 import ./recommendations
@@ -63,8 +63,7 @@ fn take_through_every_step(name: Str, adviser: TestClient, member: TestClient, c
   chair.send(Server.chairing.chase(open))
   for rater in [member, chair] { rate(rater, open, :sound, version: 2) }
 
-  now = Moment.checked_from_ms(checkpoint().at) else panic("that's a time")
-  judged = write(adviser, "Sell {name}", "{singapore.date(now + 24h)}")
+  judged = write(adviser, "Sell {name}", "{singapore.date(clock() + 24h)}")
   for rater in [member, chair] { rate(rater, judged, :sound) }
   lock(chair, judged)
   move_clock(24h)

@@ -103,8 +103,6 @@ fn finish(tab: BrowserTab, action: Action) {
 
 // ## Changes that come with the answer to something else
 
-fn write_gold(team: Office) -> Text { write(team.ann, "Gold", "2027-12-01") }
-
 fn lower_target(author: TestClient, id: Str) {
   var lower = details(author, id).wording.proposal
   lower.target.figure = Figure(1)
@@ -135,7 +133,7 @@ test "a rating is stopped once by a revision from before its rater signed in aga
   is_revised = each(true, false)
   play(() => {
     team = open_office()
-    id = write_gold(team)
+    id = write(team.ann, "Gold", "2027-12-01")
     tab = team.cy.open_tab("/recommendations/{id}")
     tab.click(css("input[value=sound]"))
     tab.type("Note (optional)", "Eight is a fair bar.")
@@ -155,7 +153,7 @@ test "a lock is stopped once by a revision from before the chair signed in again
     with scenarios, test_tabs {
   play(() => {
     team = open_office()
-    id = write_gold(team)
+    id = write(team.ann, "Gold", "2027-12-01")
     approve(team, id)
     tab = team.chair.open_tab("/recommendations/{id}")
     tab.type("Note (optional)", "Eight is a fair bar.")
@@ -173,7 +171,7 @@ test "a withdrawal is stopped once by its author's revision on another device"
     with scenarios, test_tabs {
   play(() => {
     team = open_office()
-    id = write_gold(team)
+    id = write(team.ann, "Gold", "2027-12-01")
     tab = team.ann.open_tab("/recommendations/{id}")
     begin(tab, :withdraw)
     ann = sign_in_again(tab, "ann", device => lower_target(device, id))
@@ -212,7 +210,7 @@ test "a rating is stopped once by a revision that a chase has brought" with scen
   is_revised = each(true, false)
   play(() => {
     team = open_office()
-    id = write_gold(team)
+    id = write(team.ann, "Gold", "2027-12-01")
     tab = team.chair.open_tab("/recommendations/{id}")
     tab.click(css("input[value=sound]"))
     kill()
@@ -439,7 +437,7 @@ test "entering the figure doesn't make up for a revision that they weren't told 
 test "a screen that's opened afresh isn't stopped by what came before" with scenarios, test_tabs {
   play(() => {
     team = open_office()
-    id = write_gold(team)
+    id = write(team.ann, "Gold", "2027-12-01")
     (cys, anns) =
       (team.cy.open_tab("/recommendations/{id}"), team.ann.open_tab("/recommendations/{id}"))
     cys.click("Desk")

@@ -2,8 +2,7 @@
 import test_tabs { BrowserTab, css, role }
 import server/scenarios { kill, start, wait }
 import ./main { play }
-import ./office { Office, lock, open_office, rate, rename, reword, withdraw }
-import ./search { write_up }
+import ./office { Office, lock, open_office, rate, rename, reword, withdraw, write }
 
 // The chair has locked Ann's "Gold" and Bo's "Hotels".
 fn gold_and_hotels() -> Office {
@@ -12,10 +11,10 @@ fn gold_and_hotels() -> Office {
     rename(team.chair, login, name)
   }
 
-  gold = write_up(team.ann, "Gold", "Central banks keep buying, and the yen is weak.")
+  gold = write(team.ann, "Gold", "2027-12-01", "Central banks keep buying, and the yen is weak.")
   rate(team.di, gold, :sound, note: "Storage and liquidity worry me.")
   rate(team.cy, gold, :sound, note: "Storage will cost us.")
-  hotels = write_up(team.bo, "Hotels", "Visitors are back, and every café is full.", "2027-11-01")
+  hotels = write(team.bo, "Hotels", "2027-11-01", "Visitors are back, and every café is full.")
   rate(team.cy, hotels, :sound, note: "A cheap yen helps.")
   rate(team.di, hotels, :sound)
   for id in [gold, hotels] { lock(team.chair, id) }
@@ -80,8 +79,8 @@ test "a passage shows the first word that the columns lack, and where it's from"
 test "a passage is cut at 60 characters, and shown as it was typed" with scenarios, test_tabs {
   play(() => {
     team = open_office()
-    _ = write_up(team.ann, "Steel", "{"a".repeat(100)}tariff{"b".repeat(100)}")
-    _ = write_up(team.ann, "Homes", "<b>新加坡房地产</b>")
+    _ = write(team.ann, "Steel", "2027-12-01", "{"a".repeat(100)}tariff{"b".repeat(100)}")
+    _ = write(team.ann, "Homes", "2027-12-01", "<b>新加坡房地产</b>")
     tab = team.chair.open_tab("/journal")
     expect quoted(tab, "tariff")
       == (["Steel Reasoning …{"a".repeat(60)}tariff{"b".repeat(60)}…"], ["tariff"])
@@ -94,7 +93,10 @@ test "a word that's in any column needs no passage, even if that's hidden"
   play(() => {
     ann = open_office().ann
     in_columns = "gold ann property least 8% return 2027-12-01 Dec 1, open"
-    for reasoning in ["Yen. {in_columns}", "Yen."] { _ = write_up(ann, "Gold", reasoning) }
+    for reasoning in ["Yen. {in_columns}", "Yen."] {
+      _ = write(ann, "Gold", "2027-12-01", reasoning)
+    }
+
     tab = ann.open_tab("/journal")
     tab.click("Columns")
     tab.click(role(:checkbox, "Target"))
@@ -108,8 +110,8 @@ test "a word matches in the reasoning just as it does in a title" with scenarios
   play(() => {
     team = open_office()
     for text in ["1250", "1,250", "8.5", "0.125", "0125", "1234.5", "1.23.456", "Straße", "don’t"] {
-      _ = write_up(team.ann, text, "No more.")
-      _ = write_up(team.bo, "Call", text)
+      _ = write(team.ann, text, "2027-12-01", "No more.")
+      _ = write(team.bo, "Call", "2027-12-01", text)
     }
 
     (in_titles, in_reasoning) = (team.ann.open_tab("/journal"), team.bo.open_tab("/journal"))
@@ -129,7 +131,7 @@ test "a sealed note is only found by its rater" with scenarios, test_tabs {
     team = open_office()
     rate(
       team.cy,
-      write_up(team.ann, "Gold", "The yen is weak."),
+      write(team.ann, "Gold", "2027-12-01", "The yen is weak."),
       :weak,
       note: "Storage will cost us.",
     )
@@ -145,7 +147,7 @@ test "a sealed note is only found by its rater" with scenarios, test_tabs {
 test "a filter and the download go by the search, which a reload keeps" with scenarios, test_tabs {
   play(() => {
     team = gold_and_hotels()
-    _ = write_up(team.bo, "Ships", "Freight is rising.")
+    _ = write(team.bo, "Ships", "2027-12-01", "Freight is rising.")
     tab = team.chair.open_tab("/journal")
     expect find(tab, "yen") == ["Gold", "Hotels"]
     tab.click("Filter by Adviser")
@@ -167,7 +169,12 @@ test "a search of several batches is counted, sorted and paged as one" with scen
   play(() => {
     ann = open_office().ann
     for number in 1..=520 {
-      _ = write_up(ann, "Call {number.zero_pad(3)}", if number % 10 < 2 { "Yen" } else { "Gold" })
+      _ = write(
+        ann,
+        "Call {number.zero_pad(3)}",
+        "2027-12-01",
+        if number % 10 < 2 { "Yen" } else { "Gold" },
+      )
     }
 
     tab = ann.open_tab("/journal?search=yen&sort=title&page=5")
@@ -179,7 +186,7 @@ test "a search of several batches is counted, sorted and paged as one" with scen
 test "only the current reasoning is searched, even once it's withdrawn" with scenarios, test_tabs {
   play(() => {
     team = gold_and_hotels()
-    id = write_up(team.ann, "Ships", "Freight is rising.")
+    id = write(team.ann, "Ships", "2027-12-01", "Freight is rising.")
     tab = team.chair.open_tab("/journal")
     expect find(tab, "freight") == ["Ships"]
     reword(team.ann, id, "Tankers are scarce.")
@@ -193,7 +200,7 @@ test "an open search follows what's written, revised, rated and locked" with sce
   play(() => {
     team = open_office()
     tab = team.cy.open_tab("/journal?search=yen")
-    id = write_up(team.ann, "Ships", "The yen is weak.")
+    id = write(team.ann, "Ships", "2027-12-01", "The yen is weak.")
     expect soon_shows(tab, ["Ships Reasoning The yen is weak."])
     reword(team.ann, id, "Tankers are scarce.")
     expect soon_shows(tab, [])
@@ -216,7 +223,7 @@ fn soon_shows(tab: BrowserTab, rows: [Text]) -> Bool {
 test "a search that can't be finished says so, and can be tried again" with scenarios, test_tabs {
   play(() => {
     team = gold_and_hotels()
-    _ = write_up(team.ann, "Yen bonds", "Rates have peaked.")
+    _ = write(team.ann, "Yen bonds", "2027-12-01", "Rates have peaked.")
     tab = team.chair.open_tab("/journal")
     tab.set_network(:offline)
     expect find(tab, "storage").is_empty() and tab.is_visible("Searching reasoning and notes…")
@@ -270,7 +277,7 @@ test "an answer that comes late isn't taken for a newer search's" with scenarios
 fn write_of_yen(team: Office, count: Int, in_titles: Int) -> List<Text> {
   written =
     List.filled_by(count, i => "Call {i.zero_pad(2)} {if i < in_titles { "Yen" } else { "Gold" }}")
-  for title in written { _ = write_up(team.ann, title, "The yen is weak.") }
+  for title in written { _ = write(team.ann, title, "2027-12-01", "The yen is weak.") }
   written
 }
 
@@ -350,7 +357,7 @@ test "an unfinished search doesn't list a row for a word that was revised away"
     with scenarios, test_tabs {
   play(() => {
     team = open_office()
-    id = write_up(team.ann, "Ships", "Freight is rising.")
+    id = write(team.ann, "Ships", "2027-12-01", "Freight is rising.")
     tab = team.chair.open_tab("/journal")
     expect find(tab, "freight") == ["Ships"] and find(tab, "") == ["Ships"]
     reword(team.ann, id, "Tankers are scarce.")
@@ -386,7 +393,7 @@ test "a search lists only rows that match as they now stand, and all of those on
   play(() => {
     team = open_office()
     names: List<Text> = ["Banks", "Ships"]
-    ids = names.map(name => write_up(team.ann, name, "On freight."))
+    ids = names.map(name => write(team.ann, name, "2027-12-01", "On freight."))
     var reasoning: List<Text> = ["freight", "freight"], notes: List<Text> = ["", ""]
     var sought = Word.freight
     tab = team.cy.open_tab("/journal?search=freight&sort=title")

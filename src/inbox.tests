@@ -1,9 +1,8 @@
 // What the scenes about mail share.
-import time
 import zone
 import server/scenarios { Checkpoint, checkpoint, move_clock, wait }
 import ../share/singapore
-import ./office { Office, open_office, write }
+import ./office { Office, clock, go_to, moment, open_office, write }
 
 // `to` is a name, such as "cy".
 pub data Mail { to: Text, at: Moment, subject: Text, text: Text }
@@ -25,6 +24,11 @@ pub fn deliveries(since: Checkpoint) -> List<Text> {
   mails(since).map(it => "{"{it.at + 8h}"[5..16].replace("T", " ")} {it.to}")
 }
 
+// The `deliveries` of a mail to the chair, Cy and Di on each of those days.
+pub fn to_the_raters(days: [Str], at: Str = "08:00") -> List<Text> {
+  days.flat_map(day => ["chair", "cy", "di"].map(name => "{day} {at} {name}"))
+}
+
 pub fn latest_to(name: Str, since: Checkpoint) -> Mail {
   copy (mails(since).last_where(it => it.to == name) else panic("they weren't mailed"))
 }
@@ -32,14 +36,6 @@ pub fn latest_to(name: Str, since: Checkpoint) -> Mail {
 // The headings and what's under them, without the links.
 pub fn Mail.lines(self) -> List<Text> {
   @text.lines().filter(it => not it.is_blank() and not it.contains("https://")).map(it => Text(it))
-}
-
-pub fn moment(day: Str, offset: Duration) -> Moment {
-  (time.parse("{day}T00:00:00+08:00") else panic("that isn't a date")) + offset
-}
-
-fn clock() -> Moment {
-  Moment.checked_from_ms(checkpoint().at) else panic("that's a time")
 }
 
 // Like `go_to`, but the server lives through 08:00 on each day along the way.
@@ -51,11 +47,11 @@ pub fn live_until(day: Str, offset: Duration = 12h) {
     wait(8s)
   }
 
-  move_clock(moment(day, offset) - clock())
+  go_to(day, offset)
   wait(3s)
 }
 
-// How each of the ticket's cases begins. Gold's last day for ratings is 31 March.
+// The office, in which Ann has just written Gold. Its last day for ratings is 31 March.
 pub fn office_with_gold() -> (Office, Text, Checkpoint) {
   team = open_office()
   id = write(team.ann, "Gold", "2027-12-01")

@@ -2,7 +2,7 @@ import test_tabs { css, open_tab }
 import server/scenarios { checkpoint }
 import ../share/figures { Figure }
 import ./chairing
-import ./inbox { deliveries, latest_to, live_until, mails, office_with_gold }
+import ./inbox { deliveries, latest_to, live_until, mails, office_with_gold, to_the_raters }
 import ./main { play }
 import ./office { id_of, lock, open_office, proposal, rate, revise, sign_in_by_form, write }
 import ./rating
@@ -11,10 +11,6 @@ import ./people
 import ./account
 
 const gold_to_rate = "- Gold · ann · Check on 1 Dec 2027 · Rate by 31 Mar 2027"
-
-fn to_the_raters(days: [Str]) -> List<Text> {
-  days.flat_map(day => ["chair", "cy", "di"].map(name => "{day} 08:00 {name}"))
-}
 
 test "case 1: raters are mailed at once, weekly, and as the last day nears" with scenarios {
   play(() => {

@@ -3,7 +3,7 @@ import test_tabs { css }
 import server/scenarios {
   TestClient, checkpoint, kill, power_loss, set_disk_fault, set_peer, start, wait,
 }
-import ./inbox { deliveries, latest_to, live_until, mails, office_with_gold }
+import ./inbox { deliveries, latest_to, live_until, mails, office_with_gold, to_the_raters }
 import ./main { play }
 import ./office { approve, go_to, id_of, lock, proposal, revise, write }
 import ./people
@@ -13,8 +13,6 @@ fn whose_mail_failed(chair: TestClient) -> List<Text> {
 }
 
 const the_raters: List<Text> = ["Chair", "cy", "di"]
-
-fn to_the_raters(when: Str) -> List<Text> { ["chair", "cy", "di"].map(name => "{when} {name}") }
 
 test "case 6: a late mail goes by roles and accounts as they then stand" with scenarios {
   play(() => {
@@ -55,7 +53,7 @@ test "case 7: a missed day isn't sent afterwards, and People shows the failures"
     live_until("2027-03-03")
     expect whose_mail_failed(team.chair).is_empty()
     live_until("2027-03-10")
-    expect deliveries(since) == to_the_raters("03-03 08:00") + to_the_raters("03-10 08:00")
+    expect deliveries(since) == to_the_raters(["03-03", "03-10"])
   })
 }
 
@@ -84,7 +82,7 @@ test "a server that was down at 08:00 sends that day's mail, and no earlier day'
     start([])
     wait(10s)
     live_until("2027-03-05")
-    expect deliveries(since) == to_the_raters("03-04 {sent_at}")
+    expect deliveries(since) == to_the_raters(["03-04"], at: sent_at)
   })
 }
 
@@ -99,7 +97,7 @@ test "what comes after 08:00 waits for the next morning, even if the server rest
     start([])
     wait(2h)
     live_until("2027-03-04")
-    expect deliveries(since) == to_the_raters("03-04 08:00")
+    expect deliveries(since) == to_the_raters(["03-04"])
   })
 }
 
@@ -112,7 +110,7 @@ test "a mail that the relay may have taken has failed, and isn't tried again tha
     doubt = each(Doubt.all)
     set_peer("smtp", if doubt == :hung_up { :drop } else { :stall })
     live_until("2027-03-02", 8h + 10s)
-    expect deliveries(since) == to_the_raters("03-02 08:00")
+    expect deliveries(since) == to_the_raters(["03-02"])
 
     // Nothing is held up meanwhile.
     office.withdraw(team.bo, write(team.bo, "Yen", "2027-12-01"))
@@ -127,7 +125,7 @@ test "a mail that the relay may have taken has failed, and isn't tried again tha
 
     // Since Gold doesn't count as told, the next morning's mail is due.
     live_until("2027-03-03")
-    expect deliveries(since)[3..] == to_the_raters("03-03 08:00")
+    expect deliveries(since)[3..] == to_the_raters(["03-03"])
     expect whose_mail_failed(team.chair).is_empty()
   })
 }
@@ -142,7 +140,7 @@ test "a mail that a slow relay takes during a shutdown counts as told" with scen
     wait(1m)
     expect whose_mail_failed(team.chair).is_empty()
     live_until("2027-03-04")
-    expect deliveries(since) == to_the_raters("03-02 08:00")
+    expect deliveries(since) == to_the_raters(["03-02"])
   })
 }
 
@@ -237,7 +235,7 @@ test "a clock that's set back brings no second mail" with scenarios {
     go_to("2027-03-02", 7h)
     wait(10s)
     live_until("2027-03-03")
-    expect deliveries(since) == to_the_raters("03-02 08:00") + to_the_raters("03-03 08:00")
+    expect deliveries(since) == to_the_raters(["03-02", "03-03"])
   })
 }
 
@@ -250,7 +248,7 @@ test "morning mail goes on once a fast clock has been put right" with scenarios 
     wait(10s)
     since = checkpoint()
     live_until("2027-03-03")
-    expect deliveries(since) == to_the_raters("03-02 08:00")
+    expect deliveries(since) == to_the_raters(["03-02"])
   })
 }
 

@@ -105,20 +105,31 @@ pub fn signed_in_again() -> Office {
 
 pub fn date(text: Str) -> time.Date { time.Date.parse(text) else panic("that isn't a date") }
 
-// Sets the clock to `offset` after the start of that day in Singapore.
-pub fn go_to(day: Str, offset: Duration = 0s) {
-  midnight = time.parse("{day}T00:00:00+08:00") else panic("that isn't a date")
-  move_clock(Duration.from_ms(midnight.ms() - checkpoint().at) + offset)
+// That long after the start of that day in Singapore.
+pub fn moment(day: Str, offset: Duration) -> Moment {
+  (time.parse("{day}T00:00:00+08:00") else panic("that isn't a date")) + offset
 }
+
+pub fn clock() -> Moment {
+  Moment.checked_from_ms(checkpoint().at) else panic("that's a time")
+}
+
+pub fn go_to(day: Str, offset: Duration = 0s) { move_clock(moment(day, offset) - clock()) }
 
 // ## Recommendations
 
+const usual_reasoning = "Rates have peaked, and yields are well above their average."
+
 // Its target is a return of at least 8%.
-pub fn proposal(title: Str = "Buy Singapore REITs", check_on: Str = "2027-03-03") -> Proposal {
+pub fn proposal(
+  title: Str = "Buy Singapore REITs",
+  check_on: Str = "2027-03-03",
+  reasoning: Str = usual_reasoning,
+) -> Proposal {
   Proposal {
     title,
     asset_class: :property,
-    reasoning: "Rates have peaked, and yields are well above their average.",
+    reasoning,
     target: Target {
       measure: "Total return",
       direction: :at_least,
@@ -133,8 +144,9 @@ pub fn write(
   author: TestClient,
   title: Str = "Buy Singapore REITs",
   check_on: Str = "2027-03-03",
+  reasoning: Str = usual_reasoning,
 ) -> Text {
-  author.send(Server.recommendations.write(proposal(title, check_on)))
+  author.send(Server.recommendations.write(proposal(title, check_on, reasoning)))
 }
 
 pub fn details(reader: TestClient, id: Str) -> Details { reader.send(Server.reading.details(id)) }

@@ -10,14 +10,14 @@ import ./recommendations
 
 test "a revision is a new version, and saving no change isn't" with scenarios {
   play(() => {
-    office = open_office()
-    id = write(office.ann, "First")
-    revise(office.ann, id, proposal("Second"))
-    revise(office.ann, id, proposal("Third"))
-    revise(office.ann, id, proposal("Third"))
-    now = details(office.cy, id)
+    team = open_office()
+    id = write(team.ann, "First")
+    revise(team.ann, id, proposal("Second"))
+    revise(team.ann, id, proposal("Third"))
+    revise(team.ann, id, proposal("Third"))
+    now = details(team.cy, id)
     expect now.wording.version == 3
-    expect office.cy.send(Server.reading.revisions(id, none))
+    expect team.cy.send(Server.reading.revisions(id, none))
         .map(it => "{it.before.title} to {it.after.title}")
       == ["Second to Third", "First to Second"]
   })
@@ -25,46 +25,45 @@ test "a revision is a new version, and saving no change isn't" with scenarios {
 
 test "only its author revises or withdraws a recommendation" with scenarios {
   play(() => {
-    office = open_office()
-    id = write(office.ann)
-    for other in [office.cy, office.chair] {
+    team = open_office()
+    id = write(team.ann)
+    for other in [team.cy, team.chair] {
       expect revise(other, id, proposal("Sell")) fails e
         and e.message.starts_with("Only its author")
       expect withdraw(other, id) fails e and e.message.starts_with("Only its author")
     }
 
-    expect withdraw(office.bo, id) fails e and e.kind is :not_found
+    expect withdraw(team.bo, id) fails e and e.kind is :not_found
   })
 }
 
 test "after the last day for changes, it's too late to revise or withdraw" with scenarios {
   play(() => {
-    office = open_office()
-    id = write(office.ann)
+    team = open_office()
+    id = write(team.ann)
     go_to("2027-03-02", -1m)
-    expect revise(office.ann, id, proposal(check_on: "2027-03-01")) fails e
+    expect revise(team.ann, id, proposal(check_on: "2027-03-01")) fails e
       and e.message == "Choose a check date after today."
-    revise(office.ann, id, proposal("Just in time"))
+    revise(team.ann, id, proposal("Just in time"))
     refusal = "The last day for changes was 1 Mar 2027, so it's too late for that."
     for (day, status) in [("2027-03-02", Status.open), ("2027-03-03", Status.lapsed)] {
       go_to(day)
-      expect revise(office.ann, id, proposal(check_on: "2027-04-01")) fails e
-        and e.message == refusal
-      expect withdraw(office.ann, id, 2) fails e and e.message == refusal
-      expect details(office.ann, id).status == status
+      expect revise(team.ann, id, proposal(check_on: "2027-04-01")) fails e and e.message == refusal
+      expect withdraw(team.ann, id, 2) fails e and e.message == refusal
+      expect details(team.ann, id).status == status
     }
   })
 }
 
 test "a screen that's out of date can't undo or withdraw a revision" with scenarios {
   play(() => {
-    office = open_office()
-    id = write(office.ann, "First")
-    revise(office.ann, id, proposal("From the phone"))
+    team = open_office()
+    id = write(team.ann, "First")
+    revise(team.ann, id, proposal("From the phone"))
     stale = Edit.of(proposal("First"), proposal("From the laptop"))
-    expect office.ann.send(Server.recommendations.revise(id, stale)) fails e
+    expect team.ann.send(Server.recommendations.revise(id, stale)) fails e
       and e.message.contains("changed")
-    expect withdraw(office.ann, id, 1) fails e and e.message.contains("changed")
+    expect withdraw(team.ann, id, 1) fails e and e.message.contains("changed")
   })
 }
 
@@ -73,15 +72,15 @@ test "a screen that's out of date can't undo or withdraw a revision" with scenar
 test "an adviser revises the target, and the committee sees what changed"
     with scenarios, test_tabs {
   play(() => {
-    office = open_office()
-    id = write(office.ann)
-    tab = office.ann.open_tab("/recommendations/{id}")
+    team = open_office()
+    id = write(team.ann)
+    tab = team.ann.open_tab("/recommendations/{id}")
     tab.click("Revise")
     expect tab.value("Target figure") == "8"
     tab.type("Target figure", "6.5")
     tab.click("Save revision")
 
-    theirs = office.cy.open_tab("/recommendations/{id}")
+    theirs = team.cy.open_tab("/recommendations/{id}")
     expect not theirs.is_visible("Revise") and not theirs.is_visible("Withdraw")
     theirs.click("What changed in version 2, on 1 Mar 2027")
     expect theirs.has_text(css(".revision del"), "8")
@@ -91,31 +90,31 @@ test "an adviser revises the target, and the committee sees what changed"
 
 test "a withdrawn recommendation stays on show, with the reason" with scenarios, test_tabs {
   play(() => {
-    office = open_office()
-    id = write(office.ann)
-    tab = office.ann.open_tab("/recommendations/{id}")
+    team = open_office()
+    id = write(team.ann)
+    tab = team.ann.open_tab("/recommendations/{id}")
     tab.click("Withdraw")
     tab.type("Why are you withdrawing it?", "The price ran away.")
     tab.click("Withdraw it")
     expect tab.is_visible("Withdrawn on 1 Mar 2027: The price ran away.")
       and not tab.is_visible("Revise")
-    expect revise(office.ann, id, proposal("Again")) fails e and e.message.contains("withdrawn")
+    expect revise(team.ann, id, proposal("Again")) fails e and e.message.contains("withdrawn")
   })
 }
 
 test "a form that was left open doesn't put back an old target" with scenarios, test_tabs {
   play(() => {
-    office = open_office()
-    id = write(office.ann)
-    tab = office.ann.open_tab("/recommendations/{id}/revise")
+    team = open_office()
+    id = write(team.ann)
+    tab = team.ann.open_tab("/recommendations/{id}/revise")
     tab.type("Reasoning", "Rents are rising too.")
     var elsewhere = proposal()
     elsewhere.target.figure = Figure(9)
-    revise(office.ann, id, elsewhere)
+    revise(team.ann, id, elsewhere)
     wait(5s)
     tab.click("Save revision")
     tab.click("Save revision")
-    saved = details(office.ann, id).wording.proposal
+    saved = details(team.ann, id).wording.proposal
     expect saved.reasoning == "Rents are rising too." and saved.target.figure == Figure(9)
   })
 }
@@ -123,12 +122,12 @@ test "a form that was left open doesn't put back an old target" with scenarios, 
 test "each revision is compared with the one before, and has its own date"
     with scenarios, test_tabs {
   play(() => {
-    office = open_office()
-    id = write(office.ann, "Buy gold", "2027-12-01")
+    team = open_office()
+    id = write(team.ann, "Buy gold", "2027-12-01")
     go_to("2027-03-02", 1h)
-    revise(office.ann, id, proposal("Buy silver", "2027-12-01"))
-    revise(office.ann, id, proposal("Buy copper", "2027-12-01"))
-    tab = office.cy.open_tab("/recommendations/{id}")
+    revise(team.ann, id, proposal("Buy silver", "2027-12-01"))
+    revise(team.ann, id, proposal("Buy copper", "2027-12-01"))
+    tab = team.cy.open_tab("/recommendations/{id}")
     expect tab.texts(css(".history li")) == ["Written on 1 Mar 2027", "Last revised on 2 Mar 2027"]
     tab.click("What changed in version 2, on 2 Mar 2027")
     expect tab.has_text(css(".revision[open] del"), "gold")
@@ -165,16 +164,16 @@ fn revise_up_to(author: TestClient, id: Str, last_version: Int) {
 
 test "every revision can be read, ten at a time" with scenarios, test_tabs {
   play(() => {
-    office = open_office()
-    id = write(office.ann, "Buy gold")
-    revise_up_to(office.ann, id, 12)
+    team = open_office()
+    id = write(team.ann, "Buy gold")
+    revise_up_to(team.ann, id, 12)
     for (through, versions) in [
       (Int.min_value(), 0), (1, 0), (2, 1), (11, 10), (Int.max_value(), 10),
     ] {
-      expect office.cy.send(Server.reading.revisions(id, through)).size == versions
+      expect team.cy.send(Server.reading.revisions(id, through)).size == versions
     }
 
-    tab = office.cy.open_tab("/recommendations/{id}")
+    tab = team.cy.open_tab("/recommendations/{id}")
     latest = List.filled_by(10, i => "What changed in version {12 - i}, on 1 Mar 2027")
     expect tab.texts(css(".revision > summary")) == latest
     tab.click("Earlier changes")
@@ -189,8 +188,8 @@ test "every revision can be read, ten at a time" with scenarios, test_tabs {
 test "no screen is sent more as a recommendation's history grows" with scenarios, test_tabs {
   set_time_limit(2m)
   play(() => {
-    office = open_office()
-    (id, ann_id) = (write(office.ann), id_of(office.chair, "ann"))
+    team = open_office()
+    (id, ann_id) = (write(team.ann), id_of(team.chair, "ann"))
     screens: List<Text> = [
       "/",
       "/journal",
@@ -200,10 +199,10 @@ test "no screen is sent more as a recommendation's history grows" with scenarios
       "/recommendations/{id}/revise",
     ]
 
-    revise_up_to(office.ann, id, 15)
-    earlier = screens.map(address => bytes_sent(office.cy, address))
-    revise_up_to(office.ann, id, 25)
-    for i, address in screens { expect bytes_sent(office.cy, address) < earlier[i] + 1_000 }
+    revise_up_to(team.ann, id, 15)
+    earlier = screens.map(address => bytes_sent(team.cy, address))
+    revise_up_to(team.ann, id, 25)
+    for i, address in screens { expect bytes_sent(team.cy, address) < earlier[i] + 1_000 }
   })
 }
 

@@ -1,22 +1,8 @@
 import calls { Edit }
 import server/scenarios { TestClient }
-import ../share/proposal { Proposal }
 import ./main { play }
-import ./office { approve, go_to, lock, open_office, rate, rename, revise, reword, withdraw }
-import ./recommendations
+import ./office { approve, go_to, lock, open_office, rate, rename, revise, reword, withdraw, write }
 import ./search
-
-pub fn write_up(
-  author: TestClient,
-  title: Str,
-  reasoning: Str,
-  check_on: Str = "2027-12-01",
-) -> Text {
-  author.send(Server.recommendations.write(Proposal {
-    ..office.proposal(title, check_on),
-    reasoning,
-  }))
-}
 
 // Where the reader is shown that word, if they find it at all.
 fn source_of(reader: TestClient, id: Str, word: Str) -> Source? {
@@ -28,8 +14,10 @@ fn source_of(reader: TestClient, id: Str, word: Str) -> Source? {
 test "each word may be in a different place, but isn't found across two" with scenarios {
   play(() => {
     team = open_office()
-    (gold, ships) =
-      (write_up(team.ann, "Gold", "The YEN is weak"), write_up(team.bo, "Ships", "Freight"))
+    (gold, ships) = (
+      write(team.ann, "Gold", "2027-12-01", "The YEN is weak"),
+      write(team.bo, "Ships", "2027-12-01", "Freight"),
+    )
     rate(team.cy, gold, :sound, note: "Storage")
     rate(team.di, gold, :sound, note: "Liquidité")
     lock(team.chair, gold)
@@ -43,7 +31,7 @@ test "a passage is from the reasoning, or else from the first note by its rater'
     with scenarios {
   play(() => {
     team = open_office()
-    id = write_up(team.ann, "Gold", "The yen is weak.")
+    id = write(team.ann, "Gold", "2027-12-01", "The yen is weak.")
     for rater in [team.cy, team.di] { rate(rater, id, :sound, note: "Yen and storage.") }
     lock(team.chair, id)
     (cy, di, first) =
@@ -58,7 +46,7 @@ test "a passage is from the reasoning, or else from the first note by its rater'
 test "a note is only its rater's to find, unless it's locked" with scenarios {
   play(() => {
     team = open_office()
-    id = write_up(team.ann, "Gold", "The yen is weak.", "2027-03-03")
+    id = write(team.ann, "Gold", "2027-03-03", "The yen is weak.")
     rate(team.cy, id, :weak, note: "Storage will cost us.")
     match each("open", "withdrawn", "closed") {
       "withdrawn" => withdraw(team.ann, id)
@@ -76,7 +64,7 @@ test "a note is only its rater's to find, unless it's locked" with scenarios {
 test "earlier wordings and their notes are left out, even for their writers" with scenarios {
   play(() => {
     team = open_office()
-    id = write_up(team.ann, "Ships", "Freight is rising.")
+    id = write(team.ann, "Ships", "2027-12-01", "Freight is rising.")
     rate(team.cy, id, :weak, note: "Storage will cost us.")
     reword(team.ann, id, "Tankers are scarce.")
     if each(false, true) {
@@ -94,7 +82,7 @@ test "earlier wordings and their notes are left out, even for their writers" wit
 test "an adviser finds nothing in another's, even with its id" with scenarios {
   play(() => {
     team = open_office()
-    id = write_up(team.ann, "Gold", "The yen is weak.")
+    id = write(team.ann, "Gold", "2027-12-01", "The yen is weak.")
     for rater in [team.cy, team.di] { rate(rater, id, :sound, note: "Storage will cost us.") }
     lock(team.chair, id)
     expect source_of(team.bo, id, "yen") is none and source_of(team.bo, id, "storage") is none
