@@ -1,7 +1,7 @@
 // The words of a search.
 
 // A text has a word if it has any of these. They're the ones that extra/data_table tries in its
-// columns, which it doesn't give out, so src/finding.tests compares the two.
+// columns, which it doesn't give out, so src/search_screen.tests compares the two.
 pub fn spellings(word: Str) -> List<Text> {
   number = as_plain_number(word)
   if number == word { [word] } else { [word, number] }

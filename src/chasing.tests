@@ -25,7 +25,7 @@ fn refusal(chair: TestClient, id: Str) -> Text {
   panic("it wasn't refused")
 }
 
-test "case 5: a chase reaches whoever has yet to rate, once a day" with scenarios {
+test "a chase reaches whoever has yet to rate, once a day" with scenarios {
   play(() => {
     (team, id, since) = office_with_gold()
     rate(team.cy, id, :sound)

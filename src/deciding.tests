@@ -3,6 +3,7 @@
 import test_tabs { BrowserTab, becomes_true, css }
 import server/scenarios { TestClient, kill, start, wait }
 import ../share/figures { Amount, Figure }
+import ../share/status { Status }
 import ./access { Action }
 import ./main { play }
 import ./office {
@@ -99,6 +100,55 @@ fn finish(tab: BrowserTab, action: Action) {
     }
     else => tab.click("Save correction")
   }
+}
+
+test "a rating is stopped once if the wording changes on the screen" with scenarios, test_tabs {
+  play(() => {
+    team = open_office()
+    id = write(team.ann)
+    tab = team.cy.open_tab("/recommendations/{id}")
+    tab.click(css("input[value=sound]"))
+    revise(team.ann, id, proposal("Buy twice as much"))
+    wait(5s)
+    tab.click("Save rating")
+    expect details(team.cy, id).ratings.mine is none and tab.has_text(css("main"), "changed")
+    tab.click("Save rating")
+    expect details(team.cy, id).ratings.mine?.opinion == :sound
+  })
+}
+
+test "a revision that comes while the chair is confirming isn't locked" with scenarios, test_tabs {
+  play(() => {
+    team = open_office()
+    id = write(team.ann)
+    approve(team, id)
+    tab = team.chair.open_tab("/recommendations/{id}")
+    tab.click("Lock and open the ratings")
+    revise(team.ann, id, proposal("Buy twice as much"))
+    approve(team, id, version: 2)
+    wait(5s)
+    tab.click("Lock it")
+    expect details(team.ann, id).status == :open
+  })
+}
+
+test "the chair is stopped once if it was revised and rated afresh as they read"
+    with scenarios, test_tabs {
+  play(() => {
+    team = open_office()
+    id = write(team.ann)
+    if each(true, false) { approve(team, id) }
+    tab = team.chair.open_tab("/recommendations/{id}")
+    revise(team.ann, id, proposal("Buy twice as much"))
+    wait(5s)
+    approve(team, id, version: 2)
+    wait(5s)
+    for status in [Status.open, Status.locked] {
+      tab.click("Lock and open the ratings")
+      tab.click("Lock it")
+      expect details(team.ann, id).status == status
+    }
+  })
 }
 
 // ## Changes that come with the answer to something else

@@ -12,7 +12,7 @@ import ./account
 
 const gold_to_rate = "- Gold · ann · Check on 1 Dec 2027 · Rate by 31 Mar 2027"
 
-test "case 1: raters are mailed at once, weekly, and as the last day nears" with scenarios {
+test "raters are mailed at once, weekly, and as the last day nears" with scenarios {
   play(() => {
     (_, _, since) = office_with_gold()
     live_until("2027-04-20")
@@ -25,7 +25,7 @@ test "case 1: raters are mailed at once, weekly, and as the last day nears" with
   })
 }
 
-test "case 1: a link leads to its recommendation, by way of signing in" with scenarios, test_tabs {
+test "a link leads to its recommendation, by way of signing in" with scenarios, test_tabs {
   play(() => {
     (_, _, since) = office_with_gold()
     live_until("2027-03-02")
@@ -36,8 +36,7 @@ test "case 1: a link leads to its recommendation, by way of signing in" with sce
   })
 }
 
-test "case 2: a revision is mailed the next morning, as revised to those who had rated"
-    with scenarios {
+test "a revision is mailed the next morning, as revised to those who had rated" with scenarios {
   play(() => {
     (team, id, since) = office_with_gold()
     live_until("2027-03-02")
@@ -53,7 +52,7 @@ test "case 2: a revision is mailed the next morning, as revised to those who had
   })
 }
 
-test "case 3: the chair is told what's ready to lock, and when its result is due" with scenarios {
+test "the chair is told what's ready to lock, and when its result is due" with scenarios {
   play(() => {
     (team, id, _) = office_with_gold()
     live_until("2027-03-02")
@@ -85,7 +84,7 @@ test "case 3: the chair is told what's ready to lock, and when its result is due
   })
 }
 
-test "case 8: a heading lists 20, and the rest count as told" with scenarios {
+test "a heading lists 20, and the rest count as told" with scenarios {
   play(() => {
     (team, _, since) = office_with_gold()
     (more, ending) = each((19, "- Gold 19"), (20, "- and 1 more"), (24, "- and 5 more"))

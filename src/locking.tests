@@ -1,7 +1,6 @@
 import tasks
 import test_tabs { css }
 import server/scenarios { power_loss, start, wait }
-import ../share/status { Status }
 import ../share/verdict { Tally }
 import ./main { play }
 import ./office {
@@ -168,40 +167,6 @@ test "only the chair is told why it can't be locked, and only until it can"
     tab.click("Lock and open the ratings")
     tab.click("Lock it")
     expect tab.count(css(".tally")) == 1 and tab.count(why_not) == 0
-  })
-}
-
-test "a revision that comes while the chair is confirming isn't locked" with scenarios, test_tabs {
-  play(() => {
-    team = open_office()
-    id = write(team.ann)
-    approve(team, id)
-    tab = team.chair.open_tab("/recommendations/{id}")
-    tab.click("Lock and open the ratings")
-    revise(team.ann, id, proposal("Buy twice as much"))
-    approve(team, id, version: 2)
-    wait(5s)
-    tab.click("Lock it")
-    expect details(team.ann, id).status == :open
-  })
-}
-
-test "the chair is stopped once if it was revised and rated afresh as they read"
-    with scenarios, test_tabs {
-  play(() => {
-    team = open_office()
-    id = write(team.ann)
-    if each(true, false) { approve(team, id) }
-    tab = team.chair.open_tab("/recommendations/{id}")
-    revise(team.ann, id, proposal("Buy twice as much"))
-    wait(5s)
-    approve(team, id, version: 2)
-    wait(5s)
-    for status in [Status.open, Status.locked] {
-      tab.click("Lock and open the ratings")
-      tab.click("Lock it")
-      expect details(team.ann, id).status == status
-    }
   })
 }
 

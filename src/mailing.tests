@@ -14,7 +14,7 @@ fn whose_mail_failed(chair: TestClient) -> List<Text> {
 
 const the_raters: List<Text> = ["Chair", "cy", "di"]
 
-test "case 6: a late mail goes by roles and accounts as they then stand" with scenarios {
+test "a late mail goes by roles and accounts as they then stand" with scenarios {
   play(() => {
     (team, _, since) = office_with_gold()
     live_until("2027-03-02", 7h)
@@ -35,8 +35,7 @@ test "case 6: a late mail goes by roles and accounts as they then stand" with sc
   })
 }
 
-test "case 7: a missed day isn't sent afterwards, and People shows the failures"
-    with scenarios, test_tabs {
+test "a missed day isn't sent afterwards, and People shows the failures" with scenarios, test_tabs {
   set_time_limit(2m)
   play(() => {
     (team, _, since) = office_with_gold()

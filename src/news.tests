@@ -16,7 +16,7 @@ fn news_for(name: Str, since: scenarios.Checkpoint) -> List<Text> {
   })
 }
 
-test "case 1: an author is told once that it has lapsed, and a rival isn't" with scenarios {
+test "an author is told once that it has lapsed, and a rival isn't" with scenarios {
   play(() => {
     (_, id, since) = office_with_gold()
     live_until("2027-04-20")
@@ -26,7 +26,7 @@ test "case 1: an author is told once that it has lapsed, and a rival isn't" with
   })
 }
 
-// This is case 3, and the start of case 4.
+// Gold is locked on 3 March. From 8 December, its figure is 7, then 6 and then 8, a day apart.
 fn judge_gold(team: Office, id: Str) {
   live_until("2027-03-02")
   approve(team, id)
@@ -41,7 +41,7 @@ fn judge_gold(team: Office, id: Str) {
   correct_result(chair, id, 8, entries: 2)
 }
 
-test "case 4: an author is told of the lock, and of each different verdict" with scenarios {
+test "an author is told of the lock, and of each different verdict" with scenarios {
   play(() => {
     (team, id, since) = office_with_gold()
     judge_gold(team, id)
@@ -54,7 +54,7 @@ test "case 4: an author is told of the lock, and of each different verdict" with
   })
 }
 
-test "case 4: once mail is on again, the next has the news that was missed, once" with scenarios {
+test "once mail is on again, the next has the news that was missed, once" with scenarios {
   play(() => {
     (team, id, since) = office_with_gold()
     team.ann.send(Server.account.set_morning_mail(false))
@@ -112,7 +112,7 @@ test "the news that there was no room to list counts as told" with scenarios {
   })
 }
 
-test "case 8: nothing from before there was morning mail is news" with scenarios {
+test "nothing from before there was morning mail is news" with scenarios {
   play(() => {
     team = open_office()
     kill()

@@ -268,18 +268,3 @@ test "an earlier note keeps its lines, and fits a phone" with scenarios, test_ta
     expect not tabs[2].overflows_horizontally(css("html, .reminder"))
   })
 }
-
-test "a rating is stopped once if the wording changes on the screen" with scenarios, test_tabs {
-  play(() => {
-    team = open_office()
-    id = write(team.ann)
-    tab = team.cy.open_tab("/recommendations/{id}")
-    tab.click(css("input[value=sound]"))
-    revise(team.ann, id, proposal("Buy twice as much"))
-    wait(5s)
-    tab.click("Save rating")
-    expect details(team.cy, id).ratings.mine is none and tab.has_text(css("main"), "changed")
-    tab.click("Save rating")
-    expect details(team.cy, id).ratings.mine?.opinion == :sound
-  })
-}

@@ -1,4 +1,4 @@
-// Searching from the journal's screen.
+// What the journal's screen shows for a search. search_server.tests has the server's answers.
 import test_tabs { BrowserTab, css, role }
 import server/scenarios { kill, start, wait }
 import ./main { play }

@@ -1,8 +1,10 @@
+// What the server answers to a search: where it finds a word, and what it quotes.
+// search_screen.tests has what the journal then shows.
 import calls { Edit }
 import server/scenarios { TestClient }
 import ./main { play }
 import ./office { approve, go_to, lock, open_office, rate, rename, revise, reword, withdraw, write }
-import ./search
+import ./search { Hit, Source, Wanted }
 
 // Where the reader is shown that word, if they find it at all.
 fn source_of(reader: TestClient, id: Str, word: Str) -> Source? {
