@@ -2,19 +2,14 @@ import tasks
 import test_tabs { css }
 import server/scenarios { TestClient, checkpoint, kill, set_peer, start, wait }
 import ./chairing
-import ./inbox { deliveries, latest_to, live_until, mails, office_with_gold }
+import ./inbox { chase, deliveries, latest_to, live_until, mails, office_with_gold }
 import ./main { play }
 import ./office {
-  approve, details, go_to, id_of, invited, lock, open_office, proposal, rate, revise, signed_in,
-  withdraw, write,
+  approve, correct_result, details, go_to, id_of, invited, lock, open_office, proposal, rate,
+  revise, signed_in, withdraw, write,
 }
 import ./account
 import ./people
-
-fn chase(chair: TestClient, id: Str) {
-  chair.send(Server.chairing.chase(id))
-  wait(3s)
-}
 
 fn refusal(chair: TestClient, id: Str) -> Text {
   chase(chair, id) catch e {
@@ -117,6 +112,24 @@ test "a chase needs someone to mail, and someone else's open recommendation" wit
     expect refusal(team.cy, cys) == "You wrote this, so another chair has to do that."
     team.chair.send(Server.people.set_disabled(id_of(team.chair, "di"), true))
     expect refusal(team.chair, cys) == "Nobody else has yet to rate this."
+  })
+}
+
+test "when several reasons for a refusal apply, the person comes first, and then the stage"
+    with scenarios {
+  play(() => {
+    (team, id, _) = office_with_gold()
+    chase(team.chair, id)
+    approve(team, id)
+    expect refusal(team.chair, id) == "This has already been chased today."
+    lock(team.chair, id)
+    expect refusal(team.chair, id)
+      == "This has been locked, so its reasoning, target and ratings are final."
+    expect refusal(team.cy, id) == "Only the chair can do that."
+    expect rate(team.ann, id, :sound) fails e
+      and e.message == "You can't rate your own recommendation."
+    expect correct_result(team.chair, id, 9, entries: 0) fails e
+      and e.message == "There's no figure to correct yet."
   })
 }
 

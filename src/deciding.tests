@@ -505,3 +505,29 @@ test "a screen that's opened afresh isn't stopped by what came before" with scen
       and details(team.cy, id).status == :withdrawn
   })
 }
+
+test "if Back brings a revision, what was typed is quoted, and the rating is stopped once"
+    with scenarios, test_tabs {
+  play(() => {
+    team = open_office()
+    id = write(team.ann, "Gold", "2027-12-01")
+    tab = team.cy.open_tab("/recommendations/{id}")
+    tab.click(css("input[value=sound]"))
+    tab.type("Note (optional)", "Eight is a fair bar.")
+    tab.click("Desk")
+    lower_target(team.ann, id)
+    tab.back()
+    wait(3s)
+    expect tab.is_visible("at least 1%") and tab.value("Note (optional)") == ""
+    expect tab.has_text(css("[role=alert]"), "Eight is a fair bar.")
+
+    tab.click(css("input[value=sound]"))
+    tab.click("Save rating")
+    expect tab.is_visible(
+      "That wasn't saved, because this has changed since you opened it. Please check it and try again."
+    )
+    expect details(team.cy, id).ratings.mine is none
+    expect not is_stopped(tab, :rate)
+    expect details(team.cy, id).ratings.mine == Rating { opinion: :sound, note: "" }
+  })
+}

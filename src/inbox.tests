@@ -1,7 +1,8 @@
 // What the scenes about mail share.
 import zone
-import server/scenarios { Checkpoint, checkpoint, move_clock, wait }
+import server/scenarios { Checkpoint, TestClient, checkpoint, move_clock, wait }
 import ../share/singapore
+import ./chairing
 import ./office { Office, clock, go_to, moment, open_office, write }
 
 // `to` is a name, such as "cy".
@@ -48,6 +49,12 @@ pub fn live_until(day: Str, offset: Duration = 12h) {
   }
 
   go_to(day, offset)
+  wait(3s)
+}
+
+// The mails have time to go.
+pub fn chase(chair: TestClient, id: Str) {
+  chair.send(Server.chairing.chase(id))
   wait(3s)
 }
 

@@ -1,7 +1,7 @@
 import test_tabs { css }
 import server/scenarios { TestClient, anonymous, checkpoint }
 import ./main { play }
-import ./office { id_of, invited, mailed_code, signed_in }
+import ./office { id_of, invited, mailed_code, open_office, signed_in }
 import ./people
 import ./reset
 import ../share/roles { Role }
@@ -27,6 +27,30 @@ test "the chair invites someone, changes their role and disables them" with scen
     tab.click("Disable")
     expect ann.send(Server.account.me()) fails e and e.kind is :signed_out
     expect tab.texts(css("tbody .badge")) == ["Disabled", "Active"]
+  })
+}
+
+test "the chair cancels an invitation, and enables someone whom they had disabled"
+    with scenarios, test_tabs {
+  play(() => {
+    (team, since) = (open_office(), checkpoint())
+    team.chair.send(Server.people.invite("ed", "ed@example.com", :committee))
+    code = mailed_code("ed", since)
+    tab = team.chair.open_tab("/people")
+    tab.click("Change ed")
+    tab.click("Cancel invitation")
+    expect tab.texts(css("tbody tr > :first-child")) == ["ann", "bo", "Chair", "cy", "di"]
+    expect anonymous().send(Server.reset.set_password(code, "a-password")) fails e
+      and e.message == "This link has been used or has expired."
+
+    tab.click("Change cy")
+    tab.click("Disable")
+    expect anonymous().send(Server.account.sign_in("cy@example.com", "a-password")) fails e
+      and e.message == "That account has been disabled."
+    tab.click("Change cy")
+    tab.click("Enable")
+    expect tab.texts(css("tbody .badge")) == List.filled(5, Text("Active"))
+    expect signed_in("cy").send(Server.account.me()).name == "cy"
   })
 }
 

@@ -1,8 +1,8 @@
-import test_tabs { BrowserTab, css }
+import test_tabs { BrowserTab, css, open_tab }
 import server/scenarios { anonymous, kill, start, wait }
 import ./journal
 import ./main { play }
-import ./office { invited, proposal, signed_in }
+import ./office { invited, open_office, proposal, sign_in_by_form, signed_in, write }
 import ./reading
 
 test "a recommendation is saved once, even if it's sent again after a crash" with scenarios {
@@ -97,5 +97,60 @@ test "a lost reply doesn't make a second recommendation" with scenarios, test_ta
     wait(1m)
     expect tab.texts(css("h1")) == ["Move custody"]
     expect ann.send(Server.journal.entries()).size == 1
+  })
+}
+
+fn sign_out(tab: BrowserTab) {
+  tab.click("Your account")
+  tab.click("Sign out")
+  expect tab.is_visible("Welcome")
+}
+
+test "an unsent recommendation outlasts signing out, for its writer alone, until they cancel it"
+    with scenarios, test_tabs {
+  play(() => {
+    (_, tab) = (open_office(), open_tab("/"))
+    sign_in_by_form(tab, "ann", "a-password")
+    tab.click("New recommendation")
+    tab.type("Reasoning", "Central banks keep buying.")
+    wait(3s)
+    sign_out(tab)
+
+    sign_in_by_form(tab, "bo", "a-password")
+    tab.click("New recommendation")
+    expect tab.value("Reasoning") == "" and not tab.screen().contains("Central banks")
+    sign_out(tab)
+
+    sign_in_by_form(tab, "ann", "a-password")
+    tab.click("New recommendation")
+    expect tab.value("Reasoning") == "Central banks keep buying."
+    expect tab.has_text(css("form"), "You typed this earlier, and it hasn't been saved.")
+    tab.click("Cancel")
+    expect tab.texts(css("h1")) == ["Your desk"]
+    tab.click("New recommendation")
+    expect tab.value("Reasoning") == ""
+  })
+}
+
+test "a screen that an adviser can't open says why, and leads to their desk"
+    with scenarios, test_tabs {
+  play(() => {
+    team = open_office()
+    id = write(team.ann, "Gold", "2027-12-01")
+    screens: List<(Text, Text)> = [
+      ("/recommendations/{id}", "There's no such recommendation."),
+      ("/recommendations/{id}/revise", "There's no such recommendation."),
+      ("/recommendations/no-such-id", "There's no such recommendation."),
+      ("/patterns", "Only the committee can see the whole office's pattern."),
+      ("/people", "You don't have permission to do that."),
+      ("/nowhere", "There's nothing at this address."),
+    ]
+
+    for (address, why) in screens {
+      tab = team.bo.open_tab(address)
+      expect tab.texts(css("h1")) == [why]
+      tab.click("Go to your desk")
+      expect tab.texts(css("h1")) == ["Your desk"]
+    }
   })
 }

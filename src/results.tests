@@ -5,7 +5,7 @@ import ../share/figures { Figure }
 import ./main { play }
 import ./office {
   correct_result, details, enter_result, go_to, id_of, invited, open_office, proposal, rate,
-  rate_and_lock, write,
+  rate_and_lock, rename, write,
 }
 import ./recommendations
 import ./people
@@ -163,5 +163,38 @@ test "the chair enters a figure, and then corrects it in the open" with scenario
       "Corrected to S$120,000 by Chair on 5 Mar 2027: Two digits were swapped.",
     ]
     expect not anns.is_visible("Correct the figure")
+  })
+}
+
+test "a loss in dollars reads rightly on the screen and in the download, and follows new names"
+    with scenarios, test_tabs {
+  play(() => {
+    team = open_office()
+    var formula = proposal(`=1+1, "surely"`)
+    formula.target.unit = :usd
+    formula.target.figure = Figure(1_250_000)
+    id = team.ann.send(Server.recommendations.write(formula))
+    rate_and_lock(team, id, [:sound, :weak])
+    go_to("2027-03-03")
+    tab = team.chair.open_tab("/recommendations/{id}")
+    tab.type("Actual figure", "−1,000.5")
+    tab.click("Enter the result")
+    expect tab.texts(css(".verdict-card h2")) == ["Bad call"]
+    expect tab.texts(css(".verdict-card dd"))[2..]
+      == ["−US$1,000.50", "US$1,251,000.50 below the target"]
+
+    journal = team.chair.open_tab("/journal")
+    journal.click("Download")
+    expect journal.downloads()[0].text().lines()[1..] == [
+      `"'=1+1, ""surely""","ann","Property","2027-03-03","Total return","at least","1250000","-1000.5","US dollars","1","2","Weak and failed"`,
+    ]
+
+    rename(team.chair, "cy", "Cynthia")
+    rename(team.chair, "chair", "Margaret")
+    wait(5s)
+    expect tab.texts(css(".raters li > :nth-child(2)")) == ["Cynthia", "di"]
+    expect tab.texts(css(".raters .badge")) == ["Sound", "Weak"]
+    expect tab.texts(css(".history li"))[1..]
+      == ["Locked by Margaret on 1 Mar 2027", "Entered as −US$1,000.50 by Margaret on 3 Mar 2027"]
   })
 }
