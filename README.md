@@ -61,7 +61,7 @@ For each step (src/actions.stet and the mutations):
 - If ratings close on a recommendation that's neither locked nor withdrawn, it awaits the chair if its wording has a rating, and has lapsed if not. Nothing else has either status.
 - A rater's reminder (src/rating.stet) is their own latest rating of an earlier wording, and there's none if they gave none. Showing it, with its note, is only tested.
 
-For verdicts (share/verdict.stet and src/access.stet):
+For verdicts (share/verdict.stet and src/standing.stet):
 - Reasoning is sound exactly when more than half of the votes approve, and meeting the target exactly is a success. Neither finding affects the other.
 - There's a verdict exactly when a figure has been entered. It counts every rating of the locked wording once, uses the newest figure, and is the same for every reader. A recommendation's details and its journal entry are given that verdict.
 

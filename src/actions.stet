@@ -34,7 +34,10 @@ pub fn allowed(db: State, caller: Caller, found: Found) -> List<Action> {
 
 // Only a chair is told, and only while a lock is still to come.
 pub fn why_not_lock(db: State, caller: Caller, found: Found) -> Text? {
-  if caller.role != :chair or status(db, found, caller.now) is not :open | :closed { return none }
+  if caller.role != :chair or standing.status(db, found, caller.now) is not :open | :closed {
+    return none
+  }
+
   refusal(db, caller, found, :lock)
 }
 
@@ -48,10 +51,12 @@ pub fn refusal(db: State, caller: Caller, found: Found, action: Action) -> Text?
   spec is_mine = caller.id == found.author_id
   spec is_open = found.saved.stage is :open
   spec is_due = singapore.has_arrived(found.saved.wording.proposal.check_on, caller.now)
-  spec takes_changes =
-    is_open and not is_due and not singapore.has_ended(last_days_of(db, found).changes, caller.now)
-  spec takes_ratings =
-    is_open and not is_due and not singapore.has_ended(last_days_of(db, found).ratings, caller.now)
+  spec takes_changes = is_open
+    and not is_due
+    and not singapore.has_ended(standing.last_days_of(db, found).changes, caller.now)
+  spec takes_ratings = is_open
+    and not is_due
+    and not singapore.has_ended(standing.last_days_of(db, found).ratings, caller.now)
   claim if action is :revise | :withdraw {
     (result is none) == (is_mine and caller.role != :chair and takes_changes)
   }
@@ -89,17 +94,17 @@ pub fn refusal(db: State, caller: Caller, found: Found, action: Action) -> Text?
 
   is_author = caller.id == found.author_id
   if wrong_person(action, caller.role, is_author) is some(reason) { return reason }
-  standing = status(db, found, caller.now)
-  if wrong_time(action, standing) is some(reason) { return reason }
+  status = standing.status(db, found, caller.now)
+  if wrong_time(action, status) is some(reason) { return reason }
   if missed_day(db, found, action, caller.now) is some(reason) { return reason }
-  if action == :lock and standing == :open and rating_count(db, found) < 2 {
-    so_far = if is_rated(db, found) {
+  if action == :lock and status == :open and standing.rating_count(db, found) < 2 {
+    so_far = if standing.is_rated(db, found) {
       "This wording has only one rating."
     } else {
       "Nobody has rated this yet."
     }
 
-    return "{so_far} A lock needs two ratings, or one after {dates.day(last_days_of(db, found).ratings)}."
+    return "{so_far} A lock needs two ratings, or one after {dates.day(standing.last_days_of(db, found).ratings)}."
   }
 
   if action == :chase
@@ -117,13 +122,13 @@ pub fn refusal(db: State, caller: Caller, found: Found, action: Action) -> Text?
 }
 
 fn missed_day(db: State, found: Found, action: Action, now: Moment) -> Text? {
-  last = last_days_of(db, found)
+  last = standing.last_days_of(db, found)
   match action {
-    :revise | :withdraw if has_closed(found, last.changes, now) =>
+    :revise | :withdraw if standing.has_closed(found, last.changes, now) =>
       "The last day for changes was {dates.day(last.changes)}, so it's too late for that."
-    :rate | :chase if has_closed(found, last.ratings, now) =>
+    :rate | :chase if standing.has_closed(found, last.ratings, now) =>
       "The last day for ratings was {dates.day(last.ratings)}, so it's too late for that."
-    :lock if has_closed(found, last.ratings, now) and not is_rated(db, found) =>
+    :lock if standing.has_closed(found, last.ratings, now) and not standing.is_rated(db, found) =>
       "Nobody rated this wording by {dates.day(last.ratings)}, so it's too late to lock it."
     else => none
   }

@@ -11,6 +11,7 @@ import ./office {
   date, details, enter_result, go_to, lock, open_office, proposal, rate, revise, signed_in_again,
   withdraw, write,
 }
+import ./standing
 import ./state { Lock, Rating, Recommendation, Stage, State, Withdrawal, Wording }
 
 test "an adviser can't escape a verdict by revising at the last minute" with scenarios, test_tabs {
@@ -151,7 +152,7 @@ test "what's already saved closes by the same days, unless it's locked or withdr
   chair = access.acting(saved_state.fake_tx("chair", now, Role.chair.rank))
   ann = access.acting(saved_state.fake_tx("ann", now, Role.adviser.rank))
   found = access.find(db, chair, "gold")
-  expect access.status(db, found, now) == status
+  expect standing.status(db, found, now) == status
   expect access.allowed(db, chair, found) == if may_lock { [:lock] } else { [] }
   expect access.allowed(db, ann, found).is_empty()
 }

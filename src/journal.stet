@@ -8,6 +8,7 @@ import ../share/status { Status }
 import ../share/verdict { Tally, Verdict }
 import ./access { Caller, Found }
 import ./account
+import ./standing
 import ./state { State }
 
 pub data Entry {
@@ -93,7 +94,7 @@ pub spec fn count_at(entries: [Entry], author_id: Str, status: Status) -> Int {
 }
 
 pub spec fn verdict_of(db: State, caller: Caller, id: Text) -> Verdict? {
-  access.verdict_on(db, caller, try access.visible(db, caller, id))
+  standing.verdict_on(db, caller, try access.visible(db, caller, id))
 }
 
 // How many of an author's recommendations have this status, among those that the caller may see.
@@ -104,19 +105,19 @@ pub spec fn number_at(db: State, caller: Caller, author_id: Str, status: Status)
 spec fn is_at(db: State, caller: Caller, id: Text, author_id: Str, status: Status) -> Bool {
   access.visible(db, caller, id) is some(found)
     and found.author_id == author_id
-    and access.status(db, found, caller.now) == status
+    and standing.status(db, found, caller.now) == status
 }
 
 pub fn entry(db: State, caller: Caller, found: Found) -> Entry {
   claim result.id == found.id and result.author_id == found.author_id
   claim result.check_on == found.saved.wording.proposal.check_on
-  claim result.status == access.status(db, found, caller.now)
+  claim result.status == standing.status(db, found, caller.now)
   claim if db.is_valid() and found.is_in(db) {
     (result.verdict is not none) == (result.status == :judged)
   }
 
-  claim result.verdict == access.verdict_on(db, caller, found)
-  claim result.tally == access.tally(db, caller, found)
+  claim result.verdict == standing.verdict_on(db, caller, found)
+  claim result.tally == standing.tally(db, caller, found)
   claim result.actual == access.latest_result(db, found)?.actual
 
   proposal = found.saved.wording.proposal
@@ -128,12 +129,12 @@ pub fn entry(db: State, caller: Caller, found: Found) -> Entry {
     asset_class: proposal.asset_class,
     target: proposal.target,
     check_on: proposal.check_on,
-    rate_by: access.last_days_of(db, found).ratings,
-    status: access.status(db, found, caller.now),
+    rate_by: standing.last_days_of(db, found).ratings,
+    status: standing.status(db, found, caller.now),
     rater_count: access.rater_ids(db, found).size,
-    tally: access.tally(db, caller, found),
+    tally: standing.tally(db, caller, found),
     actual: access.latest_result(db, found)?.actual,
-    verdict: access.verdict_on(db, caller, found),
+    verdict: standing.verdict_on(db, caller, found),
     stamp: stamp(db, caller, found),
   }
 }

@@ -8,6 +8,7 @@ import ./access { Caller }
 import ./desk { Desk }
 import ./journal { Entry }
 import ./news
+import ./standing
 import ./state { Fact, State }
 
 // A case's name is saved, in the keys of `State.told`.
@@ -123,7 +124,7 @@ fn news_lines(db: State, reader: Caller) -> List<Line> {
     found = access.visible(db, reader, id) else panic("an author can open their own")
     fact = news.of(db, reader, found, access.told(db, reader, id, Heading.news.name)) else continue
     proposal = found.saved.wording.proposal
-    text = "{proposal.title} · {how_it_stands(fact, access.status(db, found, reader.now))}"
+    text = "{proposal.title} · {how_it_stands(fact, standing.status(db, found, reader.now))}"
     dated.push(
       (proposal.check_on.day_number(), Line { telling: Telling { id, heading: :news, fact }, text })
     )

@@ -7,6 +7,7 @@ import ../share/roles
 import ../share/verdict { Tally }
 import ./access { Caller, Found, saved_in }
 import ./account
+import ./standing
 import ./state { database, State }
 
 pub type Note = state.Note
@@ -94,7 +95,7 @@ pub fn shown(db: State, caller: Caller, found: Found) -> Ratings {
     raters: raters.sorted_by(rater => rater.name),
     mine: shown_rating(db, caller, found, version, caller.id),
     mine_before_revision: latest_earlier_rating(db, caller, found),
-    tally: access.tally(db, caller, found),
+    tally: standing.tally(db, caller, found),
   }
 }
 
@@ -124,5 +125,5 @@ pub fn is_awaited(db: State, found: Found, member: Member, now: Moment) -> Bool 
     and access.may(roles.with_rank(member.role), :rate)
     and member.id != found.author_id
     and not db.ratings.has((found.id, found.saved.wording.version, member.id))
-    and access.status(db, found, now) == :open
+    and standing.status(db, found, now) == :open
 }

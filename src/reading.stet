@@ -8,6 +8,7 @@ import ../share/verdict { Verdict }
 import ./access { Action, Found }
 import ./account
 import ./rating
+import ./standing
 import ./state { State }
 
 pub data Wording { version: Int, proposal: Proposal, written_at: Moment }
@@ -38,8 +39,8 @@ export query details(user: User, db: State, now: Now, id: Text) -> Details {
   spec reader = access.asking(user, now)
   claim succeeds == (access.visible(db, reader, id) is not none)
   claim if succeeds and access.visible(db, reader, id) is some(asked) {
-    result.verdict == access.verdict_on(db, reader, asked)
-      and result.ratings.tally == access.tally(db, reader, asked)
+    result.verdict == standing.verdict_on(db, reader, asked)
+      and result.ratings.tally == standing.tally(db, reader, asked)
       and result.wording.proposal == asked.saved.wording.proposal
   }
 
@@ -57,14 +58,14 @@ export query details(user: User, db: State, now: Now, id: Text) -> Details {
     id,
     author_id: found.author_id,
     author: account.name_of(db, found.author_id),
-    status: access.status(db, found, now),
+    status: standing.status(db, found, now),
     actions: access.allowed(db, caller, found),
     why_not_revise: access.refusal(db, caller, found, :revise),
     why_not_lock: access.why_not_lock(db, caller, found),
     last_chased_at: access.last_chased_at(db, caller, found),
     wording: shown_wording(found.saved.wording),
     first_written_at: access.wording(db, found, 1).written_at,
-    last_days: access.last_days_of(db, found),
+    last_days: standing.last_days_of(db, found),
     ratings: rating.shown(db, caller, found),
     results: access.results(db, found).map(it => Result {
       actual: it.actual,
@@ -72,7 +73,7 @@ export query details(user: User, db: State, now: Now, id: Text) -> Details {
       chair: account.name_of(db, it.chair_id),
       at: it.at,
     }),
-    verdict: access.verdict_on(db, caller, found),
+    verdict: standing.verdict_on(db, caller, found),
     lock: if found.saved.stage is :locked(it) {
       Lock { chair: account.name_of(db, it.chair_id), at: it.at }
     } else {

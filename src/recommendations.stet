@@ -9,6 +9,7 @@ import ../share/proposal { Proposal }
 import ../share/roles { Role }
 import ../share/singapore
 import ./access { saved_in }
+import ./standing
 import ./state { Recommendation, State, Withdrawal, Wording }
 
 pub type Reason = state.Reason
@@ -43,7 +44,7 @@ export mutation revise(edit db: State, edit tx: Tx, id: Text, change: Edit<Propo
       and change.over(asked.saved.wording.proposal) returns typed
       and not singapore.has_arrived(typed.check_on, old tx.now)
       and not singapore.has_ended(
-        last_days.of(access.first_day(old db, asked), typed.check_on).changes,
+        last_days.of(standing.first_day(old db, asked), typed.check_on).changes,
         old tx.now,
       ))
   claim if succeeds {
@@ -62,7 +63,7 @@ export mutation revise(edit db: State, edit tx: Tx, id: Text, change: Edit<Propo
   if proposal == earlier.proposal { return proposal }
 
   check_date_is_ahead(proposal, tx.now)
-  check_changes_stay_open(access.first_day(db, found), proposal, tx.now)
+  check_changes_stay_open(standing.first_day(db, found), proposal, tx.now)
   wording = Wording { version: earlier.version + 1, proposal, written_at: tx.now }
   db.earlier_wordings.insert((id, earlier.version), Private(found.author_id, earlier))
   db.recommendations.put(id, Private(found.author_id, Recommendation { wording }))
