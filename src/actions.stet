@@ -92,45 +92,17 @@ pub fn refusal(db: State, caller: Caller, found: Found, action: Action) -> Text?
           and singapore.date(at) == singapore.date(caller.now)))
   }
 
+  // If several reasons apply, the person comes first, then the status, and then the action's own.
   is_author = caller.id == found.author_id
   if wrong_person(action, caller.role, is_author) is some(reason) { return reason }
   status = standing.status(db, found, caller.now)
-  if wrong_time(action, status) is some(reason) { return reason }
-  if missed_day(db, found, action, caller.now) is some(reason) { return reason }
-  if action == :lock and status == :open and standing.rating_count(db, found) < 2 {
-    so_far = if standing.is_rated(db, found) {
-      "This wording has only one rating."
-    } else {
-      "Nobody has rated this yet."
-    }
-
-    return "{so_far} A lock needs two ratings, or one after {dates.day(standing.last_days_of(db, found).ratings)}."
-  }
-
-  if action == :chase
-      and db.chases.get(found.id).map(singapore.date) == singapore.date(caller.now) {
-    return "This has already been chased today."
-  }
-
-  // This can only happen if the server's clock is set back, as after it has run fast.
-  if action == :correct_result
-      and not singapore.has_arrived(found.saved.wording.proposal.check_on, caller.now) {
-    return "The check date hasn't arrived in Singapore yet."
-  }
-
-  none
-}
-
-fn missed_day(db: State, found: Found, action: Action, now: Moment) -> Text? {
-  last = standing.last_days_of(db, found)
+  if wrong_status(action, status) is some(reason) { return reason }
   match action {
-    :revise | :withdraw if standing.has_closed(found, last.changes, now) =>
-      "The last day for changes was {dates.day(last.changes)}, so it's too late for that."
-    :rate | :chase if standing.has_closed(found, last.ratings, now) =>
-      "The last day for ratings was {dates.day(last.ratings)}, so it's too late for that."
-    :lock if standing.has_closed(found, last.ratings, now) and not standing.is_rated(db, found) =>
-      "Nobody rated this wording by {dates.day(last.ratings)}, so it's too late to lock it."
-    else => none
+    :revise | :withdraw => too_late_to_change(db, found, caller.now)
+    :rate => too_late_to_rate(db, found, status)
+    :chase => too_late_to_rate(db, found, status) else already_chased(db, found, caller.now)
+    :lock => too_few_ratings(db, found, status)
+    :enter_result | :correct_result => too_early_for_a_figure(found, caller.now)
   }
 }
 
@@ -145,14 +117,54 @@ table wrong_person(action: Action, role: Role, is_author: Bool) -> Str? {
   _                    | _                                | _                      => none
 }
 
-table wrong_time(action: Action, status: Status) -> Str? {
+table wrong_status(action: Action, status: Status) -> Str? {
   _               | :withdrawn                  => "This recommendation has been withdrawn."
-  :enter_result   | :due                        => none
-  :enter_result   | :locked                     => "The check date hasn't arrived in Singapore yet."
+  :enter_result   | :locked or :due             => none
   :enter_result   | :judged                     => "The actual figure has already been entered."
   :enter_result   | _                           => "Only a locked recommendation can be given a result."
   :correct_result | :judged                     => none
   :correct_result | _                           => "There's no figure to correct yet."
   _               | :open or :closed or :lapsed => none
   _               | :locked or :due or :judged  => "This has been locked, so its reasoning, target and ratings are final."
+}
+
+// ## Each action's own reasons
+
+fn too_late_to_change(db: State, found: Found, now: Moment) -> Text? {
+  last_day = standing.last_days_of(db, found).changes
+  if not standing.has_closed(found, last_day, now) { return none }
+  "The last day for changes was {dates.day(last_day)}, so it's too late for that."
+}
+
+fn too_late_to_rate(db: State, found: Found, status: Status) -> Text? {
+  if status == :open { return none }
+  "The last day for ratings was {last_day_to_rate(db, found)}, so it's too late for that."
+}
+
+fn already_chased(db: State, found: Found, now: Moment) -> Text? {
+  if db.chases.get(found.id).map(singapore.date) != singapore.date(now) { return none }
+  "This has already been chased today."
+}
+
+// What's `:closed` has a rating, and by then one is enough.
+fn too_few_ratings(db: State, found: Found, status: Status) -> Text? {
+  if status == :lapsed {
+    return "Nobody rated this wording by {last_day_to_rate(db, found)}, so it's too late to lock it."
+  }
+
+  count = standing.rating_count(db, found)
+  if status == :closed or count >= 2 { return none }
+  so_far =
+    if count == 0 { "Nobody has rated this yet." } else { "This wording has only one rating." }
+  "{so_far} A lock needs two ratings, or one after {last_day_to_rate(db, found)}."
+}
+
+// A correction is only too early if the server's clock is set back, as after it has run fast.
+fn too_early_for_a_figure(found: Found, now: Moment) -> Text? {
+  if singapore.has_arrived(found.saved.wording.proposal.check_on, now) { return none }
+  "The check date hasn't arrived in Singapore yet."
+}
+
+fn last_day_to_rate(db: State, found: Found) -> Text {
+  dates.day(standing.last_days_of(db, found).ratings)
 }

@@ -55,7 +55,7 @@ pub fn status(db: State, found: Found, now: Moment) -> Status {
   }
 }
 
-pub fn is_rated(db: State, found: Found) -> Bool {
+fn is_rated(db: State, found: Found) -> Bool {
   claim result == (access.rater_ids(db, found).size > 0)
   claim result == (db.ratings.count_under((found.id, found.saved.wording.version)) > 0)
 
