@@ -10,15 +10,17 @@ import ../share/dates
 import ../share/roles { Role }
 import ../share/singapore
 import ../share/status { Status }
+import ./account
 import ./standing
 import ./state { Fact, Rating, Recommendation, Result, State, Wording }
 
-pub type Duty = write | see_everyone | rate | manage_people
+// actions.stet says who may do what to a recommendation.
+pub type Duty = write | see_everyone | manage_people
 
 // A higher role doesn't include a lower one, since the chair doesn't write.
 pub table may(role: Role, duty: Duty) -> Bool {
   :adviser or :committee | :write                 => true
-  :committee or :chair   | :see_everyone or :rate => true
+  :committee or :chair   | :see_everyone          => true
   :chair                 | :manage_people         => true
   _                      | _                      => false
 }

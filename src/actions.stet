@@ -46,6 +46,22 @@ pub fn last_chased_at(db: State, caller: Caller, found: Found) -> Moment? {
   if caller.role == :chair { db.chases.get(found.id) } else { none }
 }
 
+// Whether the caller could still rate it, and hasn't.
+pub fn awaits_rating(db: State, caller: Caller, found: Found) -> Bool {
+  claim result
+    == (refusal(db, caller, found, :rate) is none and not rater_ids(db, found).has(caller.id))
+
+  // A desk asks this of everyone for each line, and `refusal` would put every reason into words.
+  wrong_person(:rate, caller.role, caller.id == found.author_id) is none
+    and not db.ratings.has((found.id, found.saved.wording.version, caller.id))
+    and standing.status(db, found, caller.now) == :open
+}
+
+// The same for anyone who has an account.
+pub fn awaits_rating_from(db: State, member: Member, found: Found, now: Moment) -> Bool {
+  account.is_active(member) and awaits_rating(db, mailed(member, now), found)
+}
+
 pub fn refusal(db: State, caller: Caller, found: Found, action: Action) -> Text? {
   // `State.rules` would hold even if everything were refused, so these say when a step is allowed.
   spec is_mine = caller.id == found.author_id
@@ -154,8 +170,12 @@ fn too_few_ratings(db: State, found: Found, status: Status) -> Text? {
 
   count = standing.rating_count(db, found)
   if status == :closed or count >= 2 { return none }
-  so_far =
-    if count == 0 { "Nobody has rated this yet." } else { "This wording has only one rating." }
+  so_far = if count == 0 {
+    "Nobody has rated this yet."
+  } else {
+    "This wording has only one rating."
+  }
+
   "{so_far} A lock needs two ratings, or one after {last_day_to_rate(db, found)}."
 }
 

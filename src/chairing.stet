@@ -8,7 +8,6 @@ import ./access { Found, saved_in }
 import ./account
 import ./account_mail
 import ./mailing
-import ./rating
 import ./state { Lock, Recommendation, Result, State }
 
 pub type Note = state.Note
@@ -26,7 +25,7 @@ Chase is backend.Change {
   fn save(self, _: User, edit db: State, edit tx: Tx) {
     found = access.permit(db, access.acting(tx), @id, :chase)
     awaited = account.active(tx.members)
-      .filter(it => it.id != tx.user_id and rating.is_awaited(db, found, it, tx.now))
+      .filter(it => it.id != tx.user_id and access.awaits_rating_from(db, it, found, tx.now))
     if awaited.is_empty() { fail calls.forbidden("Nobody else has yet to rate this.") }
     db.chases.put(@id, tx.now)
     mailing.send_today(edit tx, awaited, @id)

@@ -4,7 +4,6 @@ import server/members { Member }
 import ./access { Caller }
 import ./account
 import ./journal { Entry }
-import ./rating
 import ./state { database, State }
 
 // `in_progress` has whatever else has yet to be judged. The verdicts are latest first, and
@@ -41,14 +40,14 @@ pub fn of(db: State, people: [Member], caller: Caller) -> Desk {
 
     found = journal.opened(db, caller, entry)
     actions = access.allowed(db, caller, found)
-    needs_rating = actions.has(:rate) and not access.rater_ids(db, found).has(caller.id)
+    needs_rating = access.awaits_rating(db, caller, found)
 
     // A chair may lock without rating, so a recommendation can be in both of those lists.
     if needs_rating { desk.to_rate.push(entry) }
     if actions.has(:lock) {
       desk.to_lock.push(entry)
       desk.ratings_to_come[entry.id] =
-        people.count(it => rating.is_awaited(db, found, it, caller.now))
+        people.count(it => access.awaits_rating_from(db, it, found, caller.now))
     } else if actions.has(:enter_result) {
       desk.results_due.push(entry)
     } else if entry.status == :judged {

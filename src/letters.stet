@@ -55,11 +55,7 @@ pub fn chase(db: State, reader: Caller, id: Str, site_url: Href) -> Letter? {
   }
 
   found = try access.visible(db, reader, id)
-  if access.refusal(db, reader, found, :rate) is not none
-      or access.rater_ids(db, found).has(reader.id) {
-    return none
-  }
-
+  if not access.awaits_rating(db, reader, found) { return none }
   entry = journal.entry(db, reader, found)
   Letter {
     subject: "Please rate: {on_one_line(entry.title)}",

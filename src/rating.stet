@@ -1,9 +1,7 @@
 // What the committee does: rating the reasoning behind a recommendation.
 import calls { Seen }
 import server/backend { Now, Tx, User }
-import server/members { Member }
 import server/private_rows { Private }
-import ../share/roles
 import ../share/verdict { Tally }
 import ./access { Caller, Found, saved_in }
 import ./account
@@ -114,16 +112,7 @@ export query yet_to_rate(user: User, now: Now, id: Text) -> List<Text> {
   db = database.state()
   found = access.find(db, access.asking(user, now), id)
   account.everyone()
-    .filter(((it, _)) => is_awaited(db, found, it, now))
+    .filter(((it, _)) => access.awaits_rating_from(db, it, found, now))
     .map(((_, name)) => Text(name))
     .sorted()
-}
-
-// Whether they could still rate it, and haven't.
-pub fn is_awaited(db: State, found: Found, member: Member, now: Moment) -> Bool {
-  account.is_active(member)
-    and access.may(roles.with_rank(member.role), :rate)
-    and member.id != found.author_id
-    and not db.ratings.has((found.id, found.saved.wording.version, member.id))
-    and standing.status(db, found, now) == :open
 }
