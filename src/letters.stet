@@ -2,14 +2,15 @@
 import time
 import server/members { Member }
 import ../share/dates
+import ../share/headline
 import ../share/singapore
 import ../share/status { Status }
 import ./access { Caller }
-import ./desk { Desk }
 import ./journal { Entry }
 import ./news
 import ./standing
 import ./state { Fact, State }
+import ./waiting { ToLock, Waiting }
 
 // A case's name is saved, in the keys of `State.told`.
 pub table Heading | label: Str {
@@ -34,7 +35,7 @@ pub fn morning(db: State, people: [Member], reader: Caller, site_url: Href) -> L
     every telling in letter.tellings { access.may_see(db, reader, telling.id) }
   }
 
-  theirs = desk.of(db, people, reader)
+  theirs = waiting.of(db, people, reader)
   lines = morning_lines(db, reader, theirs)
   if lines.is_empty() { return none }
 
@@ -76,13 +77,13 @@ fn was_mailed_this_week(db: State, reader_id: Text, today: time.Date) -> Bool {
 
 // ## Lines
 
-fn morning_lines(db: State, reader: Caller, theirs: Desk) -> List<Line> {
-  proved require theirs.waits_for(db, reader)
+fn morning_lines(db: State, reader: Caller, theirs: Waiting) -> List<Line> {
+  proved require theirs.is_for(db, reader)
   claim every line in result { access.may_see(db, reader, line.telling.id) }
 
   theirs.results_due.map(it => waiting_line(db, reader, it, :results_due, ""))
     + theirs.to_rate.map(it => rating_line(db, reader, it))
-    + theirs.to_lock.map(it => lock_line(db, reader, it, theirs.ratings_to_come))
+    + theirs.to_lock.map(it => lock_line(db, reader, it))
     + news_lines(db, reader)
 }
 
@@ -100,10 +101,9 @@ fn rating_line(db: State, reader: Caller, entry: Entry) -> Line {
   waiting_line(db, reader, entry, :to_rate, " · Rate by {dates.day(entry.rate_by)}{revised}")
 }
 
-fn lock_line(db: State, reader: Caller, entry: Entry, to_come: Map<Text, Int>) -> Line {
-  count = to_come.get(entry.id) else panic("the desk counts them for each that's ready to lock")
-  ratings = entry.rater_count.with_noun("rating", "ratings")
-  waiting_line(db, reader, entry, :to_lock, " · {ratings}, {count} to come")
+fn lock_line(db: State, reader: Caller, ready: ToLock) -> Line {
+  ratings = ready.entry.rater_count.with_noun("rating", "ratings")
+  waiting_line(db, reader, ready.entry, :to_lock, " · {ratings}, {ready.to_come} to come")
 }
 
 // Latest check date first.
@@ -137,9 +137,8 @@ fn how_it_stands(fact: Fact, status: Status) -> Text {
 // ## The text
 
 fn subject(lines: [Line]) -> Text {
-  waiting = Set.of(lines.filter(it => it.telling.heading != :news).map(it => it.telling.id)).size
-  if waiting == 0 { return "There's news of your recommendations" }
-  "{waiting.with_noun("recommendation is", "recommendations are")} waiting for you"
+  ids = lines.filter(it => it.telling.heading != :news).map(it => it.telling.id)
+  headline.of(ids) else "There's news of your recommendations"
 }
 
 fn sections(lines: [Line], site_url: Href) -> Text {

@@ -2,6 +2,7 @@
 import icons { Icon }
 import ../../share/dates
 import ../../share/figures
+import ../../share/headline
 import ../../src/account { Profile }
 import ../../src/desk { Desk }
 import ../../src/journal { Entry }
@@ -30,21 +31,23 @@ view DeskScreen() at "/" in Shell {
           title="Results to enter"
           entries={@desk.results_due}
           verb="Enter result"
-        />
+        >
+          view facts(entry) { {progress(entry)} }
+        </Tray>
         <Tray
           id="to-rate"
           title="Waiting for your rating"
           entries={@desk.to_rate}
           verb="Read and rate"
-          shows_last_day={true}
-        />
-        <Tray
-          id="to-lock"
-          title="Ready to lock"
-          entries={@desk.to_lock}
-          verb="Review"
-          to_come={@desk.ratings_to_come}
-        />
+        >
+          view facts(entry) { "Rate by {dates.day(entry.rate_by)} · {progress(entry)}" }
+        </Tray>
+        <Tray id="to-lock" title="Ready to lock" entries={@desk.to_lock} verb="Review">
+          view facts(entry) {
+            {progress(entry)}
+            if @desk.ratings_to_come.get(entry.id) is some(count) { ", {count} to come" }
+          }
+        </Tray>
         <InProgress entries={@desk.in_progress} shows_author={@me.sees_everyone}/>
       </div>
       <LatestVerdicts entries={@desk.latest_verdicts} shows_author={@me.sees_everyone}/>
@@ -53,19 +56,16 @@ view DeskScreen() at "/" in Shell {
 }
 
 fn summary(desk: Desk) -> Text {
-  waiting = Set.of((desk.results_due + desk.to_rate + desk.to_lock).map(it => it.id)).size
-  if waiting == 0 { return "Nothing is waiting for you." }
-  "{waiting.with_noun("recommendation is", "recommendations are")} waiting for you."
+  ids = (desk.results_due + desk.to_rate + desk.to_lock).map(it => it.id)
+  "{headline.of(ids) else "Nothing is waiting for you"}."
 }
 
-view Tray(
-  id: HtmlName,
-  title: Str,
-  entries: List<Entry>,
-  verb: Str,
-  shows_last_day: Bool = false,
-  to_come: Map<Text, Int> = Map(),
-) {
+fn progress(entry: Entry) -> Text {
+  ratings = entry.tally.map(approvals) else entry.rater_count.with_noun("rating", "ratings")
+  "Check on {dates.day(entry.check_on)} · {ratings}"
+}
+
+view Tray(id: HtmlName, title: Str, entries: List<Entry>, verb: Str, facts: view(Entry)) {
   if entries.is_empty() { return }
 
   <section id={id} class="card stack">
@@ -73,12 +73,7 @@ view Tray(
     <ul class="list entries">
       for entry in entries {
         <li>
-          <EntryTitle
-            entry={entry}
-            shows_author={true}
-            shows_last_day={shows_last_day}
-            to_come={to_come.get(entry.id)}
-          />
+          <EntryTitle entry={entry} shows_author={true}>facts(entry)</EntryTitle>
           <a
             class="button small"
             href="/recommendations/{entry.id}"
@@ -101,7 +96,7 @@ view InProgress(entries: List<Entry>, shows_author: Bool) {
       <ul class="list entries">
         for entry in entries {
           <li>
-            <EntryTitle entry={entry} shows_author={shows_author}/>
+            <EntryTitle entry={entry} shows_author={shows_author}>{progress(entry)}</EntryTitle>
             <StatusBadge status={entry.status} verdict={none}/>
           </li>
         }
@@ -110,21 +105,12 @@ view InProgress(entries: List<Entry>, shows_author: Bool) {
   </section>
 }
 
-view EntryTitle(
-  entry: Entry,
-  shows_author: Bool,
-  shows_last_day: Bool = false,
-  to_come: Int? = none,
-) {
-  live ratings = entry.tally.map(approvals) else entry.rater_count.with_noun("rating", "ratings")
-
+view EntryTitle(entry: Entry, shows_author: Bool, children: view()) {
   <div>
     <a href="/recommendations/{entry.id}">{entry.title}</a>
     <small>
       if shows_author { "{entry.author} · " }
-      if shows_last_day { "Rate by {dates.day(entry.rate_by)} · " }
-      "Check on {dates.day(entry.check_on)} · {@ratings}"
-      if to_come is some(count) { ", {count} to come" }
+      children()
     </small>
   </div>
 }
