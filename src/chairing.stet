@@ -6,7 +6,7 @@ import server/private_rows { Private }
 import ../share/figures { Figure }
 import ./access { Found, saved_in }
 import ./account
-import ./account_mail
+import ./mail_settings
 import ./mailing
 import ./state { Lock, Recommendation, Result, State }
 
@@ -15,7 +15,7 @@ pub type Reason = state.Reason
 
 // Checking the mail settings needs a port, which a transaction can't use.
 export mutation chase(_: User, id: Text) -> After<Chase, ()> {
-  account_mail.check_can_send()
+  mail_settings.check_can_send()
   After(Chase { id })
 }
 

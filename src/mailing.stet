@@ -13,7 +13,6 @@ import server/store
 import ../share/singapore
 import ./access
 import ./account
-import ./account_mail
 import ./letters { Letter, Telling }
 import ./mail_settings { Mailer }
 import ./state { database, State, Told }
@@ -59,7 +58,7 @@ pub fn send_today(edit tx: Tx, readers: [Member], topic: Str) {
 
 // Runs until the server stops. Midnight in UTC is 08:00 in Singapore.
 pub fn start_each_morning() {
-  _ = account_mail.read_settings() catch _ { return }
+  _ = mail_settings.mailer() catch _ { return }
   jobs.every(database, "morning mail", 24h, start_morning)
 }
 
@@ -78,8 +77,8 @@ data Draft { reader: Member, letter: Letter }
 
 // Runs until the server stops.
 pub fn run_errands() {
-  (mailer, site_url) = account_mail.read_settings() catch _ { return }
-  Errands {}.run(database, :exact, job => deliver(mailer, site_url, job), save, queue_options)
+  mailer = mail_settings.mailer() catch _ { return }
+  Errands {}.run(database, :exact, job => deliver(mailer, job), save, queue_options)
 }
 
 // Returns none if there's nothing to send now.
@@ -105,7 +104,7 @@ fn is_wanted(db: State, errand: Errand, reader: Member, now: Moment) -> Bool {
 }
 
 // If this fails, the relay hasn't taken the mail, and the queue tries again.
-fn deliver(mailer: Mailer, site_url: Href, job: jobs.Job<Errand>) -> Outcome {
+fn deliver(mailer: Mailer, job: jobs.Job<Errand>) -> Outcome {
   claim mail.try_send_smtp_if.calls.size <= 1
   claim if succeeds and result is :taken(_) { mail.try_send_smtp_if returned :done(_) }
 
@@ -118,7 +117,7 @@ fn deliver(mailer: Mailer, site_url: Href, job: jobs.Job<Errand>) -> Outcome {
   is_missed = job.earlier_tries == 0 and singapore.has_ended(errand.day, Clock.now())
   if is_missed and errand.is_chase() { return :failed }
 
-  first = draft(errand, site_url) else return :not_due
+  first = draft(errand, mailer.site_url) else return :not_due
   address = smtp.Address.parse_international(first.reader.name) else return :failed
   message = smtp.Mail {
     sender: smtp.Mailbox { name: "", address: mailer.sender },
@@ -130,7 +129,7 @@ fn deliver(mailer: Mailer, site_url: Href, job: jobs.Job<Errand>) -> Outcome {
   var is_handed_over = false, is_stale = false
   verdict = mail.try_send_smtp_if(mailer.relay, "", message, send_options, confirm: () => {
     // A slow relay may have taken minutes to get this far.
-    is_handed_over = draft(errand, site_url) == first
+    is_handed_over = draft(errand, mailer.site_url) == first
       and database.change(
         rules.no_caller(),
         (db, tx) => hand_over(edit db, tx, errand, first.reader),
