@@ -19,10 +19,10 @@ pub type Duty = write | see_everyone | manage_people
 
 // A higher role doesn't include a lower one, since the chair doesn't write.
 pub table may(role: Role, duty: Duty) -> Bool {
-  :adviser or :committee | :write                 => true
-  :committee or :chair   | :see_everyone          => true
-  :chair                 | :manage_people         => true
-  _                      | _                      => false
+  :adviser or :committee | :write         => true
+  :committee or :chair   | :see_everyone  => true
+  :chair                 | :manage_people => true
+  _                      | _              => false
 }
 
 // Who is asking, and when. Only this module can make one, so an export can't ask as someone else.

@@ -28,7 +28,7 @@ Chase is backend.Change {
       .filter(it => it.id != tx.user_id and access.awaits_rating_from(db, it, found, tx.now))
     if awaited.is_empty() { fail calls.forbidden("Nobody else has yet to rate this.") }
     db.chases.put(@id, tx.now)
-    mailing.send_today(edit tx, awaited, @id)
+    mailing.send_today(edit tx, awaited, :chase(@id))
   }
 }
 

@@ -16,15 +16,14 @@ import ./account
 import ./letters { Letter, Telling }
 import ./mail_settings { Mailer }
 import ./state { database, State, Told }
+import ./topics { Topic }
 
-// One mail that may be due. It holds no text, since each try goes by how things then stand.
-data Errand { reader_id: Text, topic: Text, day: time.Date }
+// One mail that may be due. It holds no letter, since each try goes by how things then stand.
+data Errand { reader_id: Text, topic: Topic, day: time.Date }
 
 Errand is Json { is_saved = true }
 
-fn Errand.key(self) -> (Text, Text, time.Date) { (@reader_id, @topic, @day) }
-
-fn Errand.is_chase(self) -> Bool { @topic != state.morning_topic }
+fn Errand.key(self) -> (Text, Text, time.Date) { (@reader_id, "{@topic}", @day) }
 
 data Errands {}
 
@@ -44,7 +43,7 @@ const queue_options = jobs.Options {
 // A relay that hangs is left soon enough for everyone to get their turn within the hour.
 const send_options = mail.Options { command_timeout: 1m, stall_timeout: 1m }
 
-pub fn send_today(edit tx: Tx, readers: [Member], topic: Str) {
+pub fn send_today(edit tx: Tx, readers: [Member], topic: Topic) {
   for reader in readers {
     Errands {}.add(edit tx, reader.id, Errand {
       reader_id: reader.id,
@@ -65,7 +64,7 @@ pub fn start_each_morning() {
 fn start_morning(edit _db: State, edit tx: Tx) {
   // A server that missed yesterday's turn takes it as it starts, which may be before today's.
   if singapore.time_of_day(tx.now).hour < 8 { return }
-  send_today(edit tx, account.active(tx.members), state.morning_topic)
+  send_today(edit tx, account.active(tx.members), :morning)
 }
 
 // ## Sending
@@ -86,20 +85,14 @@ fn draft(errand: Errand, site_url: Href) -> Draft? {
   (db, accounts, now) = (database.state(), database.members(), Clock.now())
   reader = try accounts.get(errand.reader_id)
   if not is_wanted(db, errand, reader, now) { return none }
-  caller = access.mailed(reader, now)
-  letter = if errand.is_chase() {
-    try letters.chase(db, caller, errand.topic, site_url)
-  } else {
-    try letters.morning(db, account.active(accounts), caller, site_url)
-  }
-
+  letter = try errand.topic.letter(db, accounts, access.mailed(reader, now), site_url)
   Draft { reader, letter }
 }
 
 fn is_wanted(db: State, errand: Errand, reader: Member, now: Moment) -> Bool {
   errand.day == singapore.date(now)
     and account.is_active(reader)
-    and (errand.is_chase() or account.gets_morning_mail(db, reader.id))
+    and not errand.topic.is_switched_off(db, reader.id)
     and not db.handovers.has(errand.key())
 }
 
@@ -115,7 +108,7 @@ fn deliver(mailer: Mailer, job: jobs.Job<Errand>) -> Outcome {
 
   // The server was down until midnight, so no try has recorded that this chase never went.
   is_missed = job.earlier_tries == 0 and singapore.has_ended(errand.day, Clock.now())
-  if is_missed and errand.is_chase() { return :failed }
+  if is_missed and errand.topic.fails_if_never_tried() { return :failed }
 
   first = draft(errand, mailer.site_url) else return :not_due
   address = smtp.Address.parse_international(first.reader.name) else return :failed
@@ -176,14 +169,16 @@ fn take_back(edit db: State, errand: Errand) {
 }
 
 fn save(edit db: State, edit _tx: Tx, errand: Errand, outcome: Outcome) {
-  claim if outcome is not :taken(_) or errand.is_chase() { identical(db.told, (old db).told) }
+  claim if outcome is not :taken(_) or errand.topic is :chase(_) {
+    identical(db.told, (old db).told)
+  }
 
   if outcome is :not_due { return }
   db.latest_mail_failed.put(errand.reader_id, outcome is :failed)
   :taken(tellings) = outcome else return
   if db.handovers.get(errand.key()) != :unconfirmed { panic("what was taken was handed over") }
   db.handovers.put(errand.key(), :taken)
-  if not errand.is_chase() { tell(edit db.told, errand, tellings) }
+  if errand.topic.is_remembered() { tell(edit db.told, errand, tellings) }
 }
 
 type ToldRows = store.Table<(Text, Text, Text), Private<Told>>

@@ -1,11 +1,12 @@
 // What becomes of mail when the relay, the server, its disk or its clock gets in the way.
+import json
 import test_tabs { css }
 import server/scenarios {
   TestClient, checkpoint, kill, power_loss, set_disk_fault, set_peer, start, wait,
 }
 import ./inbox { deliveries, latest_to, live_until, mails, office_with_gold, to_the_raters }
 import ./main { play }
-import ./office { approve, go_to, id_of, lock, proposal, revise, write }
+import ./office { approve, date, go_to, id_of, lock, proposal, revise, write }
 import ./people
 
 fn whose_mail_failed(chair: TestClient) -> List<Text> {
@@ -13,6 +14,14 @@ fn whose_mail_failed(chair: TestClient) -> List<Text> {
 }
 
 const the_raters: List<Text> = ["Chair", "cy", "di"]
+
+test "an unsent mail is read and saved just as earlier releases saved it" {
+  (saved_as, topic) = each(("morning", Topic.morning), ("some-id", Topic.chase("some-id")))
+  saved = json.fill(`{"reader_id":"cy","topic":?,"day":"2027-03-02"}`, saved_as)
+  errand = json.decode_saved<Errand>(saved)
+  expect errand == Errand { reader_id: "cy", topic, day: date("2027-03-02") }
+  expect json.encode(errand) == saved and errand.key().1 == saved_as
+}
 
 test "a late mail goes by roles and accounts as they then stand" with scenarios {
   play(() => {

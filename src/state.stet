@@ -48,7 +48,7 @@ pub data Told { fact: Fact, on: time.Date }
 // A mail is `unconfirmed` from just before the relay can take it, until it says that it has.
 pub type Handover = unconfirmed | taken
 
-// A chase's topic is its recommendation's id.
+// How topics.stet saves a morning mail's topic.
 pub const morning_topic = "morning"
 
 pub type State {
