@@ -67,18 +67,9 @@ fn start_morning(edit _db: State, edit tx: Tx) {
   send_today(edit tx, account.active(tx.members), :morning)
 }
 
-// ## Sending
-
-// None of these is tried again.
-type Outcome = not_due | failed | taken(List<Telling>)
+// ## Writing
 
 data Draft { reader: Member, letter: Letter }
-
-// Runs until the server stops.
-pub fn run_errands() {
-  mailer = mail_settings.mailer() catch _ { return }
-  Errands {}.run(database, :exact, job => deliver(mailer, job), save, queue_options)
-}
 
 // Returns none if there's nothing to send now.
 fn draft(errand: Errand, site_url: Href) -> Draft? {
@@ -96,54 +87,75 @@ fn is_wanted(db: State, errand: Errand, reader: Member, now: Moment) -> Bool {
     and not db.handovers.has(errand.key())
 }
 
+// Returns none if the reader's address can't be mailed.
+fn Draft.message(self, sender: smtp.Address) -> smtp.Mail? {
+  address = try smtp.Address.parse_international(@reader.name)
+  smtp.Mail {
+    sender: smtp.Mailbox { name: "", address: sender },
+    to: [smtp.Mailbox { name: "", address }],
+    subject: @letter.subject,
+    text: @letter.text,
+  }
+}
+
+// ## Sending
+
+// None of these is tried again.
+type Outcome = not_due | failed | taken(List<Telling>)
+
+// Runs until the server stops.
+pub fn run_errands() {
+  mailer = mail_settings.mailer() catch _ { return }
+  Errands {}.run(database, :exact, job => deliver(mailer, job), save, queue_options)
+}
+
 // If this fails, the relay hasn't taken the mail, and the queue tries again.
 fn deliver(mailer: Mailer, job: jobs.Job<Errand>) -> Outcome {
   claim mail.try_send_smtp_if.calls.size <= 1
   claim if succeeds and result is :taken(_) { mail.try_send_smtp_if returned :done(_) }
 
+  if has_already_failed(job) { return :failed }
   errand = job.value
-
-  // An earlier try was cut short, and the relay may have taken it.
-  if database.state().handovers.get(errand.key()) == :unconfirmed { return :failed }
-
-  // The server was down until midnight, so no try has recorded that this chase never went.
-  is_missed = job.earlier_tries == 0 and singapore.has_ended(errand.day, Clock.now())
-  if is_missed and errand.topic.fails_if_never_tried() { return :failed }
-
   first = draft(errand, mailer.site_url) else return :not_due
-  address = smtp.Address.parse_international(first.reader.name) else return :failed
-  message = smtp.Mail {
-    sender: smtp.Mailbox { name: "", address: mailer.sender },
-    to: [smtp.Mailbox { name: "", address }],
-    subject: first.letter.subject,
-    text: first.letter.text,
-  }
-
-  var is_handed_over = false, is_stale = false
+  message = first.message(mailer.sender) else return :failed
+  var progress = Progress.not_checked
   verdict = mail.try_send_smtp_if(mailer.relay, "", message, send_options, confirm: () => {
-    // A slow relay may have taken minutes to get this far.
-    is_handed_over = draft(errand, mailer.site_url) == first
-      and database.change(
-        rules.no_caller(),
-        (db, tx) => hand_over(edit db, tx, errand, first.reader),
-      )
-    is_stale = not is_handed_over
-    is_handed_over
+    progress = last_check(errand, first, mailer.site_url)
+    progress == :handed_over
   })
 
   match verdict {
     :done(_) => :taken(first.letter.tellings)
-    :outcome_unknown(_) if is_handed_over => :failed
-    :retry(_) if is_stale => fail jobs.again_in(1s)
+    :outcome_unknown(_) if progress == :handed_over => :failed
+    :retry(_) if progress == :out_of_date => fail jobs.again_in(1s)
     :retry(why) | :busy(why) | :give_up(why, _) | :outcome_unknown(why) => {
-      database.change(rules.no_caller(), (db, _) => {
-        if is_handed_over { take_back(edit db, errand) }
-        db.latest_mail_failed.put(errand.reader_id, true)
-      })
-
+      record_failure(errand, progress)
       fail error.other("{why}")
     }
   }
+}
+
+fn has_already_failed(job: jobs.Job<Errand>) -> Bool {
+  errand = job.value
+
+  // An earlier try was cut short, and the relay may have taken it.
+  if database.state().handovers.get(errand.key()) == :unconfirmed { return true }
+
+  // The server was down until midnight, so no try has recorded that this never went.
+  job.earlier_tries == 0
+    and singapore.has_ended(errand.day, Clock.now())
+    and errand.topic.fails_if_never_tried()
+}
+
+// How far one try has got. Only a mail that's `handed_over` can have been taken.
+type Progress = not_checked | out_of_date | handed_over
+
+// The relay has all but the end of the mail by now, and a slow one may have taken minutes over it.
+fn last_check(errand: Errand, sending: Draft, site_url: Href) -> Progress {
+  if draft(errand, site_url) != sending { return :out_of_date }
+  is_handed_over =
+    database.change(rules.no_caller(), (db, tx) => hand_over(edit db, tx, errand, sending.reader))
+  if is_handed_over { :handed_over } else { :out_of_date }
 }
 
 // This is saved before the relay can take the mail, so that not even a crash leads to a second one.
@@ -164,9 +176,18 @@ fn hand_over(edit db: State, tx: Tx, errand: Errand, reader: Member) -> Bool {
   true
 }
 
-fn take_back(edit db: State, errand: Errand) {
-  if db.handovers.get(errand.key()) == :unconfirmed { db.handovers.remove(errand.key()) }
+// For a mail that the relay is known not to have taken, and so may be handed over again.
+fn record_failure(errand: Errand, progress: Progress) {
+  database.change(rules.no_caller(), (db, _) => {
+    if progress == :handed_over and db.handovers.get(errand.key()) == :unconfirmed {
+      db.handovers.remove(errand.key())
+    }
+
+    db.latest_mail_failed.put(errand.reader_id, true)
+  })
 }
+
+// ## Saving the outcome
 
 fn save(edit db: State, edit _tx: Tx, errand: Errand, outcome: Outcome) {
   claim if outcome is not :taken(_) or errand.topic is :chase(_) {
