@@ -27,7 +27,7 @@ pub view ChaseButton(details: Details) {
   }
 }
 
-pub view LockButton(details: Details, decisions: deciding, yet_to_rate: List<Text>) {
+pub view LockButton(details: Details, decider: deciding, yet_to_rate: List<Text>) {
   <button
     class.primary={not details.actions.has(:rate) or details.ratings.mine is not none}
     on.click={
@@ -36,7 +36,7 @@ pub view LockButton(details: Details, decisions: deciding, yet_to_rate: List<Tex
         detail: lock_warning(details, yet_to_rate),
         accept: "Lock it",
       ) {
-        await decisions.lock()
+        await decider.lock()
       }
     }
   >
@@ -51,11 +51,11 @@ fn lock_warning(details: Details, yet_to_rate: [Text]) -> Text {
   "{warning} {locale.list(yet_to_rate)} {if yet_to_rate.size == 1 { "hasn't" } else { "haven't" }} rated it yet."
 }
 
-pub view ResultForm(details: Details, decisions: deciding) {
+pub view ResultForm(details: Details, decider: deciding) {
   live proposal = details.wording.proposal
 
   // allow(unchecked-edit): the fields start blank, and a second figure is refused.
-  <form class="card" on.submit={await decisions.enter_result(form)}>
+  <form class="card" on.submit={await decider.enter_result(form)}>
     <hgroup>
       <h2>"What happened?"</h2>
       <p>"{@proposal.target.measure}, as of {dates.day(@proposal.check_on)}."</p>
@@ -66,13 +66,13 @@ pub view ResultForm(details: Details, decisions: deciding) {
   </form>
 }
 
-pub view CorrectionDialog(details: Details, decisions: deciding, on.close) {
+pub view CorrectionDialog(details: Details, decider: deciding, on.close) {
   <dialog.Dialog aria-label="Correction" on.close={on.close()}>
     <h2>"Correction"</h2>
-    // allow(unchecked-edit): the fields start blank, and `decisions` says what's being corrected.
+    // allow(unchecked-edit): the fields start blank, and `decider` says what's being corrected.
     <form
       on.submit={
-        await decisions.correct_result(form)
+        await decider.correct_result(form)
         on.close()
       }
     >

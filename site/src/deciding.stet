@@ -1,8 +1,8 @@
 // Sends the decisions that are made on a recommendation's screen.
 //
 // The screen follows changes, but the person at it may not have noticed them. So a decision is sent
-// for the wording and figures that they know of, which may be older than those on show. The server
-// refuses it if there are newer ones, and that refusal is how they come to know.
+// for the wording and figures that they know of (known.stet). The server refuses it if there are
+// newer ones, and that refusal is how they come to know.
 //
 // calls.deciding_on won't do, since it takes whatever comes with the answer to any save for the
 // person's own change.
@@ -13,20 +13,10 @@ import ../../src/chairing { Reason }
 import ../../src/rating { Note, Opinion }
 import ../../src/reading { Details }
 import ../../src/recommendations
+import ./known { Known, everything_in }
 
 const why_stopped =
   "That wasn't saved, because this has changed since you opened it. Please check it and try again."
-
-data Known {
-  id: Text,
-  version: Int,
-  figures: Int,                         // How many.
-  maybe_saved: (Figure, Text)? = none,  // Their own next one and its note, if no answer came.
-}
-
-fn all_of(details: Details) -> Known {
-  Known { id: details.id, version: details.wording.version, figures: details.results.size }
-}
 
 // After Back, a screen shows what it last had, and then starts over if that has changed. This
 // outlasts the screen, so that it doesn't then take the change for read.
@@ -35,7 +25,7 @@ var last_known: Known? = none
 pub helper deciding(details: Details) {
   var known = match @last_known {
     some(last) if router.arrival == :back_forward and last.id == details.id => last
-    else => all_of(details)
+    else => everything_in(details)
   }
 
   var is_being_told = false
@@ -43,16 +33,14 @@ pub helper deciding(details: Details) {
   // allow(unchecked-edit): a refresh doesn't change what's known.
   live version = Seen.of(@known.version)
 
-  live figures = match details.results.get(@known.figures) {
-    some(next) if (next.actual, next.note) == @known.maybe_saved => @known.figures + 1
-    else => @known.figures
-  }
+  // allow(unchecked-edit): a refresh only adds their own figure to what's known.
+  live figure_count = Seen.of(@known.figure_count(details))
 
   // The refusal may have brought newer details, and a handler only has those that it began with.
   task catch_up {
     run while @is_being_told
 
-    (@known, @is_being_told) = (all_of(details), false)
+    (@known, @is_being_told) = (everything_in(details), false)
   }
 
   task remember {
@@ -74,15 +62,14 @@ pub helper deciding(details: Details) {
   }
 
   pub fn enter_result(actual: Figure, note: Note) {
-    await add_figure(actual, note, () => {
+    await send_figure(actual, note, () => {
       await Server.chairing.enter_result(details.id, actual, note)
     })
   }
 
   pub fn correct_result(actual: Figure, reason: Reason) {
-    await add_figure(actual, reason, () => {
-      // allow(unchecked-edit): a refresh only adds their own figure to what's known.
-      await Server.chairing.correct_result(details.id, Seen.of(@figures), actual, reason)
+    await send_figure(actual, reason, () => {
+      await Server.chairing.correct_result(details.id, @figure_count, actual, reason)
     })
   }
 
@@ -94,16 +81,14 @@ pub helper deciding(details: Details) {
     }
   }
 
-  fn add_figure(actual: Figure, note: Str, call: fn() fails CallError) {
-    // A correction doesn't name a wording, so an unread one leaves the count behind to stop it.
-    if @known.version != details.wording.version { return await send(call) }
-
-    before = Known { ..@known, figures: @figures, maybe_saved: none }
+  fn send_figure(actual: Figure, note: Str, call: fn() fails CallError) {
+    if_saved = @known.with_own_figure(details, :saved)
+    if_unanswered = @known.with_own_figure(details, :unanswered(actual, note))
     await send(call) catch e {
-      if e.kind is :uncertain { @known = Known { ..before, maybe_saved: (actual, note) } }
+      if e.kind is :uncertain { @known = if_unanswered }
       fail e
     }
 
-    @known = Known { ..before, figures: before.figures + 1 }
+    @known = if_saved
   }
 }

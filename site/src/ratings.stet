@@ -9,14 +9,14 @@ import ./chair_forms { ChaseButton, LockButton }
 import ./deciding { deciding }
 import ./layout { TextArea }
 
-pub view RatingForm(details: Details, decisions: deciding) {
+pub view RatingForm(details: Details, decider: deciding) {
   live mine = details.ratings.mine
 
-  // allow(unchecked-edit): it's their own rating, and `decisions` says which wording it's of.
+  // allow(unchecked-edit): it's their own rating, and `decider` says which wording it's of.
   <form
     class="card rating-form"
     on.submit={
-      await decisions.rate(form)
+      await decider.rate(form)
       toasts.show("Your rating is saved.", kind: :success)
     }
   >
@@ -61,7 +61,7 @@ view Choice(opinion: Opinion, chosen: Opinion?, children: view()) {
   </label>
 }
 
-pub view RatingsCard(details: Details, decisions: deciding, yet_to_rate: List<Text>) {
+pub view RatingsCard(details: Details, decider: deciding, yet_to_rate: List<Text>) {
   live ratings = details.ratings
 
   <section class="card stack ratings">
@@ -85,7 +85,7 @@ pub view RatingsCard(details: Details, decisions: deciding, yet_to_rate: List<Te
     </ul>
     <ChaseButton details={details}/>
     if details.actions.has(:lock) {
-      <LockButton details={details} decisions={decisions} yet_to_rate={yet_to_rate}/>
+      <LockButton details={details} decider={decider} yet_to_rate={yet_to_rate}/>
     }
     if details.why_not_lock is some(reason) {
       <p class="alert">"You can't lock this now. {reason}"</p>

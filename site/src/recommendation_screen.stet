@@ -24,7 +24,7 @@ view RecommendationScreen(id: Text, edit through: Int? = none) at "/recommendati
 
   // This belongs here, since a dialog or a button that comes and goes would miss a change from
   // before it was drawn.
-  live decisions = deciding(@details)
+  live decider = deciding(@details)
 
   <title>{@proposal.title}</title>
   <header>
@@ -36,7 +36,7 @@ view RecommendationScreen(id: Text, edit through: Int? = none) at "/recommendati
         <span>{@proposal.asset_class.label}</span>
       </p>
     </hgroup>
-    <AuthorButtons details={@details} decisions={@decisions}/>
+    <AuthorButtons details={@details} decider={@decider}/>
   </header>
   if @details.withdrawal is some(withdrawal) {
     <p class="alert">"Withdrawn on {dates.day_of(withdrawal.at)}: {withdrawal.reason}"</p>
@@ -50,22 +50,22 @@ view RecommendationScreen(id: Text, edit through: Int? = none) at "/recommendati
   <div class="with-aside">
     <div class="stack">
       if @details.actions.has(:enter_result) {
-        <ResultForm details={@details} decisions={@decisions}/>
+        <ResultForm details={@details} decider={@decider}/>
       }
-      <VerdictCard details={@details} decisions={@decisions}/>
+      <VerdictCard details={@details} decider={@decider}/>
       <section class="card stack">
         <h2>"Reasoning"</h2>
         <p class="reasoning">{@proposal.reasoning}</p>
         <Revisions revisions={@revisions} through={edit @through}/>
       </section>
       if @details.actions.has(:rate) {
-        <RatingForm details={@details} decisions={@decisions}/>
+        <RatingForm details={@details} decider={@decider}/>
       }
     </div>
     <aside class="stack">
       <TargetCard proposal={@proposal}/>
       if @details.status == :open { <LastDaysCard last={@details.last_days}/> }
-      <RatingsCard details={@details} decisions={@decisions} yet_to_rate={@yet_to_rate}/>
+      <RatingsCard details={@details} decider={@decider} yet_to_rate={@yet_to_rate}/>
       <History details={@details}/>
     </aside>
   </div>
@@ -127,7 +127,7 @@ view History(details: Details) {
   </ol>
 }
 
-view AuthorButtons(details: Details, decisions: deciding) {
+view AuthorButtons(details: Details, decider: deciding) {
   var is_withdrawing = false
 
   if details.actions.has(:revise) {
@@ -139,16 +139,16 @@ view AuthorButtons(details: Details, decisions: deciding) {
     <button class="ghost" on.click={@is_withdrawing = true}>"Withdraw"</button>
   }
   if @is_withdrawing {
-    <WithdrawDialog decisions={decisions} on.close={@is_withdrawing = false}/>
+    <WithdrawDialog decider={decider} on.close={@is_withdrawing = false}/>
   }
 }
 
-view WithdrawDialog(decisions: deciding, on.close) {
+view WithdrawDialog(decider: deciding, on.close) {
   <dialog.Dialog aria-label="Withdraw this recommendation?" on.close={on.close()}>
     <h2>"Withdraw this recommendation?"</h2>
     <form
       on.submit={
-        await decisions.withdraw(form)
+        await decider.withdraw(form)
         on.close()
       }
     >

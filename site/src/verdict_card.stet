@@ -6,7 +6,7 @@ import ./badges { VerdictIcon, approvals }
 import ./chair_forms { CorrectionDialog }
 import ./deciding { deciding }
 
-pub view VerdictCard(details: Details, decisions: deciding) {
+pub view VerdictCard(details: Details, decider: deciding) {
   var is_correcting = false
 
   given = details.verdict else return
@@ -38,7 +38,7 @@ pub view VerdictCard(details: Details, decisions: deciding) {
     }
   </section>
   if @is_correcting {
-    <CorrectionDialog details={details} decisions={decisions} on.close={@is_correcting = false}/>
+    <CorrectionDialog details={details} decider={decider} on.close={@is_correcting = false}/>
   }
 }
 
