@@ -1,4 +1,5 @@
 // The journal as a spreadsheet, for the committee's papers.
+import browser
 import csv
 import ../../share/figures { Figure }
 import ../../src/journal { Entry }
@@ -8,7 +9,14 @@ const headings: List<Text> = [
   "Actual", "Unit", "Approvals", "Raters", "Status",
 ]
 
-pub fn contents(entries: [Entry]) -> Text {
+// It has the entries with those ids, in the order of the ids.
+pub fn download(entries: [Entry], ids: [Text]) {
+  entries_by_id = Map.of(entries, entry => (entry.id, entry))
+  chosen = ids.filter_map(id => entries_by_id.get(id).map(it => copy it))
+  Files.download(File([contents(chosen)], "journal.csv"))
+}
+
+fn contents(entries: [Entry]) -> Text {
   var sheet = csv.Writer.for_people(',')
   sheet.write_row(headings)
   for entry in entries { sheet.write_row(cells(entry)) }

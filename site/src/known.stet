@@ -34,8 +34,9 @@ pub fn Known.figure_count(self, details: Details) -> Int {
   is_own_saved = match @own_figure {
     :not_sent => false
     :saved => true
-    :unanswered(actual, note) =>
-      details.results.get(@earlier_figures) is some(next) and next.actual == actual and next.note == note
+    :unanswered(actual, note) => details.results.get(@earlier_figures) is some(next)
+      and next.actual == actual
+      and next.note == note
   }
 
   if is_own_saved { @earlier_figures + 1 } else { @earlier_figures }
