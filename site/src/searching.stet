@@ -6,13 +6,15 @@ import ../../src/search
 // The server reads this many of the largest recommendations in about a tenth of a second.
 const batch_size = 500
 
+// One entry's result. `said` has the spellings that were found, while it had that stamp.
+data Searched { stamp: Text, said: Text = "" }
+
 // `typed` has the words, folded.
 pub helper searching(entries: List<Entry>, typed: List<Text>) {
-  // By id, the spellings that were found. An earlier search's stay until this one has finished.
-  var found = Map<Text, Text>()
-  pub var has_failed = false
+  // By id. An earlier search's results stay until this one has finished.
+  var results = Map<Text, Searched>()
   var searched_for = List<Text>()
-  var searched = Map<Text, Text>()  // By id, the stamp that the entry then had.
+  pub var has_failed = false
 
   live spellings = typed.flat_map(words.spellings)
   live waiting = entries.filter(it => is_waiting(it)).map(it => (it.id, it.stamp))
@@ -20,13 +22,13 @@ pub helper searching(entries: List<Entry>, typed: List<Text>) {
 
   fn is_waiting(entry: Entry) -> Bool {
     not @spellings.is_empty()
-      and (@searched_for != @spellings or @searched.get(entry.id) != entry.stamp)
+      and (@searched_for != @spellings or @results.get(entry.id)?.stamp != entry.stamp)
   }
 
   // Whichever search found them, these are in the entry's writings until its stamp changes.
   pub fn found_in(entry: Entry) -> Text {
-    if @searched.get(entry.id) != entry.stamp { return "" }
-    @found.get(entry.id) else ""
+    result = @results.get(entry.id) else return ""
+    if result.stamp == entry.stamp { result.said } else { "" }
   }
 
   pub fn try_again() { @has_failed = false }
@@ -48,13 +50,8 @@ pub helper searching(entries: List<Entry>, typed: List<Text>) {
     }
 
     // The table goes through all its rows again whenever one changes, so it's told just once.
-    if @searched_for != sought { (@searched_for, @searched, @found) = (sought, Map(), Map()) }
-
-    for (id, stamp) in stamped {
-      @searched[id] = stamp
-      _ = @found.swap_remove(id)
-    }
-
-    for hit in hits { @found[hit.id] = hit.spellings.join(" ") }
+    if @searched_for != sought { (@searched_for, @results) = (sought, Map()) }
+    for (id, stamp) in stamped { @results[id] = Searched { stamp } }
+    for hit in hits { @results[hit.id].said = hit.spellings.join(" ") }
   }
 }
