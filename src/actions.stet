@@ -48,8 +48,8 @@ pub fn last_chased_at(db: State, caller: Caller, found: Found) -> Moment? {
 
 // Whether the caller could still rate it, and hasn't.
 pub fn awaits_rating(db: State, caller: Caller, found: Found) -> Bool {
-  claim result
-    == (refusal(db, caller, found, :rate) is none and not rater_ids(db, found).has(caller.id))
+  spec has_rated = db.ratings.has((found.id, found.saved.wording.version, caller.id))
+  claim result == (refusal(db, caller, found, :rate) is none and not has_rated)
 
   // A desk asks this of everyone for each line, and `refusal` would put every reason into words.
   wrong_person(:rate, caller.role, caller.id == found.author_id) is none
