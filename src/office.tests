@@ -39,6 +39,12 @@ pub fn sign_in_by_form(tab: BrowserTab, name: Str, password: Str) {
   tab.click("Sign in")
 }
 
+pub fn sign_out(tab: BrowserTab) {
+  tab.click("Your account")
+  tab.click("Sign out")
+  expect tab.is_visible("Welcome")
+}
+
 // They change their password on another device, which this returns. It's then changed back, so that
 // they sign in as before.
 pub fn end_sessions(name: Str) -> TestClient {

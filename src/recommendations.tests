@@ -2,7 +2,7 @@ import test_tabs { BrowserTab, css, open_tab }
 import server/scenarios { anonymous, kill, start, wait }
 import ./journal
 import ./main { play }
-import ./office { invited, open_office, proposal, sign_in_by_form, signed_in, write }
+import ./office { invited, open_office, proposal, sign_in_by_form, sign_out, signed_in, write }
 import ./reading
 
 test "a recommendation is saved once, even if it's sent again after a crash" with scenarios {
@@ -98,12 +98,6 @@ test "a lost reply doesn't make a second recommendation" with scenarios, test_ta
     expect tab.texts(css("h1")) == ["Move custody"]
     expect ann.send(Server.journal.entries()).size == 1
   })
-}
-
-fn sign_out(tab: BrowserTab) {
-  tab.click("Your account")
-  tab.click("Sign out")
-  expect tab.is_visible("Welcome")
 }
 
 test "an unsent recommendation outlasts signing out, for its writer alone, until they cancel it"
