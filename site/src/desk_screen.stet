@@ -31,23 +31,22 @@ view DeskScreen() at "/" in Shell {
           title="Results to enter"
           entries={@desk.results_due}
           verb="Enter result"
-        >
-          view facts(entry) { {progress(entry)} }
-        </Tray>
+          facts={entry => progress(entry)}
+        />
         <Tray
           id="to-rate"
           title="Waiting for your rating"
           entries={@desk.to_rate}
           verb="Read and rate"
-        >
-          view facts(entry) { "Rate by {dates.day(entry.rate_by)} · {progress(entry)}" }
-        </Tray>
-        <Tray id="to-lock" title="Ready to lock" entries={@desk.to_lock} verb="Review">
-          view facts(entry) {
-            {progress(entry)}
-            if @desk.ratings_to_come.get(entry.id) is some(count) { ", {count} to come" }
-          }
-        </Tray>
+          facts={entry => "Rate by {dates.day(entry.rate_by)} · {progress(entry)}"}
+        />
+        <Tray
+          id="to-lock"
+          title="Ready to lock"
+          entries={@desk.to_lock}
+          verb="Review"
+          facts={entry => progress(entry, to_come: @desk.ratings_to_come.get(entry.id))}
+        />
         <InProgress entries={@desk.in_progress} shows_author={@me.sees_everyone}/>
       </div>
       <LatestVerdicts entries={@desk.latest_verdicts} shows_author={@me.sees_everyone}/>
@@ -60,12 +59,13 @@ fn summary(desk: Desk) -> Text {
   "{headline.of(ids) else "Nothing is waiting for you"}."
 }
 
-fn progress(entry: Entry) -> Text {
+fn progress(entry: Entry, to_come: Int? = none) -> Text {
   ratings = entry.tally.map(approvals) else entry.rater_count.with_noun("rating", "ratings")
-  "Check on {dates.day(entry.check_on)} · {ratings}"
+  more = if to_come is some(count) { ", {count} to come" } else { "" }
+  "Check on {dates.day(entry.check_on)} · {ratings}{more}"
 }
 
-view Tray(id: HtmlName, title: Str, entries: List<Entry>, verb: Str, facts: view(Entry)) {
+view Tray(id: HtmlName, title: Str, entries: List<Entry>, verb: Str, facts: fn(Entry) -> Text) {
   if entries.is_empty() { return }
 
   <section id={id} class="card stack">
@@ -73,7 +73,7 @@ view Tray(id: HtmlName, title: Str, entries: List<Entry>, verb: Str, facts: view
     <ul class="list entries">
       for entry in entries {
         <li>
-          <EntryTitle entry={entry} shows_author={true}>facts(entry)</EntryTitle>
+          <EntryTitle entry={entry} shows_author={true} facts={facts(entry)}/>
           <a
             class="button small"
             href="/recommendations/{entry.id}"
@@ -96,7 +96,7 @@ view InProgress(entries: List<Entry>, shows_author: Bool) {
       <ul class="list entries">
         for entry in entries {
           <li>
-            <EntryTitle entry={entry} shows_author={shows_author}>{progress(entry)}</EntryTitle>
+            <EntryTitle entry={entry} shows_author={shows_author} facts={progress(entry)}/>
             <StatusBadge status={entry.status} verdict={none}/>
           </li>
         }
@@ -105,12 +105,12 @@ view InProgress(entries: List<Entry>, shows_author: Bool) {
   </section>
 }
 
-view EntryTitle(entry: Entry, shows_author: Bool, children: view()) {
+view EntryTitle(entry: Entry, shows_author: Bool, facts: Str) {
   <div>
     <a href="/recommendations/{entry.id}">{entry.title}</a>
     <small>
       if shows_author { "{entry.author} · " }
-      children()
+      {facts}
     </small>
   </div>
 }
