@@ -4,7 +4,7 @@ import ./access
 import ./account
 import ./journal { Entry }
 import ./state { database }
-import ./waiting { Waiting }
+import ./waiting { ToLock, Waiting }
 
 // The first three lists are as in `Waiting`. `in_progress` has whatever else has yet to be judged,
 // with the soonest check date first, and the verdicts are latest first.
@@ -21,15 +21,27 @@ const verdicts_shown = 6
 
 // A query that takes the State can't read the accounts.
 export query mine(user: User, now: Now) -> Desk {
-  Waiting { results_due, to_rate, to_lock, others } =
+  theirs =
     waiting.of(database.state(), account.active(database.members()), access.asking(user, now))
-  judged = others.filter(it => it.status == :judged)
-  Desk {
-    results_due,
-    to_rate,
-    to_lock: to_lock.map(it => it.entry),
-    ratings_to_come: Map.of(to_lock, it => (it.entry.id, it.to_come)),
-    in_progress: others.filter(it => it.status.is_in_progress),
-    latest_verdicts: judged[max(0, judged.size - verdicts_shown)..].reversed(),
+
+  // The entries are moved, since a request has no room for another copy of a large journal's.
+  Waiting { results_due, to_rate, to_lock, others } = take theirs
+  var desk = Desk { results_due, to_rate }
+  for ready in take to_lock {
+    ToLock { entry, to_come } = take ready
+    desk.ratings_to_come[entry.id] = to_come
+    desk.to_lock.push(entry)
   }
+
+  for entry in take others {
+    if entry.status == :judged {
+      desk.latest_verdicts.push(entry)
+    } else if entry.status.is_in_progress {
+      desk.in_progress.push(entry)
+    }
+  }
+
+  desk.latest_verdicts.reverse()
+  if desk.latest_verdicts.size > verdicts_shown { desk.latest_verdicts.truncate(verdicts_shown) }
+  desk
 }
