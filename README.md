@@ -9,7 +9,7 @@ An adviser writes down a recommendation with its reasoning, a target figure and 
 | **Sound reasoning** | Good call | Bad luck |
 | **Weak reasoning** | Good luck | Bad call |
 
-Each person has a desk that shows what's waiting for them, and is mailed about it at 08:00 in Singapore unless they switch that off. There's a journal to search and download, and a pattern for each adviser and for the office, quarter by quarter. Advisers see only their own work, since they may be rivals. NOTES.md has the rules.
+Each person has a desk that shows what's waiting for them, and is mailed about it at 08:00 in Singapore unless they switch that off on their account screen. A chair can also chase those who have yet to rate something. There's a journal to search and download, and a pattern for each adviser and for the office, quarter by quarter. Advisers see only their own work, since they may be rivals. NOTES.md has the rules.
 
 ## From a recommendation to its verdict
 In this example you play three people in one browser. Start the server from this folder:
@@ -101,7 +101,7 @@ These hold for secrets (src/access.stet):
 - **A mail can be lost, so that none comes twice in a day.** If it can't be known whether the relay took one, it counts as failed and isn't tried again that day, and the next morning's may repeat it. People doesn't show bounces, and restoring a backup forgets the mail that was sent since.
 - **If the check date is the day after writing, its author can revise at 23:59 and let it lapse.** With any later date, the committee has at least a whole day to rate the last revision.
 - **The largest journal known to open has 70,000 recommendations** of the greatest length, on a server with 24 GB of memory. At that size, recording the morning mail holds up other saves for seconds. At 95,000 the lists have failed, and there's no quota on writing or correcting.
-- **A search of so large a journal takes up to a minute,** since there's no index. It freezes the page for seconds at a time, and takes about 2 GB of the browser's memory.
+- **A search of so large a journal takes 30 to 60 seconds,** since there's no index, and longer on a slow network. It freezes the page for seconds at a time, and takes about 2 GB of the browser's memory.
 - **A chair is trusted with accounts and names.** Nothing stops one from inviting a second account of their own, or from changing the name on a locked rating. The rules are about accounts, and not people.
 - **The chair chooses when to lock,** and so can lock early on a tie, or pick among late ones with hindsight.
 - **Disabling a chair doesn't cancel the invitations that they sent.**
@@ -111,7 +111,7 @@ These hold for secrets (src/access.stet):
 - **The seal is on the app's replies.** Whoever can read the server's disk can read every rating.
 
 ## Working on it
-`stet run --watch` serves the page at http://127.0.0.1:8081, and follows your edits. `stet prove` proves the claims, and `stet test --scripts` runs the tests, which need Node 22.15 or later, Chromium and Python 3. Run `stet accept` after changing a saved type. AGENTS.md says what to keep in mind.
+`stet run --watch` serves the page at http://127.0.0.1:8081, and follows your edits. `stet prove` proves the claims, and `stet test --scripts` runs the tests, which need Node 22.15 or later, Chromium and Python 3. slow/ has a test that takes too long for that, and says how to run it. Run `stet accept` after changing a saved type. AGENTS.md says what to keep in mind.
 
 - share/ has the plain rules and types that both sides use. Start at verdict.stet.
 - src/ is the server, and has the tests.
