@@ -58,7 +58,7 @@ These hold for each step (src/actions.stet, src/standing.stet and the mutations)
 - Each account is read as having the role that was saved for it.
 - The last days are as NOTES.md gives them (share/last_days.stet). Unless the span is one day, ratings close at least a day after changes do.
 - If ratings close on a recommendation that's neither locked nor withdrawn, it awaits the chair if its wording has a rating, and has lapsed if not. Nothing else has either status.
-- Someone is taken to have yet to rate a recommendation exactly when they may rate it and haven't rated its current wording. That the screens and mails list just those people is only tested.
+- Someone is taken to have yet to rate a recommendation exactly when they may rate it and haven't rated its current wording. Leaving out invited and disabled accounts, and listing the rest on the screens and in mail, are only tested.
 - A rater's reminder (src/rating.stet) is their own latest rating of an earlier wording, and there's none if they gave none. Showing it, with its note, is only tested.
 
 These hold for verdicts (share/verdict.stet and src/standing.stet):
