@@ -50,7 +50,9 @@ export mutation lock(edit db: State, edit tx: Tx, id: Text, version: Seen<Int>) 
     stage: :locked(Lock { chair_id: tx.user_id, at: tx.now }),
   }
 
+  spec as_locked = locked
   db.recommendations.put(id, Private(found.author_id, locked))
+  prove saved_in(db.recommendations.row(id)) == as_locked
 }
 
 export mutation enter_result(edit db: State, edit tx: Tx, id: Text, actual: Figure, note: Note) {
